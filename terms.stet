@@ -1,0 +1,79 @@
+// Terms, and the unknowns in them.
+//
+// A variable is a de Bruijn index: 0 is the parameter of the nearest function around it, 1 is that
+// of the next one out, and so on. So terms that differ only in their bound names are `==`.
+
+// Stands for a term that's yet to be found. Its solution can't mention any variable from around it,
+// so apply it to those that it may depend on.
+pub type Unknown { id: UnknownId }
+
+type UnknownId = named(Text) | fresh(Int)
+
+Unknown is Equal
+
+Unknown is Shown {
+  fn text(self) -> Text {
+    match @id {
+      :named(name) => "?{name}"
+      :fresh(number) => "?#{number}"
+    }
+  }
+}
+
+// Unknowns with the same name are the same unknown.
+pub fn Unknown.named(name: Str) -> Unknown { Unknown { id: :named(name) } }
+
+pub type Index = Int where it >= 0
+
+pub type Shape<C: Owned> =
+  | constant(C)
+  | variable(Index)
+  | unknown(Unknown)
+  | function(Term<C>)
+  | application(Term<C>, Term<C>)
+
+// A term can't change, and copying one shares its parts.
+pub type Term<C: Owned> {
+  pub readonly shape: Frozen<Shape<C>>,
+  // How many variables have to be in scope around the term. It's 0 for a closed term.
+  pub readonly scope: Index,
+}
+
+Term is Equal
+
+pub fn Term.constant(take value: C) -> Term<C> {
+  Term { shape: Frozen.of(:constant(value)), scope: 0 }
+}
+
+pub fn Term.variable(index: Index) -> Term<C> {
+  Term { shape: Frozen.of(:variable(index)), scope: index + 1 }
+}
+
+pub fn Term.unknown(take unknown: Unknown) -> Term<C> {
+  Term { shape: Frozen.of(:unknown(unknown)), scope: 0 }
+}
+
+// Returns a function of one parameter, which is variable 0 in the body.
+pub fn Term.function(take body: Term<C>) -> Term<C> {
+  scope = max(body.scope - 1, 0)
+  Term { shape: Frozen.of(:function(body)), scope }
+}
+
+pub fn Term.application(take function: Term<C>, take argument: Term<C>) -> Term<C> {
+  scope = max(function.scope, argument.scope)
+  Term { shape: Frozen.of(:application(function, argument)), scope }
+}
+
+// Applies the term to each argument in turn.
+pub fn Term.applied_to(self, arguments: [Term<C>]) -> Term<C> {
+  var term = self
+  for argument in arguments { term = Term.application(term, argument) }
+  term
+}
+
+// Returns a function of `count` parameters, the last of which is variable 0 in the body.
+pub fn Term.functions(count: Size, take body: Term<C>) -> Term<C> {
+  var term = body
+  for _ in 0..count { term = Term.function(term) }
+  term
+}

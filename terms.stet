@@ -3,15 +3,21 @@
 // A variable is a de Bruijn index: 0 is the parameter of the nearest function around it, 1 is that
 // of the next one out, and so on. So terms that differ only in their bound names are `==`.
 
+import ./syntax
+
+// How deep a recursion over a term may go before it fails with TooDeep, so that the stack can't
+// overflow. It's the most that `max_depth` allows.
+pub const depth_limit = 4_096
+
 // Stands for a term that's yet to be found. Its solution can't mention any variable from around it,
 // so apply it to those that it may depend on.
 pub type Unknown { id: UnknownId }
 
 type UnknownId = named(Text) | fresh(Int)
 
-Unknown is Equal
+pub Unknown is Equal
 
-Unknown is Shown {
+pub Unknown is Shown {
   fn text(self) -> Text {
     match @id {
       :named(name) => "?{name}"
@@ -39,7 +45,11 @@ pub type Term<C: Owned> {
   pub readonly scope: Index,
 }
 
-Term is Equal
+pub Term is Equal
+
+pub Term<C: Owned + Shown> is Shown {
+  fn text(self) -> Text { syntax.show(self) }
+}
 
 pub fn Term.constant(take value: C) -> Term<C> {
   Term { shape: Frozen.of(:constant(value)), scope: 0 }

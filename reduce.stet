@@ -1,0 +1,160 @@
+// Beta and eta reduction, which also replaces each solved unknown by its solution.
+
+import ./terms { Index, Term, Unknown, depth_limit }
+
+// Every solution is a closed term, so it can be put under a function without being shifted.
+pub type Solutions<C: Owned> = Map<Unknown, Term<C>>
+
+// A call used up its steps. That says nothing about whether there's a solution.
+pub data OutOfSteps { max_steps: Size }
+
+OutOfSteps is Shown {
+  fn text(self) -> Text {
+    "gave up after {@max_steps} steps: a term may reduce forever, or else max_steps is too low"
+  }
+}
+
+// Terms have no types, so some reduce forever. Every walk over a term spends a step at each node.
+pub type Budget { max_steps: Size, steps_left: Size }
+
+pub fn Budget.new(max_steps: Size) -> Budget { Budget { max_steps, steps_left: max_steps } }
+
+pub fn Budget.spend(edit self) {
+  if @steps_left == 0 { fail OutOfSteps { max_steps: @max_steps } }
+  @steps_left -= 1
+}
+
+// A head and what it's applied to. The last argument comes first, so when the head is a function of
+// that many parameters, `arguments[i]` is the value of variable i.
+pub data Spine<C: Owned> { head: Term<C>, arguments: List<Term<C>> }
+
+pub fn Spine.term(self) -> Term<C> {
+  var term = @head
+  for argument in reverse @arguments { term = Term.application(term, argument) }
+  term
+}
+
+// Adds `amount` to each variable from `cutoff` up, so that the term can go under more functions.
+pub fn shift<C: Owned>(
+  term: Term<C>,
+  amount: Index,
+  cutoff: Index,
+  edit budget: Budget,
+) -> Term<C> {
+  max_depth depth_limit
+
+  if amount == 0 or term.scope <= cutoff { return term }
+  budget.spend()
+  match term.shape {
+    :constant(_) | :unknown(_) => term
+    :variable(index) => Term.variable(index + amount)
+    :function(body) => Term.function(shift(body, amount, cutoff + 1, edit budget))
+    :application(function, argument) => Term.application(
+      shift(function, amount, cutoff, edit budget),
+      shift(argument, amount, cutoff, edit budget),
+    )
+  }
+}
+
+// Replaces variable `depth + i` by `values[i]`, and lowers those beyond to close the gap.
+fn substitute<C: Owned>(
+  term: Term<C>,
+  values: [Term<C>],
+  depth: Index,
+  edit budget: Budget,
+) -> Term<C> {
+  max_depth depth_limit
+
+  if term.scope <= depth { return term }
+  budget.spend()
+  match term.shape {
+    :constant(_) | :unknown(_) => term
+    :variable(index) if index - depth < values.size =>
+      shift(values[index - depth], depth, 0, edit budget)
+    :variable(index) => Term.variable(index - values.size)
+    :function(body) => Term.function(substitute(body, values, depth + 1, edit budget))
+    :application(function, argument) => Term.application(
+      substitute(function, values, depth, edit budget),
+      substitute(argument, values, depth, edit budget),
+    )
+  }
+}
+
+// Applies a function to as many of the waiting arguments as it has parameters for, in one walk.
+fn Spine.call(edit self, edit budget: Budget) {
+  var body = @head, unused = @arguments.size
+  while unused > 0 and body.shape is :function(inner) {
+    budget.spend()
+    body = inner
+    unused -= 1
+  }
+
+  @head = substitute(body, @arguments[unused..], 0, edit budget)
+  @arguments.truncate(unused)
+}
+
+// Reduces a term until its head is a constant, a variable, an unsolved unknown or a function with
+// no arguments. The arguments are left alone, since they may never be needed.
+pub fn reduce_head<C: Owned>(
+  term: Term<C>,
+  solutions: Solutions<C>,
+  edit budget: Budget,
+) -> Spine<C> {
+  var spine = Spine { head: term, arguments: [] }
+  loop {
+    budget.spend()
+    match spine.head.shape {
+      :constant(_) | :variable(_) => return spine
+      :unknown(unknown) => spine.head = solutions.get(unknown) else return spine
+      :function(_) if spine.arguments.is_empty() => return spine
+      :function(_) => spine.call(edit budget)
+      :application(function, argument) => {
+        spine.arguments.push(argument)
+        spine.head = function
+      }
+    }
+  }
+}
+
+// Returns the term with its solved unknowns replaced, and with nothing left to reduce.
+pub fn normalize<C: Owned>(term: Term<C>, solutions: Solutions<C>, edit budget: Budget) -> Term<C> {
+  max_depth depth_limit
+
+  spine = reduce_head(term, solutions, edit budget)
+  if spine.head.shape is :function(body) {
+    return shortest_function(normalize(body, solutions, edit budget), edit budget)
+  }
+
+  var normal = spine.head
+  for argument in reverse spine.arguments {
+    normal = Term.application(normal, normalize(argument, solutions, edit budget))
+  }
+
+  normal
+}
+
+// Returns the function that has this body. By eta, `\x. f x` is just `f`, unless `f` mentions x.
+fn shortest_function<C: Owned>(body: Term<C>, edit budget: Budget) -> Term<C> {
+  if body.shape is :application(function, argument)
+      and argument.shape is :variable(0)
+      and not mentions(function, 0, edit budget) {
+    // Nothing gets replaced, so this only lowers the other variables.
+    return substitute(function, [argument], 0, edit budget)
+  }
+
+  Term.function(body)
+}
+
+fn mentions<C: Owned>(term: Term<C>, variable: Index, edit budget: Budget) -> Bool {
+  max_depth depth_limit
+
+  if term.scope <= variable { return false }
+  budget.spend()
+  match term.shape {
+    :constant(_) | :unknown(_) => false
+    :variable(index) => index == variable
+    :function(body) => mentions(body, variable + 1, edit budget)
+    :application(function, argument) =>
+      mentions(argument, variable, edit budget) or mentions(function, variable, edit budget)
+  }
+}

@@ -28,6 +28,16 @@ pub fn Budget.spend(edit self) {
 // that many parameters, `arguments[i]` is the value of variable i.
 pub data Spine<C: Owned> { head: Term<C>, arguments: List<Term<C>> }
 
+pub fn Spine.of(term: Term<C>) -> Spine<C> {
+  var head = term, arguments = List<Term<C>>()
+  while head.shape is :application(function, argument) {
+    arguments.push(argument)
+    head = function
+  }
+
+  Spine { head, arguments }
+}
+
 pub fn Spine.term(self) -> Term<C> {
   var term = @head
   for argument in reverse @arguments { term = Term.application(term, argument) }

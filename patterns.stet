@@ -1,0 +1,55 @@
+// Miller's patterns: an unknown applied to distinct variables.
+
+import ./reduce { Budget, Spine }
+import ./terms { Index, Term, Unknown, depth_limit }
+
+// As in a Spine, the last argument comes first. So `variables[i]` is what the solution's body calls
+// variable i, and `positions` is the way back.
+pub type Pattern {
+  pub readonly unknown: Unknown,
+  pub readonly variables: List<Index>,
+  positions: Map<Index, Index>,
+}
+
+// The spine has to be in normal form, or an argument that reduces to a variable is missed.
+pub fn Pattern.of<C: Owned>(spine: Spine<C>) -> Pattern? {
+  :unknown(unknown) = spine.head.shape else return none
+  var variables = List<Index>(), positions = Map<Index, Index>()
+  for position, argument in spine.arguments {
+    :variable(index) = argument.shape else return none
+    if positions.has(index) { return none }
+    positions[index] = position
+    variables.push(index)
+  }
+
+  Pattern { unknown, variables, positions }
+}
+
+// Says whether the solution may use a variable that's found under `depth` functions of the other
+// side.
+pub fn Pattern.allows(self, index: Index, depth: Index) -> Bool {
+  index < depth or @positions.has(index - depth)
+}
+
+// Returns the one solution that makes the pattern equal to `term`. Returns none if the term
+// mentions the pattern's own unknown, or a variable that the pattern doesn't have.
+pub fn Pattern.solution<C: Owned>(self, term: Term<C>, edit budget: Budget) -> Term<C>? {
+  Term.functions(@variables.size, try @rename(term, 0, edit budget))
+}
+
+fn Pattern.rename<C: Owned>(self, term: Term<C>, depth: Index, edit budget: Budget) -> Term<C>? {
+  max_depth depth_limit
+
+  budget.spend()
+  match term.shape {
+    :constant(_) => term
+    :unknown(unknown) => if unknown == @unknown { none } else { term }
+    :variable(index) if index < depth => term
+    :variable(index) => Term.variable(depth + try @positions.get(index - depth))
+    :function(body) => Term.function(try @rename(body, depth + 1, edit budget))
+    :application(function, argument) => Term.application(
+      try @rename(function, depth, edit budget),
+      try @rename(argument, depth, edit budget),
+    )
+  }
+}

@@ -1,0 +1,151 @@
+// One step of unification, on one equation.
+
+import ./patterns { Pattern }
+import ./reduce { Budget, Spine, normalize, reduce_head, shift }
+import ./substitution { Substitution }
+import ./terms { Index, Term, depth_limit }
+
+pub data Equation<C: Owned> { left: Term<C>, right: Term<C> }
+
+// Why an equation has no solution.
+pub type Reason =
+  // The sides have different constants or variables at their heads, or a different number of
+  // arguments after them.
+  | mismatch
+  // A solution would have to mention a variable that its unknown isn't applied to.
+  | out_of_scope
+  // A solution would have to contain itself.
+  | contains_itself
+
+pub type Outcome<C: Owned> =
+  // The equation holds if all of these do. It's solved if there are none.
+  | parts(List<Equation<C>>)
+  // The sides are functions, and this equates their bodies.
+  | bodies(Equation<C>)
+  // Nothing more follows from it until an unknown is filled.
+  | stuck(Equation<C>)
+  | impossible(Reason, Equation<C>)
+
+pub fn simplify<C: Equal + Owned>(
+  equation: Equation<C>,
+  edit substitution: Substitution<C>,
+  edit budget: Budget,
+) -> Outcome<C> {
+  left = reduce_head(equation.left, substitution.solutions, edit budget)
+  right = reduce_head(equation.right, substitution.solutions, edit budget)
+  if left.head.shape is :function(_) or right.head.shape is :function(_) {
+    return :bodies(Equation {
+      left: body_of(left.term(), edit budget),
+      right: body_of(right.term(), edit budget),
+    })
+  }
+
+  if left.head.shape is not :unknown(_) and right.head.shape is not :unknown(_) {
+    return match_arguments(left, right)
+  }
+
+  normal = Equation {
+    left: normalize(left.term(), substitution.solutions, edit budget),
+    right: normalize(right.term(), substitution.solutions, edit budget),
+  }
+
+  simplify_flexible(normal, edit substitution, edit budget)
+}
+
+// By eta, a term `f` that isn't written as a function is the same as `\x. f x`.
+fn body_of<C: Owned>(term: Term<C>, edit budget: Budget) -> Term<C> {
+  if term.shape is :function(body) { return body }
+  Term.application(shift(term, 1, 0, edit budget), Term.variable(0))
+}
+
+// Both heads are rigid, which means that no solution can change them.
+fn match_arguments<C: Equal + Owned>(left: Spine<C>, right: Spine<C>) -> Outcome<C> {
+  if left.head != right.head or left.arguments.size != right.arguments.size {
+    return :impossible(:mismatch, Equation { left: left.term(), right: right.term() })
+  }
+
+  :parts(List.filled_by(left.arguments.size, i => Equation {
+    left: left.arguments[i],
+    right: right.arguments[i],
+  }))
+}
+
+// Both sides are in normal form, and at least one has an unknown at its head.
+fn simplify_flexible<C: Equal + Owned>(
+  equation: Equation<C>,
+  edit substitution: Substitution<C>,
+  edit budget: Budget,
+) -> Outcome<C> {
+  if is_same(equation.left, equation.right) { return :parts([]) }
+  if Pattern.of(Spine.of(equation.left)) is some(pattern) {
+    return solve_pattern(pattern, equation.right, equation, edit substitution, edit budget)
+  }
+
+  if Pattern.of(Spine.of(equation.right)) is some(pattern) {
+    return solve_pattern(pattern, equation.left, equation, edit substitution, edit budget)
+  }
+
+  :stuck(equation)
+}
+
+// This is `==`, except that it can't overflow the stack.
+fn is_same<C: Equal + Owned>(left: Term<C>, right: Term<C>) -> Bool {
+  max_depth depth_limit
+
+  match left.shape {
+    :constant(_) | :variable(_) | :unknown(_) => left == right
+    :function(body) => right.shape is :function(other) and is_same(body, other)
+    :application(function, argument) => right.shape is :application(other_function, other_argument)
+      and is_same(function, other_function)
+      and is_same(argument, other_argument)
+  }
+}
+
+// One side of the equation is `pattern`, and the other is `term`.
+fn solve_pattern<C: Owned>(
+  pattern: Pattern,
+  term: Term<C>,
+  equation: Equation<C>,
+  edit substitution: Substitution<C>,
+  edit budget: Budget,
+) -> Outcome<C> {
+  if pattern.solution(term, edit budget) is some(solution) {
+    substitution.assign(pattern.unknown, solution)
+    return :parts([])
+  }
+
+  if find_obstacle(pattern, term, 0, edit budget) is some(reason) {
+    return :impossible(reason, equation)
+  }
+
+  :stuck(equation)
+}
+
+// Looks in `term` for what the pattern's solution can't contain. It never looks in an unknown's
+// arguments, since that unknown's solution may drop them.
+fn find_obstacle<C: Owned>(
+  pattern: Pattern,
+  term: Term<C>,
+  depth: Index,
+  edit budget: Budget,
+) -> Reason? {
+  max_depth depth_limit
+
+  budget.spend()
+  spine = Spine.of(term)
+  match spine.head.shape {
+    :function(body) => return find_obstacle(pattern, body, depth + 1, edit budget)
+    :unknown(_) => {
+      inner = try Pattern.of(spine)
+      return if inner.unknown == pattern.unknown { :contains_itself } else { none }
+    }
+    :variable(index) if not pattern.allows(index, depth) => return :out_of_scope
+    :constant(_) | :variable(_) | :application(_, _) => {}
+  }
+
+  for argument in reverse spine.arguments {
+    if find_obstacle(pattern, argument, depth, edit budget) is some(reason) { return reason }
+  }
+
+  none
+}

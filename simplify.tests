@@ -1,0 +1,35 @@
+import ./syntax { parse }
+
+fn describe(equation: Equation<Text>) -> Text { "{equation.left} = {equation.right}" }
+
+// Returns the outcome of one step, followed by the solutions that it found.
+fn step(left: Str, right: Str) -> Text {
+  var substitution = Substitution<Text>.new(), budget = Budget.new(1_000)
+  equation = Equation { left: parse(left), right: parse(right) }
+  outcome = match simplify(equation, edit substitution, edit budget) {
+    :parts(parts) => "parts [{parts.reversed().map(describe).join(", ")}]"
+    :bodies(bodies) => "bodies {describe(bodies)}"
+    :stuck(_) => "stuck"
+    :impossible(reason, _) => reason.name
+  }
+
+  ([outcome] + substitution.solutions.map((unknown, term) => "{unknown} := {term}")).join("; ")
+}
+
+expect step("f a ?X", `(\x. f x b) ?Y`) == "parts [a = ?Y, ?X = b]"
+expect step("f a", "g a") == "mismatch"
+expect step("f a", "f a a") == "mismatch"
+expect step("#0", "#1") == "mismatch"
+
+expect step(`\x. f x x`, "#0 a") == "bodies f #0 #0 = #1 a #0"
+
+expect step("?F #1 #0", "f #0 #1") == `parts []; ?F := \x y. f y x`
+expect step("f #0 #0", `?F \x. #0 x`) == `parts []; ?F := \x. f x x`
+expect step("?F #0", "f #1") == "out_of_scope"
+expect step("?F #0", "f (?F #0)") == "contains_itself"
+
+expect step("?F a", "a") == "stuck"
+expect step("?F a", `?F ((\x. x) a)`) == "parts []"
+expect step("?F", "f (?G (f #0))") == "stuck"
+expect step("?F", "f (?G ?F)") == "stuck"
+expect step("?F", "f (?G (f #0)) #0") == "out_of_scope"

@@ -1,0 +1,18 @@
+// The solutions that have been found so far.
+
+import ./reduce { Solutions }
+import ./terms { Term, Unknown }
+
+pub type Substitution<C: Owned> {
+  // A solution may mention unknowns that were solved after it. They're replaced when it's read.
+  pub readonly solutions: Solutions<C>,
+  // The solved unknowns, oldest first.
+  pub readonly solved: List<Unknown>,
+}
+
+pub fn Substitution.new() -> Substitution<C> { Substitution { solutions: Map(), solved: [] } }
+
+pub fn Substitution.assign(edit self, unknown: Unknown, take solution: Term<C>) {
+  @solutions[unknown] = solution
+  @solved.push(unknown)
+}

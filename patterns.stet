@@ -31,6 +31,10 @@ pub fn Pattern.allows(self, index: Index, depth: Index) -> Bool {
   index < depth or @positions.has(index - depth)
 }
 
+pub fn Pattern.has_variables_of(self, other: Pattern) -> Bool {
+  other.variables.all(index => @positions.has(index))
+}
+
 // Returns the one solution that makes the pattern equal to `term`. Returns none if the term
 // mentions the pattern's own unknown, or a variable that the pattern doesn't have.
 pub fn Pattern.solution<C: Owned>(self, term: Term<C>, edit budget: Budget) -> Term<C>? {

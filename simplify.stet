@@ -3,7 +3,7 @@
 import ./patterns { Pattern }
 import ./reduce { Budget, Spine, normalize, reduce_head, shift }
 import ./substitution { Substitution }
-import ./terms { Index, Term, depth_limit }
+import ./terms { Index, Term, Unknown, depth_limit }
 
 pub data Equation<C: Owned> { left: Term<C>, right: Term<C> }
 
@@ -77,15 +77,44 @@ fn simplify_flexible<C: Equal + Owned>(
   edit budget: Budget,
 ) -> Outcome<C> {
   if is_same(equation.left, equation.right) { return :parts([]) }
-  if Pattern.of(Spine.of(equation.left)) is some(pattern) {
-    return solve_pattern(pattern, equation.right, equation, edit substitution, edit budget)
+  match (Pattern.of(Spine.of(equation.left)), Pattern.of(Spine.of(equation.right))) {
+    (some(left), some(right)) if left.unknown == right.unknown =>
+      solve_same_unknown(left, right, equation, edit substitution)
+    (some(left), some(right)) if should_solve_right(left, right) =>
+      solve_pattern(right, equation.left, equation, edit substitution, edit budget)
+    (some(left), _) => solve_pattern(left, equation.right, equation, edit substitution, edit budget)
+    (none, some(right)) =>
+      solve_pattern(right, equation.left, equation, edit substitution, edit budget)
+    (none, none) => :stuck(equation)
+  }
+}
+
+// Either pattern can be solved in terms of the other. This picks one that needs no pruning.
+fn should_solve_right(left: Pattern, right: Pattern) -> Bool { not left.has_variables_of(right) }
+
+// In `?F x y z = ?F y x z`, the solution can only use the arguments that the sides agree on.
+fn solve_same_unknown<C: Owned>(
+  left: Pattern,
+  right: Pattern,
+  equation: Equation<C>,
+  edit substitution: Substitution<C>,
+) -> Outcome<C> {
+  // Only a function that takes arguments forever could make up for an extra one.
+  if left.variables.size != right.variables.size { return :impossible(:contains_itself, equation) }
+  is_kept = List.filled_by(left.variables.size, i => left.variables[i] == right.variables[i])
+  prune(left.unknown, is_kept, edit substitution)
+  :parts([equation])
+}
+
+// Solves an unknown with a function that passes some of its arguments on to a fresh unknown.
+// `is_kept` starts with the last argument.
+fn prune<C: Owned>(unknown: Unknown, is_kept: [Bool], edit substitution: Substitution<C>) {
+  var body = Term<C>.unknown(substitution.fresh())
+  for index in reverse 0..is_kept.size {
+    if is_kept[index] { body = Term.application(body, Term.variable(index)) }
   }
 
-  if Pattern.of(Spine.of(equation.right)) is some(pattern) {
-    return solve_pattern(pattern, equation.left, equation, edit substitution, edit budget)
-  }
-
-  :stuck(equation)
+  substitution.assign(unknown, Term.functions(is_kept.size, body))
 }
 
 // This is `==`, except that it can't overflow the stack.
@@ -114,19 +143,22 @@ fn solve_pattern<C: Owned>(
     return :parts([])
   }
 
-  if find_obstacle(pattern, term, 0, edit budget) is some(reason) {
+  solved_before = substitution.solved.size
+  if prune_rigid_parts(pattern, term, 0, edit substitution, edit budget) is some(reason) {
     return :impossible(reason, equation)
   }
 
-  :stuck(equation)
+  if substitution.solved.size > solved_before { :parts([equation]) } else { :stuck(equation) }
 }
 
-// Looks in `term` for what the pattern's solution can't contain. It never looks in an unknown's
-// arguments, since that unknown's solution may drop them.
-fn find_obstacle<C: Owned>(
+// Removes the variables that `pattern` doesn't allow from the patterns in `term`, and returns any
+// obstacle that can't be removed. It never looks in the arguments of an unknown that isn't a
+// pattern, since that unknown's solution may drop them or keep them.
+fn prune_rigid_parts<C: Owned>(
   pattern: Pattern,
   term: Term<C>,
   depth: Index,
+  edit substitution: Substitution<C>,
   edit budget: Budget,
 ) -> Reason? {
   max_depth depth_limit
@@ -134,17 +166,27 @@ fn find_obstacle<C: Owned>(
   budget.spend()
   spine = Spine.of(term)
   match spine.head.shape {
-    :function(body) => return find_obstacle(pattern, body, depth + 1, edit budget)
+    :function(body) =>
+      return prune_rigid_parts(pattern, body, depth + 1, edit substitution, edit budget)
     :unknown(_) => {
       inner = try Pattern.of(spine)
-      return if inner.unknown == pattern.unknown { :contains_itself } else { none }
+      if inner.unknown == pattern.unknown { return :contains_itself }
+      is_kept = inner.variables.map(index => pattern.allows(index, depth))
+
+      // If this walk has pruned the unknown already, it's left for the next attempt.
+      if is_kept.has(false) and not substitution.solutions.has(inner.unknown) {
+        prune(inner.unknown, is_kept, edit substitution)
+      }
+
+      return none
     }
     :variable(index) if not pattern.allows(index, depth) => return :out_of_scope
     :constant(_) | :variable(_) | :application(_, _) => {}
   }
 
   for argument in reverse spine.arguments {
-    if find_obstacle(pattern, argument, depth, edit budget) is some(reason) { return reason }
+    obstacle = prune_rigid_parts(pattern, argument, depth, edit substitution, edit budget)
+    if obstacle is not none { return obstacle }
   }
 
   none

@@ -33,3 +33,21 @@ expect step("?F a", `?F ((\x. x) a)`) == "parts []"
 expect step("?F", "f (?G (f #0))") == "stuck"
 expect step("?F", "f (?G ?F)") == "stuck"
 expect step("?F", "f (?G (f #0)) #0") == "out_of_scope"
+
+expect step("?F #0", "?G #1 #0") == `parts []; ?G := \x y. ?F y`
+
+expect step("?F #2 #1 #0", "?F #1 #2 #0")
+  == `parts [?F #2 #1 #0 = ?F #1 #2 #0]; ?F := \x y z. ?#0 z`
+
+expect step("?F #1 #0", "?F #1") == "contains_itself"
+
+test "an argument that can't be used is pruned, and then the equation is tried again" {
+  expect step("?F #0", `f \a. ?G a #1 #0`)
+    == `parts [?F #0 = f (\x. ?G x #1 #0)]; ?G := \x y z. ?#0 x z`
+}
+
+// ?G might drop its argument, and then ?H could keep its own.
+expect step("?F", "f (?G (?H #0))") == "stuck"
+
+// ?G might be `\a b. b a`, which uses its first argument and still loses #0.
+expect step("?F", `f (?G #0 \a. c)`) == "stuck"

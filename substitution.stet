@@ -1,16 +1,23 @@
 // The solutions that have been found so far.
 
 import ./reduce { Solutions }
-import ./terms { Term, Unknown }
+import ./terms { Term, Unknown, numbered_unknown }
 
 pub type Substitution<C: Owned> {
   // A solution may mention unknowns that were solved after it. They're replaced when it's read.
   pub readonly solutions: Solutions<C>,
   // The solved unknowns, oldest first.
   pub readonly solved: List<Unknown>,
+  next_number: Int = 0,
 }
 
 pub fn Substitution.new() -> Substitution<C> { Substitution { solutions: Map(), solved: [] } }
+
+// Returns an unknown that hasn't been used yet.
+pub fn Substitution.fresh(edit self) -> Unknown {
+  @next_number += 1
+  numbered_unknown(@next_number - 1)
+}
 
 pub fn Substitution.assign(edit self, unknown: Unknown, take solution: Term<C>) {
   @solutions[unknown] = solution

@@ -29,6 +29,9 @@ pub Unknown is Shown {
 // Unknowns with the same name are the same unknown.
 pub fn Unknown.named(name: Str) -> Unknown { Unknown { id: :named(name) } }
 
+// Only a Substitution makes these, so that it can keep them apart.
+pub fn numbered_unknown(number: Int) -> Unknown { Unknown { id: :fresh(number) } }
+
 pub type Index = Int where it >= 0
 
 pub type Shape<C: Owned> =

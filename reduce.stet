@@ -44,6 +44,25 @@ pub fn Spine.term(self) -> Term<C> {
   term
 }
 
+// Says whether filling an unknown could change the head.
+pub fn Spine.is_flexible(self) -> Bool { @head.shape is :unknown(_) }
+
+// Returns the unknowns that the terms mention, from left to right.
+pub fn unknowns_in<C: Owned>(terms: [Term<C>], edit budget: Budget) -> Set<Unknown> {
+  var unknowns = Set<Unknown>(), unvisited = terms.reversed()
+  while unvisited.pop() is some(term) {
+    budget.spend()
+    match term.shape {
+      :unknown(unknown) => unknowns.add(unknown)
+      :function(body) => unvisited.push(body)
+      :application(function, argument) => unvisited.extend([argument, function])
+      :constant(_) | :variable(_) => {}
+    }
+  }
+
+  unknowns
+}
+
 // Adds `amount` to each variable from `cutoff` up, so that the term can go under more functions.
 pub fn shift<C: Owned>(
   term: Term<C>,

@@ -1,7 +1,7 @@
 // One step of unification, on one equation.
 
 import ./patterns { Pattern }
-import ./reduce { Budget, Spine, normalize, reduce_head, shift }
+import ./reduce { Budget, Spine, normalize, reduce_head, shift, unknowns_in }
 import ./substitution { Substitution }
 import ./terms { Index, Term, Unknown, depth_limit }
 
@@ -22,8 +22,8 @@ pub type Outcome<C: Owned> =
   | parts(List<Equation<C>>)
   // The sides are functions, and this equates their bodies.
   | bodies(Equation<C>)
-  // Nothing more follows from it until an unknown is filled.
-  | stuck(Equation<C>)
+  // Nothing more follows from it until one of these unknowns is filled.
+  | stuck(Equation<C>, Set<Unknown>)
   | impossible(Reason, Equation<C>)
 
 pub fn simplify<C: Equal + Owned>(
@@ -40,9 +40,7 @@ pub fn simplify<C: Equal + Owned>(
     })
   }
 
-  if left.head.shape is not :unknown(_) and right.head.shape is not :unknown(_) {
-    return match_arguments(left, right)
-  }
+  if not left.is_flexible() and not right.is_flexible() { return match_arguments(left, right) }
 
   normal = Equation {
     left: normalize(left.term(), substitution.solutions, edit budget),
@@ -85,7 +83,11 @@ fn simplify_flexible<C: Equal + Owned>(
     (some(left), _) => solve_pattern(left, equation.right, equation, edit substitution, edit budget)
     (none, some(right)) =>
       solve_pattern(right, equation.left, equation, edit substitution, edit budget)
-    (none, none) => :stuck(equation)
+    (none, none) => {
+      // What happens inside a rigid side can't matter while the other side isn't a pattern.
+      flexible = [equation.left, equation.right].filter(side => Spine.of(side).is_flexible())
+      :stuck(equation, unknowns_in(flexible, edit budget))
+    }
   }
 }
 
@@ -148,7 +150,8 @@ fn solve_pattern<C: Owned>(
     return :impossible(reason, equation)
   }
 
-  if substitution.solved.size > solved_before { :parts([equation]) } else { :stuck(equation) }
+  if substitution.solved.size > solved_before { return :parts([equation]) }
+  :stuck(equation, unknowns_in([equation.left, equation.right], edit budget))
 }
 
 // Removes the variables that `pattern` doesn't allow from the patterns in `term`, and returns any

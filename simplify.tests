@@ -9,7 +9,7 @@ fn step(left: Str, right: Str) -> Text {
   outcome = match simplify(equation, edit substitution, edit budget) {
     :parts(parts) => "parts [{parts.reversed().map(describe).join(", ")}]"
     :bodies(bodies) => "bodies {describe(bodies)}"
-    :stuck(_) => "stuck"
+    :stuck(_, _) => "stuck"
     :impossible(reason, _) => reason.name
   }
 

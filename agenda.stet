@@ -1,0 +1,56 @@
+// The equations that wait, indexed by the unknowns that they wait for.
+
+import ./simplify { Equation }
+import ./terms { Index, Term, Unknown }
+
+// A part of one of the caller's equations.
+pub data Goal<C: Owned> {
+  // The number of the equation that it came from.
+  origin: Size,
+  // How many of that equation's functions are around it.
+  depth: Index,
+  equation: Equation<C>,
+}
+
+// Puts the functions back around both sides, so that their variables mean what the caller's did.
+pub fn Goal.in_original_scope(self) -> Equation<C> {
+  Equation {
+    left: Term.functions(@depth, @equation.left),
+    right: Term.functions(@depth, @equation.right),
+  }
+}
+
+pub data Postponed<C: Owned> { goal: Goal<C>, blockers: Set<Unknown> }
+
+pub type Agenda<C: Owned> {
+  pub readonly entries: Map<Int, Postponed<C>>,
+  // For each unknown, the entries that it blocks. With this, filling an unknown only costs as much
+  // as the entries that it wakes.
+  blocked_by: Map<Unknown, Set<Int>>,
+  next_id: Int,
+}
+
+pub fn Agenda.new() -> Agenda<C> { Agenda { entries: Map(), blocked_by: Map(), next_id: 0 } }
+
+pub fn Agenda.add(edit self, take entry: Postponed<C>) {
+  for unknown in entry.blockers { @blocked_by.get_or_insert(unknown, Set()).add(@next_id) }
+  @entries[@next_id] = entry
+  @next_id += 1
+}
+
+pub fn Agenda.remove(edit self, id: Int) -> Goal<C>? {
+  entry = try @entries.swap_remove(id)
+  for unknown in entry.blockers {
+    edit ids = @blocked_by.get(unknown) else panic("an entry is listed under each of its blockers")
+    _ = ids.swap_remove(id)
+    if ids.is_empty() { _ = @blocked_by.swap_remove(unknown) }
+  }
+
+  entry.goal
+}
+
+// Returns the ids of the entries that wait for an unknown.
+pub fn Agenda.waiting_for(self, unknown: Unknown) -> List<Int> {
+  ids = @blocked_by.get(unknown) else return []
+  ids.keys()
+}

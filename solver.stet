@@ -1,0 +1,147 @@
+// Takes equations one at a time, and retries those that wait as their unknowns get filled.
+
+import ./agenda { Agenda, Goal, Postponed }
+import ./reduce { Budget, OutOfSteps, normalize }
+import ./simplify { Equation, Reason, simplify }
+import ./substitution { Substitution }
+import ./terms { Term, Unknown }
+
+// Enough for terms with millions of nodes, and a term that reduces forever is given up on in under
+// a second.
+pub const default_max_steps = 10_000_000
+
+// The equations can't all hold. This is a variant so that `catch :no_solution(conflict)` can match
+// it, since a pattern can't name a generic record.
+pub type NoSolution<C: Owned> = no_solution(Conflict<C>)
+
+pub NoSolution<C: Owned + Shown> is Shown {
+  fn text(self) -> Text {
+    match self {
+      :no_solution(conflict) => "{conflict}"
+    }
+  }
+}
+
+pub data Conflict<C: Owned> {
+  // The number of the equation that can't hold. It's an earlier one if that was woken and then
+  // failed.
+  origin: Size,
+  reason: Reason,
+  // The part of that equation that can't hold, inside any functions that were around it.
+  left: Term<C>,
+  right: Term<C>,
+}
+
+pub Conflict<C: Owned + Shown> is Shown {
+  fn text(self) -> Text {
+    why = match @reason {
+      :mismatch => "the sides differ"
+      :out_of_scope => "a variable would leave its scope"
+      :contains_itself => "an unknown would contain itself"
+    }
+
+    "equation {@origin} has no solution, since {why} in {@left} = {@right}"
+  }
+}
+
+// A part of an equation that's outside the pattern, in normal form.
+pub data Waiting<C: Owned> {
+  // The number of the equation that it's a part of.
+  origin: Size,
+  left: Term<C>,
+  right: Term<C>,
+  // It's tried again when any of these is filled.
+  blockers: List<Unknown>,
+}
+
+pub type Solver<C: Owned> {
+  substitution: Substitution<C>,
+  agenda: Agenda<C>,
+  pub readonly equation_count: Size,
+  // How much work each call may do, counted in visits to the nodes of terms.
+  pub max_steps: Size,
+}
+
+pub fn Solver.new(max_steps: Size = default_max_steps) -> Solver<C> {
+  Solver { substitution: Substitution.new(), agenda: Agenda.new(), equation_count: 0, max_steps }
+}
+
+// Returns an unknown that differs from every other that this solver has seen.
+pub fn Solver.fresh(edit self) -> Unknown { @substitution.fresh() }
+
+// Adds an equation, solves what it can, and retries whatever that unblocks. Returns the equation's
+// number, counting from 0.
+pub fn Solver.unify<C: Equal + Owned>(edit self, left: Term<C>, right: Term<C>) -> Size
+    fails NoSolution<C> | OutOfSteps | TooDeep {
+  var budget = Budget.new(@max_steps), announced = @substitution.solved.size
+  var goals: List<Goal<C>> = [
+    Goal { origin: @equation_count, depth: 0, equation: Equation { left, right } },
+  ]
+  loop {
+    if goals.pop() is some(goal) {
+      match simplify(goal.equation, edit @substitution, edit budget) {
+        :parts(parts) => for equation in parts { goals.push(Goal { ..goal, equation }) }
+        :bodies(equation) => goals.push(Goal { ..goal, depth: goal.depth + 1, equation })
+        :stuck(equation, blockers) =>
+          @agenda.add(Postponed { goal: Goal { ..goal, equation }, blockers })
+        :impossible(reason, equation) => fail no_solution(Goal { ..goal, equation }, reason)
+      }
+    } else if @substitution.solved.get(announced) is some(unknown) {
+      for id in @agenda.waiting_for(unknown) {
+        if @agenda.remove(id) is some(woken) { goals.push(woken) }
+      }
+
+      announced += 1
+    } else {
+      break
+    }
+  }
+
+  @equation_count += 1
+  @equation_count - 1
+}
+
+fn no_solution<C: Owned>(goal: Goal<C>, reason: Reason) -> NoSolution<C> {
+  equation = goal.in_original_scope()
+  :no_solution(Conflict { origin: goal.origin, reason, left: equation.left, right: equation.right })
+}
+
+// Says whether the equation with this number has been added, and no part of it waits.
+pub fn Solver.is_solved(self, number: Size) -> Bool {
+  number < @equation_count and @agenda.entries.all((_, entry) => entry.goal.origin != number)
+}
+
+// Replaces the solved unknowns in a term, and reduces it as far as it goes.
+pub fn Solver.apply(self, term: Term<C>) -> Term<C> fails OutOfSteps | TooDeep {
+  var budget = Budget.new(@max_steps)
+  normalize(term, @substitution.solutions, edit budget)
+}
+
+// Returns an unknown's solution, in normal form, or none if it has none yet.
+pub fn Solver.solution(self, unknown: Unknown) -> Term<C>? fails OutOfSteps | TooDeep {
+  @apply(try @substitution.solutions.get(unknown))
+}
+
+// Returns every solution, in the order that they were found. None mentions a solved unknown.
+pub fn Solver.solutions(self) -> Map<Unknown, Term<C>> fails OutOfSteps | TooDeep {
+  var solutions = Map<Unknown, Term<C>>()
+  for unknown in @substitution.solved { solutions[unknown] = @apply(Term.unknown(unknown)) }
+  solutions
+}
+
+// Returns what still waits, with the solutions applied, in the order of the equations.
+pub fn Solver.waiting(self) -> List<Waiting<C>> fails OutOfSteps | TooDeep {
+  var waiting = List<Waiting<C>>()
+  for _, entry in @agenda.entries {
+    equation = entry.goal.in_original_scope()
+    waiting.push(Waiting {
+      origin: entry.goal.origin,
+      left: @apply(equation.left),
+      right: @apply(equation.right),
+      blockers: entry.blockers.keys(),
+    })
+  }
+
+  waiting.sort_by_int(part => part.origin)
+  waiting
+}

@@ -1,0 +1,113 @@
+// Examples, written as a user of the package would write them.
+
+import unify { OutOfSteps, Reason, Solver, Term, Unknown, parse }
+
+// Adds an equation that's written as "left = right".
+fn add(edit solver: Solver<Text>, equation: Str) {
+  (left, right) = equation.cut('=')
+  _ = solver.unify(parse(left), parse(right else panic("an equation has two sides")))
+}
+
+fn describe(solver: Solver<Text>) -> Text {
+  solutions = solver.solutions().map((unknown, term) => "{unknown} := {term}")
+  waiting = solver.waiting().map(part => "{part.origin} waits as {part.left} = {part.right}")
+  (solutions + waiting).join("; ")
+}
+
+// The equations are separated by semicolons.
+fn solved(equations: Str) -> Text {
+  var solver = Solver<Text>.new()
+  for equation in equations.split(';') { add(edit solver, equation) }
+  describe(solver)
+}
+
+// Returns the number of the equation that can't hold, and why.
+fn refusal(equations: Str) -> (Int, Reason) {
+  answer = solved(equations) catch :no_solution(conflict) {
+    return (conflict.origin, conflict.reason)
+  }
+
+  panic("expected no solution, but got {answer}")
+}
+
+test "patterns get their most general solution" {
+  expect solved(`pair ?A b = pair a ?B`) == "?A := a; ?B := b"
+  expect solved(`\p q. ?F q p = \a b. f a (g b)`) == `?F := \x y. f y (g x)`
+  expect solved(`?A = f ?B; ?B = g ?C`) == "?A := f (g ?C); ?B := g ?C"
+  expect solved(`\x. f x = f`) == ""
+}
+
+test "arguments that can't be used are removed" {
+  expect solved(`\x y z. ?F x y z = \x y z. ?F y x z`) == `?F := \x y. ?#0`
+  expect solved(`\x y. ?F x = \x y. f (?G y x)`) == `?G := \x. ?#0; ?F := \x. f (?#0 x)`
+  expect solved(`\x y z. ?F x y = \x y z. ?G y z`) == `?F := \x. ?#0; ?G := \x y. ?#0 x`
+  expect solved(`?F = f (?G #0 #1) (?G #1 #2)`) == `?G := \x y. ?#0; ?F := f ?#0 ?#0`
+}
+
+test "an equation with no solution is refused, with the reason" {
+  expect refusal(`f a = f b`) == (0, :mismatch)
+  expect refusal(`\x. ?F = \x. x`) == (0, :out_of_scope)
+  expect refusal(`?A = f ?B; ?B = g ?A`) == (1, :contains_itself)
+  expect refusal(`?F = \x. ?F`) == (0, :contains_itself)
+
+  message = solved(`\x. f (?F x) ?G = \y. f y y`) catch e { "{e}" }
+  expect message
+    == `equation 0 has no solution, since a variable would leave its scope in \x. ?G = \x. x`
+}
+
+test "an equation outside the pattern waits" {
+  equation = each("?F a = a", "?F #0 #0 = #0", "?F a = ?F b", "?F ?X = ?G ?Y", "?F = f (?G ?F)")
+  expect solved(equation) == "0 waits as {equation}"
+}
+
+test "only the part that's outside the pattern waits, in the scope of its equation" {
+  expect solved(`\x. f (?F x a) ?G = \x. f (g #0 x x) b`)
+    == `?G := b; 0 waits as \x. ?F x a = \x. g #0 x x`
+}
+
+test "an equation is retried when an unknown is filled" {
+  expect solved(`?F a = f ?X a; ?F = \x. f x x`) == `?F := \x. f x x; ?X := a`
+  expect solved(`?F (?G #0) = f #0 #0; ?G = \x. x`) == `?G := \x. x; ?F := \x. f x x`
+  expect solved(`?F ?X = ?F a; ?X = a`) == "?X := a"
+  expect solved(`?F = f (?G (f #0)); ?G = \x. a`) == `?G := \x. a; ?F := f a`
+  expect solved(`f (?F a) ?F = f (g ?X) g`) == "?F := g; ?X := a"
+}
+
+test "pruning wakes an equation too" {
+  expect solved(`?F (?G #0) = ?F (?G #1); ?X = f (?G #0)`) == `?G := \x. ?#0; ?X := f ?#0`
+}
+
+test "a retried equation may wait again, or fail" {
+  expect solved(`?F a = b; ?F = \x. ?G x x`) == `?F := \x. ?G x x; 0 waits as ?G a a = b`
+  expect refusal(`?F a = b; ?F = \x. x`) == (0, :mismatch)
+}
+
+test "a solver says which equations are solved, and what the others wait for" {
+  var solver = Solver<Text>.new()
+  (f, x) = (Unknown.named("F"), Unknown.named("X"))
+  expect solver.unify(parse("?F ?X"), parse("g ?Y")) == 0
+  expect solver.unify(parse("?Y"), parse("a")) == 1
+  expect not solver.is_solved(0) and solver.is_solved(1) and not solver.is_solved(2)
+  expect solver.waiting().map(part => part.blockers) == [[f, x]]
+  expect solver.solution(x) is none
+
+  add(edit solver, "?F = g")
+  expect solver.is_solved(0) and solver.solution(x) == parse("a")
+  expect solver.apply(parse("?F (?F ?Z)")) == parse("g (g ?Z)")
+}
+
+test "a term that reduces forever is given up on" {
+  var solver = Solver<Text>.new(max_steps: 1_000)
+  add(edit solver, "?F ?F = a")
+  expect add(edit solver, `?F = \x. x x`) fails OutOfSteps { max_steps: 1_000 }
+}
+
+type Type = number | list | arrow
+
+test "constants can be of the caller's own type" {
+  var solver = Solver<Type>.new()
+  element = Term<Type>.unknown(solver.fresh())
+  (list, number) = (Term<Type>.constant(:list), Term<Type>.constant(:number))
+  _ = solver.unify(list.applied_to([element]), list.applied_to([number]))
+  expect solver.apply(element).shape is :constant(:number)
+}

@@ -70,35 +70,66 @@ pub fn Solver.new(max_steps: Size = default_max_steps) -> Solver<C> {
 pub fn Solver.fresh(edit self) -> Unknown { @substitution.fresh() }
 
 // Adds an equation, solves what it can, and retries whatever that unblocks. Returns the equation's
-// number, counting from 0.
+// number, counting from 0. If it fails, the solver is left as it was.
 pub fn Solver.unify<C: Equal + Owned>(edit self, left: Term<C>, right: Term<C>) -> Size
     fails NoSolution<C> | OutOfSteps | TooDeep {
-  var budget = Budget.new(@max_steps), announced = @substitution.solved.size
-  var goals: List<Goal<C>> = [
-    Goal { origin: @equation_count, depth: 0, equation: Equation { left, right } },
-  ]
+  goal = Goal { origin: @equation_count, depth: 0, equation: Equation { left, right } }
+  checkpoint = @substitution.checkpoint()
+  changes = settle(goal, @agenda, edit @substitution, @max_steps) catch problem {
+    @substitution.roll_back(checkpoint)
+    fail problem
+  }
+
+  for id in changes.woken { _ = @agenda.remove(id) }
+  for _, entry in changes.postponed.entries { @agenda.add(entry) }
+  @equation_count += 1
+  goal.origin
+}
+
+// What a call will do to the agenda. It's kept apart until the call is known to succeed.
+data Changes<C: Owned> { woken: Set<Int>, postponed: Agenda<C> }
+
+// Works on a goal, and on all that it wakes, until everything is either solved or stuck.
+fn settle<C: Equal + Owned>(
+  first: Goal<C>,
+  agenda: Agenda<C>,
+  edit substitution: Substitution<C>,
+  max_steps: Size,
+) -> Changes<C> {
+  var changes = Changes { woken: Set(), postponed: Agenda<C>.new() }
+  var goals: List<Goal<C>> = [first], budget = Budget.new(max_steps)
+
+  // The unknowns from this position on haven't yet woken the goals that wait for them.
+  var announced = substitution.solved.size
   loop {
     if goals.pop() is some(goal) {
-      match simplify(goal.equation, edit @substitution, edit budget) {
+      match simplify(goal.equation, edit substitution, edit budget) {
         :parts(parts) => for equation in parts { goals.push(Goal { ..goal, equation }) }
         :bodies(equation) => goals.push(Goal { ..goal, depth: goal.depth + 1, equation })
         :stuck(equation, blockers) =>
-          @agenda.add(Postponed { goal: Goal { ..goal, equation }, blockers })
+          changes.postponed.add(Postponed { goal: Goal { ..goal, equation }, blockers })
         :impossible(reason, equation) => fail no_solution(Goal { ..goal, equation }, reason)
       }
-    } else if @substitution.solved.get(announced) is some(unknown) {
-      for id in @agenda.waiting_for(unknown) {
-        if @agenda.remove(id) is some(woken) { goals.push(woken) }
-      }
-
-      announced += 1
     } else {
-      break
+      unknown = substitution.solved.get(announced) else return changes
+      changes.wake(unknown, agenda, edit goals)
+      announced += 1
     }
   }
+}
 
-  @equation_count += 1
-  @equation_count - 1
+// Moves what waits for an unknown to `goals`, whether this call postponed it or an earlier one did.
+fn Changes.wake(edit self, unknown: Unknown, agenda: Agenda<C>, edit goals: List<Goal<C>>) {
+  for id in @postponed.waiting_for(unknown) {
+    if @postponed.remove(id) is some(goal) { goals.push(goal) }
+  }
+
+  for id in agenda.waiting_for(unknown) {
+    if @woken.has(id) { continue }
+    entry = agenda.entries.get(id) else panic("an agenda only lists its own entries")
+    goals.push(entry.goal)
+    @woken.add(id)
+  }
 }
 
 fn no_solution<C: Owned>(goal: Goal<C>, reason: Reason) -> NoSolution<C> {

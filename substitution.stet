@@ -23,3 +23,18 @@ pub fn Substitution.assign(edit self, unknown: Unknown, take solution: Term<C>) 
   @solutions[unknown] = solution
   @solved.push(unknown)
 }
+
+pub type Checkpoint { solved_count: Size, next_number: Int }
+
+pub fn Substitution.checkpoint(self) -> Checkpoint {
+  Checkpoint { solved_count: @solved.size, next_number: @next_number }
+}
+
+// Forgets everything since the checkpoint.
+pub fn Substitution.roll_back(edit self, checkpoint: Checkpoint) {
+  while @solved.size > checkpoint.solved_count and @solved.pop() is some(unknown) {
+    _ = @solutions.swap_remove(unknown)
+  }
+
+  @next_number = checkpoint.next_number
+}

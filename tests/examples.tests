@@ -111,3 +111,21 @@ test "constants can be of the caller's own type" {
   _ = solver.unify(list.applied_to([element]), list.applied_to([number]))
   expect solver.apply(element).shape is :constant(:number)
 }
+
+test "an equation that fails leaves the solver as it was" {
+  var solver = Solver<Text>.new(max_steps: 100_000)
+  add(edit solver, "?F a = g a")
+  add(edit solver, "?G a = a")
+  var untouched = copy solver
+
+  // This solves, prunes, postpones and wakes before it gets to the part that fails.
+  last = each(`\x. b`, `\x. (\y. y y) (\y. y y)`, `\x. (\f. f f) (\f. s (f f))`)
+  _ = add(edit solver, "f ?G ?X (?H a) ?Y ?F = f (\\x. x) (?P #0) b ?F ({last})") catch _ {}
+  expect describe(solver) == describe(untouched) and solver.equation_count == 2
+
+  for equation in ["?F = g", "?H = ?P #0", "?G = ?Z"] {
+    add(edit solver, equation)
+    add(edit untouched, equation)
+    expect describe(solver) == describe(untouched)
+  }
+}

@@ -1,9 +1,10 @@
 // One step of unification, on one equation.
 
 import ./patterns { Pattern }
+import ./pruning { only_candidate, prune, prune_rigid_parts }
 import ./reduce { Budget, Spine, normalize, reduce_head, shift, unknowns_in }
 import ./substitution { Substitution }
-import ./terms { Index, Term, Unknown, depth_limit }
+import ./terms { Term, Unknown, depth_limit }
 
 pub data Equation<C: Owned> { left: Term<C>, right: Term<C> }
 
@@ -108,17 +109,6 @@ fn solve_same_unknown<C: Owned>(
   :parts([equation])
 }
 
-// Solves an unknown with a function that passes some of its arguments on to a fresh unknown.
-// `is_kept` starts with the last argument.
-fn prune<C: Owned>(unknown: Unknown, is_kept: [Bool], edit substitution: Substitution<C>) {
-  var body = Term<C>.unknown(substitution.fresh())
-  for index in reverse 0..is_kept.size {
-    if is_kept[index] { body = Term.application(body, Term.variable(index)) }
-  }
-
-  substitution.assign(unknown, Term.functions(is_kept.size, body))
-}
-
 // This is `==`, except that it can't overflow the stack.
 fn is_same<C: Equal + Owned>(left: Term<C>, right: Term<C>) -> Bool {
   max_depth depth_limit
@@ -146,51 +136,16 @@ fn solve_pattern<C: Owned>(
   }
 
   solved_before = substitution.solved.size
-  if prune_rigid_parts(pattern, term, 0, edit substitution, edit budget) is some(reason) {
-    return :impossible(reason, equation)
+  match prune_rigid_parts(pattern, term, 0, 0, edit substitution, edit budget) {
+    some(:out_of_scope) => return :impossible(:out_of_scope, equation)
+    some(:recurrence(recurrence)) => {
+      candidate = only_candidate(pattern, Spine.of(term), recurrence, edit budget)
+        else return :impossible(:contains_itself, equation)
+      substitution.assign(pattern.unknown, candidate)
+    }
+    none => {}
   }
 
   if substitution.solved.size > solved_before { return :parts([equation]) }
   :stuck(equation, unknowns_in([equation.left, equation.right], edit budget))
-}
-
-// Removes the variables that `pattern` doesn't allow from the patterns in `term`, and returns any
-// obstacle that can't be removed. It never looks in the arguments of an unknown that isn't a
-// pattern, since that unknown's solution may drop them or keep them.
-fn prune_rigid_parts<C: Owned>(
-  pattern: Pattern,
-  term: Term<C>,
-  depth: Index,
-  edit substitution: Substitution<C>,
-  edit budget: Budget,
-) -> Reason? {
-  max_depth depth_limit
-
-  budget.spend()
-  spine = Spine.of(term)
-  match spine.head.shape {
-    :function(body) =>
-      return prune_rigid_parts(pattern, body, depth + 1, edit substitution, edit budget)
-    :unknown(_) => {
-      inner = try Pattern.of(spine)
-      if inner.unknown == pattern.unknown { return :contains_itself }
-      is_kept = inner.variables.map(index => pattern.allows(index, depth))
-
-      // If this walk has pruned the unknown already, it's left for the next attempt.
-      if is_kept.has(false) and not substitution.solutions.has(inner.unknown) {
-        prune(inner.unknown, is_kept, edit substitution)
-      }
-
-      return none
-    }
-    :variable(index) if not pattern.allows(index, depth) => return :out_of_scope
-    :constant(_) | :variable(_) | :application(_, _) => {}
-  }
-
-  for argument in reverse spine.arguments {
-    obstacle = prune_rigid_parts(pattern, argument, depth, edit substitution, edit budget)
-    if obstacle is not none { return obstacle }
-  }
-
-  none
 }

@@ -1,0 +1,100 @@
+// What follows when a pattern is equated with a term that its solution can't contain as it stands.
+
+import ./patterns { Pattern }
+import ./reduce { Budget, Spine }
+import ./substitution { Substitution }
+import ./terms { Index, Term, Unknown, depth_limit }
+
+// What pruning can't remove.
+pub type Obstacle = out_of_scope | recurrence(Recurrence)
+
+// The unknown that's being solved was found again, as `pattern`, under `depth` functions. The
+// nearest `wrappers` of those are directly around it.
+pub data Recurrence { pattern: Pattern, depth: Index, wrappers: Index }
+
+// Solves an unknown with a function that passes some of its arguments on to a fresh unknown.
+// `is_kept` starts with the last argument.
+pub fn prune<C: Owned>(unknown: Unknown, is_kept: [Bool], edit substitution: Substitution<C>) {
+  var body = Term<C>.unknown(substitution.fresh())
+  for index in reverse 0..is_kept.size {
+    if is_kept[index] { body = Term.application(body, Term.variable(index)) }
+  }
+
+  substitution.assign(unknown, Term.functions(is_kept.size, body))
+}
+
+// Removes the variables that `pattern` doesn't allow from the patterns in `term`, and returns any
+// obstacle that can't be removed. It never looks in the arguments of an unknown that isn't a
+// pattern, since that unknown's solution may drop them or keep them.
+pub fn prune_rigid_parts<C: Owned>(
+  pattern: Pattern,
+  term: Term<C>,
+  depth: Index,
+  wrappers: Index,
+  edit substitution: Substitution<C>,
+  edit budget: Budget,
+) -> Obstacle? {
+  max_depth depth_limit
+
+  budget.spend()
+  spine = Spine.of(term)
+  match spine.head.shape {
+    :function(body) => return prune_rigid_parts(
+      pattern,
+      body,
+      depth + 1,
+      wrappers + 1,
+      edit substitution,
+      edit budget,
+    )
+    :unknown(_) => {
+      inner = try Pattern.of(spine)
+      if inner.unknown == pattern.unknown {
+        return :recurrence(Recurrence { pattern: inner, depth, wrappers })
+      }
+
+      is_kept = inner.variables.map(index => pattern.allows(index, depth))
+
+      // If this walk has pruned the unknown already, it's left for the next attempt.
+      if is_kept.has(false) and not substitution.solutions.has(inner.unknown) {
+        prune(inner.unknown, is_kept, edit substitution)
+      }
+
+      return none
+    }
+    :variable(index) if not pattern.allows(index, depth) => return :out_of_scope
+    :constant(_) | :variable(_) | :application(_, _) => {}
+  }
+
+  for argument in reverse spine.arguments {
+    obstacle = prune_rigid_parts(pattern, argument, depth, 0, edit substitution, edit budget)
+    if obstacle is not none { return obstacle }
+  }
+
+  none
+}
+
+// An unknown that recurs usually makes the other side deeper than its own, whatever its solution
+// is. But without types, eta can flatten the recurrence to a lone variable. That's how `\x. x`
+// solves `?F x y = x (?F y)`, and `\x y. y x` solves `?F x y = y (\z. ?F z x)`.
+//
+// The other side's head is then one of the pattern's arguments, so the solution puts that argument
+// first. The recurrence `\z1 .. zn. ?F ys` has to equal its own argument y in that position, and
+// `?F ys = y z1 .. zn` has just one solution. This returns it, for the caller to try.
+pub fn only_candidate<C: Owned>(
+  pattern: Pattern,
+  other_side: Spine<C>,
+  recurrence: Recurrence,
+  edit budget: Budget,
+) -> Term<C>? {
+  inner = recurrence.pattern
+  missing = pattern.variables.size - inner.variables.size
+  if other_side.arguments.size != recurrence.wrappers + missing { return none }
+
+  :variable(head) = other_side.head.shape else return none
+  inner_head = try inner.variables.get((try pattern.variables.find(head)) - missing)
+  if inner_head < recurrence.wrappers or inner_head == head + recurrence.depth { return none }
+
+  parameters = List.filled_by(recurrence.wrappers, index => Term<C>.variable(index))
+  inner.solution(Term<C>.variable(inner_head).applied_to(parameters.reversed()), edit budget)
+}

@@ -1,7 +1,7 @@
 // Takes equations one at a time, and retries those that wait as their unknowns get filled.
 
 import ./agenda { Agenda, Goal, Postponed }
-import ./reduce { Budget, OutOfSteps, normalize }
+import ./reduce { Budget, OutOfSteps, normalize, unknowns_in }
 import ./simplify { Equation, Reason, simplify }
 import ./substitution { Substitution }
 import ./terms { Term, Unknown }
@@ -99,6 +99,8 @@ fn settle<C: Equal + Owned>(
   var changes = Changes { woken: Set(), postponed: Agenda<C>.new() }
   var goals: List<Goal<C>> = [first], budget = Budget.new(max_steps)
 
+  reserve_unknowns(first.equation, edit substitution, edit budget)
+
   // The unknowns from this position on haven't yet woken the goals that wait for them.
   var announced = substitution.solved.size
   loop {
@@ -115,6 +117,16 @@ fn settle<C: Equal + Owned>(
       changes.wake(unknown, agenda, edit goals)
       announced += 1
     }
+  }
+}
+
+fn reserve_unknowns<C: Owned>(
+  equation: Equation<C>,
+  edit substitution: Substitution<C>,
+  edit budget: Budget,
+) {
+  for unknown in unknowns_in([equation.left, equation.right], edit budget) {
+    substitution.reserve(unknown)
   }
 }
 
@@ -175,4 +187,18 @@ pub fn Solver.waiting(self) -> List<Waiting<C>> fails OutOfSteps | TooDeep {
 
   waiting.sort_by_int(part => part.origin)
   waiting
+}
+
+// Returns a solver that has been given all of the equations, in order.
+pub fn solver_for<C: Equal + Owned>(equations: [Equation<C>], max_steps: Size) -> Solver<C> {
+  var solver = Solver<C>.new(max_steps)
+
+  // Pruning for an early equation mustn't make up an unknown that a later one already has.
+  for equation in equations {
+    var budget = Budget.new(max_steps)
+    reserve_unknowns(equation, edit solver.substitution, edit budget)
+  }
+
+  for equation in equations { _ = solver.unify(equation.left, equation.right) }
+  solver
 }

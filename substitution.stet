@@ -1,7 +1,7 @@
 // The solutions that have been found so far.
 
 import ./reduce { Solutions }
-import ./terms { Term, Unknown, numbered_unknown }
+import ./terms { Term, Unknown, number_of, numbered_unknown }
 
 pub type Substitution<C: Owned> {
   // A solution may mention unknowns that were solved after it. They're replaced when it's read.
@@ -17,6 +17,11 @@ pub fn Substitution.new() -> Substitution<C> { Substitution { solutions: Map(), 
 pub fn Substitution.fresh(edit self) -> Unknown {
   @next_number += 1
   numbered_unknown(@next_number - 1)
+}
+
+// Keeps `fresh` from returning an unknown, which may have come from another solver.
+pub fn Substitution.reserve(edit self, unknown: Unknown) {
+  if number_of(unknown) is some(number) { @next_number = max(@next_number, number + 1) }
 }
 
 pub fn Substitution.assign(edit self, unknown: Unknown, take solution: Term<C>) {

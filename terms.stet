@@ -32,6 +32,14 @@ pub fn Unknown.named(name: Str) -> Unknown { Unknown { id: :named(name) } }
 // Only a Substitution makes these, so that it can keep them apart.
 pub fn numbered_unknown(number: Int) -> Unknown { Unknown { id: :fresh(number) } }
 
+// Returns none for a named unknown.
+pub fn number_of(unknown: Unknown) -> Int? {
+  match unknown.id {
+    :named(_) => none
+    :fresh(number) => number
+  }
+}
+
 pub type Index = Int where it >= 0
 
 pub type Shape<C: Owned> =

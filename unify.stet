@@ -14,6 +14,7 @@ pub type Shape<C: Owned> = terms.Shape<C>
 pub type Index = terms.Index
 pub type Unknown = terms.Unknown
 
+pub type Equation<C: Owned> = simplify.Equation<C>
 pub type Solver<C: Owned> = solver.Solver<C>
 pub type Waiting<C: Owned> = solver.Waiting<C>
 
@@ -21,6 +22,23 @@ pub type NoSolution<C: Owned> = solver.NoSolution<C>
 pub type Conflict<C: Owned> = solver.Conflict<C>
 pub type Reason = simplify.Reason
 pub type OutOfSteps = reduce.OutOfSteps
+
+pub data Answer<C: Owned> {
+  // Each is closed and in normal form, and mentions no unknown that's solved.
+  solutions: Map<Unknown, Term<C>>,
+  // An equation is solved unless a part of it is here.
+  waiting: List<Waiting<C>>,
+}
+
+// Solves a list of equations, which are numbered from 0. To add them as they come, use a Solver.
+// `max_steps` limits the work for each equation, and for each term of the answer.
+pub fn solve<C: Equal + Owned>(
+  equations: [Equation<C>],
+  max_steps: Size = solver.default_max_steps,
+) -> Answer<C> fails NoSolution<C> | OutOfSteps | TooDeep {
+  finished = solver.solver_for(equations, max_steps)
+  Answer { solutions: finished.solutions(), waiting: finished.waiting() }
+}
 
 // Reads a term such as `\x y. ?F x (succ y)`. README.md has the syntax.
 pub fn parse(text: Str) -> Term<Text> fails scan.ParseError | TooDeep { syntax.parse(text) }

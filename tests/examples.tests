@@ -1,6 +1,6 @@
 // Examples, written as a user of the package would write them.
 
-import unify { OutOfSteps, Reason, Solver, Term, Unknown, parse }
+import unify { Equation, OutOfSteps, Reason, Solver, Term, Unknown, parse, solve }
 
 // Adds an equation that's written as "left = right".
 fn add(edit solver: Solver<Text>, equation: Str) {
@@ -135,4 +135,26 @@ test "an unknown may be on both sides, if eta flattens the inner one to a variab
   expect solved(`\x y. ?F x y = \x y. y (\z. ?F z x)`) == `?F := \x y. y x`
   expect refusal(`\x. ?F x = \x. x (?F x)`) == (0, :contains_itself)
   expect refusal(`\x y. ?F x y = \x y. x (\z. ?F x z)`) == (0, :contains_itself)
+}
+
+fn equation(left: Str, right: Str) -> Equation<Text> {
+  Equation { left: parse(left), right: parse(right) }
+}
+
+test "a list of equations is solved in one call" {
+  answer = solve([equation("?F a", "g ?X"), equation("?G a", "?X"), equation("?F", "g")])
+  expect answer.solutions
+    == Map.of_pairs([(Unknown.named("F"), parse("g")), (Unknown.named("X"), parse("?G a"))])
+  expect answer.waiting.map(part => "{part.origin}: {part.left} = {part.right}") == ["0: a = ?G a"]
+  expect solve(List<Equation<Text>>()).solutions.is_empty()
+}
+
+test "an unknown from an earlier answer isn't confused with a new one" {
+  earlier = solve([equation("?F #0", "?F #1")])
+  (pruned, reused) = (
+    equation("?G #0", "?G #1"),
+    Equation { left: earlier.solutions.values()[0], right: parse(`\x. a`) },
+  )
+  answer = solve(each([pruned, reused], [reused, pruned]))
+  expect answer.solutions.get(Unknown.named("G")) is some(g) and "{g}" == `\x. ?#1`
 }

@@ -1,5 +1,6 @@
 // One step of unification, on one equation.
 
+import ./chains { Chains }
 import ./patterns { Pattern }
 import ./pruning { only_candidate, prune, prune_rigid_parts }
 import ./reduce { Budget, Spine, normalize, reduce_head, shift, unknowns_in }
@@ -79,7 +80,7 @@ fn simplify_flexible<C: Equal + Owned>(
   match (Pattern.of(Spine.of(equation.left)), Pattern.of(Spine.of(equation.right))) {
     (some(left), some(right)) if left.unknown == right.unknown =>
       solve_same_unknown(left, right, equation, edit substitution)
-    (some(left), some(right)) if should_solve_right(left, right) =>
+    (some(left), some(right)) if should_solve_right(left, right, substitution.chains) =>
       solve_pattern(right, equation.left, equation, edit substitution, edit budget)
     (some(left), _) => solve_pattern(left, equation.right, equation, edit substitution, edit budget)
     (none, some(right)) =>
@@ -92,8 +93,12 @@ fn simplify_flexible<C: Equal + Owned>(
   }
 }
 
-// Either pattern can be solved in terms of the other. This picks one that needs no pruning.
-fn should_solve_right(left: Pattern, right: Pattern) -> Bool { not left.has_variables_of(right) }
+// Either pattern can be solved in terms of the other. This picks one that needs no pruning, and if
+// both would do, the one that keeps chains short.
+fn should_solve_right(left: Pattern, right: Pattern, chains: Chains) -> Bool {
+  if not left.has_variables_of(right) { return true }
+  right.has_variables_of(left) and chains.weight(right.unknown) < chains.weight(left.unknown)
+}
 
 // In `?F x y z = ?F y x z`, the solution can only use the arguments that the sides agree on.
 fn solve_same_unknown<C: Owned>(

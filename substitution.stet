@@ -1,5 +1,6 @@
 // The solutions that have been found so far.
 
+import ./chains { Chains }
 import ./reduce { Solutions }
 import ./terms { Term, Unknown, number_of, numbered_unknown }
 
@@ -9,6 +10,7 @@ pub type Substitution<C: Owned> {
   // The solved unknowns, oldest first.
   pub readonly solved: List<Unknown>,
   next_number: Int = 0,
+  pub readonly chains: Chains = Chains.new(),
 }
 
 pub fn Substitution.new() -> Substitution<C> { Substitution { solutions: Map(), solved: [] } }
@@ -25,6 +27,7 @@ pub fn Substitution.reserve(edit self, unknown: Unknown) {
 }
 
 pub fn Substitution.assign(edit self, unknown: Unknown, take solution: Term<C>) {
+  @chains.link(unknown, solution)
   @solutions[unknown] = solution
   @solved.push(unknown)
 }
@@ -38,7 +41,7 @@ pub fn Substitution.checkpoint(self) -> Checkpoint {
 // Forgets everything since the checkpoint.
 pub fn Substitution.roll_back(edit self, checkpoint: Checkpoint) {
   while @solved.size > checkpoint.solved_count and @solved.pop() is some(unknown) {
-    _ = @solutions.swap_remove(unknown)
+    if @solutions.swap_remove(unknown) is some(solution) { @chains.unlink(unknown, solution) }
   }
 
   @next_number = checkpoint.next_number

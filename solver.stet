@@ -10,19 +10,9 @@ import ./terms { Term, Unknown }
 // a second.
 pub const default_max_steps = 10_000_000
 
-// The equations can't all hold. This is a variant so that `catch :no_solution(conflict)` can match
-// it, since a pattern can't name a generic record.
-pub type NoSolution<C: Owned> = no_solution(Conflict<C>)
-
-pub NoSolution<C: Owned + Shown> is Shown {
-  fn text(self) -> Text {
-    match self {
-      :no_solution(conflict) => "{conflict}"
-    }
-  }
-}
-
-pub data Conflict<C: Owned> {
+// The equations can't all hold. A pattern can't name a generic type, so catch it by an alias, such
+// as `type NoSolution = unify.NoSolution<Text>`.
+pub data NoSolution<C: Owned> {
   // The number of the equation that can't hold. It's an earlier one if that was woken and then
   // failed.
   origin: Size,
@@ -32,7 +22,7 @@ pub data Conflict<C: Owned> {
   right: Term<C>,
 }
 
-pub Conflict<C: Owned + Shown> is Shown {
+pub NoSolution<C: Owned + Shown> is Shown {
   fn text(self) -> Text {
     why = match @reason {
       :mismatch => "the sides differ"
@@ -146,7 +136,7 @@ fn Changes.wake(edit self, unknown: Unknown, agenda: Agenda<C>, edit goals: List
 
 fn no_solution<C: Owned>(goal: Goal<C>, reason: Reason) -> NoSolution<C> {
   equation = goal.in_original_scope()
-  :no_solution(Conflict { origin: goal.origin, reason, left: equation.left, right: equation.right })
+  NoSolution { origin: goal.origin, reason, left: equation.left, right: equation.right }
 }
 
 // Says whether the equation with this number has been added, and no part of it waits.

@@ -19,7 +19,6 @@ pub type Solver<C: Owned> = solver.Solver<C>
 pub type Waiting<C: Owned> = solver.Waiting<C>
 
 pub type NoSolution<C: Owned> = solver.NoSolution<C>
-pub type Conflict<C: Owned> = solver.Conflict<C>
 pub type Reason = simplify.Reason
 pub type OutOfSteps = reduce.OutOfSteps
 

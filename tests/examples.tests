@@ -2,6 +2,8 @@
 
 import unify { Equation, OutOfSteps, Reason, Solver, Term, Unknown, parse, solve }
 
+type NoSolution = unify.NoSolution<Text>
+
 // Adds an equation that's written as "left = right".
 fn add(edit solver: Solver<Text>, equation: Str) {
   (left, right) = equation.cut('=')
@@ -23,7 +25,7 @@ fn solved(equations: Str) -> Text {
 
 // Returns the number of the equation that can't hold, and why.
 fn refusal(equations: Str) -> (Int, Reason) {
-  answer = solved(equations) catch :no_solution(conflict) {
+  answer = solved(equations) catch NoSolution(conflict) {
     return (conflict.origin, conflict.reason)
   }
 

@@ -5,6 +5,7 @@ import unify { Solver, Term, Unknown, parse }
 import ../model { normal_form }
 
 type Expression = Term<Text>
+type NoSolution = unify.NoSolution<Text>
 type Values = Map<Unknown, Expression>
 type Equation = (Expression, Expression)
 
@@ -114,7 +115,7 @@ test "every small answer to a small equation is an instance of the solution" {
   lefts = candidates.map(answer => normal_form(left, answer))
   for right in terms_up_to(4, [parse("c"), parse("?F")], 2) {
     var solver = Solver<Text>.new(), is_refused = false
-    _ = solver.unify(left, right) catch :no_solution(_) { is_refused = true }
+    _ = solver.unify(left, right) catch NoSolution(_) { is_refused = true }
     if not is_refused { expect_sound(solver, [(left, right)]) }
     for i, answer in candidates {
       value = normal_form(right, answer) catch _ { continue }

@@ -1,0 +1,38 @@
+// A proof tool applies induction to a goal, and has to work out what the rule's ?P stands for.
+
+import unify { Solver, parse }
+
+type NoSolution = unify.NoSolution<Text>
+
+fn report(solver: Solver<Text>) {
+  for unknown, solution in solver.solutions() { Console.print("  {unknown} := {solution}") }
+  for part in solver.waiting() { Console.print("  waiting: {part.left} = {part.right}") }
+}
+
+fn equate(edit solver: Solver<Text>, left: Str, right: Str) {
+  Console.print("{left} = {right}")
+  _ = solver.unify(parse(left), parse(right)) catch NoSolution(conflict) {
+    Console.print("  {conflict}")
+    return
+  }
+
+  report(solver)
+}
+
+fn main() {
+  var solver = Solver<Text>.new()
+
+  // The base case alone doesn't say which zeros ?P abstracts, so it waits.
+  equate(edit solver, "?P zero", "equal (plus zero zero) ?Sum")
+
+  // The conclusion is a pattern. It fills ?P, which wakes the base case.
+  equate(edit solver, `all \n. ?P n`, `all \m. equal (plus m zero) m`)
+
+  // ?Limit isn't applied to n, so it can't depend on it.
+  equate(edit solver, `all \n. less n ?Limit`, `all \n. less n (succ n)`)
+
+  // Neither can ?Bound, then, so its first argument is removed.
+  equate(edit solver, `\n k. ?Limit k`, `\n k. succ (?Bound n k)`)
+
+  Console.print("The step to prove is {solver.apply(parse(`\n. implies (?P n) (?P (succ n))`))}")
+}

@@ -164,26 +164,26 @@ pub fn normalize<C: Owned>(term: Term<C>, solutions: Solutions<C>, edit budget: 
 
 // Returns the function that has this body. By eta, `\x. f x` is just `f`, unless `f` mentions x.
 fn shortest_function<C: Owned>(body: Term<C>, edit budget: Budget) -> Term<C> {
-  if body.shape is :application(function, argument)
-      and argument.shape is :variable(0)
-      and not mentions(function, 0, edit budget) {
-    // Nothing gets replaced, so this only lowers the other variables.
-    return substitute(function, [argument], 0, edit budget)
+  if body.shape is :application(function, argument) and argument.shape is :variable(0) {
+    if unshift(function, 0, edit budget) is some(shorter) { return shorter }
   }
 
   Term.function(body)
 }
 
-fn mentions<C: Owned>(term: Term<C>, variable: Index, edit budget: Budget) -> Bool {
+// Takes a variable out of scope, by lowering those above it. Returns none if the term mentions it.
+fn unshift<C: Owned>(term: Term<C>, variable: Index, edit budget: Budget) -> Term<C>? {
   max_depth depth_limit
 
-  if term.scope <= variable { return false }
+  if term.scope <= variable { return term }
   budget.spend()
   match term.shape {
-    :constant(_) | :unknown(_) => false
-    :variable(index) => index == variable
-    :function(body) => mentions(body, variable + 1, edit budget)
-    :application(function, argument) =>
-      mentions(argument, variable, edit budget) or mentions(function, variable, edit budget)
+    :constant(_) | :unknown(_) => term
+    :variable(index) => if index == variable { none } else { Term.variable(index - 1) }
+    :function(body) => Term.function(try unshift(body, variable + 1, edit budget))
+    :application(function, argument) => Term.application(
+      try unshift(function, variable, edit budget),
+      try unshift(argument, variable, edit budget),
+    )
   }
 }

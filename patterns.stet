@@ -10,6 +10,9 @@ pub type Pattern {
   pub readonly variables: List<Index>,
   positions: Map<Index, Index>,
 }
+  claim every index, position in @positions {
+    position < @variables.size and @variables[position] == index
+  }
 
 // The spine has to be in normal form, or an argument that reduces to a variable is missed.
 pub fn Pattern.of<C: Owned>(spine: Spine<C>) -> Pattern? {
@@ -38,11 +41,14 @@ pub fn Pattern.has_variables_of(self, other: Pattern) -> Bool {
 // Returns the one solution that makes the pattern equal to `term`. Returns none if the term
 // mentions the pattern's own unknown, or a variable that the pattern doesn't have.
 pub fn Pattern.solution<C: Owned>(self, term: Term<C>, edit budget: Budget) -> Term<C>? {
+  claim if succeeds and result is some(solution) { solution.scope == 0 }
+
   Term.functions(@variables.size, try @rename(term, 0, edit budget))
 }
 
 fn Pattern.rename<C: Owned>(self, term: Term<C>, depth: Index, edit budget: Budget) -> Term<C>? {
   max_depth depth_limit
+  claim if succeeds and result is some(body) { body.scope <= depth + @variables.size }
 
   budget.spend()
   match term.shape {

@@ -5,6 +5,14 @@ import ./terms { Index, Term, Unknown, depth_limit }
 // Every solution is a closed term, so it can be put under a function without being shifted.
 pub type Solutions<C: Owned> = Map<Unknown, Term<C>>
 
+pub spec fn are_closed<C: Owned>(solutions: Solutions<C>) -> Bool {
+  every _, solution in solutions { solution.scope == 0 }
+}
+
+spec fn are_within<C: Owned>(terms: [Term<C>], scope: Int) -> Bool {
+  every term in terms { term.scope <= scope }
+}
+
 // A call used up its steps. That says nothing about whether there's a solution.
 pub data OutOfSteps { max_steps: Size }
 
@@ -27,6 +35,10 @@ pub fn Budget.spend(edit self) {
 // A head and what it's applied to. The last argument comes first, so when the head is a function of
 // that many parameters, `arguments[i]` is the value of variable i.
 pub data Spine<C: Owned> { head: Term<C>, arguments: List<Term<C>> }
+
+spec fn Spine.is_within(self, scope: Int) -> Bool {
+  @head.scope <= scope and are_within(@arguments, scope)
+}
 
 pub fn Spine.of(term: Term<C>) -> Spine<C> {
   var head = term, arguments = List<Term<C>>()
@@ -71,6 +83,7 @@ pub fn shift<C: Owned>(
   edit budget: Budget,
 ) -> Term<C> {
   max_depth depth_limit
+  claim if succeeds { result.scope <= term.scope + amount }
 
   if amount == 0 or term.scope <= cutoff { return term }
   budget.spend()
@@ -93,6 +106,11 @@ fn substitute<C: Owned>(
   edit budget: Budget,
 ) -> Term<C> {
   max_depth depth_limit
+  claim every scope: Index {
+    if succeeds and are_within(values, scope) and term.scope <= depth + values.size + scope {
+      result.scope <= depth + scope
+    }
+  }
 
   if term.scope <= depth { return term }
   budget.spend()
@@ -111,8 +129,14 @@ fn substitute<C: Owned>(
 
 // Applies a function to as many of the waiting arguments as it has parameters for, in one walk.
 fn Spine.call(edit self, edit budget: Budget) {
+  claim every scope: Index {
+    if succeeds and (old self).is_within(scope) { @is_within(scope) }
+  }
+
   var body = @head, unused = @arguments.size
   while unused > 0 and body.shape is :function(inner) {
+    invariant body.scope <= @head.scope + @arguments.size - unused
+
     budget.spend()
     body = inner
     unused -= 1
@@ -129,8 +153,12 @@ pub fn reduce_head<C: Owned>(
   solutions: Solutions<C>,
   edit budget: Budget,
 ) -> Spine<C> {
+  claim if succeeds and are_closed(solutions) { result.is_within(term.scope) }
+
   var spine = Spine { head: term, arguments: [] }
   loop {
+    invariant if are_closed(solutions) { spine.is_within(term.scope) }
+
     budget.spend()
     match spine.head.shape {
       :constant(_) | :variable(_) => return spine
@@ -148,6 +176,7 @@ pub fn reduce_head<C: Owned>(
 // Returns the term with its solved unknowns replaced, and with nothing left to reduce.
 pub fn normalize<C: Owned>(term: Term<C>, solutions: Solutions<C>, edit budget: Budget) -> Term<C> {
   max_depth depth_limit
+  claim if succeeds and are_closed(solutions) { result.scope <= term.scope }
 
   spine = reduce_head(term, solutions, edit budget)
   if spine.head.shape is :function(body) {
@@ -174,6 +203,7 @@ fn shortest_function<C: Owned>(body: Term<C>, edit budget: Budget) -> Term<C> {
 // Takes a variable out of scope, by lowering those above it. Returns none if the term mentions it.
 fn unshift<C: Owned>(term: Term<C>, variable: Index, edit budget: Budget) -> Term<C>? {
   max_depth depth_limit
+  claim if succeeds and result is some(lower) { lower.scope <= max(term.scope - 1, variable) }
 
   if term.scope <= variable { return term }
   budget.spend()

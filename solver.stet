@@ -1,7 +1,7 @@
 // Takes equations one at a time, and retries those that wait as their unknowns get filled.
 
 import ./agenda { Agenda, Goal, Postponed }
-import ./reduce { Budget, OutOfSteps, normalize, unknowns_in }
+import ./reduce { Budget, OutOfSteps, are_closed, normalize, unknowns_in }
 import ./simplify { Equation, Reason, simplify }
 import ./substitution { Substitution }
 import ./terms { Term, Unknown }
@@ -146,17 +146,23 @@ pub fn Solver.is_solved(self, number: Size) -> Bool {
 
 // Replaces the solved unknowns in a term, and reduces it as far as it goes.
 pub fn Solver.apply(self, term: Term<C>) -> Term<C> fails OutOfSteps | TooDeep {
+  claim if succeeds { result.scope <= term.scope }
+
   var budget = Budget.new(@max_steps)
   normalize(term, @substitution.solutions, edit budget)
 }
 
 // Returns an unknown's solution, in normal form, or none if it has none yet.
 pub fn Solver.solution(self, unknown: Unknown) -> Term<C>? fails OutOfSteps | TooDeep {
+  claim if succeeds and result is some(solution) { solution.scope == 0 }
+
   @apply(try @substitution.solutions.get(unknown))
 }
 
 // Returns every solution, in the order that they were found. None mentions a solved unknown.
 pub fn Solver.solutions(self) -> Map<Unknown, Term<C>> fails OutOfSteps | TooDeep {
+  claim if succeeds { are_closed(result) }
+
   var solutions = Map<Unknown, Term<C>>()
   for unknown in @substitution.solved { solutions[unknown] = @apply(Term.unknown(unknown)) }
   solutions

@@ -1,7 +1,7 @@
 // The solutions that have been found so far.
 
 import ./chains { Chains }
-import ./reduce { Solutions }
+import ./reduce { Solutions, are_closed }
 import ./terms { Term, Unknown, number_of, numbered_unknown }
 
 pub type Substitution<C: Owned> {
@@ -12,6 +12,7 @@ pub type Substitution<C: Owned> {
   next_number: Int = 0,
   pub readonly chains: Chains = Chains.new(),
 }
+  claim are_closed(@solutions)
 
 pub fn Substitution.new() -> Substitution<C> { Substitution { solutions: Map(), solved: [] } }
 
@@ -27,6 +28,8 @@ pub fn Substitution.reserve(edit self, unknown: Unknown) {
 }
 
 pub fn Substitution.assign(edit self, unknown: Unknown, take solution: Term<C>) {
+  proved require solution.scope == 0
+
   @chains.link(unknown, solution)
   @solutions[unknown] = solution
   @solved.push(unknown)

@@ -55,6 +55,12 @@ pub type Term<C: Owned> {
   // How many variables have to be in scope around the term. It's 0 for a closed term.
   pub readonly scope: Index,
 }
+  claim @scope == match @shape {
+    :constant(_) | :unknown(_) => 0
+    :variable(index) => index + 1
+    :function(body) => max(body.scope - 1, 0)
+    :application(function, argument) => max(function.scope, argument.scope)
+  }
 
 pub Term is Equal
 
@@ -94,6 +100,8 @@ pub fn Term.applied_to(self, arguments: [Term<C>]) -> Term<C> {
 
 // Returns a function of `count` parameters, the last of which is variable 0 in the body.
 pub fn Term.functions(count: Size, take body: Term<C>) -> Term<C> {
+  claim result.scope == max(body.scope - count, 0)
+
   var term = body
   for _ in 0..count { term = Term.function(term) }
   term

@@ -35,6 +35,8 @@ pub fn solve<C: Equal + Owned>(
   equations: [Equation<C>],
   max_steps: Size = solver.default_max_steps,
 ) -> Answer<C> fails NoSolution<C> | OutOfSteps | TooDeep {
+  claim if succeeds { reduce.are_closed(result.solutions) }
+
   finished = solver.solver_for(equations, max_steps)
   Answer { solutions: finished.solutions(), waiting: finished.waiting() }
 }

@@ -1,0 +1,12 @@
+// A generic function is only proved for the types that something gives it, so this file uses every
+// public call with constants of type Text. The package's users can't import it.
+
+import ./unify { Answer, Equation, Solver, Term, Unknown }
+
+pub fn solve(equations: [Equation<Text>]) -> Answer<Text> { unify.solve(equations) }
+
+pub fn use_solver(edit solver: Solver<Text>, term: Term<Text>) -> Term<Text>? {
+  unknown = solver.fresh()
+  number = solver.unify(Term.unknown(unknown), term)
+  if solver.is_solved(number) { solver.solution(unknown) } else { solver.apply(term) }
+}

@@ -42,6 +42,11 @@ pub fn Pattern.has_variables_of(self, other: Pattern) -> Bool {
 // mentions the pattern's own unknown, or a variable that the pattern doesn't have.
 pub fn Pattern.solution<C: Owned>(self, term: Term<C>, edit budget: Budget) -> Term<C>? {
   claim if succeeds and result is some(solution) { solution.scope == 0 }
+  claim if succeeds and result is some(solution) {
+    every unknown: Unknown {
+      if solution.mentions(unknown) { term.mentions(unknown) and unknown != @unknown }
+    }
+  }
 
   Term.functions(@variables.size, try @rename(term, 0, edit budget))
 }
@@ -49,6 +54,11 @@ pub fn Pattern.solution<C: Owned>(self, term: Term<C>, edit budget: Budget) -> T
 fn Pattern.rename<C: Owned>(self, term: Term<C>, depth: Index, edit budget: Budget) -> Term<C>? {
   max_depth depth_limit
   claim if succeeds and result is some(body) { body.scope <= depth + @variables.size }
+  claim if succeeds and result is some(body) {
+    every unknown: Unknown {
+      if body.mentions(unknown) { term.mentions(unknown) and unknown != @unknown }
+    }
+  }
 
   budget.spend()
   match term.shape {

@@ -15,7 +15,14 @@ pub data Recurrence { pattern: Pattern, depth: Index, wrappers: Index }
 // Solves an unknown with a function that passes some of its arguments on to a fresh unknown.
 // `is_kept` starts with the last argument.
 pub fn prune<C: Owned>(unknown: Unknown, is_kept: [Bool], edit substitution: Substitution<C>) {
-  var body = Term<C>.unknown(substitution.fresh())
+  proved require not substitution.solutions.has(unknown)
+
+  fresh = substitution.fresh()
+  if fresh == unknown or substitution.solutions.has(fresh) {
+    panic("every unknown is reserved before it's solved")
+  }
+
+  var body = Term<C>.unknown(fresh)
   for index in reverse 0..is_kept.size {
     if is_kept[index] { body = Term.application(body, Term.variable(index)) }
   }
@@ -35,6 +42,8 @@ pub fn prune_rigid_parts<C: Owned>(
   edit budget: Budget,
 ) -> Obstacle? {
   max_depth depth_limit
+  claim substitution.solutions.has(pattern.unknown)
+    == (old substitution).solutions.has(pattern.unknown)
 
   budget.spend()
   spine = Spine.of(term)
@@ -87,6 +96,10 @@ pub fn only_candidate<C: Owned>(
   recurrence: Recurrence,
   edit budget: Budget,
 ) -> Term<C>? {
+  claim if succeeds and result is some(candidate) {
+    candidate.scope == 0 and every unknown: Unknown { not candidate.mentions(unknown) }
+  }
+
   inner = recurrence.pattern
   missing = pattern.variables.size - inner.variables.size
   if other_side.arguments.size != recurrence.wrappers + missing { return none }

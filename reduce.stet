@@ -9,6 +9,11 @@ pub spec fn are_closed<C: Owned>(solutions: Solutions<C>) -> Bool {
   every _, solution in solutions { solution.scope == 0 }
 }
 
+// Says that the term mentions no solved unknown.
+pub spec fn is_resolved<C: Owned>(term: Term<C>, solutions: Solutions<C>) -> Bool {
+  every unknown, _ in solutions { not term.mentions(unknown) }
+}
+
 spec fn are_within<C: Owned>(terms: [Term<C>], scope: Int) -> Bool {
   every term in terms { term.scope <= scope }
 }
@@ -41,8 +46,14 @@ spec fn Spine.is_within(self, scope: Int) -> Bool {
 }
 
 pub fn Spine.of(term: Term<C>) -> Spine<C> {
+  claim if result.head.shape is :unknown(unknown) { term.mentions(unknown) }
+
   var head = term, arguments = List<Term<C>>()
   while head.shape is :application(function, argument) {
+    invariant every unknown: Unknown {
+      if head.mentions(unknown) { term.mentions(unknown) }
+    }
+
     arguments.push(argument)
     head = function
   }
@@ -154,6 +165,14 @@ pub fn reduce_head<C: Owned>(
   edit budget: Budget,
 ) -> Spine<C> {
   claim if succeeds and are_closed(solutions) { result.is_within(term.scope) }
+  claim if succeeds {
+    match result.head.shape {
+      :constant(_) | :variable(_) => true
+      :unknown(unknown) => not solutions.has(unknown)
+      :function(_) => result.arguments.is_empty()
+      :application(_, _) => false
+    }
+  }
 
   var spine = Spine { head: term, arguments: [] }
   loop {
@@ -177,6 +196,7 @@ pub fn reduce_head<C: Owned>(
 pub fn normalize<C: Owned>(term: Term<C>, solutions: Solutions<C>, edit budget: Budget) -> Term<C> {
   max_depth depth_limit
   claim if succeeds and are_closed(solutions) { result.scope <= term.scope }
+  claim if succeeds { is_resolved(result, solutions) }
 
   spine = reduce_head(term, solutions, edit budget)
   if spine.head.shape is :function(body) {
@@ -204,6 +224,9 @@ fn shortest_function<C: Owned>(body: Term<C>, edit budget: Budget) -> Term<C> {
 fn unshift<C: Owned>(term: Term<C>, variable: Index, edit budget: Budget) -> Term<C>? {
   max_depth depth_limit
   claim if succeeds and result is some(lower) { lower.scope <= max(term.scope - 1, variable) }
+  claim if succeeds and result is some(lower) {
+    every unknown: Unknown { lower.mentions(unknown) == term.mentions(unknown) }
+  }
 
   if term.scope <= variable { return term }
   budget.spend()

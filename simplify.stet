@@ -3,7 +3,7 @@
 import ./chains { Chains }
 import ./patterns { Pattern }
 import ./pruning { only_candidate, prune, prune_rigid_parts }
-import ./reduce { Budget, Spine, normalize, reduce_head, shift, unknowns_in }
+import ./reduce { Budget, Spine, is_resolved, normalize, reduce_head, shift, unknowns_in }
 import ./substitution { Substitution }
 import ./terms { Term, Unknown, depth_limit }
 
@@ -76,6 +76,9 @@ fn simplify_flexible<C: Equal + Owned>(
   edit substitution: Substitution<C>,
   edit budget: Budget,
 ) -> Outcome<C> {
+  proved require is_resolved(equation.left, substitution.solutions)
+  proved require is_resolved(equation.right, substitution.solutions)
+
   if is_same(equation.left, equation.right) { return :parts([]) }
   match (Pattern.of(Spine.of(equation.left)), Pattern.of(Spine.of(equation.right))) {
     (some(left), some(right)) if left.unknown == right.unknown =>
@@ -107,6 +110,8 @@ fn solve_same_unknown<C: Owned>(
   equation: Equation<C>,
   edit substitution: Substitution<C>,
 ) -> Outcome<C> {
+  proved require not substitution.solutions.has(left.unknown)
+
   // Only a function that takes arguments forever could make up for an extra one.
   if left.variables.size != right.variables.size { return :impossible(:contains_itself, equation) }
   is_kept = List.filled_by(left.variables.size, i => left.variables[i] == right.variables[i])
@@ -135,6 +140,9 @@ fn solve_pattern<C: Owned>(
   edit substitution: Substitution<C>,
   edit budget: Budget,
 ) -> Outcome<C> {
+  proved require not substitution.solutions.has(pattern.unknown)
+  proved require is_resolved(term, substitution.solutions)
+
   if pattern.solution(term, edit budget) is some(solution) {
     substitution.assign(pattern.unknown, solution)
     return :parts([])

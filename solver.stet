@@ -1,7 +1,7 @@
 // Takes equations one at a time, and retries those that wait as their unknowns get filled.
 
 import ./agenda { Agenda, Goal, Postponed }
-import ./reduce { Budget, OutOfSteps, are_closed, normalize, unknowns_in }
+import ./reduce { Budget, OutOfSteps, are_closed, is_resolved, normalize, unknowns_in }
 import ./simplify { Equation, Reason, simplify }
 import ./substitution { Substitution }
 import ./terms { Term, Unknown }
@@ -147,6 +147,7 @@ pub fn Solver.is_solved(self, number: Size) -> Bool {
 // Replaces the solved unknowns in a term, and reduces it as far as it goes.
 pub fn Solver.apply(self, term: Term<C>) -> Term<C> fails OutOfSteps | TooDeep {
   claim if succeeds { result.scope <= term.scope }
+  claim if succeeds { is_resolved(result, @substitution.solutions) }
 
   var budget = Budget.new(@max_steps)
   normalize(term, @substitution.solutions, edit budget)
@@ -155,6 +156,8 @@ pub fn Solver.apply(self, term: Term<C>) -> Term<C> fails OutOfSteps | TooDeep {
 // Returns an unknown's solution, in normal form, or none if it has none yet.
 pub fn Solver.solution(self, unknown: Unknown) -> Term<C>? fails OutOfSteps | TooDeep {
   claim if succeeds and result is some(solution) { solution.scope == 0 }
+  claim if succeeds { (result is not none) == @substitution.solutions.has(unknown) }
+  claim if succeeds and result is some(solution) { not solution.mentions(unknown) }
 
   @apply(try @substitution.solutions.get(unknown))
 }
@@ -162,9 +165,19 @@ pub fn Solver.solution(self, unknown: Unknown) -> Term<C>? fails OutOfSteps | To
 // Returns every solution, in the order that they were found. None mentions a solved unknown.
 pub fn Solver.solutions(self) -> Map<Unknown, Term<C>> fails OutOfSteps | TooDeep {
   claim if succeeds { are_closed(result) }
+  claim if succeeds {
+    every _, solution in result { is_resolved(solution, result) }
+  }
 
   var solutions = Map<Unknown, Term<C>>()
-  for unknown in @substitution.solved { solutions[unknown] = @apply(Term.unknown(unknown)) }
+  for unknown in @substitution.solved {
+    invariant every solved, solution in solutions {
+      @substitution.solutions.has(solved) and is_resolved(solution, @substitution.solutions)
+    }
+
+    solutions[unknown] = @apply(Term.unknown(unknown))
+  }
+
   solutions
 }
 

@@ -1,7 +1,7 @@
 // The solutions that have been found so far.
 
 import ./chains { Chains }
-import ./reduce { Solutions, are_closed }
+import ./reduce { Solutions, are_closed, is_resolved }
 import ./terms { Term, Unknown, number_of, numbered_unknown }
 
 pub type Substitution<C: Owned> {
@@ -13,6 +13,18 @@ pub type Substitution<C: Owned> {
   pub readonly chains: Chains = Chains.new(),
 }
   claim are_closed(@solutions)
+  claim every unknown in @solved { @solutions.has(unknown) }
+  claim every unknown, _ in @solutions { @solved.has(unknown) }
+  claim every i in 0..@solved.size {
+    every j in 0..i { @solved[j] != @solved[i] }
+  }
+
+  // A solution mentions neither its own unknown nor an earlier one, so none leads back to itself.
+  claim every i, unknown in @solved {
+    every j in 0..=i {
+      @solutions.get(unknown) is some(solution) and not solution.mentions(@solved[j])
+    }
+  }
 
 pub fn Substitution.new() -> Substitution<C> { Substitution { solutions: Map(), solved: [] } }
 
@@ -29,6 +41,8 @@ pub fn Substitution.reserve(edit self, unknown: Unknown) {
 
 pub fn Substitution.assign(edit self, unknown: Unknown, take solution: Term<C>) {
   proved require solution.scope == 0
+  proved require not @solutions.has(unknown)
+  proved require is_resolved(solution, @solutions) and not solution.mentions(unknown)
 
   @chains.link(unknown, solution)
   @solutions[unknown] = solution

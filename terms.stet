@@ -68,6 +68,15 @@ pub Term<C: Owned + Shown> is Shown {
   fn text(self) -> Text { syntax.show(self) }
 }
 
+pub spec fn Term.mentions(self, unknown: Unknown) -> Bool {
+  match @shape {
+    :constant(_) | :variable(_) => false
+    :unknown(other) => other == unknown
+    :function(body) => body.mentions(unknown)
+    :application(function, argument) => function.mentions(unknown) or argument.mentions(unknown)
+  }
+}
+
 pub fn Term.constant(take value: C) -> Term<C> {
   Term { shape: Frozen.of(:constant(value)), scope: 0 }
 }
@@ -93,6 +102,12 @@ pub fn Term.application(take function: Term<C>, take argument: Term<C>) -> Term<
 
 // Applies the term to each argument in turn.
 pub fn Term.applied_to(self, arguments: [Term<C>]) -> Term<C> {
+  claim every unknown: Unknown {
+    if result.mentions(unknown) {
+      @mentions(unknown) or any argument in arguments { argument.mentions(unknown) }
+    }
+  }
+
   var term = self
   for argument in arguments { term = Term.application(term, argument) }
   term
@@ -101,6 +116,7 @@ pub fn Term.applied_to(self, arguments: [Term<C>]) -> Term<C> {
 // Returns a function of `count` parameters, the last of which is variable 0 in the body.
 pub fn Term.functions(count: Size, take body: Term<C>) -> Term<C> {
   claim result.scope == max(body.scope - count, 0)
+  claim every unknown: Unknown { result.mentions(unknown) == (old body).mentions(unknown) }
 
   var term = body
   for _ in 0..count { term = Term.function(term) }

@@ -36,6 +36,9 @@ pub fn solve<C: Equal + Owned>(
   max_steps: Size = solver.default_max_steps,
 ) -> Answer<C> fails NoSolution<C> | OutOfSteps | TooDeep {
   claim if succeeds { reduce.are_closed(result.solutions) }
+  claim if succeeds {
+    every _, solution in result.solutions { reduce.is_resolved(solution, result.solutions) }
+  }
 
   finished = solver.solver_for(equations, max_steps)
   Answer { solutions: finished.solutions(), waiting: finished.waiting() }

@@ -16,6 +16,7 @@ pub data Recurrence { pattern: Pattern, depth: Index, wrappers: Index }
 // `is_kept` starts with the last argument.
 pub fn prune<C: Owned>(unknown: Unknown, is_kept: [Bool], edit substitution: Substitution<C>) {
   proved require not substitution.solutions.has(unknown)
+  claim substitution.extends(old substitution)
 
   fresh = substitution.fresh()
   if fresh == unknown or substitution.solutions.has(fresh) {
@@ -44,6 +45,7 @@ pub fn prune_rigid_parts<C: Owned>(
   max_depth depth_limit
   claim substitution.solutions.has(pattern.unknown)
     == (old substitution).solutions.has(pattern.unknown)
+  claim substitution.extends(old substitution)
 
   budget.spend()
   spine = Spine.of(term)

@@ -9,6 +9,13 @@ pub spec fn are_closed<C: Owned>(solutions: Solutions<C>) -> Bool {
   every _, solution in solutions { solution.scope == 0 }
 }
 
+// Says that `later` has every one of the earlier solutions.
+pub spec fn keeps<C: Owned>(later: Solutions<C>, earlier: Solutions<C>) -> Bool {
+  every unknown, solution in earlier {
+    later.get(unknown) is some(kept) and identical(kept, solution)
+  }
+}
+
 // Says that the term mentions no solved unknown.
 pub spec fn is_resolved<C: Owned>(term: Term<C>, solutions: Solutions<C>) -> Bool {
   every unknown, _ in solutions { not term.mentions(unknown) }

@@ -33,6 +33,8 @@ pub fn simplify<C: Equal + Owned>(
   edit substitution: Substitution<C>,
   edit budget: Budget,
 ) -> Outcome<C> {
+  claim substitution.extends(old substitution)
+
   left = reduce_head(equation.left, substitution.solutions, edit budget)
   right = reduce_head(equation.right, substitution.solutions, edit budget)
   if left.head.shape is :function(_) or right.head.shape is :function(_) {
@@ -78,6 +80,7 @@ fn simplify_flexible<C: Equal + Owned>(
 ) -> Outcome<C> {
   proved require is_resolved(equation.left, substitution.solutions)
   proved require is_resolved(equation.right, substitution.solutions)
+  claim substitution.extends(old substitution)
 
   if is_same(equation.left, equation.right) { return :parts([]) }
   match (Pattern.of(Spine.of(equation.left)), Pattern.of(Spine.of(equation.right))) {
@@ -111,6 +114,7 @@ fn solve_same_unknown<C: Owned>(
   edit substitution: Substitution<C>,
 ) -> Outcome<C> {
   proved require not substitution.solutions.has(left.unknown)
+  claim substitution.extends(old substitution)
 
   // Only a function that takes arguments forever could make up for an extra one.
   if left.variables.size != right.variables.size { return :impossible(:contains_itself, equation) }
@@ -142,6 +146,7 @@ fn solve_pattern<C: Owned>(
 ) -> Outcome<C> {
   proved require not substitution.solutions.has(pattern.unknown)
   proved require is_resolved(term, substitution.solutions)
+  claim substitution.extends(old substitution)
 
   if pattern.solution(term, edit budget) is some(solution) {
     substitution.assign(pattern.unknown, solution)

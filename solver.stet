@@ -63,6 +63,12 @@ pub fn Solver.fresh(edit self) -> Unknown { @substitution.fresh() }
 // number, counting from 0. If it fails, the solver is left as it was.
 pub fn Solver.unify<C: Equal + Owned>(edit self, left: Term<C>, right: Term<C>) -> Size
     fails NoSolution<C> | OutOfSteps | TooDeep {
+  claim if succeeds { @substitution.extends(old @substitution) }
+  claim if fails {
+    @substitution.matches(old @substitution)
+      and identical(self, Solver { ..old self, substitution: @substitution })
+  }
+
   goal = Goal { origin: @equation_count, depth: 0, equation: Equation { left, right } }
   checkpoint = @substitution.checkpoint()
   changes = settle(goal, @agenda, edit @substitution, @max_steps) catch problem {
@@ -86,6 +92,8 @@ fn settle<C: Equal + Owned>(
   edit substitution: Substitution<C>,
   max_steps: Size,
 ) -> Changes<C> {
+  claim substitution.extends(old substitution)
+
   var changes = Changes { woken: Set(), postponed: Agenda<C>.new() }
   var goals: List<Goal<C>> = [first], budget = Budget.new(max_steps)
 

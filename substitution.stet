@@ -1,7 +1,7 @@
 // The solutions that have been found so far.
 
 import ./chains { Chains }
-import ./reduce { Solutions, are_closed, is_resolved }
+import ./reduce { Solutions, are_closed, is_resolved, keeps }
 import ./terms { Term, Unknown, number_of, numbered_unknown }
 
 pub type Substitution<C: Owned> {
@@ -28,6 +28,16 @@ pub type Substitution<C: Owned> {
 
 pub fn Substitution.new() -> Substitution<C> { Substitution { solutions: Map(), solved: [] } }
 
+// Says that solutions have only been added since `earlier`.
+pub spec fn Substitution.extends(self, earlier: Substitution<C>) -> Bool {
+  earlier.solved.is_prefix_of(@solved) and keeps(@solutions, earlier.solutions)
+}
+
+// Says that the two have the same solutions, found in the same order, and the same fresh unknowns.
+pub spec fn Substitution.matches(self, other: Substitution<C>) -> Bool {
+  @extends(other) and other.extends(self) and @next_number == other.next_number
+}
+
 // Returns an unknown that hasn't been used yet.
 pub fn Substitution.fresh(edit self) -> Unknown {
   @next_number += 1
@@ -43,6 +53,8 @@ pub fn Substitution.assign(edit self, unknown: Unknown, take solution: Term<C>) 
   proved require solution.scope == 0
   proved require not @solutions.has(unknown)
   proved require is_resolved(solution, @solutions) and not solution.mentions(unknown)
+  claim @extends(old self)
+  claim @solutions.get(unknown) is some(stored) and identical(stored, old solution)
 
   @chains.link(unknown, solution)
   @solutions[unknown] = solution
@@ -57,7 +69,15 @@ pub fn Substitution.checkpoint(self) -> Checkpoint {
 
 // Forgets everything since the checkpoint.
 pub fn Substitution.roll_back(edit self, checkpoint: Checkpoint) {
-  while @solved.size > checkpoint.solved_count and @solved.pop() is some(unknown) {
+  claim every earlier: Substitution<C> {
+    if (old self).extends(earlier) and checkpoint == earlier.checkpoint() { @matches(earlier) }
+  }
+
+  while @solved.size > checkpoint.solved_count {
+    invariant (old self).extends(self)
+    invariant @solved.size >= min(checkpoint.solved_count, old @solved.size)
+
+    unknown = @solved.remove(@solved.size - 1)
     if @solutions.swap_remove(unknown) is some(solution) { @chains.unlink(unknown, solution) }
   }
 

@@ -1,5 +1,6 @@
 // Beta and eta reduction, which also replaces each solved unknown by its solution.
 
+import ./equality { Tree, applied, equal, functions, shifted, substituted, tree, trees }
 import ./terms { Index, Term, Unknown, depth_limit }
 
 // Every solution is a closed term, so it can be put under a function without being shifted.
@@ -52,8 +53,11 @@ spec fn Spine.is_within(self, scope: Int) -> Bool {
   @head.scope <= scope and are_within(@arguments, scope)
 }
 
+pub spec fn Spine.tree(self) -> Tree<C> { applied(tree(@head), trees(@arguments)) }
+
 pub fn Spine.of(term: Term<C>) -> Spine<C> {
   claim if result.head.shape is :unknown(unknown) { term.mentions(unknown) }
+  claim identical(result.tree(), tree(term))
 
   var head = term, arguments = List<Term<C>>()
   while head.shape is :application(function, argument) {
@@ -61,6 +65,9 @@ pub fn Spine.of(term: Term<C>) -> Spine<C> {
       if head.mentions(unknown) { term.mentions(unknown) }
     }
 
+    invariant identical(applied(tree(head), trees(arguments)), tree(term))
+
+    proof equality.one_more_argument(tree(function), arguments, argument)
     arguments.push(argument)
     head = function
   }
@@ -69,8 +76,15 @@ pub fn Spine.of(term: Term<C>) -> Spine<C> {
 }
 
 pub fn Spine.term(self) -> Term<C> {
+  claim identical(tree(result), @tree())
+
   var term = @head
-  for argument in reverse @arguments { term = Term.application(term, argument) }
+  for at, argument in reverse @arguments {
+    invariant identical(tree(term), applied(tree(@head), trees(@arguments)[at..]))
+
+    term = Term.application(term, argument)
+  }
+
   term
 }
 
@@ -102,7 +116,9 @@ pub fn shift<C: Owned>(
 ) -> Term<C> {
   max_depth depth_limit
   claim if succeeds { result.scope <= term.scope + amount }
+  claim if succeeds { identical(tree(result), shifted(tree(term), amount, cutoff)) }
 
+  proof equality.shift_leaves_alone(term, amount, cutoff)
   if amount == 0 or term.scope <= cutoff { return term }
   budget.spend()
   match term.shape {
@@ -130,6 +146,11 @@ fn substitute<C: Owned>(
     }
   }
 
+  claim if succeeds {
+    identical(tree(result), substituted(tree(term), trees(values), depth))
+  }
+
+  proof equality.substitution_leaves_alone(term, trees(values), depth)
   if term.scope <= depth { return term }
   budget.spend()
   match term.shape {
@@ -151,13 +172,35 @@ fn Spine.call(edit self, edit budget: Budget) {
     if succeeds and (old self).is_within(scope) { @is_within(scope) }
   }
 
+  claim if succeeds {
+    every solutions: Solutions<C> { equal(solutions, (old self).tree(), @tree()) }
+  }
+
   var body = @head, unused = @arguments.size
   while unused > 0 and body.shape is :function(inner) {
     invariant body.scope <= @head.scope + @arguments.size - unused
+    invariant identical(tree(@head), functions(@arguments.size - unused, tree(body)))
+
+    proof equality.one_more_function(@arguments.size - unused, tree(inner))
 
     budget.spend()
     body = inner
     unused -= 1
+  }
+
+  spec (later, first) = (trees(@arguments[..unused]), trees(@arguments[unused..]))
+  prove identical(trees(@arguments), later + first)
+  prove every solutions: Solutions<C> {
+    equal(solutions, @tree(), applied(substituted(tree(body), first, 0), later))
+  } by {
+    equality.applied_in_turn(tree(@head), later, first)
+    equality.beta(solutions, tree(body), first)
+    equality.equal_heads(
+      solutions,
+      applied(tree(@head), first),
+      substituted(tree(body), first, 0),
+      later,
+    )
   }
 
   @head = substitute(body, @arguments[unused..], 0, edit budget)
@@ -181,21 +224,37 @@ pub fn reduce_head<C: Owned>(
     }
   }
 
+  claim if succeeds { equal(solutions, tree(term), result.tree()) }
+
   var spine = Spine { head: term, arguments: [] }
+  proof equality.reflexivity(solutions, tree(term))
   loop {
     invariant if are_closed(solutions) { spine.is_within(term.scope) }
+    invariant equal(solutions, tree(term), spine.tree())
 
+    spec before = spine
     budget.spend()
     match spine.head.shape {
       :constant(_) | :variable(_) => return spine
-      :unknown(unknown) => spine.head = solutions.get(unknown) else return spine
+      :unknown(unknown) => {
+        solution = solutions.get(unknown) else return spine
+        proof {
+          equality.equals_solution(solutions, unknown)
+          equality.equal_heads(solutions, :unknown(unknown), tree(solution), trees(spine.arguments))
+        }
+
+        spine.head = solution
+      }
       :function(_) if spine.arguments.is_empty() => return spine
       :function(_) => spine.call(edit budget)
       :application(function, argument) => {
+        proof equality.one_more_argument(tree(function), spine.arguments, argument)
         spine.arguments.push(argument)
         spine.head = function
       }
     }
+
+    proof equality.transitivity(solutions, tree(term), before.tree(), spine.tree())
   }
 }
 
@@ -204,22 +263,46 @@ pub fn normalize<C: Owned>(term: Term<C>, solutions: Solutions<C>, edit budget: 
   max_depth depth_limit
   claim if succeeds and are_closed(solutions) { result.scope <= term.scope }
   claim if succeeds { is_resolved(result, solutions) }
+  claim if succeeds { equal(solutions, tree(term), tree(result)) }
 
   spine = reduce_head(term, solutions, edit budget)
   if spine.head.shape is :function(body) {
-    return shortest_function(normalize(body, solutions, edit budget), edit budget)
+    normal_body = normalize(body, solutions, edit budget)
+    shortest = shortest_function(normal_body, edit budget)
+    proof {
+      equality.equal_functions(solutions, tree(body), tree(normal_body))
+      equality.transitivity(solutions, tree(term), spine.tree(), :function(tree(normal_body)))
+      equality.transitivity(solutions, tree(term), :function(tree(normal_body)), tree(shortest))
+    }
+
+    return shortest
   }
 
+  spec (head, arguments) = (tree(spine.head), trees(spine.arguments))
+  proof equality.reflexivity(solutions, head)
   var normal = spine.head
-  for argument in reverse spine.arguments {
-    normal = Term.application(normal, normalize(argument, solutions, edit budget))
+  for at, argument in reverse spine.arguments {
+    invariant equal(solutions, applied(head, arguments[at..]), tree(normal))
+
+    next = normalize(argument, solutions, edit budget)
+    spec done = applied(head, arguments[at + 1..])
+    proof equality.equal_applications(solutions, done, arguments[at], tree(normal), tree(next))
+    normal = Term.application(normal, next)
   }
 
+  proof equality.transitivity(solutions, tree(term), applied(head, arguments), tree(normal))
   normal
 }
 
 // Returns the function that has this body. By eta, `\x. f x` is just `f`, unless `f` mentions x.
 fn shortest_function<C: Owned>(body: Term<C>, edit budget: Budget) -> Term<C> {
+  claim if succeeds {
+    every solutions: Solutions<C> { equal(solutions, :function(tree(body)), tree(result)) }
+  } by {
+    equality.reflexivity(solutions, tree(result))
+    equality.eta(solutions, tree(result))
+  }
+
   if body.shape is :application(function, argument) and argument.shape is :variable(0) {
     if unshift(function, 0, edit budget) is some(shorter) { return shorter }
   }
@@ -235,6 +318,11 @@ fn unshift<C: Owned>(term: Term<C>, variable: Index, edit budget: Budget) -> Ter
     every unknown: Unknown { lower.mentions(unknown) == term.mentions(unknown) }
   }
 
+  claim if succeeds and result is some(lower) {
+    identical(shifted(tree(lower), 1, variable), tree(term))
+  }
+
+  proof equality.shift_leaves_alone(term, 1, variable)
   if term.scope <= variable { return term }
   budget.spend()
   match term.shape {

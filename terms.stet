@@ -3,6 +3,7 @@
 // A variable is a de Bruijn index: 0 is the parameter of the nearest function around it, 1 is that
 // of the next one out, and so on. So terms that differ only in their bound names are `==`.
 
+import ./equality { tree }
 import ./syntax
 
 // How deep a recursion over a term may go before it fails with TooDeep, so that the stack can't
@@ -117,8 +118,14 @@ pub fn Term.applied_to(self, arguments: [Term<C>]) -> Term<C> {
 pub fn Term.functions(count: Size, take body: Term<C>) -> Term<C> {
   claim result.scope == max(body.scope - count, 0)
   claim every unknown: Unknown { result.mentions(unknown) == (old body).mentions(unknown) }
+  claim identical(tree(result), equality.functions(count, tree(old body)))
 
   var term = body
-  for _ in 0..count { term = Term.function(term) }
+  for done in 0..count {
+    invariant identical(tree(term), equality.functions(done, tree(old body)))
+
+    term = Term.function(term)
+  }
+
   term
 }

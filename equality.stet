@@ -1,0 +1,101 @@
+// What it means for two terms to be equal. Only claims use this, and it shares no code with the
+// solver.
+
+part proofs/equality
+
+import ./reduce { Solutions, keeps }
+import ./terms { Term, Unknown }
+
+// A term as a textbook has it, with no sharing and no limit on its numbers.
+pub spec type Tree<C: Owned> =
+  | constant(C)
+  | variable(Int)
+  | unknown(Unknown)
+  | function(Tree<C>)
+  | application(Tree<C>, Tree<C>)
+
+pub spec fn tree<C: Owned>(term: Term<C>) -> Tree<C> {
+  match term.shape {
+    :constant(value) => :constant(value)
+    :variable(index) => :variable(index)
+    :unknown(unknown) => :unknown(unknown)
+    :function(body) => :function(tree(body))
+    :application(function, argument) => :application(tree(function), tree(argument))
+  }
+}
+
+pub spec fn shifted<C: Owned>(term: Tree<C>, amount: Int, cutoff: Int) -> Tree<C> {
+  match term {
+    :constant(_) | :unknown(_) => term
+    :variable(index) => if index < cutoff { term } else { :variable(index + amount) }
+    :function(body) => :function(shifted(body, amount, cutoff + 1))
+    :application(f, a) => :application(shifted(f, amount, cutoff), shifted(a, amount, cutoff))
+  }
+}
+
+pub spec fn substituted<C: Owned>(term: Tree<C>, values: [Tree<C>], depth: Int) -> Tree<C> {
+  match term {
+    :constant(_) | :unknown(_) => term
+    :variable(index) if index < depth => term
+    :variable(index) if index < depth + values.size => shifted(values[index - depth], depth, 0)
+    :variable(index) => :variable(index - values.size)
+    :function(body) => :function(substituted(body, values, depth + 1))
+    :application(f, a) => :application(substituted(f, values, depth), substituted(a, values, depth))
+  }
+}
+
+// A reason for two terms to be equal.
+spec type Derivation<C: Owned> =
+  | same
+  | flipped(Derivation<C>)
+  | through(Tree<C>, Derivation<C>, Derivation<C>)
+  | in_function(Derivation<C>)
+  | in_application(Derivation<C>, Derivation<C>)
+  | beta
+  | eta
+  | solution
+
+spec fn Derivation.size(self) -> Int {
+  claim result > 0
+
+  match self {
+    :same | :beta | :eta | :solution => 1
+    :flipped(inner) | :in_function(inner) => 1 + inner.size()
+    :through(_, first, second) | :in_application(first, second) => 1 + first.size() + second.size()
+  }
+}
+
+spec fn shows<C: Owned>(
+  why: Derivation<C>,
+  solutions: Solutions<C>,
+  left: Tree<C>,
+  right: Tree<C>,
+) -> Bool {
+  decreases why.size()
+
+  match why {
+    :same => identical(left, right)
+    :flipped(inner) => shows(inner, solutions, right, left)
+    :through(middle, first, second) =>
+      shows(first, solutions, left, middle) and shows(second, solutions, middle, right)
+    :in_function(inner) =>
+      left is :function(a) and right is :function(b) and shows(inner, solutions, a, b)
+    :in_application(first, second) => left is :application(f, a)
+      and right is :application(g, b)
+      and shows(first, solutions, f, g)
+      and shows(second, solutions, a, b)
+    :beta => left is :application(:function(body), argument)
+      and identical(right, substituted(body, [argument], 0))
+    :eta => identical(left, :function(:application(shifted(right, 1, 0), :variable(0))))
+    :solution => left is :unknown(unknown)
+      and solutions.get(unknown) is some(value)
+      and identical(right, tree(value))
+  }
+}
+
+// Says that one term can be turned into the other by beta, by eta, and by exchanging unknowns with
+// their solutions.
+pub spec fn equal<C: Owned>(solutions: Solutions<C>, left: Tree<C>, right: Tree<C>) -> Bool {
+  opaque
+  any why: Derivation<C> { shows(why, solutions, left, right) }
+}

@@ -1,6 +1,7 @@
 // Miller's patterns: an unknown applied to distinct variables.
 
-import ./reduce { Budget, Spine }
+import ./equality { Tree, applied, equal, substituted, tree, trees }
+import ./reduce { Budget, Solutions, Spine }
 import ./terms { Index, Term, Unknown, depth_limit }
 
 // As in a Spine, the last argument comes first. So `variables[i]` is what the solution's body calls
@@ -14,8 +15,20 @@ pub type Pattern {
     position < @variables.size and @variables[position] == index
   }
 
+pub spec fn Pattern.arguments<C: Owned>(self) -> [Tree<C>] {
+  @variables.map(index => Tree<C>.variable(index))
+}
+
+pub spec fn Pattern.tree<C: Owned>(self) -> Tree<C> { applied(:unknown(@unknown), @arguments<C>()) }
+
 // The spine has to be in normal form, or an argument that reduces to a variable is missed.
 pub fn Pattern.of<C: Owned>(spine: Spine<C>) -> Pattern? {
+  claim if result is some(pattern) { identical(pattern.tree<C>(), spine.tree()) } by {
+    if result is some(pattern) {
+      prove identical(pattern.arguments<C>(), trees(spine.arguments))
+    }
+  }
+
   :unknown(unknown) = spine.head.shape else return none
   var variables = List<Index>(), positions = Map<Index, Index>()
   for position, argument in spine.arguments {
@@ -48,7 +61,24 @@ pub fn Pattern.solution<C: Owned>(self, term: Term<C>, edit budget: Budget) -> T
     }
   }
 
-  Term.functions(@variables.size, try @rename(term, 0, edit budget))
+  claim if succeeds and result is some(solution) {
+    every solutions: Solutions<C> {
+      equal(solutions, applied(tree(solution), @arguments<C>()), tree(term))
+    }
+  }
+
+  body = try @rename(term, 0, edit budget)
+  prove every solutions: Solutions<C> {
+    equal(
+      solutions,
+      applied(equality.functions(@variables.size, tree(body)), @arguments<C>()),
+      tree(term),
+    )
+  } by {
+    equality.beta(solutions, tree(body), @arguments<C>())
+  }
+
+  Term.functions(@variables.size, body)
 }
 
 fn Pattern.rename<C: Owned>(self, term: Term<C>, depth: Index, edit budget: Budget) -> Term<C>? {
@@ -58,6 +88,10 @@ fn Pattern.rename<C: Owned>(self, term: Term<C>, depth: Index, edit budget: Budg
     every unknown: Unknown {
       if body.mentions(unknown) { term.mentions(unknown) and unknown != @unknown }
     }
+  }
+
+  claim if succeeds and result is some(body) {
+    identical(substituted(tree(body), @arguments<C>(), depth), tree(term))
   }
 
   budget.spend()

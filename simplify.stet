@@ -1,13 +1,27 @@
 // One step of unification, on one equation.
 
+part proofs/simplify
+
 import ./chains { Chains }
+import ./equality { Tree, equal, tree, trees }
 import ./patterns { Pattern }
 import ./pruning { only_candidate, prune, prune_rigid_parts }
-import ./reduce { Budget, Spine, is_resolved, normalize, reduce_head, shift, unknowns_in }
+import ./reduce {
+  Budget, Solutions, Spine, is_resolved, keeps, normalize, reduce_head, shift, unknowns_in,
+}
 import ./substitution { Substitution }
 import ./terms { Term, Unknown, depth_limit }
 
 pub data Equation<C: Owned> { left: Term<C>, right: Term<C> }
+
+pub spec fn Equation.holds(self, solutions: Solutions<C>) -> Bool {
+  equal(solutions, tree(@left), tree(@right))
+}
+
+spec fn Equation.is_between(self, one: Tree<C>, other: Tree<C>) -> Bool {
+  sides = (tree(@left), tree(@right))
+  identical(sides, (one, other)) or identical(sides, (other, one))
+}
 
 // Why an equation has no solution.
 pub type Reason =
@@ -28,20 +42,46 @@ pub type Outcome<C: Owned> =
   | stuck(Equation<C>, Set<Unknown>)
   | impossible(Reason, Equation<C>)
 
+pub spec fn Outcome.holds(self, solutions: Solutions<C>) -> Bool {
+  match self {
+    :parts(parts) => every part in parts { part.holds(solutions) }
+    :bodies(equation) | :stuck(equation, _) => equation.holds(solutions)
+    :impossible(_, _) => false
+  }
+}
+
+// Says that the outcome can stand in for the equation, whatever solutions are added to these.
+pub spec fn Outcome.implies(self, equation: Equation<C>, solutions: Solutions<C>) -> Bool {
+  every later: Solutions<C> {
+    if keeps(later, solutions) and @holds(later) { equation.holds(later) }
+  }
+}
+
 pub fn simplify<C: Equal + Owned>(
   equation: Equation<C>,
   edit substitution: Substitution<C>,
   edit budget: Budget,
 ) -> Outcome<C> {
   claim substitution.extends(old substitution)
+  claim if succeeds { result.implies(equation, substitution.solutions) }
 
   left = reduce_head(equation.left, substitution.solutions, edit budget)
   right = reduce_head(equation.right, substitution.solutions, edit budget)
+  proof equality.both_sides(
+    substitution.solutions,
+    tree(equation.left),
+    left.tree(),
+    tree(equation.right),
+    right.tree(),
+  )
   if left.head.shape is :function(_) or right.head.shape is :function(_) {
-    return :bodies(Equation {
+    bodies = Equation {
       left: body_of(left.term(), edit budget),
       right: body_of(right.term(), edit budget),
-    })
+    }
+
+    proof bodies_suffice(bodies, left.tree(), right.tree())
+    return :bodies(bodies)
   }
 
   if not left.is_flexible() and not right.is_flexible() { return match_arguments(left, right) }
@@ -51,17 +91,44 @@ pub fn simplify<C: Equal + Owned>(
     right: normalize(right.term(), substitution.solutions, edit budget),
   }
 
+  proof equality.both_sides(
+    substitution.solutions,
+    left.tree(),
+    tree(normal.left),
+    right.tree(),
+    tree(normal.right),
+  )
   simplify_flexible(normal, edit substitution, edit budget)
 }
 
 // By eta, a term `f` that isn't written as a function is the same as `\x. f x`.
 fn body_of<C: Owned>(term: Term<C>, edit budget: Budget) -> Term<C> {
+  claim if succeeds {
+    every solutions: Solutions<C> { equal(solutions, :function(tree(result)), tree(term)) }
+  } by {
+    equality.reflexivity(solutions, tree(term))
+    equality.eta(solutions, tree(term))
+  }
+
   if term.shape is :function(body) { return body }
   Term.application(shift(term, 1, 0, edit budget), Term.variable(0))
 }
 
 // Both heads are rigid, which means that no solution can change them.
 fn match_arguments<C: Equal + Owned>(left: Spine<C>, right: Spine<C>) -> Outcome<C> {
+  claim every solutions: Solutions<C> {
+    if result.holds(solutions) { equal(solutions, left.tree(), right.tree()) }
+  } by {
+    equality.reflexivity(solutions, tree(left.head))
+    equality.equal_spines(
+      solutions,
+      tree(left.head),
+      trees(left.arguments),
+      tree(right.head),
+      trees(right.arguments),
+    )
+  }
+
   if left.head != right.head or left.arguments.size != right.arguments.size {
     return :impossible(:mismatch, Equation { left: left.term(), right: right.term() })
   }
@@ -81,8 +148,16 @@ fn simplify_flexible<C: Equal + Owned>(
   proved require is_resolved(equation.left, substitution.solutions)
   proved require is_resolved(equation.right, substitution.solutions)
   claim substitution.extends(old substitution)
+  claim if succeeds { result.implies(equation, substitution.solutions) }
 
-  if is_same(equation.left, equation.right) { return :parts([]) }
+  if is_same(equation.left, equation.right) {
+    prove every later: Solutions<C> { equation.holds(later) } by {
+      equality.reflexivity(later, tree(equation.left))
+    }
+
+    return :parts([])
+  }
+
   match (Pattern.of(Spine.of(equation.left)), Pattern.of(Spine.of(equation.right))) {
     (some(left), some(right)) if left.unknown == right.unknown =>
       solve_same_unknown(left, right, equation, edit substitution)
@@ -115,6 +190,7 @@ fn solve_same_unknown<C: Owned>(
 ) -> Outcome<C> {
   proved require not substitution.solutions.has(left.unknown)
   claim substitution.extends(old substitution)
+  claim result.implies(equation, substitution.solutions)
 
   // Only a function that takes arguments forever could make up for an extra one.
   if left.variables.size != right.variables.size { return :impossible(:contains_itself, equation) }
@@ -126,6 +202,7 @@ fn solve_same_unknown<C: Owned>(
 // This is `==`, except that it can't overflow the stack.
 fn is_same<C: Equal + Owned>(left: Term<C>, right: Term<C>) -> Bool {
   max_depth depth_limit
+  claim if succeeds and result { identical(tree(left), tree(right)) }
 
   match left.shape {
     :constant(_) | :variable(_) | :unknown(_) => left == right
@@ -146,9 +223,12 @@ fn solve_pattern<C: Owned>(
 ) -> Outcome<C> {
   proved require not substitution.solutions.has(pattern.unknown)
   proved require is_resolved(term, substitution.solutions)
+  proved require equation.is_between(pattern.tree<C>(), tree(term))
   claim substitution.extends(old substitution)
+  claim if succeeds { result.implies(equation, substitution.solutions) }
 
   if pattern.solution(term, edit budget) is some(solution) {
+    proof solution_suffices(pattern, term, equation, solution)
     substitution.assign(pattern.unknown, solution)
     return :parts([])
   }

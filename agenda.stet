@@ -1,5 +1,6 @@
 // The equations that wait, indexed by the unknowns that they wait for.
 
+import ./reduce { Solutions }
 import ./simplify { Equation }
 import ./terms { Index, Term, Unknown }
 
@@ -10,6 +11,11 @@ pub data Goal<C: Owned> {
   // How many of that equation's functions are around it.
   depth: Index,
   equation: Equation<C>,
+}
+
+// Says that the goal holds if it's a part of the equation with this number.
+pub spec fn Goal.holds_for(self, origin: Int, solutions: Solutions<C>) -> Bool {
+  @origin != origin or @equation.holds(solutions)
 }
 
 // Puts the functions back around both sides, so that their variables mean what the caller's did.
@@ -29,16 +35,34 @@ pub type Agenda<C: Owned> {
   blocked_by: Map<Unknown, Set<Int>>,
   next_id: Int,
 }
+  claim every id, _ in @entries { id < @next_id }
+
+pub spec fn Agenda.holds_for(self, origin: Int, solutions: Solutions<C>) -> Bool {
+  every _, entry in @entries { entry.goal.holds_for(origin, solutions) }
+}
 
 pub fn Agenda.new() -> Agenda<C> { Agenda { entries: Map(), blocked_by: Map(), next_id: 0 } }
 
 pub fn Agenda.add(edit self, take entry: Postponed<C>) {
+  claim every origin: Size {
+    every solutions: Solutions<C> {
+      if @holds_for(origin, solutions) {
+        (old self).holds_for(origin, solutions) and (old entry).goal.holds_for(origin, solutions)
+      }
+    }
+  }
+
   for unknown in entry.blockers { @blocked_by.get_or_insert(unknown, Set()).add(@next_id) }
   @entries[@next_id] = entry
   @next_id += 1
 }
 
 pub fn Agenda.remove(edit self, id: Int) -> Goal<C>? {
+  claim identical(result, (old @entries).get(id)?.goal)
+  claim every other: Int {
+    other == id or identical(@entries.get(other), (old @entries).get(other))
+  }
+
   entry = try @entries.swap_remove(id)
   for unknown in entry.blockers {
     edit ids = @blocked_by.get(unknown) else panic("an entry is listed under each of its blockers")

@@ -1,7 +1,9 @@
 // Takes equations one at a time, and retries those that wait as their unknowns get filled.
 
 import ./agenda { Agenda, Goal, Postponed }
-import ./reduce { Budget, OutOfSteps, are_closed, is_resolved, normalize, unknowns_in }
+import ./reduce {
+  Budget, OutOfSteps, Solutions, are_closed, is_resolved, keeps, normalize, unknowns_in,
+}
 import ./simplify { Equation, Reason, simplify }
 import ./substitution { Substitution }
 import ./terms { Term, Unknown }
@@ -50,7 +52,21 @@ pub type Solver<C: Owned> {
   pub readonly equation_count: Size,
   // How much work each call may do, counted in visits to the nodes of terms.
   pub max_steps: Size,
+  // The equations that have been added.
+  pub readonly given: ProofOnly<List<Equation<C>>> = proof_only([]),
 }
+  claim @given.size == @equation_count
+
+  // No part of an equation is lost. It holds once its waiting parts do, whatever is solved later.
+  claim every origin: Size {
+    every later: Solutions<C> {
+      if origin < @given.size
+          and keeps(later, @substitution.solutions)
+          and @agenda.holds_for(origin, later) {
+        @given[origin].holds(later)
+      }
+    }
+  }
 
 pub fn Solver.new(max_steps: Size = default_max_steps) -> Solver<C> {
   Solver { substitution: Substitution.new(), agenda: Agenda.new(), equation_count: 0, max_steps }
@@ -69,6 +85,10 @@ pub fn Solver.unify<C: Equal + Owned>(edit self, left: Term<C>, right: Term<C>) 
       and identical(self, Solver { ..old self, substitution: @substitution })
   }
 
+  claim if succeeds {
+    result == old @given.size and identical(@given, old @given + [Equation { left, right }])
+  }
+
   goal = Goal { origin: @equation_count, depth: 0, equation: Equation { left, right } }
   checkpoint = @substitution.checkpoint()
   changes = settle(goal, @agenda, edit @substitution, @max_steps) catch problem {
@@ -76,14 +96,56 @@ pub fn Solver.unify<C: Equal + Owned>(edit self, left: Term<C>, right: Term<C>) 
     fail problem
   }
 
-  for id in changes.woken { _ = @agenda.remove(id) }
-  for _, entry in changes.postponed.entries { @agenda.add(entry) }
+  changes.commit(edit @agenda)
+  @given = proof_only(@given + [goal.equation])
   @equation_count += 1
   goal.origin
 }
 
 // What a call will do to the agenda. It's kept apart until the call is known to succeed.
 data Changes<C: Owned> { woken: Set<Int>, postponed: Agenda<C> }
+
+// Says that an equation's parts hold, among those that will wait once the changes are made.
+spec fn Changes.holds_for(self, agenda: Agenda<C>, origin: Int, solutions: Solutions<C>) -> Bool {
+  @postponed.holds_for(origin, solutions) and every id, entry in agenda.entries {
+    @woken.has(id) or entry.goal.holds_for(origin, solutions)
+  }
+}
+
+spec fn all_hold_for<C: Owned>(goals: [Goal<C>], origin: Int, solutions: Solutions<C>) -> Bool {
+  every goal in goals { goal.holds_for(origin, solutions) }
+}
+
+fn Changes.commit(self, edit agenda: Agenda<C>) {
+  claim every origin: Size {
+    every later: Solutions<C> {
+      if agenda.holds_for(origin, later) { @holds_for(old agenda, origin, later) }
+    }
+  }
+
+  for id in @woken {
+    invariant every other: Int {
+      @woken.has(other) or identical(agenda.entries.get(other), (old agenda).entries.get(other))
+    }
+
+    _ = agenda.remove(id)
+  }
+
+  spec kept = agenda
+  for _, entry in @postponed.entries {
+    invariant every origin: Size {
+      every later: Solutions<C> {
+        if agenda.holds_for(origin, later) {
+          kept.holds_for(origin, later) and every id, added in @postponed.entries {
+            _rest.has(id) or added.goal.holds_for(origin, later)
+          }
+        }
+      }
+    }
+
+    agenda.add(entry)
+  }
+}
 
 // Works on a goal, and on all that it wakes, until everything is either solved or stuck.
 fn settle<C: Equal + Owned>(
@@ -93,6 +155,15 @@ fn settle<C: Equal + Owned>(
   max_steps: Size,
 ) -> Changes<C> {
   claim substitution.extends(old substitution)
+  claim every origin: Size {
+    every later: Solutions<C> {
+      if succeeds
+          and keeps(later, substitution.solutions)
+          and result.holds_for(agenda, origin, later) {
+        first.holds_for(origin, later) and agenda.holds_for(origin, later)
+      }
+    }
+  }
 
   var changes = Changes { woken: Set(), postponed: Agenda<C>.new() }
   var goals: List<Goal<C>> = [first], budget = Budget.new(max_steps)
@@ -102,9 +173,20 @@ fn settle<C: Equal + Owned>(
   // The unknowns from this position on haven't yet woken the goals that wait for them.
   var announced = substitution.solved.size
   loop {
+    invariant substitution.extends(old substitution)
+    invariant every origin: Size {
+      every later: Solutions<C> {
+        if keeps(later, substitution.solutions)
+            and all_hold_for(goals, origin, later)
+            and changes.holds_for(agenda, origin, later) {
+          first.holds_for(origin, later) and agenda.holds_for(origin, later)
+        }
+      }
+    }
+
     if goals.pop() is some(goal) {
       match simplify(goal.equation, edit substitution, edit budget) {
-        :parts(parts) => for equation in parts { goals.push(Goal { ..goal, equation }) }
+        :parts(parts) => push_parts(goal, parts, edit goals)
         :bodies(equation) => goals.push(Goal { ..goal, depth: goal.depth + 1, equation })
         :stuck(equation, blockers) =>
           changes.postponed.add(Postponed { goal: Goal { ..goal, equation }, blockers })
@@ -116,6 +198,19 @@ fn settle<C: Equal + Owned>(
       announced += 1
     }
   }
+}
+
+fn push_parts<C: Owned>(whole: Goal<C>, parts: [Equation<C>], edit goals: List<Goal<C>>) {
+  claim every origin: Size {
+    every later: Solutions<C> {
+      if all_hold_for(goals, origin, later) {
+        all_hold_for(old goals, origin, later)
+          and (whole.origin != origin or every part in parts { part.holds(later) })
+      }
+    }
+  }
+
+  goals.append(parts.map(equation => Goal { ..whole, equation }))
 }
 
 fn reserve_unknowns<C: Owned>(
@@ -130,6 +225,14 @@ fn reserve_unknowns<C: Owned>(
 
 // Moves what waits for an unknown to `goals`, whether this call postponed it or an earlier one did.
 fn Changes.wake(edit self, unknown: Unknown, agenda: Agenda<C>, edit goals: List<Goal<C>>) {
+  claim every origin: Size {
+    every later: Solutions<C> {
+      if all_hold_for(goals, origin, later) and @holds_for(agenda, origin, later) {
+        all_hold_for(old goals, origin, later) and (old self).holds_for(agenda, origin, later)
+      }
+    }
+  }
+
   for id in @postponed.waiting_for(unknown) {
     if @postponed.remove(id) is some(goal) { goals.push(goal) }
   }
@@ -149,6 +252,8 @@ fn no_solution<C: Owned>(goal: Goal<C>, reason: Reason) -> NoSolution<C> {
 
 // Says whether the equation with this number has been added, and no part of it waits.
 pub fn Solver.is_solved(self, number: Size) -> Bool {
+  claim if result { @given[number].holds(@substitution.solutions) }
+
   number < @equation_count and @agenda.entries.all((_, entry) => entry.goal.origin != number)
 }
 

@@ -1,9 +1,10 @@
 // What it means for two terms to be equal. Only claims use this, and it shares no code with the
 // solver.
 
-part proofs/equality
+part proofs/equality, proofs/expansion
 
-import ./reduce { Solutions, keeps }
+import ./reduce { Solutions, is_resolved, keeps }
+import ./substitution { Substitution }
 import ./terms { Term, Unknown }
 
 // A term as a textbook has it, with no sharing and no limit on its numbers.
@@ -98,4 +99,19 @@ spec fn shows<C: Owned>(
 pub spec fn equal<C: Owned>(solutions: Solutions<C>, left: Tree<C>, right: Tree<C>) -> Bool {
   opaque
   any why: Derivation<C> { shows(why, solutions, left, right) }
+}
+
+// Says that the terms are equal by beta and eta alone.
+pub spec fn convertible<C: Owned>(left: Tree<C>, right: Tree<C>) -> Bool {
+  equal(Solutions<C>(), left, right)
+}
+
+// Puts the solutions in place of their unknowns, once.
+pub spec fn filled<C: Owned>(term: Tree<C>, solutions: Solutions<C>) -> Tree<C> {
+  match term {
+    :constant(_) | :variable(_) => term
+    :unknown(unknown) => if solutions.get(unknown) is some(value) { tree(value) } else { term }
+    :function(body) => :function(filled(body, solutions))
+    :application(f, a) => :application(filled(f, solutions), filled(a, solutions))
+  }
 }

@@ -3,7 +3,7 @@
 part proofs/simplify
 
 import ./chains { Chains }
-import ./equality { Tree, equal, tree, trees }
+import ./equality { Tree, convertible, equal, filled, tree, trees }
 import ./patterns { Pattern }
 import ./pruning { only_candidate, prune, prune_rigid_parts }
 import ./reduce {
@@ -16,6 +16,11 @@ pub data Equation<C: Owned> { left: Term<C>, right: Term<C> }
 
 pub spec fn Equation.holds(self, solutions: Solutions<C>) -> Bool {
   equal(solutions, tree(@left), tree(@right))
+}
+
+// Says that applying the solutions once makes the sides equal by beta and eta.
+pub spec fn Equation.is_solved_by(self, solutions: Solutions<C>) -> Bool {
+  convertible(filled(tree(@left), solutions), filled(tree(@right), solutions))
 }
 
 spec fn Equation.is_between(self, one: Tree<C>, other: Tree<C>) -> Bool {

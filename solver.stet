@@ -1,6 +1,9 @@
 // Takes equations one at a time, and retries those that wait as their unknowns get filled.
 
+part proofs/solver
+
 import ./agenda { Agenda, Goal, Postponed }
+import ./equality { convertible, equal, tree }
 import ./reduce {
   Budget, OutOfSteps, Solutions, are_closed, is_resolved, keeps, normalize, unknowns_in,
 }
@@ -261,6 +264,7 @@ pub fn Solver.is_solved(self, number: Size) -> Bool {
 pub fn Solver.apply(self, term: Term<C>) -> Term<C> fails OutOfSteps | TooDeep {
   claim if succeeds { result.scope <= term.scope }
   claim if succeeds { is_resolved(result, @substitution.solutions) }
+  claim if succeeds { equal(@substitution.solutions, tree(term), tree(result)) }
 
   var budget = Budget.new(@max_steps)
   normalize(term, @substitution.solutions, edit budget)
@@ -282,11 +286,22 @@ pub fn Solver.solutions(self) -> Map<Unknown, Term<C>> fails OutOfSteps | TooDee
     every _, solution in result { is_resolved(solution, result) }
   }
 
+  claim every number: Size {
+    if succeeds and @is_solved(number) { @given[number].is_solved_by(result) }
+  } by {
+    equation = @given[number]
+    equality.filled_terms_convert(@substitution, result, tree(equation.left), tree(equation.right))
+  }
+
   var solutions = Map<Unknown, Term<C>>()
-  for unknown in @substitution.solved {
+  for at, unknown in @substitution.solved {
     invariant every solved, solution in solutions {
-      @substitution.solutions.has(solved) and is_resolved(solution, @substitution.solutions)
+      @substitution.solutions.has(solved)
+        and is_resolved(solution, @substitution.solutions)
+        and equal(@substitution.solutions, :unknown(solved), tree(solution))
     }
+
+    invariant every done in @substitution.solved[..at] { solutions.has(done) }
 
     solutions[unknown] = @apply(Term.unknown(unknown))
   }
@@ -296,6 +311,12 @@ pub fn Solver.solutions(self) -> Map<Unknown, Term<C>> fails OutOfSteps | TooDee
 
 // Returns what still waits, with the solutions applied, in the order of the equations.
 pub fn Solver.waiting(self) -> List<Waiting<C>> fails OutOfSteps | TooDeep {
+  claim every number in 0..@equation_count {
+    if succeeds {
+      @is_solved(number) == not result.any(part => part.origin == number)
+    }
+  }
+
   var waiting = List<Waiting<C>>()
   for _, entry in @agenda.entries {
     equation = entry.goal.in_original_scope()
@@ -313,6 +334,8 @@ pub fn Solver.waiting(self) -> List<Waiting<C>> fails OutOfSteps | TooDeep {
 
 // Returns a solver that has been given all of the equations, in order.
 pub fn solver_for<C: Equal + Owned>(equations: [Equation<C>], max_steps: Size) -> Solver<C> {
+  claim if succeeds { identical(result.given, equations) }
+
   var solver = Solver<C>.new(max_steps)
 
   // Pruning for an early equation mustn't make up an unknown that a later one already has.
@@ -321,6 +344,11 @@ pub fn solver_for<C: Equal + Owned>(equations: [Equation<C>], max_steps: Size) -
     reserve_unknowns(equation, edit solver.substitution, edit budget)
   }
 
-  for equation in equations { _ = solver.unify(equation.left, equation.right) }
+  for at, equation in equations {
+    invariant identical(solver.given, equations[..at])
+
+    _ = solver.unify(equation.left, equation.right)
+  }
+
   solver
 }

@@ -40,6 +40,12 @@ pub fn solve<C: Equal + Owned>(
     every _, solution in result.solutions { reduce.is_resolved(solution, result.solutions) }
   }
 
+  claim every number, equation in equations {
+    if succeeds {
+      equation.is_solved_by(result.solutions) or result.waiting.any(part => part.origin == number)
+    }
+  }
+
   finished = solver.solver_for(equations, max_steps)
   Answer { solutions: finished.solutions(), waiting: finished.waiting() }
 }

@@ -79,11 +79,7 @@ pub fn Spine.term(self) -> Term<C> {
   claim identical(tree(result), @tree())
 
   var term = @head
-  for at, argument in reverse @arguments {
-    invariant identical(tree(term), applied(tree(@head), trees(@arguments)[at..]))
-
-    term = Term.application(term, argument)
-  }
+  for argument in reverse @arguments { term = Term.application(term, argument) }
 
   term
 }
@@ -230,6 +226,8 @@ pub fn reduce_head<C: Owned>(
   proof equality.reflexivity(solutions, tree(term))
   loop {
     invariant if are_closed(solutions) { spine.is_within(term.scope) }
+
+    // Each pass replaces the spine by an equal one.
     invariant equal(solutions, tree(term), spine.tree())
 
     spec before = spine

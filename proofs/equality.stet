@@ -136,7 +136,6 @@ pub proof fn still_equal<C: Owned>(
     if keeps(later, earlier) and shows(why, earlier, left, right) { equal(later, left, right) }
   } by {
     still_shows(why, earlier, later, left, right)
-    by_derivation(why, later, left, right)
   }
 }
 
@@ -253,9 +252,7 @@ pub proof fn beta<C: Owned>(solutions: Solutions<C>, body: Tree<C>, arguments: [
   first = arguments[arguments.size - 1]
   function = functions(arguments.size, body)
   inner = substituted(body, [first], rest.size)
-  prove identical(arguments, rest + [first])
   applied_in_turn(function, rest, [first])
-  prove identical(applied(function, [first]), :application(function, first))
   substitute_in_functions(rest.size, body, [first], 0)
   by_derivation(:beta, solutions, :application(function, first), functions(rest.size, inner))
   equal_heads(solutions, :application(function, first), functions(rest.size, inner), rest)
@@ -305,7 +302,6 @@ pub proof fn one_more_argument<C: Owned>(head: Tree<C>, later: [Term<C>], first:
     applied(head, trees(later + [first])),
     applied(:application(head, tree(first)), trees(later)),
   )
-  prove identical(trees(later + [first]), trees(later) + [tree(first)])
 
   applied_in_turn(head, trees(later), [tree(first)])
 }
@@ -323,9 +319,13 @@ pub proof fn both_sides<C: Owned>(
     if keeps(later, earlier) and equal(later, new_left, new_right) { equal(later, left, right) }
   } by {
     still_equal(earlier, later, left, new_left)
+
+    // The same goes for the right side.
     still_equal(earlier, later, right, new_right)
     symmetry(later, right, new_right)
     transitivity(later, left, new_left, new_right)
+
+    // This completes the chain from left to right.
     transitivity(later, left, new_right, right)
   }
 }

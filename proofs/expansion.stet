@@ -186,10 +186,7 @@ proof fn expand_derivation<C: Owned>(
     by_derivation(:beta, empty, full_left, full_right)
   }
 
-  if why is :eta {
-    expand_shifted(found, right, 1, 0)
-    eta(empty, full_right)
-  }
+  if why is :eta { expand_shifted(found, right, 1, 0) }
 
   if why is :solution
       and left is :unknown(unknown)
@@ -224,6 +221,8 @@ pub proof fn resolved_terms_convert<C: Owned>(
 
   expand_equality(found, tree(left), tree(right))
   nothing_to_expand(found, left)
+
+  // The same goes for the right side.
   nothing_to_expand(found, right)
 }
 
@@ -283,8 +282,12 @@ pub proof fn filled_terms_convert<C: Owned>(
   (full_left, full_right) = (expanded(found, left, 0), expanded(found, right, 0))
   expand_equality(found, left, right)
   expansion_is_filling(found, resolved, left)
+
+  // The same goes for the right side.
   expansion_is_filling(found, resolved, right)
   symmetry(empty, full_left, filled(left, resolved))
   transitivity(empty, filled(left, resolved), full_left, full_right)
+
+  // This completes the chain from left to right.
   transitivity(empty, filled(left, resolved), full_right, filled(right, resolved))
 }

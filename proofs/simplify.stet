@@ -16,6 +16,8 @@ proof fn bodies_suffice<C: Owned>(bodies: Equation<C>, left: Tree<C>, right: Tre
       :function(tree(bodies.left)),
       :function(tree(bodies.right)),
     )
+
+    // This completes the chain from left to right.
     equality.transitivity(solutions, left, :function(tree(bodies.right)), right)
   }
 }

@@ -17,6 +17,8 @@ pub fn apply_to_both_sides(
     solutions = solver.substitution.solutions
     equality.symmetry(solutions, tree(equation.left), tree(left))
     equality.transitivity(solutions, tree(left), tree(equation.left), tree(equation.right))
+
+    // This completes the chain from left to right.
     equality.transitivity(solutions, tree(left), tree(equation.right), tree(right))
     equality.resolved_terms_convert(solver.substitution, left, right)
   }

@@ -79,6 +79,7 @@ fn expect_instance(solver: Solver<Text>, answer: Values) {
   expect finished.waiting().is_empty()
 
   rest = finished.solutions()
+  for part in solver.waiting() { expect holds((part.left, part.right), rest) }
   for unknown, value in answer {
     general = solver.solution(unknown) else Expression.unknown(unknown)
     expect normal_form(general, rest) == normal_form(value)
@@ -119,6 +120,13 @@ test "every small answer to a small equation is an instance of the solution" {
     if not is_refused { expect_sound(solver, [(left, right)]) }
     for i, answer in candidates {
       value = normal_form(right, answer) catch _ { continue }
+
+      // With nothing solved, what waits has to say just what the equation did.
+      if not is_refused and solver.solutions().is_empty() {
+        expect (value == lefts[i])
+          == solver.waiting().all(part => holds((part.left, part.right), answer))
+      }
+
       if value != lefts[i] { continue }
       if is_refused {
         panic("{left} = {right} was refused, but {answer} solves it")

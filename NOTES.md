@@ -11,3 +11,13 @@
 4. Nothing is guessed. Every way of satisfying my equations is an instance of the solutions that I get, and equations that can be satisfied are never refused.
 5. An equation waits only while it's outside the pattern, and it's never lost: it's either solved or handed back to me.
 6. An equation that's refused leaves my solver as it was.
+
+## Other rules
+- A pattern is solved even if the other side holds unknowns that aren't patterns, as in `?F x = f (?G a)`, unless it would take a guess about what those do with their arguments.
+- The parts of an equation that are patterns are solved, and pruned, even if other parts have to wait.
+- Only patterns are pruned. So `?F = f (?G x x)` waits, although ?G can't use either argument.
+- An equation outside the pattern is solved, with nothing filled, once its sides reduce to the same term.
+- An unknown that recurs as a pattern is refused, unless eta flattens the recurrence to a variable, as `\x. x` does in `?F x y = x (?F y)`. That can't happen with simple types. When the one possible solution of that kind fails, the reason given is how it failed.
+- Which of two equal unknowns is solved in terms of the other isn't promised.
+- `solutions()` includes the unknowns that the solver made up and then solved.
+- An unknown that one solver made up may be given to another, which then never makes up the same one. If it has already, they count as the same unknown. `solve` looks at all of its equations first, so that can't happen there.

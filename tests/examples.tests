@@ -135,6 +135,7 @@ test "an equation that fails leaves the solver as it was" {
 test "an unknown may be on both sides, if eta flattens the inner one to a variable" {
   expect solved(`?F #0 = \x. #0 (?F x)`) == `?F := \x. x`
   expect solved(`\x y. ?F x y = \x y. y (\z. ?F z x)`) == `?F := \x y. y x`
+  expect solved(`\x y z. ?F x y z = \x y z. z (\a b. ?F a b x) y`) == `?F := \x y z. z x y`
   expect refusal(`\x. ?F x = \x. x (?F x)`) == (0, :contains_itself)
   expect refusal(`\x y. ?F x y = \x y. x (\z. ?F x z)`) == (0, :contains_itself)
 }

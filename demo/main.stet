@@ -1,6 +1,6 @@
 // A proof tool applies induction to a goal, and has to work out what the rule's ?P stands for.
 
-import unify { Solver, parse }
+import unify { Equation, Solver, parse }
 
 type NoSolution = unify.NoSolution<Text>
 
@@ -20,6 +20,12 @@ fn equate(edit solver: Solver<Text>, left: Str, right: Str) {
 }
 
 fn main() {
+  // A rule that needs just one equation can be matched in one call.
+  (rule, goal) = (parse("equal ?A ?A"), parse("equal zero ?Answer"))
+  for unknown, solution in unify.solve([Equation { left: rule, right: goal }]).solutions {
+    Console.print("By reflexivity, {unknown} := {solution}")
+  }
+
   var solver = Solver<Text>.new()
 
   // The base case alone doesn't say which zeros ?P abstracts, so it waits.

@@ -5,6 +5,7 @@ test "the demo finds the induction step" {
   code = with Console = edit stdout, Log = FakeLog.new() { main() }
   lines = stdout.out.utf8_lossy()
   expect code == 0
+  expect lines.contains("By reflexivity, ?Answer := zero")
   expect lines.contains("waiting: ?P zero") and lines.contains("?Sum := zero")
   expect lines.ends_with("implies (equal (plus x zero) x) (equal (plus (succ x) zero) (succ x))\n")
 }

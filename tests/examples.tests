@@ -62,6 +62,18 @@ test "an equation outside the pattern waits" {
   expect solved(equation) == "0 waits as {equation}"
 }
 
+test "an equation with two answers waits, and then accepts either" {
+  (equation, first, second) = each(
+    ("?F a = a", `\x. x`, `\x. a`),
+    ("?F #0 #0 = #0", `\x y. x`, `\x y. y`),
+    ("?F #0 #1 #2 #0 = f #0 #2", `\w x y z. f w y`, `\w x y z. f z y`),
+    ("?F #2 #1 #0 (g #0) = g #0", `\w x y z. z`, `\w x y z. g y`),
+  )
+  expect solved(equation) == "0 waits as {equation}"
+  answer = parse(each(first, second))
+  expect solved("{equation}; ?F = {answer}") == "?F := {answer}"
+}
+
 test "only the part that's outside the pattern waits, in the scope of its equation" {
   expect solved(`\x. f (?F x a) ?G = \x. f (g #0 x x) b`)
     == `?G := b; 0 waits as \x. ?F x a = \x. g #0 x x`

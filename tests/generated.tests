@@ -56,6 +56,10 @@ fn expect_sound(solver: Solver<Text>, equations: [Equation]) {
     expect not subterms(solution).any(part => part.shape is :unknown(u) and solutions.has(u))
   }
 
+  for unknown in solutions.keys() + names.map(name => Unknown.named(name)) {
+    expect solver.solution(unknown) == solutions.get(unknown)
+  }
+
   waiting = solver.waiting()
   for number, equation in equations {
     expect solver.is_solved(number) == not waiting.any(part => part.origin == number)
@@ -137,33 +141,67 @@ test "every small answer to a small equation is an instance of the solution" {
   }
 }
 
-// Returns a term with no beta redex. Its unknowns are patterns, apart from a share of `oddness`.
-fn any_term(edit rng: random.Rng, height: Int, scope: Size, oddness: F64) -> Expression {
+test "every small answer for two unknowns is an instance of the solution" {
+  set_time_limit(120s)
+  left = parse(each("?F", "?F #0", "?F #1 #0", "?F #0 #0", "?F c", "?F ?G", "?F (?G #0)"))
+  values =
+    terms_up_to(2, [parse("c")], 0) + [parse(`\x y. x`), parse(`\x y. y`), parse(`\x. c x x`)]
+  candidates = values.flat_map(f => values.map(g => Map.of_pairs([
+    (Unknown.named("F"), f),
+    (Unknown.named("G"), g),
+  ])))
+  lefts = candidates.map(answer => normal_form(left, answer))
+  var checked = 0
+  for right in terms_up_to(4, [parse("c"), parse("?F"), parse("?G")], 2) {
+    var solver = Solver<Text>.new(), is_refused = false
+    _ = solver.unify(left, right) catch NoSolution(_) { is_refused = true }
+    if not is_refused { expect_sound(solver, [(left, right)]) }
+    for i, answer in candidates {
+      if normal_form(right, answer) != lefts[i] { continue }
+      if is_refused {
+        panic("{left} = {right} was refused, but {answer} solves it")
+      }
+
+      expect_instance(solver, answer)
+      checked += 1
+    }
+  }
+
+  expect checked > 500
+}
+
+// How terms are drawn. Unknowns are patterns of `arity` arguments, apart from a share of `oddness`.
+data Mix { oddness: F64, arity: Size = 2 }
+
+// Returns a term with no beta redex.
+fn any_term(edit rng: random.Rng, height: Int, scope: Size, mix: Mix) -> Expression {
   if height > 0 and rng.chance(0.2) {
-    return Term.function(any_term(edit rng, height - 1, scope + 1, oddness))
+    return Term.function(any_term(edit rng, height - 1, scope + 1, mix))
   }
 
   variables = List.filled_by(scope, index => Expression.variable(index))
   var head = Expression.constant("c")
   if rng.chance(0.5) {
     head = Term.unknown(Unknown.named(names[rng.below(names.size)]))
-    if not rng.chance(oddness) { return head.applied_to(rng.sample(variables, min(scope, 2))) }
+    if not rng.chance(mix.oddness) {
+      return head.applied_to(rng.sample(variables, min(scope, mix.arity)))
+    }
   } else if scope > 0 and rng.chance(0.4) {
     head = variables[rng.below(scope)]
   }
 
-  count = if height > 0 { rng.below(3) } else { 0 }
-  head.applied_to(List.filled_by(count, _ => any_term(edit rng, height - 1, scope, oddness)))
+  count = if height > 0 { rng.below(mix.arity + 1) } else { 0 }
+  head.applied_to(List.filled_by(count, _ => any_term(edit rng, height - 1, scope, mix)))
 }
 
 test "solved equations hold, and those that are refused change nothing" {
   set_time_limit(120s)
-  oddness = each(0.0, 0.4)
+  mix = Mix { oddness: each(0.0, 0.4) }
   var rng = random.new(2), solved = 0
   for _ in 0..3_000 {
     var solver = Solver<Text>.new(max_steps: 10_000), equations = List<Equation>()
     for _ in 0..4 {
-      equation = (any_term(edit rng, 2, 3, oddness), any_term(edit rng, 2, 3, oddness))
+      equation = (any_term(edit rng, 2, 3, mix), any_term(edit rng, 2, 3, mix))
       before = (solver.solutions(), solver.waiting())
       number = solver.unify(equation.0, equation.1) catch _ {
         expect (solver.solutions(), solver.waiting()) == before
@@ -175,15 +213,18 @@ test "solved equations hold, and those that are refused change nothing" {
       if solver.is_solved(number) { solved += 1 }
     }
 
-    if oddness == 0.0 { expect solver.waiting().is_empty() }
+    if mix.oddness == 0.0 { expect solver.waiting().is_empty() }
   }
 
   expect solved > 2_000
 }
 
 // Returns values for all of the unknowns.
-fn any_answer(edit rng: random.Rng, bodies: [Expression]) -> Values {
-  Map.of(names, name => (Unknown.named(name), Term.functions(2, bodies[rng.below(bodies.size)])))
+fn any_answer(edit rng: random.Rng, bodies: [Expression], arity: Size) -> Values {
+  Map.of(
+    names,
+    name => (Unknown.named(name), Term.functions(arity, bodies[rng.below(bodies.size)])),
+  )
 }
 
 // Applies the answer at some of the places where it applies, which leaves an equal term.
@@ -201,15 +242,15 @@ fn partly_applied(edit rng: random.Rng, term: Expression, answer: Values) -> Exp
 
 test "equations with a known answer are never refused, and the answer is never ruled out" {
   set_time_limit(120s)
-  oddness = each(0.0, 0.4)
-  bodies = terms_up_to(each(1, 3), [parse("c")], 2)
+  mix = Mix { oddness: each(0.0, 0.4), arity: each(2, 3, 4) }
+  bodies = terms_up_to(each(1, 3), [parse("c")], mix.arity)
   var rng = random.new(3), checked = 0
   for _ in 0..1_000 {
-    answer = any_answer(edit rng, bodies)
+    answer = any_answer(edit rng, bodies, mix.arity)
 
     // Terms that the answer happens to make equal give the equations between unknowns.
     terms = List
-      .filled_by(12, _ => any_term(edit rng, 2, 3, oddness))
+      .filled_by(12, _ => any_term(edit rng, 2, mix.arity + 1, mix))
       .filter_map(term => some((term, normal_form(term, answer))) catch _ { none })
     var solver = Solver<Text>.new(), equations = List<Equation>()
     for (term, value) in terms {

@@ -4,21 +4,21 @@ import random
 import unify { Solver, Term, Unknown, parse }
 import ../model { normal_form }
 
-type Expression = Term<Text>
-type NoSolution = unify.NoSolution<Text>
-type Values = Map<Unknown, Expression>
-type Equation = (Expression, Expression)
+pub type Expression = Term<Text>
+pub type NoSolution = unify.NoSolution<Text>
+pub type Values = Map<Unknown, Expression>
+pub type Equation = (Expression, Expression)
 
-const names = ["F", "G", "H"]
+pub const names = ["F", "G", "H"]
 
 // Takes an application apart, into its head and its arguments.
-fn spine(term: Expression) -> (Expression, List<Expression>) {
+pub fn spine(term: Expression) -> (Expression, List<Expression>) {
   :application(function, argument) = term.shape else return (term, [])
   (head, arguments) = spine(function)
   (head, arguments + [argument])
 }
 
-fn subterms(term: Expression) -> List<Expression> {
+pub fn subterms(term: Expression) -> List<Expression> {
   match term.shape {
     :function(body) => [term] + subterms(body)
     :application(function, argument) => [term] + subterms(function) + subterms(argument)
@@ -35,7 +35,7 @@ fn is_closed(term: Expression, depth: Int = 0) -> Bool {
   }
 }
 
-fn is_outside_pattern(term: Expression) -> Bool {
+pub fn is_outside_pattern(term: Expression) -> Bool {
   (head, arguments) = spine(term)
   head.shape is :unknown(_)
     and arguments.any(
@@ -44,7 +44,7 @@ fn is_outside_pattern(term: Expression) -> Bool {
     )
 }
 
-fn holds(equation: Equation, values: Values) -> Bool {
+pub fn holds(equation: Equation, values: Values) -> Bool {
   normal_form(equation.0, values) == normal_form(equation.1, values)
 }
 
@@ -108,7 +108,7 @@ fn all_terms(size: Int, leaves: [Expression], scope: Int) -> List<Expression> {
   terms
 }
 
-fn terms_up_to(size: Int, leaves: [Expression], scope: Int) -> List<Expression> {
+pub fn terms_up_to(size: Int, leaves: [Expression], scope: Int) -> List<Expression> {
   List.filled_by(size, i => all_terms(i + 1, leaves, scope)).flat_map(terms => terms)
 }
 
@@ -171,10 +171,10 @@ test "every small answer for two unknowns is an instance of the solution" {
 }
 
 // How terms are drawn. Unknowns are patterns of `arity` arguments, apart from a share of `oddness`.
-data Mix { oddness: F64, arity: Size = 2 }
+pub data Mix { oddness: F64, arity: Size = 2 }
 
 // Returns a term with no beta redex.
-fn any_term(edit rng: random.Rng, height: Int, scope: Size, mix: Mix) -> Expression {
+pub fn any_term(edit rng: random.Rng, height: Int, scope: Size, mix: Mix) -> Expression {
   if height > 0 and rng.chance(0.2) {
     return Term.function(any_term(edit rng, height - 1, scope + 1, mix))
   }
@@ -220,7 +220,7 @@ test "solved equations hold, and those that are refused change nothing" {
 }
 
 // Returns values for all of the unknowns.
-fn any_answer(edit rng: random.Rng, bodies: [Expression], arity: Size) -> Values {
+pub fn any_answer(edit rng: random.Rng, bodies: [Expression], arity: Size) -> Values {
   Map.of(
     names,
     name => (Unknown.named(name), Term.functions(arity, bodies[rng.below(bodies.size)])),
@@ -228,7 +228,7 @@ fn any_answer(edit rng: random.Rng, bodies: [Expression], arity: Size) -> Values
 }
 
 // Applies the answer at some of the places where it applies, which leaves an equal term.
-fn partly_applied(edit rng: random.Rng, term: Expression, answer: Values) -> Expression {
+pub fn partly_applied(edit rng: random.Rng, term: Expression, answer: Values) -> Expression {
   match term.shape {
     :unknown(unknown) if rng.chance(0.6) => answer.get(unknown) else term
     :function(body) => Term.function(partly_applied(edit rng, body, answer))

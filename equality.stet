@@ -1,9 +1,9 @@
 // What it means for two terms to be equal. Only claims use this, and it shares no code with the
 // solver.
 
-part proofs/equality, proofs/expansion
+part proofs/equality, proofs/expansion, proofs/variables
 
-import ./reduce { Solutions, is_resolved, keeps }
+import ./reduce { Solutions, are_closed, is_resolved, keeps }
 import ./substitution { Substitution }
 import ./terms { Term, Unknown }
 

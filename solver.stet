@@ -49,6 +49,11 @@ pub data Waiting<C: Owned> {
   blockers: List<Unknown>,
 }
 
+// Says that the part holds if it's from the equation with this number.
+pub spec fn Waiting.holds_for(self, origin: Int, solutions: Solutions<C>) -> Bool {
+  @origin != origin or equal(solutions, tree(@left), tree(@right))
+}
+
 pub type Solver<C: Owned> {
   substitution: Substitution<C>,
   agenda: Agenda<C>,
@@ -70,6 +75,11 @@ pub type Solver<C: Owned> {
       }
     }
   }
+
+// Says that `later` has this solver's solutions, and perhaps others.
+pub spec fn Solver.may_become(self, later: Solutions<C>) -> Bool {
+  keeps(later, @substitution.solutions) and are_closed(later)
+}
 
 pub fn Solver.new(max_steps: Size = default_max_steps) -> Solver<C> {
   Solver { substitution: Substitution.new(), agenda: Agenda.new(), equation_count: 0, max_steps }
@@ -317,19 +327,59 @@ pub fn Solver.waiting(self) -> List<Waiting<C>> fails OutOfSteps | TooDeep {
     }
   }
 
+  // An equation holds once the parts that are returned for it do, whatever is solved later.
+  claim every number in 0..@equation_count {
+    every later: Solutions<C> {
+      if succeeds
+          and @may_become(later)
+          and every part in result { part.holds_for(number, later) } {
+        @given[number].holds(later)
+      }
+    }
+  }
+
   var waiting = List<Waiting<C>>()
   for _, entry in @agenda.entries {
-    equation = entry.goal.in_original_scope()
-    waiting.push(Waiting {
-      origin: entry.goal.origin,
-      left: @apply(equation.left),
-      right: @apply(equation.right),
-      blockers: entry.blockers.keys(),
-    })
+    invariant every number: Size {
+      every later: Solutions<C> {
+        if @may_become(later) and every part in waiting { part.holds_for(number, later) } {
+          every id, done in @agenda.entries { _rest.has(id) or done.goal.holds_for(number, later) }
+        }
+      }
+    }
+
+    waiting.push(@waiting_part(entry))
   }
 
   waiting.sort_by_int(part => part.origin)
   waiting
+}
+
+fn Solver.waiting_part(self, entry: Postponed<C>) -> Waiting<C> {
+  claim if succeeds { result.origin == entry.goal.origin }
+  claim every later: Solutions<C> {
+    if succeeds and @may_become(later) and result.holds_for(result.origin, later) {
+      entry.goal.equation.holds(later)
+    }
+  } by {
+    (goal, depth) = (entry.goal.equation, entry.goal.depth)
+    equality.both_sides(
+      @substitution.solutions,
+      equality.functions(depth, tree(goal.left)),
+      tree(result.left),
+      equality.functions(depth, tree(goal.right)),
+      tree(result.right),
+    )
+    equality.equal_bodies(later, depth, tree(goal.left), tree(goal.right))
+  }
+
+  equation = entry.goal.in_original_scope()
+  Waiting {
+    origin: entry.goal.origin,
+    left: @apply(equation.left),
+    right: @apply(equation.right),
+    blockers: entry.blockers.keys(),
+  }
 }
 
 // Returns a solver that has been given all of the equations, in order.

@@ -1,0 +1,177 @@
+// How shifting, substitution and free variables affect each other.
+
+part of equality
+
+proof fn shifts_commute<C: Owned>(term: Tree<C>, inner: Int, low: Int, outer: Int, high: Int) {
+  require inner >= 0, outer >= 0, low <= high
+  claim identical(
+    shifted(shifted(term, inner, low), outer, high + inner),
+    shifted(shifted(term, outer, high), inner, low),
+  )
+
+  if term is :function(body) { shifts_commute(body, inner, low + 1, outer, high + 1) }
+  if term is :application(f, a) {
+    shifts_commute(f, inner, low, outer, high)
+    shifts_commute(a, inner, low, outer, high)
+  }
+}
+
+proof fn shift_after_beta<C: Owned>(
+  term: Tree<C>,
+  value: Tree<C>,
+  depth: Int,
+  amount: Int,
+  cutoff: Int,
+) {
+  require depth >= 0, amount >= 0, cutoff >= 0
+  claim identical(
+    shifted(substituted(term, [value], depth), amount, cutoff + depth),
+    substituted(shifted(term, amount, cutoff + depth + 1), [shifted(value, amount, cutoff)], depth),
+  )
+
+  if term is :variable(_) { shifts_commute(value, depth, 0, amount, cutoff) }
+  if term is :function(body) { shift_after_beta(body, value, depth + 1, amount, cutoff) }
+  if term is :application(f, a) {
+    shift_after_beta(f, value, depth, amount, cutoff)
+    shift_after_beta(a, value, depth, amount, cutoff)
+  }
+}
+
+// Takes a variable that the term doesn't mention out of scope.
+spec fn lowered<C: Owned>(term: Tree<C>, depth: Int) -> Tree<C> {
+  substituted(term, [Tree<C>.variable(0)], depth)
+}
+
+proof fn shift_derivation<C: Owned>(
+  why: Derivation<C>,
+  solutions: Solutions<C>,
+  left: Tree<C>,
+  right: Tree<C>,
+  amount: Int,
+  cutoff: Int,
+) {
+  spec new_left = shifted(left, amount, cutoff)
+  spec new_right = shifted(right, amount, cutoff)
+
+  require are_closed(solutions), shows(why, solutions, left, right), amount >= 0, cutoff >= 0
+  decreases why.size()
+
+  claim equal(solutions, new_left, new_right)
+
+  reflexivity(solutions, new_left)
+  if why is :flipped(inner) {
+    shift_derivation(inner, solutions, right, left, amount, cutoff)
+    symmetry(solutions, new_right, new_left)
+  }
+
+  if why is :through(middle, first, second) {
+    shift_derivation(first, solutions, left, middle, amount, cutoff)
+    shift_derivation(second, solutions, middle, right, amount, cutoff)
+    transitivity(solutions, new_left, shifted(middle, amount, cutoff), new_right)
+  }
+
+  if why is :in_function(inner) and left is :function(a) and right is :function(b) {
+    shift_derivation(inner, solutions, a, b, amount, cutoff + 1)
+    equal_functions(solutions, shifted(a, amount, cutoff + 1), shifted(b, amount, cutoff + 1))
+  }
+
+  if why is :in_application(first, second)
+      and left is :application(f, a)
+      and right is :application(g, b) {
+    shift_derivation(first, solutions, f, g, amount, cutoff)
+    shift_derivation(second, solutions, a, b, amount, cutoff)
+    equal_applications(
+      solutions,
+      shifted(f, amount, cutoff),
+      shifted(a, amount, cutoff),
+      shifted(g, amount, cutoff),
+      shifted(b, amount, cutoff),
+    )
+  }
+
+  if why is :beta and left is :application(:function(body), argument) {
+    shift_after_beta(body, argument, 0, amount, cutoff)
+    by_derivation(:beta, solutions, new_left, new_right)
+  }
+
+  if why is :eta {
+    shifts_commute(right, 1, 0, amount, cutoff)
+    eta(solutions, new_right)
+  }
+
+  if why is :solution and left is :unknown(unknown) and solutions.get(unknown) is some(value) {
+    shift_leaves_alone(value, amount, cutoff)
+    equals_solution(solutions, unknown)
+  }
+}
+
+pub proof fn equal_when_shifted<C: Owned>(solutions: Solutions<C>, left: Tree<C>, right: Tree<C>) {
+  spec goal = equal(solutions, shifted(left, 1, 0), shifted(right, 1, 0))
+
+  require are_closed(solutions), equal(solutions, left, right)
+
+  claim goal
+  prove every why: Derivation<C> {
+    if shows(why, solutions, left, right) { goal }
+  } by {
+    shift_derivation(why, solutions, left, right, 1, 0)
+  }
+}
+
+// Returns the body that a term has as a function, if it isn't reduced first.
+pub spec fn opened<C: Owned>(term: Tree<C>) -> Tree<C> {
+  :application(shifted(term, 1, 0), :variable(0))
+}
+
+proof fn reopen<C: Owned>(body: Tree<C>, depth: Int) {
+  claim identical(lowered(shifted(body, 1, depth + 1), depth), body)
+
+  if body is :function(inner) { reopen(inner, depth + 1) }
+  if body is :application(f, a) {
+    reopen(f, depth)
+    reopen(a, depth)
+  }
+}
+
+pub proof fn opens_to_body<C: Owned>(solutions: Solutions<C>, body: Tree<C>, function: Tree<C>) {
+  require are_closed(solutions), equal(solutions, :function(body), function)
+  claim equal(solutions, body, opened(function))
+
+  equal_when_shifted(solutions, :function(body), function)
+  reflexivity(solutions, :variable(0))
+  equal_applications(
+    solutions,
+    shifted(:function(body), 1, 0),
+    :variable(0),
+    shifted(function, 1, 0),
+    :variable(0),
+  )
+  reopen(body, 0)
+  by_derivation(:beta, solutions, opened(:function(body)), body)
+  symmetry(solutions, opened(:function(body)), body)
+  transitivity(solutions, body, opened(:function(body)), opened(function))
+}
+
+// Functions are equal just when their bodies are.
+pub proof fn equal_bodies<C: Owned>(
+  solutions: Solutions<C>,
+  count: Int,
+  left: Tree<C>,
+  right: Tree<C>,
+) {
+  require are_closed(solutions)
+  claim equal(solutions, functions(count, left), functions(count, right))
+    == equal(solutions, left, right)
+
+  if count <= 0 { return }
+  (a, b) = (functions(count - 1, left), functions(count - 1, right))
+  equal_bodies(solutions, count - 1, left, right)
+  equal_functions(solutions, a, b)
+  if equal(solutions, :function(a), :function(b)) {
+    opens_to_body(solutions, a, :function(b))
+    reflexivity(solutions, :function(b))
+    opens_to_body(solutions, b, :function(b))
+    symmetry(solutions, b, opened(:function(b)))
+    transitivity(solutions, a, opened(:function(b)), b)
+  }
+}

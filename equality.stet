@@ -1,7 +1,7 @@
 // What it means for two terms to be equal. Only claims use this, and it shares no code with the
 // solver.
 
-part proofs/equality, proofs/expansion, proofs/variables
+part proofs/equality, proofs/expansion, proofs/variables, proofs/steps, proofs/confluence
 
 import ./reduce { Solutions, are_closed, is_resolved, keeps }
 import ./substitution { Substitution }
@@ -42,6 +42,29 @@ pub spec fn substituted<C: Owned>(term: Tree<C>, values: [Tree<C>], depth: Int) 
     :variable(index) => :variable(index - values.size)
     :function(body) => :function(substituted(body, values, depth + 1))
     :application(f, a) => :application(substituted(f, values, depth), substituted(a, values, depth))
+  }
+}
+
+pub spec fn has_free<C: Owned>(term: Tree<C>, index: Int) -> Bool {
+  match term {
+    :constant(_) | :unknown(_) => false
+    :variable(other) => other == index
+    :function(body) => has_free(body, index + 1)
+    :application(f, a) => has_free(f, index) or has_free(a, index)
+  }
+}
+
+// Says that the body of a function is `f x`, where x is the parameter and f doesn't mention it.
+pub spec fn is_eta_body<C: Owned>(body: Tree<C>) -> Bool {
+  body is :application(f, :variable(0)) and not has_free(f, 0)
+}
+
+// Says that nothing in the term can be reduced, by beta or by eta.
+pub spec fn is_normal<C: Owned>(term: Tree<C>) -> Bool {
+  match term {
+    :constant(_) | :variable(_) | :unknown(_) => true
+    :function(body) => is_normal(body) and not is_eta_body(body)
+    :application(f, a) => f is not :function(_) and is_normal(f) and is_normal(a)
   }
 }
 

@@ -16,6 +16,38 @@ proof fn shifts_commute<C: Owned>(term: Tree<C>, inner: Int, low: Int, outer: In
   }
 }
 
+proof fn shifts_add_up<C: Owned>(term: Tree<C>, inner: Int, low: Int, outer: Int, high: Int) {
+  require low <= high <= low + inner
+  claim identical(
+    shifted(shifted(term, inner, low), outer, high),
+    shifted(term, inner + outer, low),
+  )
+
+  if term is :function(body) { shifts_add_up(body, inner, low + 1, outer, high + 1) }
+  if term is :application(f, a) {
+    shifts_add_up(f, inner, low, outer, high)
+    shifts_add_up(a, inner, low, outer, high)
+  }
+}
+
+proof fn shift_by_nothing<C: Owned>(term: Tree<C>, cutoff: Int) {
+  claim identical(shifted(term, 0, cutoff), term)
+}
+
+proof fn close_gap<C: Owned>(term: Tree<C>, amount: Int, cutoff: Int, value: Tree<C>, depth: Int) {
+  require cutoff <= depth <= cutoff + amount
+  claim identical(
+    substituted(shifted(term, amount + 1, cutoff), [value], depth),
+    shifted(term, amount, cutoff),
+  )
+
+  if term is :function(body) { close_gap(body, amount, cutoff + 1, value, depth + 1) }
+  if term is :application(f, a) {
+    close_gap(f, amount, cutoff, value, depth)
+    close_gap(a, amount, cutoff, value, depth)
+  }
+}
+
 proof fn shift_after_beta<C: Owned>(
   term: Tree<C>,
   value: Tree<C>,
@@ -37,9 +69,124 @@ proof fn shift_after_beta<C: Owned>(
   }
 }
 
+proof fn substitute_after_shift<C: Owned>(
+  term: Tree<C>,
+  amount: Int,
+  cutoff: Int,
+  values: [Tree<C>],
+  depth: Int,
+) {
+  require amount >= 0, 0 <= cutoff <= depth
+  claim identical(
+    substituted(shifted(term, amount, cutoff), values, depth + amount),
+    shifted(substituted(term, values, depth), amount, cutoff),
+  )
+
+  if term is :variable(index) and depth <= index < depth + values.size {
+    shifts_add_up(values[index - depth], depth, 0, amount, cutoff)
+  }
+
+  if term is :function(body) {
+    substitute_after_shift(body, amount, cutoff + 1, values, depth + 1)
+  }
+
+  if term is :application(f, a) {
+    substitute_after_shift(f, amount, cutoff, values, depth)
+    substitute_after_shift(a, amount, cutoff, values, depth)
+  }
+}
+
+proof fn substitute_after_beta<C: Owned>(
+  term: Tree<C>,
+  value: Tree<C>,
+  inner: Int,
+  values: [Tree<C>],
+  depth: Int,
+) {
+  spec new_value = substituted(value, values, depth)
+
+  require inner >= 0, depth >= 0
+
+  claim identical(
+    substituted(substituted(term, [value], inner), values, depth + inner),
+    substituted(substituted(term, values, depth + inner + 1), [new_value], inner),
+  )
+
+  if term is :variable(index) {
+    substitute_after_shift(value, inner, 0, values, depth)
+    if depth + inner < index <= depth + inner + values.size {
+      close_gap(values[index - depth - inner - 1], depth + inner, 0, new_value, inner)
+    }
+  }
+
+  if term is :function(body) { substitute_after_beta(body, value, inner + 1, values, depth) }
+  if term is :application(f, a) {
+    substitute_after_beta(f, value, inner, values, depth)
+    substitute_after_beta(a, value, inner, values, depth)
+  }
+}
+
+proof fn free_after_shift<C: Owned>(term: Tree<C>, amount: Int, cutoff: Int, index: Int) {
+  require amount >= 0
+  claim has_free(shifted(term, amount, cutoff), index)
+    == if index < cutoff {
+      has_free(term, index)
+    } else {
+      index >= cutoff + amount and has_free(term, index - amount)
+    }
+
+  if term is :function(body) { free_after_shift(body, amount, cutoff + 1, index + 1) }
+  if term is :application(f, a) {
+    free_after_shift(f, amount, cutoff, index)
+    free_after_shift(a, amount, cutoff, index)
+  }
+}
+
+proof fn free_after_beta<C: Owned>(term: Tree<C>, value: Tree<C>, depth: Int, index: Int) {
+  require 0 <= depth <= index
+  claim has_free(substituted(term, [value], depth), index)
+    == (has_free(term, index + 1) or (has_free(term, depth) and has_free(value, index - depth)))
+
+  if term is :variable(_) { free_after_shift(value, depth, 0, index) }
+  if term is :function(body) { free_after_beta(body, value, depth + 1, index + 1) }
+  if term is :application(f, a) {
+    free_after_beta(f, value, depth, index)
+    free_after_beta(a, value, depth, index)
+  }
+}
+
 // Takes a variable that the term doesn't mention out of scope.
 spec fn lowered<C: Owned>(term: Tree<C>, depth: Int) -> Tree<C> {
   substituted(term, [Tree<C>.variable(0)], depth)
+}
+
+proof fn lower_then_shift<C: Owned>(term: Tree<C>, depth: Int) {
+  require not has_free(term, depth)
+  claim identical(shifted(lowered(term, depth), 1, depth), term)
+
+  if term is :function(body) { lower_then_shift(body, depth + 1) }
+  if term is :application(f, a) {
+    lower_then_shift(f, depth)
+    lower_then_shift(a, depth)
+  }
+}
+
+proof fn lower_either<C: Owned>(term: Tree<C>, depth: Int) {
+  require not has_free(term, depth + 1)
+  claim identical(lowered(term, depth), lowered(term, depth + 1))
+
+  if term is :function(body) { lower_either(body, depth + 1) }
+  if term is :application(f, a) {
+    lower_either(f, depth)
+    lower_either(a, depth)
+  }
+}
+
+proof fn shift_then_substitute<C: Owned>(term: Tree<C>, value: Tree<C>) {
+  claim identical(substituted(shifted(term, 1, 0), [value], 0), term)
+
+  close_gap(term, 0, 0, value, 0)
+  shift_by_nothing(term, 0)
 }
 
 proof fn shift_derivation<C: Owned>(

@@ -1,6 +1,8 @@
 // Beta and eta reduction, which also replaces each solved unknown by its solution.
 
-import ./equality { Tree, applied, equal, functions, shifted, substituted, tree, trees }
+import ./equality {
+  Tree, applied, equal, functions, has_free, is_normal, shifted, substituted, tree, trees,
+}
 import ./terms { Index, Term, Unknown, depth_limit }
 
 // Every solution is a closed term, so it can be put under a function without being shifted.
@@ -262,6 +264,7 @@ pub fn normalize<C: Owned>(term: Term<C>, solutions: Solutions<C>, edit budget: 
   claim if succeeds and are_closed(solutions) { result.scope <= term.scope }
   claim if succeeds { is_resolved(result, solutions) }
   claim if succeeds { equal(solutions, tree(term), tree(result)) }
+  claim if succeeds { is_normal(tree(result)) }
 
   spine = reduce_head(term, solutions, edit budget)
   if spine.head.shape is :function(body) {
@@ -281,6 +284,7 @@ pub fn normalize<C: Owned>(term: Term<C>, solutions: Solutions<C>, edit budget: 
   var normal = spine.head
   for at, argument in reverse spine.arguments {
     invariant equal(solutions, applied(head, arguments[at..]), tree(normal))
+    invariant is_normal(tree(normal)) and normal.shape is not :function(_)
 
     next = normalize(argument, solutions, edit budget)
     spec done = applied(head, arguments[at + 1..])
@@ -301,6 +305,10 @@ fn shortest_function<C: Owned>(body: Term<C>, edit budget: Budget) -> Term<C> {
     equality.eta(solutions, tree(result))
   }
 
+  claim if succeeds and is_normal(tree(body)) { is_normal(tree(result)) } by {
+    equality.normal_when_shifted(tree(result), 1, 0)
+  }
+
   if body.shape is :application(function, argument) and argument.shape is :variable(0) {
     if unshift(function, 0, edit budget) is some(shorter) { return shorter }
   }
@@ -319,6 +327,8 @@ fn unshift<C: Owned>(term: Term<C>, variable: Index, edit budget: Budget) -> Ter
   claim if succeeds and result is some(lower) {
     identical(shifted(tree(lower), 1, variable), tree(term))
   }
+
+  claim if succeeds and result is none { has_free(tree(term), variable) }
 
   proof equality.shift_leaves_alone(term, 1, variable)
   if term.scope <= variable { return term }

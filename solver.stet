@@ -3,7 +3,7 @@
 part proofs/solver
 
 import ./agenda { Agenda, Goal, Postponed }
-import ./equality { convertible, equal, tree }
+import ./equality { equal, is_normal, tree }
 import ./reduce {
   Budget, OutOfSteps, Solutions, are_closed, is_resolved, keeps, normalize, unknowns_in,
 }
@@ -270,11 +270,17 @@ pub fn Solver.is_solved(self, number: Size) -> Bool {
   number < @equation_count and @agenda.entries.all((_, entry) => entry.goal.origin != number)
 }
 
+// Says that `reduced` is equal to the term, and has nothing left to replace or to reduce.
+pub spec fn Solver.reduces(self, term: Term<C>, reduced: Term<C>) -> Bool {
+  equal(@substitution.solutions, tree(term), tree(reduced))
+    and is_resolved(reduced, @substitution.solutions)
+    and is_normal(tree(reduced))
+}
+
 // Replaces the solved unknowns in a term, and reduces it as far as it goes.
 pub fn Solver.apply(self, term: Term<C>) -> Term<C> fails OutOfSteps | TooDeep {
   claim if succeeds { result.scope <= term.scope }
-  claim if succeeds { is_resolved(result, @substitution.solutions) }
-  claim if succeeds { equal(@substitution.solutions, tree(term), tree(result)) }
+  claim if succeeds { @reduces(term, result) }
 
   var budget = Budget.new(@max_steps)
   normalize(term, @substitution.solutions, edit budget)
@@ -285,8 +291,10 @@ pub fn Solver.solution(self, unknown: Unknown) -> Term<C>? fails OutOfSteps | To
   claim if succeeds and result is some(solution) { solution.scope == 0 }
   claim if succeeds { (result is not none) == @substitution.solutions.has(unknown) }
   claim if succeeds and result is some(solution) { not solution.mentions(unknown) }
+  claim if succeeds and result is some(solution) { @reduces(Term.unknown(unknown), solution) }
 
-  @apply(try @substitution.solutions.get(unknown))
+  if not @substitution.solutions.has(unknown) { return none }
+  @apply(Term.unknown(unknown))
 }
 
 // Returns every solution, in the order that they were found. None mentions a solved unknown.
@@ -294,6 +302,14 @@ pub fn Solver.solutions(self) -> Map<Unknown, Term<C>> fails OutOfSteps | TooDee
   claim if succeeds { are_closed(result) }
   claim if succeeds {
     every _, solution in result { is_resolved(solution, result) }
+  }
+
+  claim every unknown: Unknown {
+    if succeeds { result.has(unknown) == @substitution.solutions.has(unknown) }
+  }
+
+  claim if succeeds {
+    every unknown, solution in result { @reduces(Term.unknown(unknown), solution) }
   }
 
   claim every number: Size {
@@ -306,9 +322,7 @@ pub fn Solver.solutions(self) -> Map<Unknown, Term<C>> fails OutOfSteps | TooDee
   var solutions = Map<Unknown, Term<C>>()
   for at, unknown in @substitution.solved {
     invariant every solved, solution in solutions {
-      @substitution.solutions.has(solved)
-        and is_resolved(solution, @substitution.solutions)
-        and equal(@substitution.solutions, :unknown(solved), tree(solution))
+      @substitution.solutions.has(solved) and @reduces(Term.unknown(solved), solution)
     }
 
     invariant every done in @substitution.solved[..at] { solutions.has(done) }

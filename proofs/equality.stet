@@ -329,3 +329,14 @@ pub proof fn both_sides<C: Owned>(
     transitivity(later, left, new_right, right)
   }
 }
+
+pub proof fn same_tree<C: Owned>(left: Term<C>, right: Term<C>) {
+  require identical(tree(left), tree(right))
+  claim identical(left, right)
+
+  if left.shape is :function(a) and right.shape is :function(b) { same_tree(a, b) }
+  if left.shape is :application(f, a) and right.shape is :application(g, b) {
+    same_tree(f, g)
+    same_tree(a, b)
+  }
+}

@@ -1,27 +1,50 @@
-// A law about several calls, which is here because its proof reads the solver's private fields.
+// Laws about several calls, which are here because their proofs read the solver's private fields.
 
 part of solver
 
-// Calling `apply` on the two sides of a solved equation gives terms that are equal.
-pub fn apply_to_both_sides(
-  solver: Solver<Text>,
-  number: Size,
-  equation: Equation<Text>,
-) -> Equation<Text> {
+// Calling `apply` on the two sides of a solved equation gives terms that are `==`.
+pub fn applied_sides_match(solver: Solver<Text>, number: Size, equation: Equation<Text>) -> Bool {
   proved require solver.is_solved(number)
   proved require number < solver.given.size and identical(solver.given[number], equation)
-  claim if succeeds { convertible(tree(result.left), tree(result.right)) }
+  claim if succeeds { result }
 
   (left, right) = (solver.apply(equation.left), solver.apply(equation.right))
-  proof {
-    solutions = solver.substitution.solutions
-    equality.symmetry(solutions, tree(equation.left), tree(left))
-    equality.transitivity(solutions, tree(left), tree(equation.left), tree(equation.right))
+  proof reduces_alike(solver, equation.left, left, equation.right, right)
+  left == right
+}
 
-    // This completes the chain from left to right.
-    equality.transitivity(solutions, tree(left), tree(equation.right), tree(right))
-    equality.resolved_terms_convert(solver.substitution, left, right)
+// `solution` and `solutions` give the same term for an unknown, or else neither gives one.
+pub fn solution_is_listed(solver: Solver<Text>, unknown: Unknown) -> Bool {
+  claim if succeeds { result }
+
+  (one, all) = (solver.solution(unknown), solver.solutions())
+  proof if one is some(solution) and all.get(unknown) is some(listed) {
+    term = Term<Text>.unknown(unknown)
+    equality.reflexivity(solver.substitution.solutions, tree(term))
+    reduces_alike(solver, term, solution, term, listed)
   }
 
-  Equation { left, right }
+  one == all.get(unknown)
+}
+
+proof fn reduces_alike(
+  solver: Solver<Text>,
+  left: Term<Text>,
+  new_left: Term<Text>,
+  right: Term<Text>,
+  new_right: Term<Text>,
+) {
+  spec solutions = solver.substitution.solutions
+
+  require solver.reduces(left, new_left), solver.reduces(right, new_right)
+  require equal(solutions, tree(left), tree(right))
+
+  claim identical(new_left, new_right)
+
+  equality.symmetry(solutions, tree(left), tree(new_left))
+  equality.transitivity(solutions, tree(new_left), tree(left), tree(right))
+  equality.transitivity(solutions, tree(new_left), tree(right), tree(new_right))
+  equality.resolved_terms_convert(solver.substitution, new_left, new_right)
+  equality.normal_forms_are_unique(tree(new_left), tree(new_right))
+  equality.same_tree(new_left, new_right)
 }

@@ -322,3 +322,18 @@ pub proof fn equal_bodies<C: Owned>(
     transitivity(solutions, a, opened(:function(b)), b)
   }
 }
+
+pub proof fn normal_when_shifted<C: Owned>(term: Tree<C>, amount: Int, cutoff: Int) {
+  require amount >= 0, cutoff >= 0
+  claim is_normal(shifted(term, amount, cutoff)) == is_normal(term)
+
+  if term is :function(body) {
+    normal_when_shifted(body, amount, cutoff + 1)
+    if body is :application(f, _) { free_after_shift(f, amount, cutoff + 1, 0) }
+  }
+
+  if term is :application(f, a) {
+    normal_when_shifted(f, amount, cutoff)
+    normal_when_shifted(a, amount, cutoff)
+  }
+}

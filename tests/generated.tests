@@ -63,7 +63,9 @@ fn expect_sound(solver: Solver<Text>, equations: [Equation]) {
   waiting = solver.waiting()
   for number, equation in equations {
     expect solver.is_solved(number) == not waiting.any(part => part.origin == number)
-    if solver.is_solved(number) { expect holds(equation, solutions) }
+    if not solver.is_solved(number) { continue }
+    expect holds(equation, solutions)
+    expect solver.apply(equation.0) == solver.apply(equation.1)
   }
 
   for part in waiting {

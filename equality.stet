@@ -1,7 +1,12 @@
 // What it means for two terms to be equal. Only claims use this, and it shares no code with the
 // solver.
 
-part proofs/equality, proofs/expansion, proofs/variables, proofs/steps, proofs/confluence
+part proofs/equality
+part proofs/expansion
+part proofs/variables
+part proofs/steps
+part proofs/confluence
+part proofs/rigid
 
 import ./reduce { Solutions, are_closed, is_resolved, keeps }
 import ./substitution { Substitution }
@@ -54,6 +59,16 @@ pub spec fn has_free<C: Owned>(term: Tree<C>, index: Int) -> Bool {
   }
 }
 
+// Says that the term needs no more than this many variables in scope.
+pub spec fn is_within<C: Owned>(term: Tree<C>, scope: Int) -> Bool {
+  match term {
+    :constant(_) | :unknown(_) => true
+    :variable(index) => index < scope
+    :function(body) => is_within(body, scope + 1)
+    :application(f, a) => is_within(f, scope) and is_within(a, scope)
+  }
+}
+
 // Says that the body of a function is `f x`, where x is the parameter and f doesn't mention it.
 pub spec fn is_eta_body<C: Owned>(body: Tree<C>) -> Bool {
   body is :application(f, :variable(0)) and not has_free(f, 0)
@@ -69,7 +84,7 @@ pub spec fn is_normal<C: Owned>(term: Tree<C>) -> Bool {
 }
 
 // A reason for two terms to be equal.
-spec type Derivation<C: Owned> =
+pub spec type Derivation<C: Owned> =
   | same
   | flipped(Derivation<C>)
   | through(Tree<C>, Derivation<C>, Derivation<C>)
@@ -79,7 +94,7 @@ spec type Derivation<C: Owned> =
   | eta
   | solution
 
-spec fn Derivation.size(self) -> Int {
+pub spec fn Derivation.size(self) -> Int {
   claim result > 0
 
   match self {
@@ -89,7 +104,7 @@ spec fn Derivation.size(self) -> Int {
   }
 }
 
-spec fn shows<C: Owned>(
+pub spec fn shows<C: Owned>(
   why: Derivation<C>,
   solutions: Solutions<C>,
   left: Tree<C>,

@@ -2,6 +2,7 @@
 
 part proofs/simplify
 
+import ./answers { Assignment }
 import ./chains { Chains }
 import ./equality { Tree, convertible, equal, filled, tree, trees }
 import ./patterns { Pattern }
@@ -21,6 +22,10 @@ pub spec fn Equation.holds(self, solutions: Solutions<C>) -> Bool {
 // Says that applying the solutions once makes the sides equal by beta and eta.
 pub spec fn Equation.is_solved_by(self, solutions: Solutions<C>) -> Bool {
   convertible(filled(tree(@left), solutions), filled(tree(@right), solutions))
+}
+
+pub spec fn Equation.allows(self, values: Assignment<C>) -> Bool {
+  values.equates(tree(@left), tree(@right))
 }
 
 spec fn Equation.is_between(self, one: Tree<C>, other: Tree<C>) -> Bool {
@@ -51,6 +56,14 @@ pub spec fn Outcome.holds(self, solutions: Solutions<C>) -> Bool {
   match self {
     :parts(parts) => every part in parts { part.holds(solutions) }
     :bodies(equation) | :stuck(equation, _) => equation.holds(solutions)
+    :impossible(_, _) => false
+  }
+}
+
+pub spec fn Outcome.allows(self, values: Assignment<C>) -> Bool {
+  match self {
+    :parts(parts) => every part in parts { part.allows(values) }
+    :bodies(equation) | :stuck(equation, _) => equation.allows(values)
     :impossible(_, _) => false
   }
 }
@@ -121,6 +134,14 @@ fn body_of<C: Owned>(term: Term<C>, edit budget: Budget) -> Term<C> {
 
 // Both heads are rigid, which means that no solution can change them.
 fn match_arguments<C: Equal + Owned>(left: Spine<C>, right: Spine<C>) -> Outcome<C> {
+  proved require left.head.shape is :constant(_) | :variable(_)
+  proved require right.head.shape is :constant(_) | :variable(_)
+  claim every values: Assignment<C> {
+    if values.equates(left.tree(), right.tree()) { result.allows(values) }
+  } by {
+    rigid_sides_match(values, left, right)
+  }
+
   claim every solutions: Solutions<C> {
     if result.holds(solutions) { equal(solutions, left.tree(), right.tree()) }
   } by {

@@ -8,6 +8,14 @@ import ./simplify
 import ./solver
 import ./syntax
 import ./terms
+import ./answers
+import ./equality
+
+pub type Tree<C> = equality.Tree<C>
+
+pub type Value<C> = answers.Value<C>
+
+pub type Assignment<C> = answers.Assignment<C>
 
 pub type Term<C: Owned> = terms.Term<C>
 pub type Shape<C: Owned> = terms.Shape<C>

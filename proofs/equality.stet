@@ -2,7 +2,7 @@
 
 part of equality
 
-proof fn by_derivation<C: Owned>(
+pub proof fn by_derivation<C: Owned>(
   why: Derivation<C>,
   solutions: Solutions<C>,
   left: Tree<C>,

@@ -44,3 +44,19 @@ proof fn solution_suffices<C: Owned>(
     equality.symmetry(later, pattern.tree<C>(), tree(term))
   }
 }
+
+proof fn rigid_sides_match<C: Owned>(values: Assignment<C>, left: Spine<C>, right: Spine<C>) {
+  require left.head.shape is :constant(_) | :variable(_)
+  require right.head.shape is :constant(_) | :variable(_)
+  require values.equates(left.tree(), right.tree())
+  claim identical(left.head, right.head), left.arguments.size == right.arguments.size
+  claim every i in 0..min(left.arguments.size, right.arguments.size) {
+    values.equates(tree(left.arguments[i]), tree(right.arguments[i]))
+  }
+
+  (xs, ys) = (trees(left.arguments), trees(right.arguments))
+  answers.fill_applied(values, tree(left.head), xs)
+  answers.fill_applied(values, tree(right.head), ys)
+  equality.spines_match(tree(left.head), values.fill_all(xs), tree(right.head), values.fill_all(ys))
+  equality.same_tree(left.head, right.head)
+}

@@ -337,3 +337,21 @@ pub proof fn normal_when_shifted<C: Owned>(term: Tree<C>, amount: Int, cutoff: I
     normal_when_shifted(a, amount, cutoff)
   }
 }
+
+pub proof fn beyond_scope<C: Owned>(
+  term: Tree<C>,
+  scope: Int,
+  at: Int,
+  amount: Int,
+  values: [Tree<C>],
+) {
+  require is_within(term, scope), scope <= at
+  claim identical(shifted(term, amount, at), term), identical(substituted(term, values, at), term)
+  claim not has_free(term, at), is_within(term, at)
+
+  if term is :function(body) { beyond_scope(body, scope + 1, at + 1, amount, values) }
+  if term is :application(f, a) {
+    beyond_scope(f, scope, at, amount, values)
+    beyond_scope(a, scope, at, amount, values)
+  }
+}

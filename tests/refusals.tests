@@ -2,7 +2,6 @@
 
 import random
 import unify { Reason, Solver, Term, Unknown, parse }
-import ../model { normal_form }
 import ./generated {
   Equation, Expression, Mix, NoSolution, any_answer, any_term, holds, spine, subterms, terms_up_to,
 }

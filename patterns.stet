@@ -1,5 +1,8 @@
 // Miller's patterns: an unknown applied to distinct variables.
 
+part proofs/patterns
+
+import ./answers { Assignment }
 import ./equality { Tree, applied, equal, substituted, tree, trees }
 import ./reduce { Budget, Solutions, Spine }
 import ./terms { Index, Term, Unknown, depth_limit }
@@ -15,9 +18,9 @@ pub type Pattern {
     position < @variables.size and @variables[position] == index
   }
 
-pub spec fn Pattern.arguments<C: Owned>(self) -> [Tree<C>] {
-  @variables.map(index => Tree<C>.variable(index))
-}
+  claim every position, index in @variables { @positions.get(index) == position }
+
+pub spec fn Pattern.arguments<C: Owned>(self) -> [Tree<C>] { equality.variables<C>(@variables) }
 
 pub spec fn Pattern.tree<C: Owned>(self) -> Tree<C> { applied(:unknown(@unknown), @arguments<C>()) }
 
@@ -65,6 +68,14 @@ pub fn Pattern.solution<C: Owned>(self, term: Term<C>, edit budget: Budget) -> T
     every solutions: Solutions<C> {
       equal(solutions, applied(tree(solution), @arguments<C>()), tree(term))
     }
+  }
+
+  claim every values: Assignment<C> {
+    if succeeds and result is some(solution) and values.equates(@tree<C>(), tree(term)) {
+      values.equates(:unknown(@unknown), tree(solution))
+    }
+  } by {
+    if result is some(solution) { solution_is_forced(values, self, term, solution) }
   }
 
   body = try @rename(term, 0, edit budget)

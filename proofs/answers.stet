@@ -183,3 +183,18 @@ pub proof fn same_answers<C: Owned>(
     ])
   }
 }
+
+pub proof fn fill_keeps_scope<C: Owned>(values: Assignment<C>, term: Term<C>, scope: Int) {
+  require term.scope <= scope
+  claim is_within(values.fill(tree(term)), scope)
+
+  if term.shape is :unknown(unknown) {
+    equality.beyond_scope(values.value(unknown), 0, scope, 0, [])
+  }
+
+  if term.shape is :function(body) { fill_keeps_scope(values, body, scope + 1) }
+  if term.shape is :application(f, a) {
+    fill_keeps_scope(values, f, scope)
+    fill_keeps_scope(values, a, scope)
+  }
+}

@@ -1,0 +1,39 @@
+// Lemmas on the answers to an equation that has a pattern on one side.
+
+part of patterns
+
+pub proof fn fill_pattern<C: Owned>(values: Assignment<C>, pattern: Pattern, head: Tree<C>) {
+  claim identical(
+    values.fill(applied(head, pattern.arguments<C>())),
+    applied(values.fill(head), pattern.arguments<C>()),
+  )
+
+  answers.fill_applied(values, head, pattern.arguments<C>())
+  prove identical(values.fill_all(pattern.arguments<C>()), pattern.arguments<C>())
+}
+
+// A solution that makes a pattern equal to a term is the only one that does.
+proof fn solution_is_forced<C: Owned>(
+  values: Assignment<C>,
+  pattern: Pattern,
+  term: Term<C>,
+  solution: Term<C>,
+) {
+  spec solved = applied(tree(solution), pattern.arguments<C>())
+
+  require solution.scope == 0, equal(Solutions<C>(), solved, tree(term))
+  require values.equates(pattern.tree<C>(), tree(term))
+
+  claim values.equates(:unknown(pattern.unknown), tree(solution))
+
+  answers.instance_equates(values, Solutions<C>(), solved, tree(term))
+  equality.linked([values.fill(pattern.tree<C>()), values.fill(tree(term)), values.fill(solved)])
+  fill_pattern(values, pattern, :unknown(pattern.unknown))
+  fill_pattern(values, pattern, tree(solution))
+  answers.fill_keeps_scope(values, solution, 0)
+  equality.extensionality(
+    values.value(pattern.unknown),
+    values.fill(tree(solution)),
+    pattern.variables,
+  )
+}

@@ -1,5 +1,9 @@
 // What follows when a pattern is equated with a term that its solution can't contain as it stands.
 
+part proofs/pruning
+
+import ./answers { Assignment, Value }
+import ./equality { Tree, called, has_free, passed, tree }
 import ./patterns { Pattern }
 import ./reduce { Budget, Spine }
 import ./substitution { Substitution }
@@ -12,23 +16,47 @@ pub type Obstacle = out_of_scope | recurrence(Recurrence)
 // nearest `wrappers` of those are directly around it.
 pub data Recurrence { pattern: Pattern, depth: Index, wrappers: Index }
 
-// Solves an unknown with a function that passes some of its arguments on to a fresh unknown.
-// `is_kept` starts with the last argument.
-pub fn prune<C: Owned>(unknown: Unknown, is_kept: [Bool], edit substitution: Substitution<C>) {
-  proved require not substitution.solutions.has(unknown)
+// Solves a pattern's unknown with a function that passes some of its arguments on to a fresh
+// unknown. `is_kept` starts with the last argument.
+pub fn prune<C: Owned>(pattern: Pattern, is_kept: [Bool], edit substitution: Substitution<C>) {
+  proved require not substitution.solutions.has(pattern.unknown)
   claim substitution.extends(old substitution)
+  claim substitution.solved == old substitution.solved + [pattern.unknown]
+  claim every values: Assignment<C> {
+    if uses_only_kept(values, pattern, is_kept) { substitution.spares(old substitution, values) }
+  }
 
-  fresh = substitution.fresh()
-  if fresh == unknown or substitution.solutions.has(fresh) {
+  fresh = substitution.upcoming()
+  if not substitution.has_seen(pattern.unknown) or substitution.solutions.has(fresh) {
     panic("every unknown is reserved before it's solved")
   }
 
+  spec made_up = fresh
   var body = Term<C>.unknown(fresh)
   for index in reverse 0..is_kept.size {
+    invariant identical(
+      tree(body),
+      passed<C>(:unknown(made_up), range_list(index, is_kept.size), is_kept[index..]),
+    )
+
+    prove identical(range_list(index, is_kept.size)[1..], range_list(index + 1, is_kept.size))
     if is_kept[index] { body = Term.application(body, Term.variable(index)) }
   }
 
-  substitution.assign(unknown, Term.functions(is_kept.size, body))
+  solution = Term.functions(is_kept.size, body)
+  proof fresh_can_stand_in(pattern, is_kept, made_up, solution)
+  substitution.assign_pruned(pattern.unknown, solution)
+}
+
+// Says that the value of the pattern's unknown uses no argument but those that are kept.
+pub spec fn uses_only_kept<C: Owned>(
+  values: Assignment<C>,
+  pattern: Pattern,
+  is_kept: [Bool],
+) -> Bool {
+  is_kept.size == pattern.variables.size and every i, index in pattern.variables {
+    is_kept[i] or not has_free(called(values.value(pattern.unknown), pattern.variables), index)
+  }
 }
 
 // Removes the variables that `pattern` doesn't allow from the patterns in `term`, and returns any
@@ -68,7 +96,7 @@ pub fn prune_rigid_parts<C: Owned>(
 
       // If this walk has pruned the unknown already, it's left for the next attempt.
       if is_kept.has(false) and not substitution.solutions.has(inner.unknown) {
-        prune(inner.unknown, is_kept, edit substitution)
+        prune(inner, is_kept, edit substitution)
       }
 
       return none

@@ -221,7 +221,7 @@ fn solve_same_unknown<C: Owned>(
   // Only a function that takes arguments forever could make up for an extra one.
   if left.variables.size != right.variables.size { return :impossible(:contains_itself, equation) }
   is_kept = List.filled_by(left.variables.size, i => left.variables[i] == right.variables[i])
-  prune(left.unknown, is_kept, edit substitution)
+  prune(left, is_kept, edit substitution)
   :parts([equation])
 }
 

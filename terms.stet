@@ -41,6 +41,14 @@ pub fn number_of(unknown: Unknown) -> Int? {
   }
 }
 
+// Says that the unknown is named, or else that its number is below the limit.
+pub spec fn Unknown.is_before(self, limit: Int) -> Bool {
+  match @id {
+    :named(_) => true
+    :fresh(number) => number < limit
+  }
+}
+
 pub type Index = Int where it >= 0
 
 pub type Shape<C: Owned> =

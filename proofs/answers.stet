@@ -198,3 +198,18 @@ pub proof fn fill_keeps_scope<C: Owned>(values: Assignment<C>, term: Term<C>, sc
     fill_keeps_scope(values, a, scope)
   }
 }
+
+pub proof fn fill_alike<C: Owned>(values: Assignment<C>, other: Assignment<C>, term: Term<C>) {
+  require every unknown: Unknown {
+    if term.mentions(unknown) { identical(values.value(unknown), other.value(unknown)) }
+  }
+
+  claim identical(values.fill(tree(term)), other.fill(tree(term)))
+
+  if term.shape is :unknown(unknown) { prove term.mentions(unknown) }
+  if term.shape is :function(body) { fill_alike(values, other, body) }
+  if term.shape is :application(f, a) {
+    fill_alike(values, other, f)
+    fill_alike(values, other, a)
+  }
+}

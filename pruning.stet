@@ -3,7 +3,7 @@
 part proofs/pruning
 
 import ./answers { Assignment, Value }
-import ./equality { Tree, called, has_free, passed, tree }
+import ./equality { Tree, called, has_free, is_normal, passed, stays_among, tree, trees }
 import ./patterns { Pattern }
 import ./reduce { Budget, Spine }
 import ./substitution { Substitution }
@@ -59,6 +59,17 @@ pub spec fn uses_only_kept<C: Owned>(
   }
 }
 
+// Says that with these values, a term under `depth` functions only needs variables that `pattern`
+// allows. That's so of any term that the values make equal to the pattern.
+pub spec fn is_in_reach<C: Owned>(
+  values: Assignment<C>,
+  pattern: Pattern,
+  term: Term<C>,
+  depth: Int,
+) -> Bool {
+  stays_among(values.fill(tree(term)), pattern.variables, depth)
+}
+
 // Removes the variables that `pattern` doesn't allow from the patterns in `term`, and returns any
 // obstacle that can't be removed. It never looks in the arguments of an unknown that isn't a
 // pattern, since that unknown's solution may drop them or keep them.
@@ -71,12 +82,20 @@ pub fn prune_rigid_parts<C: Owned>(
   edit budget: Budget,
 ) -> Obstacle? {
   max_depth depth_limit
+  proved require is_normal(tree(term))
   claim substitution.solutions.has(pattern.unknown)
     == (old substitution).solutions.has(pattern.unknown)
   claim substitution.extends(old substitution)
+  claim every values: Assignment<C> {
+    if succeeds and is_in_reach(values, pattern, term, depth) {
+      result is not some(:out_of_scope) and substitution.spares(old substitution, values)
+    }
+  }
 
   budget.spend()
   spine = Spine.of(term)
+  proof equality.normal_spine(tree(spine.head), trees(spine.arguments))
+  proof parts_are_in_reach(pattern, term, spine, depth)
   match spine.head.shape {
     :function(body) => return prune_rigid_parts(
       pattern,
@@ -93,6 +112,7 @@ pub fn prune_rigid_parts<C: Owned>(
       }
 
       is_kept = inner.variables.map(index => pattern.allows(index, depth))
+      proof only_allowed_are_used(pattern, term, inner, depth, is_kept)
 
       // If this walk has pruned the unknown already, it's left for the next attempt.
       if is_kept.has(false) and not substitution.solutions.has(inner.unknown) {
@@ -106,6 +126,11 @@ pub fn prune_rigid_parts<C: Owned>(
   }
 
   for argument in reverse spine.arguments {
+    invariant substitution.extends(old substitution)
+    invariant every values: Assignment<C> {
+      if is_in_reach(values, pattern, term, depth) { substitution.spares(old substitution, values) }
+    }
+
     obstacle = prune_rigid_parts(pattern, argument, depth, 0, edit substitution, edit budget)
     if obstacle is not none { return obstacle }
   }

@@ -59,7 +59,7 @@ pub spec fn Spine.tree(self) -> Tree<C> { applied(tree(@head), trees(@arguments)
 
 pub fn Spine.of(term: Term<C>) -> Spine<C> {
   claim if result.head.shape is :unknown(unknown) { term.mentions(unknown) }
-  claim identical(result.tree(), tree(term))
+  claim identical(result.tree(), tree(term)) and result.head.shape is not :application(_, _)
 
   var head = term, arguments = List<Term<C>>()
   while head.shape is :application(function, argument) {

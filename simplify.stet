@@ -4,7 +4,7 @@ part proofs/simplify
 
 import ./answers { Assignment }
 import ./chains { Chains }
-import ./equality { Tree, convertible, equal, filled, tree, trees }
+import ./equality { Tree, convertible, equal, filled, is_normal, tree, trees }
 import ./patterns { Pattern }
 import ./pruning { only_candidate, prune, prune_rigid_parts }
 import ./reduce {
@@ -173,6 +173,7 @@ fn simplify_flexible<C: Equal + Owned>(
 ) -> Outcome<C> {
   proved require is_resolved(equation.left, substitution.solutions)
   proved require is_resolved(equation.right, substitution.solutions)
+  proved require is_normal(tree(equation.left)) and is_normal(tree(equation.right))
   claim substitution.extends(old substitution)
   claim if succeeds { result.implies(equation, substitution.solutions) }
 
@@ -248,7 +249,7 @@ fn solve_pattern<C: Owned>(
   edit budget: Budget,
 ) -> Outcome<C> {
   proved require not substitution.solutions.has(pattern.unknown)
-  proved require is_resolved(term, substitution.solutions)
+  proved require is_resolved(term, substitution.solutions) and is_normal(tree(term))
   proved require equation.is_between(pattern.tree<C>(), tree(term))
   claim substitution.extends(old substitution)
   claim if succeeds { result.implies(equation, substitution.solutions) }

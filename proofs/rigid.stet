@@ -155,3 +155,11 @@ pub proof fn free_in_normal_form<C: Owned>(term: Tree<C>, normal: Tree<C>, index
     path_frees_nothing(common.left, term, normal, index)
   }
 }
+
+pub proof fn normal_spine<C: Owned>(head: Tree<C>, arguments: [Tree<C>]) {
+  require is_normal(applied(head, arguments))
+  claim is_normal(head), every argument in arguments { is_normal(argument) }
+  claim arguments.size == 0 or head is not :function(_)
+
+  if arguments.size > 0 { normal_spine(head, arguments[1..]) }
+}

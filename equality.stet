@@ -6,7 +6,7 @@ part proofs/expansion
 part proofs/variables
 part proofs/steps
 part proofs/confluence
-part proofs/rigid, proofs/renaming, proofs/normal, proofs/dropping, proofs/scope
+part proofs/rigid, proofs/renaming, proofs/normal, proofs/dropping, proofs/scope, proofs/recurrence
 
 import ./reduce { Solutions, are_closed, is_resolved, keeps }
 import ./substitution { Substitution }

@@ -3,7 +3,7 @@
 part proofs/patterns
 
 import ./answers { Assignment }
-import ./equality { Tree, applied, equal, substituted, tree, trees }
+import ./equality { Tree, applied, equal, has_free, head_of, stray, substituted, tree, trees }
 import ./reduce { Budget, Solutions, Spine }
 import ./terms { Index, Term, Unknown, depth_limit }
 
@@ -24,6 +24,15 @@ pub spec fn Pattern.arguments<C: Owned>(self) -> [Tree<C>] { equality.variables<
 
 pub spec fn Pattern.tree<C: Owned>(self) -> Tree<C> { applied(:unknown(@unknown), @arguments<C>()) }
 
+// Says that the term is an unknown that's applied to distinct variables.
+pub spec fn is_pattern<C: Owned>(term: Tree<C>) -> Bool {
+  match term {
+    :unknown(_) => true
+    :application(f, a) => is_pattern(f) and a is :variable(index) and not has_free(f, index)
+    :constant(_) | :variable(_) | :function(_) => false
+  }
+}
+
 // The spine has to be in normal form, or an argument that reduces to a variable is missed.
 pub fn Pattern.of<C: Owned>(spine: Spine<C>) -> Pattern? {
   claim if result is some(pattern) { identical(pattern.tree<C>(), spine.tree()) } by {
@@ -32,10 +41,25 @@ pub fn Pattern.of<C: Owned>(spine: Spine<C>) -> Pattern? {
     }
   }
 
+  claim if spine.head.shape is not :application(_, _) {
+    (result is not none) == is_pattern(spine.tree())
+  }
+
+  claim if result is some(pattern) { identical(head_of(spine.tree()), :unknown(pattern.unknown)) }
+
+  proof pattern_in_spine(tree(spine.head), trees(spine.arguments))
   :unknown(unknown) = spine.head.shape else return none
   var variables = List<Index>(), positions = Map<Index, Index>()
   for position, argument in spine.arguments {
+    invariant variables.size == position
+      and every i, index in variables { identical(trees(spine.arguments)[i], :variable(index)) }
+
+    prove identical(trees(spine.arguments)[position], tree(argument))
     :variable(index) = argument.shape else return none
+    prove if positions.get(index) is some(earlier) {
+      earlier < position and identical(trees(spine.arguments)[earlier], tree(argument))
+    }
+
     if positions.has(index) { return none }
     positions[index] = position
     variables.push(index)
@@ -54,6 +78,11 @@ pub fn Pattern.has_variables_of(self, other: Pattern) -> Bool {
   other.variables.all(index => @positions.has(index))
 }
 
+// Says that a term under `depth` functions has something that the solution can't.
+pub spec fn Pattern.excludes<C: Owned>(self, term: Term<C>, depth: Int) -> Bool {
+  term.mentions(@unknown) or stray(tree(term), @variables, depth) is :variable(_)
+}
+
 // Returns the one solution that makes the pattern equal to `term`. Returns none if the term
 // mentions the pattern's own unknown, or a variable that the pattern doesn't have.
 pub fn Pattern.solution<C: Owned>(self, term: Term<C>, edit budget: Budget) -> Term<C>? {
@@ -70,6 +99,7 @@ pub fn Pattern.solution<C: Owned>(self, term: Term<C>, edit budget: Budget) -> T
     }
   }
 
+  claim if succeeds and result is none { @excludes(term, 0) }
   claim every values: Assignment<C> {
     if succeeds and result is some(solution) and values.equates(@tree<C>(), tree(term)) {
       values.equates(:unknown(@unknown), tree(solution))
@@ -104,6 +134,8 @@ fn Pattern.rename<C: Owned>(self, term: Term<C>, depth: Index, edit budget: Budg
   claim if succeeds and result is some(body) {
     identical(substituted(tree(body), @arguments<C>(), depth), tree(term))
   }
+
+  claim if succeeds and result is none { @excludes(term, depth) }
 
   budget.spend()
   match term.shape {

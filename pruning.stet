@@ -3,8 +3,10 @@
 part proofs/pruning
 
 import ./answers { Assignment, Value }
-import ./equality { Tree, called, has_free, is_normal, passed, stays_among, tree, trees }
-import ./patterns { Pattern }
+import ./equality {
+  Tree, called, functions, has_argument, has_free, is_normal, passed, stays_among, tree, trees,
+}
+import ./patterns { Pattern, is_pattern }
 import ./reduce { Budget, Spine }
 import ./substitution { Substitution }
 import ./terms { Index, Term, Unknown, depth_limit }
@@ -15,6 +17,25 @@ pub type Obstacle = out_of_scope | recurrence(Recurrence)
 // The unknown that's being solved was found again, as `pattern`, under `depth` functions. The
 // nearest `wrappers` of those are directly around it.
 pub data Recurrence { pattern: Pattern, depth: Index, wrappers: Index }
+
+// The recurrence, with the functions that are directly around it.
+spec fn Recurrence.tree<C: Owned>(self) -> Tree<C> { functions(@wrappers, @pattern.tree<C>()) }
+
+// Says that it's an argument inside a term, which is itself under `depth` functions.
+pub spec fn Recurrence.is_inside<C: Owned>(self, term: Tree<C>, depth: Int) -> Bool {
+  has_argument(term, @tree<C>(), @depth - @wrappers - depth)
+}
+
+// Says that it's all of a term that's under `depth` functions, with `wrappers` directly around it.
+spec fn Recurrence.is_all_of<C: Owned>(self, term: Term<C>, depth: Int, wrappers: Int) -> Bool {
+  @depth - @wrappers == depth - wrappers
+    and identical(functions(wrappers, tree(term)), @tree<C>())
+    and (term.shape is :function(_) or is_pattern_of(term, @pattern.unknown))
+}
+
+pub spec fn is_pattern_of<C: Owned>(term: Term<C>, unknown: Unknown) -> Bool {
+  is_pattern(tree(term)) and identical(equality.head_of(tree(term)), :unknown(unknown))
+}
 
 // Solves a pattern's unknown with a function that passes some of its arguments on to a fresh
 // unknown. `is_kept` starts with the last argument.
@@ -92,19 +113,27 @@ pub fn prune_rigid_parts<C: Owned>(
     }
   }
 
+  claim if succeeds and result is some(:recurrence(found)) {
+    found.pattern.unknown == pattern.unknown
+      and (found.is_inside(tree(term), depth) or found.is_all_of(term, depth, wrappers))
+  }
+
   budget.spend()
   spine = Spine.of(term)
   proof equality.normal_spine(tree(spine.head), trees(spine.arguments))
   proof parts_are_in_reach(pattern, term, spine, depth)
   match spine.head.shape {
-    :function(body) => return prune_rigid_parts(
-      pattern,
-      body,
-      depth + 1,
-      wrappers + 1,
-      edit substitution,
-      edit budget,
-    )
+    :function(body) => {
+      proof equality.one_more_function(wrappers, tree(body))
+      return prune_rigid_parts(
+        pattern,
+        body,
+        depth + 1,
+        wrappers + 1,
+        edit substitution,
+        edit budget,
+      )
+    }
     :unknown(_) => {
       inner = try Pattern.of(spine)
       if inner.unknown == pattern.unknown {
@@ -132,6 +161,15 @@ pub fn prune_rigid_parts<C: Owned>(
     }
 
     obstacle = prune_rigid_parts(pattern, argument, depth, 0, edit substitution, edit budget)
+    proof if obstacle is some(:recurrence(found)) {
+      equality.spine_has_argument(
+        tree(spine.head),
+        trees(spine.arguments),
+        found.tree<C>(),
+        found.depth - found.wrappers - depth,
+      )
+    }
+
     if obstacle is not none { return obstacle }
   }
 
@@ -151,10 +189,20 @@ pub fn only_candidate<C: Owned>(
   recurrence: Recurrence,
   edit budget: Budget,
 ) -> Term<C>? {
+  proved require recurrence.pattern.unknown == pattern.unknown
+  proved require recurrence.is_inside(other_side.tree(), 0)
+  proved require other_side.head.shape is not :function(_) | :application(_, _)
+  claim every values: Assignment<C> {
+    if succeeds and values.equates(pattern.tree<C>(), other_side.tree()) {
+      result is some(candidate) and values.equates(:unknown(pattern.unknown), tree(candidate))
+    }
+  }
+
   claim if succeeds and result is some(candidate) {
     candidate.scope == 0 and every unknown: Unknown { not candidate.mentions(unknown) }
   }
 
+  proof recurrence_is_flat(pattern, other_side, recurrence)
   inner = recurrence.pattern
   missing = pattern.variables.size - inner.variables.size
   if other_side.arguments.size != recurrence.wrappers + missing { return none }
@@ -164,5 +212,11 @@ pub fn only_candidate<C: Owned>(
   if inner_head < recurrence.wrappers or inner_head == head + recurrence.depth { return none }
 
   parameters = List.filled_by(recurrence.wrappers, index => Term<C>.variable(index))
-  inner.solution(Term<C>.variable(inner_head).applied_to(parameters.reversed()), edit budget)
+  flattened = Term<C>.variable(inner_head).applied_to(parameters.reversed())
+  prove identical(
+    trees(parameters.reversed()).reversed(),
+    equality.variables<C>(range_list(0, recurrence.wrappers)),
+  )
+  proof selection_is_allowed(inner, inner_head, recurrence.wrappers, flattened)
+  inner.solution(flattened, edit budget)
 }

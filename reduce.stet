@@ -1,7 +1,7 @@
 // Beta and eta reduction, which also replaces each solved unknown by its solution.
 
 import ./equality {
-  Tree, applied, equal, functions, has_free, is_normal, shifted, substituted, tree, trees,
+  Tree, applied, equal, functions, has_free, head_of, is_normal, shifted, substituted, tree, trees,
 }
 import ./terms { Index, Term, Unknown, depth_limit }
 
@@ -26,6 +26,15 @@ pub spec fn is_resolved<C: Owned>(term: Term<C>, solutions: Solutions<C>) -> Boo
 
 spec fn are_within<C: Owned>(terms: [Term<C>], scope: Int) -> Bool {
   every term in terms { term.scope <= scope }
+}
+
+// Says that no reduction or solution can change the term's head.
+pub spec fn has_fixed_head<C: Owned>(term: Tree<C>, solutions: Solutions<C>) -> Bool {
+  match head_of(term) {
+    :unknown(unknown) => not solutions.has(unknown)
+    :constant(_) | :variable(_) => true
+    :function(_) | :application(_, _) => false
+  }
 }
 
 // A call used up its steps. That says nothing about whether there's a solution.
@@ -223,11 +232,17 @@ pub fn reduce_head<C: Owned>(
   }
 
   claim if succeeds { equal(solutions, tree(term), result.tree()) }
+  claim if succeeds and has_fixed_head(tree(term), solutions) {
+    result.head.shape is not :function(_)
+  }
 
   var spine = Spine { head: term, arguments: [] }
   proof equality.reflexivity(solutions, tree(term))
   loop {
     invariant if are_closed(solutions) { spine.is_within(term.scope) }
+    invariant if has_fixed_head(tree(term), solutions) {
+      has_fixed_head(tree(spine.head), solutions)
+    }
 
     // Each pass replaces the spine by an equal one.
     invariant equal(solutions, tree(term), spine.tree())
@@ -265,6 +280,7 @@ pub fn normalize<C: Owned>(term: Term<C>, solutions: Solutions<C>, edit budget: 
   claim if succeeds { is_resolved(result, solutions) }
   claim if succeeds { equal(solutions, tree(term), tree(result)) }
   claim if succeeds { is_normal(tree(result)) }
+  claim if succeeds and has_fixed_head(tree(term), solutions) { result.shape is not :function(_) }
 
   spine = reduce_head(term, solutions, edit budget)
   if spine.head.shape is :function(body) {

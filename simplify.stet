@@ -6,7 +6,7 @@ import ./answers { Assignment }
 import ./chains { Chains }
 import ./equality { Tree, convertible, equal, filled, is_normal, tree, trees }
 import ./patterns { Pattern }
-import ./pruning { only_candidate, prune, prune_rigid_parts }
+import ./pruning { is_pattern_of, only_candidate, prune, prune_rigid_parts }
 import ./reduce {
   Budget, Solutions, Spine, is_resolved, keeps, normalize, reduce_head, shift, unknowns_in,
 }
@@ -104,6 +104,8 @@ pub fn simplify<C: Equal + Owned>(
 
   if not left.is_flexible() and not right.is_flexible() { return match_arguments(left, right) }
 
+  proof equality.head_of_spine(tree(left.head), trees(left.arguments))
+  proof equality.head_of_spine(tree(right.head), trees(right.arguments))
   normal = Equation {
     left: normalize(left.term(), substitution.solutions, edit budget),
     right: normalize(right.term(), substitution.solutions, edit budget),
@@ -174,6 +176,8 @@ fn simplify_flexible<C: Equal + Owned>(
   proved require is_resolved(equation.left, substitution.solutions)
   proved require is_resolved(equation.right, substitution.solutions)
   proved require is_normal(tree(equation.left)) and is_normal(tree(equation.right))
+  proved require equation.left.shape is not :function(_)
+    and equation.right.shape is not :function(_)
   claim substitution.extends(old substitution)
   claim if succeeds { result.implies(equation, substitution.solutions) }
 
@@ -250,6 +254,7 @@ fn solve_pattern<C: Owned>(
 ) -> Outcome<C> {
   proved require not substitution.solutions.has(pattern.unknown)
   proved require is_resolved(term, substitution.solutions) and is_normal(tree(term))
+  proved require term.shape is not :function(_) and not is_pattern_of(term, pattern.unknown)
   proved require equation.is_between(pattern.tree<C>(), tree(term))
   claim substitution.extends(old substitution)
   claim if succeeds { result.implies(equation, substitution.solutions) }
@@ -264,7 +269,9 @@ fn solve_pattern<C: Owned>(
   match prune_rigid_parts(pattern, term, 0, 0, edit substitution, edit budget) {
     some(:out_of_scope) => return :impossible(:out_of_scope, equation)
     some(:recurrence(recurrence)) => {
-      candidate = only_candidate(pattern, Spine.of(term), recurrence, edit budget)
+      other_side = Spine.of(term)
+      proof equality.normal_spine(tree(other_side.head), trees(other_side.arguments))
+      candidate = only_candidate(pattern, other_side, recurrence, edit budget)
         else return :impossible(:contains_itself, equation)
       substitution.assign(pattern.unknown, candidate)
     }

@@ -3,7 +3,7 @@
 // A variable is a de Bruijn index: 0 is the parameter of the nearest function around it, 1 is that
 // of the next one out, and so on. So terms that differ only in their bound names are `==`.
 
-import ./equality { tree }
+import ./equality { tree, trees }
 import ./syntax
 
 // How deep a recursion over a term may go before it fails with TooDeep, so that the stack can't
@@ -117,8 +117,22 @@ pub fn Term.applied_to(self, arguments: [Term<C>]) -> Term<C> {
     }
   }
 
+  claim identical(tree(result), equality.applied(tree(self), trees(arguments).reversed()))
+
   var term = self
-  for argument in arguments { term = Term.application(term, argument) }
+  for done, argument in arguments {
+    invariant identical(
+      tree(term),
+      equality.applied(tree(self), trees(arguments[..done]).reversed()),
+    )
+
+    prove identical(
+      trees(arguments[..done + 1]).reversed()[1..],
+      trees(arguments[..done]).reversed(),
+    )
+    term = Term.application(term, argument)
+  }
+
   term
 }
 

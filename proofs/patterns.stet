@@ -37,3 +37,25 @@ proof fn solution_is_forced<C: Owned>(
     pattern.variables,
   )
 }
+
+proof fn pattern_in_spine<C: Owned>(head: Tree<C>, arguments: [Tree<C>]) {
+  claim identical(head_of(applied(head, arguments)), head_of(head))
+  claim if head is not :application(_, _) {
+    is_pattern(applied(head, arguments))
+      == (head is :unknown(_) and every i, argument in arguments {
+        argument is :variable(_) and every j in 0..i { not identical(arguments[j], argument) }
+      })
+  }
+
+  if arguments.size > 0 {
+    pattern_in_spine(head, arguments[1..])
+    if arguments[0] is :variable(index) { free_in_arguments(head, arguments[1..], index) }
+  }
+}
+
+proof fn free_in_arguments<C: Owned>(head: Tree<C>, arguments: [Tree<C>], index: Int) {
+  claim has_free(applied(head, arguments), index)
+    == (has_free(head, index) or any argument in arguments { has_free(argument, index) })
+
+  if arguments.size > 0 { free_in_arguments(head, arguments[1..], index) }
+}

@@ -97,3 +97,98 @@ proof fn only_allowed_are_used<C: Owned>(
     }
   }
 }
+
+proof fn fill_has_argument<C: Owned>(
+  values: Assignment<C>,
+  term: Tree<C>,
+  argument: Tree<C>,
+  depth: Int,
+) {
+  claim if equality.head_of(term) is :constant(_) | :variable(_) {
+    identical(equality.head_of(values.fill(term)), equality.head_of(term))
+  }
+
+  claim if has_argument(term, argument, depth) {
+    has_argument(values.fill(term), values.fill(argument), depth)
+  }
+
+  if term is :function(body) { fill_has_argument(values, body, argument, depth - 1) }
+  if term is :application(f, a) {
+    fill_has_argument(values, f, argument, depth)
+    fill_has_argument(values, a, argument, depth)
+  }
+}
+
+// An equation with a recurrence only has an answer if it passes all of `only_candidate`'s tests.
+proof fn recurrence_is_flat<C: Owned>(
+  pattern: Pattern,
+  other_side: Spine<C>,
+  recurrence: Recurrence,
+) {
+  spec inner = recurrence.pattern
+  spec missing = pattern.variables.size - inner.variables.size
+
+  require inner.unknown == pattern.unknown, recurrence.is_inside(other_side.tree(), 0)
+  require other_side.head.shape is not :function(_) | :application(_, _)
+
+  claim every values: Assignment<C> {
+    if values.equates(pattern.tree<C>(), other_side.tree()) {
+      other_side.arguments.size == recurrence.wrappers + missing
+        and other_side.head.shape is :variable(head)
+        and pattern.variables.find(head) is some(position)
+        and inner.variables.get(position - missing) is some(inner_head)
+        and inner_head != head + recurrence.depth
+        and equality.selects(
+          values.value(inner.unknown),
+          inner.variables,
+          inner_head,
+          recurrence.wrappers,
+        )
+    }
+  } by {
+    (head, arguments) = (tree(other_side.head), trees(other_side.arguments))
+    depth = recurrence.depth - recurrence.wrappers
+    equality.head_of_spine(head, arguments)
+    prove head is :constant(_) | :variable(_)
+    fill_has_argument(values, other_side.tree(), recurrence.tree<C>(), depth)
+    answers.fill_applied(values, head, arguments)
+    answers.fill_functions(values, recurrence.wrappers, inner.tree<C>())
+    patterns.fill_pattern(values, pattern, :unknown(pattern.unknown))
+    patterns.fill_pattern(values, inner, :unknown(inner.unknown))
+    at = equality.flattened_at(
+      values.value(pattern.unknown),
+      pattern.variables,
+      inner.variables,
+      recurrence.wrappers,
+      depth,
+      head,
+      values.fill_all(arguments),
+    )
+    prove pattern.variables.find(pattern.variables[at + missing]) == at + missing
+  }
+}
+
+proof fn only_variables<C: Owned>(term: Term<C>, head: Int, indexes: [Int], pattern: Pattern) {
+  require identical(tree(term), equality.applied(:variable(head), equality.variables<C>(indexes)))
+  require pattern.variables.has(head), every index in indexes { pattern.variables.has(index) }
+  decreases indexes.size
+  claim not pattern.excludes(term, 0)
+  claim every values: Assignment<C> { identical(values.fill(tree(term)), tree(term)) }
+
+  if indexes.size > 0 and term.shape is :application(f, _) {
+    prove identical(equality.variables<C>(indexes)[1..], equality.variables<C>(indexes[1..]))
+    only_variables(f, head, indexes[1..], pattern)
+  }
+}
+
+proof fn selection_is_allowed<C: Owned>(pattern: Pattern, head: Int, count: Int, term: Term<C>) {
+  require identical(tree(term), equality.expanded_variable<C>(head, count))
+  claim every values: Assignment<C> {
+    if equality.selects(values.value(pattern.unknown), pattern.variables, head, count) {
+      not pattern.excludes(term, 0) and values.equates(pattern.tree<C>(), tree(term))
+    }
+  } by {
+    only_variables(term, head, range_list(0, count), pattern)
+    patterns.fill_pattern(values, pattern, :unknown(pattern.unknown))
+  }
+}

@@ -6,7 +6,7 @@ import ./answers { Assignment }
 import ./chains { Chains }
 import ./equality { Tree, convertible, equal, filled, is_normal, tree, trees }
 import ./patterns { Pattern }
-import ./pruning { is_pattern_of, only_candidate, prune, prune_rigid_parts }
+import ./pruning { is_in_reach, is_pattern_of, only_candidate, prune, prune_rigid_parts }
 import ./reduce {
   Budget, Solutions, Spine, is_resolved, keeps, normalize, reduce_head, shift, unknowns_in,
 }
@@ -26,6 +26,10 @@ pub spec fn Equation.is_solved_by(self, solutions: Solutions<C>) -> Bool {
 
 pub spec fn Equation.allows(self, values: Assignment<C>) -> Bool {
   values.equates(tree(@left), tree(@right))
+}
+
+pub spec fn Equation.has_no_answer(self) -> Bool {
+  every values: Assignment<C> { not @allows(values) }
 }
 
 spec fn Equation.is_between(self, one: Tree<C>, other: Tree<C>) -> Bool {
@@ -75,6 +79,21 @@ pub spec fn Outcome.implies(self, equation: Equation<C>, solutions: Solutions<C>
   }
 }
 
+// Says that nothing was guessed. Each answer to the equation is one to the outcome and to the new
+// solutions, and a part that's called impossible has no answer even by itself.
+pub spec fn Outcome.keeps_answers(
+  self,
+  equation: Equation<C>,
+  before: Substitution<C>,
+  after: Substitution<C>,
+) -> Bool {
+  (if self is :impossible(_, part) { part.has_no_answer() }) and every values: Assignment<C> {
+    if values.is_instance_of(before.solutions) and equation.allows(values) {
+      @allows(values) and after.spares(before, values)
+    }
+  }
+}
+
 pub fn simplify<C: Equal + Owned>(
   equation: Equation<C>,
   edit substitution: Substitution<C>,
@@ -82,10 +101,13 @@ pub fn simplify<C: Equal + Owned>(
 ) -> Outcome<C> {
   claim substitution.extends(old substitution)
   claim if succeeds { result.implies(equation, substitution.solutions) }
+  claim if succeeds {
+    result.keeps_answers(equation, old substitution, substitution)
+  }
 
   left = reduce_head(equation.left, substitution.solutions, edit budget)
   right = reduce_head(equation.right, substitution.solutions, edit budget)
-  proof equality.both_sides(
+  proof can_replace_sides(
     substitution.solutions,
     tree(equation.left),
     left.tree(),
@@ -111,7 +133,7 @@ pub fn simplify<C: Equal + Owned>(
     right: normalize(right.term(), substitution.solutions, edit budget),
   }
 
-  proof equality.both_sides(
+  proof can_replace_sides(
     substitution.solutions,
     left.tree(),
     tree(normal.left),
@@ -143,6 +165,8 @@ fn match_arguments<C: Equal + Owned>(left: Spine<C>, right: Spine<C>) -> Outcome
   } by {
     rigid_sides_match(values, left, right)
   }
+
+  claim if result is :impossible(_, part) { part.has_no_answer() }
 
   claim every solutions: Solutions<C> {
     if result.holds(solutions) { equal(solutions, left.tree(), right.tree()) }
@@ -180,6 +204,9 @@ fn simplify_flexible<C: Equal + Owned>(
     and equation.right.shape is not :function(_)
   claim substitution.extends(old substitution)
   claim if succeeds { result.implies(equation, substitution.solutions) }
+  claim if succeeds {
+    result.keeps_answers(equation, old substitution, substitution)
+  }
 
   if is_same(equation.left, equation.right) {
     prove every later: Solutions<C> { equation.holds(later) } by {
@@ -219,9 +246,16 @@ fn solve_same_unknown<C: Owned>(
   equation: Equation<C>,
   edit substitution: Substitution<C>,
 ) -> Outcome<C> {
-  proved require not substitution.solutions.has(left.unknown)
+  proved require not substitution.solutions.has(left.unknown) and left.unknown == right.unknown
+  proved require identical(
+    (tree(equation.left), tree(equation.right)),
+    (left.tree<C>(), right.tree<C>()),
+  )
   claim substitution.extends(old substitution)
   claim result.implies(equation, substitution.solutions)
+  claim result.keeps_answers(equation, old substitution, substitution)
+
+  proof only_agreements_are_used(left, right, equation)
 
   // Only a function that takes arguments forever could make up for an extra one.
   if left.variables.size != right.variables.size { return :impossible(:contains_itself, equation) }
@@ -258,7 +292,11 @@ fn solve_pattern<C: Owned>(
   proved require equation.is_between(pattern.tree<C>(), tree(term))
   claim substitution.extends(old substitution)
   claim if succeeds { result.implies(equation, substitution.solutions) }
+  claim if succeeds {
+    result.keeps_answers(equation, old substitution, substitution)
+  }
 
+  proof answers_stay_in_reach(pattern, term, equation)
   if pattern.solution(term, edit budget) is some(solution) {
     proof solution_suffices(pattern, term, equation, solution)
     substitution.assign(pattern.unknown, solution)

@@ -18,6 +18,12 @@ pub spec fn Goal.holds_for(self, origin: Int, solutions: Solutions<C>) -> Bool {
   @origin != origin or @equation.holds(solutions)
 }
 
+// Says that the goal asks for nothing that its equation doesn't, given the solutions.
+pub spec fn Goal.follows_from(self, given: [Equation<C>], solutions: Solutions<C>) -> Bool {
+  opaque
+  @origin < given.size and @equation.follows_from(given[@origin], solutions)
+}
+
 // Puts the functions back around both sides, so that their variables mean what the caller's did.
 pub fn Goal.in_original_scope(self) -> Equation<C> {
   Equation {
@@ -41,6 +47,14 @@ pub spec fn Agenda.holds_for(self, origin: Int, solutions: Solutions<C>) -> Bool
   every _, entry in @entries { entry.goal.holds_for(origin, solutions) }
 }
 
+pub spec fn Agenda.follows_from(self, given: [Equation<C>], solutions: Solutions<C>) -> Bool {
+  every _, entry in @entries { entry.goal.follows_from(given, solutions) }
+}
+
+pub spec fn Agenda.has(self, goal: Goal<C>) -> Bool {
+  any _, entry in @entries { identical(entry.goal, goal) }
+}
+
 pub fn Agenda.new() -> Agenda<C> { Agenda { entries: Map(), blocked_by: Map(), next_id: 0 } }
 
 pub fn Agenda.add(edit self, take entry: Postponed<C>) {
@@ -50,6 +64,10 @@ pub fn Agenda.add(edit self, take entry: Postponed<C>) {
         (old self).holds_for(origin, solutions) and (old entry).goal.holds_for(origin, solutions)
       }
     }
+  }
+
+  claim every _, kept in @entries {
+    (old self).has(kept.goal) or identical(kept.goal, (old entry).goal)
   }
 
   for unknown in entry.blockers { @blocked_by.get_or_insert(unknown, Set()).add(@next_id) }

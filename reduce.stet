@@ -100,8 +100,18 @@ pub fn Spine.is_flexible(self) -> Bool { @head.shape is :unknown(_) }
 
 // Returns the unknowns that the terms mention, from left to right.
 pub fn unknowns_in<C: Owned>(terms: [Term<C>], edit budget: Budget) -> Set<Unknown> {
+  claim every unknown: Unknown {
+    if succeeds and any term in terms { term.mentions(unknown) } { result.has(unknown) }
+  }
+
   var unknowns = Set<Unknown>(), unvisited = terms.reversed()
   while unvisited.pop() is some(term) {
+    invariant every unknown: Unknown {
+      if any whole in terms { whole.mentions(unknown) } {
+        unknowns.has(unknown) or any part in unvisited { part.mentions(unknown) }
+      }
+    }
+
     budget.spend()
     match term.shape {
       :unknown(unknown) => unknowns.add(unknown)

@@ -32,6 +32,18 @@ pub spec fn Equation.has_no_answer(self) -> Bool {
   every values: Assignment<C> { not @allows(values) }
 }
 
+pub spec fn Equation.mentions(self, unknown: Unknown) -> Bool {
+  @left.mentions(unknown) or @right.mentions(unknown)
+}
+
+// Says that among the instances of the solutions, each answer to `whole` is an answer to this.
+pub spec fn Equation.follows_from(self, whole: Equation<C>, solutions: Solutions<C>) -> Bool {
+  opaque
+  every values: Assignment<C> {
+    if values.is_instance_of(solutions) and whole.allows(values) { @allows(values) }
+  }
+}
+
 spec fn Equation.is_between(self, one: Tree<C>, other: Tree<C>) -> Bool {
   sides = (tree(@left), tree(@right))
   identical(sides, (one, other)) or identical(sides, (other, one))

@@ -3,13 +3,14 @@
 part proofs/solver
 
 import ./agenda { Agenda, Goal, Postponed }
+import ./answers { Assignment }
 import ./equality { equal, is_normal, tree }
 import ./reduce {
   Budget, OutOfSteps, Solutions, are_closed, is_resolved, keeps, normalize, unknowns_in,
 }
-import ./simplify { Equation, Reason, simplify }
+import ./simplify { Equation, Outcome, Reason, simplify }
 import ./substitution { Substitution }
-import ./terms { Term, Unknown }
+import ./terms { Index, Term, Unknown }
 
 // Enough for terms with millions of nodes, and a term that reduces forever is given up on in under
 // a second.
@@ -76,6 +77,31 @@ pub type Solver<C: Owned> {
     }
   }
 
+  // Nothing is guessed. The solutions and the waiting parts ask for no more than the equations do.
+  claim every values: Assignment<C> {
+    if all_allow(@given, values) and @substitution.is_followed(values) {
+      values.is_instance_of(@substitution.solutions)
+    }
+  }
+
+  claim @agenda.follows_from(@given, @substitution.solutions)
+  claim every equation in @given { is_reserved(equation, @substitution) }
+
+// Says that the values satisfy every equation so far, and suit the unknowns that pruning made up.
+pub spec fn Solver.admits(self, values: Assignment<C>) -> Bool {
+  all_allow(@given, values) and @substitution.is_followed(values)
+}
+
+pub spec fn all_allow<C: Owned>(equations: [Equation<C>], values: Assignment<C>) -> Bool {
+  every equation in equations { equation.allows(values) }
+}
+
+spec fn is_reserved<C: Owned>(equation: Equation<C>, substitution: Substitution<C>) -> Bool {
+  every unknown: Unknown {
+    if equation.mentions(unknown) { substitution.has_seen(unknown) }
+  }
+}
+
 // Says that `later` has this solver's solutions, and perhaps others.
 pub spec fn Solver.may_become(self, later: Solutions<C>) -> Bool {
   keeps(later, @substitution.solutions) and are_closed(later)
@@ -102,15 +128,52 @@ pub fn Solver.unify<C: Equal + Owned>(edit self, left: Term<C>, right: Term<C>) 
     result == old @given.size and identical(@given, old @given + [Equation { left, right }])
   }
 
+  // An answer to all of the equations is never refused. It's still an answer afterward, once the
+  // unknowns that this call made up are given values.
+  claim every values: Assignment<C> {
+    if (old self).admits(values) and values.equates(tree(left), tree(right)) {
+      fails OutOfSteps
+        or fails TooDeep
+        or (succeeds and any extended: Assignment<C> {
+          @admits(extended) and every unknown: Unknown {
+            if (old @substitution).has_seen(unknown)
+                or left.mentions(unknown)
+                or right.mentions(unknown) {
+              identical(extended.value(unknown), values.value(unknown))
+            }
+          }
+        })
+    }
+  }
+
   goal = Goal { origin: @equation_count, depth: 0, equation: Equation { left, right } }
+  spec given = @given + [goal.equation]
   checkpoint = @substitution.checkpoint()
-  changes = settle(goal, @agenda, edit @substitution, @max_steps) catch problem {
+  var budget = Budget.new(@max_steps)
+  reserve_unknowns(goal.equation, edit @substitution, edit budget)
+
+  spec reserved = @substitution
+  proof goal_follows(goal, given, @substitution.solutions)
+  changes = settle(
+    goal,
+    @agenda,
+    edit @substitution,
+    edit budget,
+    proof_only(given),
+  ) catch problem {
+    proof if problem is not OutOfSteps(_) | TooDeep(_) {
+      is_refuted(given, reserved, @substitution)
+    }
+
     @substitution.roll_back(checkpoint)
     fail problem
   }
 
+  proof answers_extend(given, reserved, @substitution)
+  proof still_follows(given, reserved.solutions, @substitution.solutions)
   changes.commit(edit @agenda)
-  @given = proof_only(@given + [goal.equation])
+  prove @agenda.follows_from(given, @substitution.solutions)
+  @given = proof_only(given)
   @equation_count += 1
   goal.origin
 }
@@ -134,6 +197,10 @@ fn Changes.commit(self, edit agenda: Agenda<C>) {
     every later: Solutions<C> {
       if agenda.holds_for(origin, later) { @holds_for(old agenda, origin, later) }
     }
+  }
+
+  claim every _, entry in agenda.entries {
+    (old agenda).has(entry.goal) or @postponed.has(entry.goal)
   }
 
   for id in @woken {
@@ -165,9 +232,21 @@ fn settle<C: Equal + Owned>(
   first: Goal<C>,
   agenda: Agenda<C>,
   edit substitution: Substitution<C>,
-  max_steps: Size,
+  edit budget: Budget,
+  _given: ProofOnly<List<Equation<C>>>,
 ) -> Changes<C> {
+  proved require first.follows_from(_given, substitution.solutions)
+  proved require agenda.follows_from(_given, substitution.solutions)
   claim substitution.extends(old substitution)
+  claim if succeeds {
+    result.postponed.follows_from(_given, substitution.solutions)
+  }
+
+  claim if succeeds { spares_answers(_given, old substitution, substitution) }
+  claim succeeds
+    or fails OutOfSteps
+    or fails TooDeep
+    or refutes(_given, old substitution, substitution)
   claim every origin: Size {
     every later: Solutions<C> {
       if succeeds
@@ -179,14 +258,17 @@ fn settle<C: Equal + Owned>(
   }
 
   var changes = Changes { woken: Set(), postponed: Agenda<C>.new() }
-  var goals: List<Goal<C>> = [first], budget = Budget.new(max_steps)
-
-  reserve_unknowns(first.equation, edit substitution, edit budget)
+  var goals: List<Goal<C>> = [first]
 
   // The unknowns from this position on haven't yet woken the goals that wait for them.
   var announced = substitution.solved.size
   loop {
     invariant substitution.extends(old substitution)
+    invariant every goal in goals { goal.follows_from(_given, substitution.solutions) }
+    invariant agenda.follows_from(_given, substitution.solutions)
+    invariant changes.postponed.follows_from(_given, substitution.solutions)
+    invariant spares_answers(_given, old substitution, substitution)
+
     invariant every origin: Size {
       every later: Solutions<C> {
         if keeps(later, substitution.solutions)
@@ -198,7 +280,12 @@ fn settle<C: Equal + Owned>(
     }
 
     if goals.pop() is some(goal) {
-      match simplify(goal.equation, edit substitution, edit budget) {
+      spec before = substitution
+      outcome = simplify(goal.equation, edit substitution, edit budget)
+      proof after_simplifying(_given, goal, outcome, old substitution, before, substitution)
+      proof still_follows(_given, before.solutions, substitution.solutions)
+      prove changes.postponed.follows_from(_given, substitution.solutions)
+      match outcome {
         :parts(parts) => push_parts(goal, parts, edit goals)
         :bodies(equation) => goals.push(Goal { ..goal, depth: goal.depth + 1, equation })
         :stuck(equation, blockers) =>
@@ -223,6 +310,11 @@ fn push_parts<C: Owned>(whole: Goal<C>, parts: [Equation<C>], edit goals: List<G
     }
   }
 
+  claim every goal in goals {
+    (any other in old goals { identical(goal, other) })
+      or any equation in parts { identical(goal, Goal { ..whole, equation }) }
+  }
+
   goals.append(parts.map(equation => Goal { ..whole, equation }))
 }
 
@@ -231,6 +323,14 @@ fn reserve_unknowns<C: Owned>(
   edit substitution: Substitution<C>,
   edit budget: Budget,
 ) {
+  claim if fails { identical(substitution, old substitution) }
+  claim if succeeds { is_reserved(equation, substitution) }
+  claim substitution.extends(old substitution)
+  claim identical(substitution.solutions, old substitution.solutions)
+  claim every values: Assignment<C> {
+    substitution.is_followed(values) == (old substitution).is_followed(values)
+  }
+
   for unknown in unknowns_in([equation.left, equation.right], edit budget) {
     substitution.reserve(unknown)
   }
@@ -245,6 +345,14 @@ fn Changes.wake(edit self, unknown: Unknown, agenda: Agenda<C>, edit goals: List
       }
     }
   }
+
+  claim every goal in goals {
+    (any other in old goals { identical(goal, other) })
+      or (old @postponed).has(goal)
+      or agenda.has(goal)
+  }
+
+  claim every _, entry in @postponed.entries { (old @postponed).has(entry.goal) }
 
   for id in @postponed.waiting_for(unknown) {
     if @postponed.remove(id) is some(goal) { goals.push(goal) }

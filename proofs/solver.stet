@@ -48,3 +48,136 @@ proof fn reduces_alike(
   equality.normal_forms_are_unique(tree(new_left), tree(new_right))
   equality.same_tree(new_left, new_right)
 }
+
+proof fn answers_extend<C: Owned>(
+  given: [Equation<C>],
+  earlier: Substitution<C>,
+  later: Substitution<C>,
+) {
+  require later.extends(earlier), every equation in given { is_reserved(equation, earlier) }
+  claim every values: Assignment<C> {
+    if all_allow(given, values) and earlier.is_followed(values) {
+      any extended: Assignment<C> {
+        earlier.sees_alike(values, extended)
+          and all_allow(given, extended)
+          and later.is_followed(extended)
+      }
+    }
+  } by {
+    substitution.extension(earlier, later, values)
+    prove every extended: Assignment<C> {
+      if earlier.sees_alike(values, extended) { all_allow(given, extended) }
+    } by {
+      prove every equation in given { equation.allows(extended) } by {
+        answers.fill_alike(values, extended, equation.left)
+        answers.fill_alike(values, extended, equation.right)
+      }
+    }
+  }
+}
+
+// Says that the solutions that were added between the two have kept every answer.
+spec fn spares_answers<C: Owned>(
+  given: [Equation<C>],
+  earlier: Substitution<C>,
+  later: Substitution<C>,
+) -> Bool {
+  opaque
+  every values: Assignment<C> {
+    if all_allow(given, values) { later.spares(earlier, values) }
+  }
+}
+
+// Says that no answer is an instance of the earlier solutions and suits the later prunings.
+spec fn refutes<C: Owned>(
+  given: [Equation<C>],
+  earlier: Substitution<C>,
+  later: Substitution<C>,
+) -> Bool {
+  opaque
+  every values: Assignment<C> {
+    not (all_allow(given, values)
+      and values.is_instance_of(earlier.solutions)
+      and later.is_followed(values))
+  }
+}
+
+proof fn goal_follows<C: Owned>(goal: Goal<C>, given: [Equation<C>], solutions: Solutions<C>) {
+  require goal.origin < given.size, identical(given[goal.origin], goal.equation)
+  claim goal.follows_from(given, solutions)
+  claim every other: Goal<C> {
+    if other.follows_from(given[..given.size - 1], solutions) {
+      other.follows_from(given, solutions)
+    }
+  }
+}
+
+proof fn after_simplifying<C: Owned>(
+  given: [Equation<C>],
+  goal: Goal<C>,
+  outcome: Outcome<C>,
+  start: Substitution<C>,
+  before: Substitution<C>,
+  after: Substitution<C>,
+) {
+  require goal.follows_from(given, before.solutions), spares_answers(given, start, before)
+  require after.extends(before), outcome.keeps_answers(goal.equation, before, after)
+  claim spares_answers(given, start, after)
+  claim match outcome {
+    :parts(parts) => every equation in parts {
+      Goal { ..goal, equation }.follows_from(given, after.solutions)
+    }
+    :bodies(equation) | :stuck(equation, _) => every depth: Index {
+      Goal { ..goal, depth, equation }.follows_from(given, after.solutions)
+    }
+    :impossible(_, part) => part.has_no_answer() and refutes(given, start, after)
+  }
+
+  prove every values: Assignment<C> {
+    if values.is_instance_of(after.solutions) { values.is_instance_of(before.solutions) }
+  }
+
+  prove every values: Assignment<C> {
+    if after.is_followed(values) { before.is_followed(values) }
+  }
+
+  prove every values: Assignment<C> {
+    if values.is_instance_of(before.solutions) and given[goal.origin].allows(values) {
+      outcome.allows(values) and after.spares(before, values)
+    }
+  }
+}
+
+proof fn is_refuted<C: Owned>(
+  given: [Equation<C>],
+  earlier: Substitution<C>,
+  later: Substitution<C>,
+) {
+  require later.extends(earlier), every equation in given { is_reserved(equation, earlier) }
+  require refutes(given, earlier, later)
+  require every values: Assignment<C> {
+    if all_allow(given, values) and earlier.is_followed(values) {
+      values.is_instance_of(earlier.solutions)
+    }
+  }
+
+  claim every values: Assignment<C> {
+    not (all_allow(given, values) and earlier.is_followed(values))
+  }
+
+  answers_extend(given, earlier, later)
+  prove every values: Assignment<C> {
+    if later.is_followed(values) { earlier.is_followed(values) }
+  }
+}
+
+proof fn still_follows<C: Owned>(given: [Equation<C>], earlier: Solutions<C>, later: Solutions<C>) {
+  require keeps(later, earlier)
+  claim every goal: Goal<C> {
+    if goal.follows_from(given, earlier) { goal.follows_from(given, later) }
+  }
+
+  prove every values: Assignment<C> {
+    if values.is_instance_of(later) { values.is_instance_of(earlier) }
+  }
+}

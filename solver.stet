@@ -55,6 +55,10 @@ pub spec fn Waiting.holds_for(self, origin: Int, solutions: Solutions<C>) -> Boo
   @origin != origin or equal(solutions, tree(@left), tree(@right))
 }
 
+pub spec fn Waiting.allows(self, values: Assignment<C>) -> Bool {
+  values.equates(tree(@left), tree(@right))
+}
+
 pub type Solver<C: Owned> {
   substitution: Substitution<C>,
   agenda: Agenda<C>,
@@ -92,8 +96,38 @@ pub spec fn Solver.admits(self, values: Assignment<C>) -> Bool {
   all_allow(@given, values) and @substitution.is_followed(values)
 }
 
+// Says that the solver admits these values, once they're extended to the unknowns that it made up
+// when it went from `earlier` to having this equation too.
+pub spec fn Solver.carries_over(
+  self,
+  earlier: Solver<C>,
+  equation: Equation<C>,
+  values: Assignment<C>,
+) -> Bool {
+  any extended: Assignment<C> {
+    @admits(extended) and every unknown: Unknown {
+      if earlier.substitution.has_seen(unknown) or equation.mentions(unknown) {
+        identical(extended.value(unknown), values.value(unknown))
+      }
+    }
+  }
+}
+
 pub spec fn all_allow<C: Owned>(equations: [Equation<C>], values: Assignment<C>) -> Bool {
   every equation in equations { equation.allows(values) }
+}
+
+// Says that the two give the same values to all of the unknowns in the equations.
+pub spec fn agree_on<C: Owned>(
+  equations: [Equation<C>],
+  values: Assignment<C>,
+  other: Assignment<C>,
+) -> Bool {
+  every unknown: Unknown {
+    if any equation in equations { equation.mentions(unknown) } {
+      identical(values.value(unknown), other.value(unknown))
+    }
+  }
 }
 
 spec fn is_reserved<C: Owned>(equation: Equation<C>, substitution: Substitution<C>) -> Bool {
@@ -134,15 +168,7 @@ pub fn Solver.unify<C: Equal + Owned>(edit self, left: Term<C>, right: Term<C>) 
     if (old self).admits(values) and values.equates(tree(left), tree(right)) {
       fails OutOfSteps
         or fails TooDeep
-        or (succeeds and any extended: Assignment<C> {
-          @admits(extended) and every unknown: Unknown {
-            if (old @substitution).has_seen(unknown)
-                or left.mentions(unknown)
-                or right.mentions(unknown) {
-              identical(extended.value(unknown), values.value(unknown))
-            }
-          }
-        })
+        or (succeeds and @carries_over(old self, Equation { left, right }, values))
     }
   }
 
@@ -420,6 +446,16 @@ pub fn Solver.solutions(self) -> Map<Unknown, Term<C>> fails OutOfSteps | TooDee
     every unknown, solution in result { @reduces(Term.unknown(unknown), solution) }
   }
 
+  claim every values: Assignment<C> {
+    if succeeds and values.is_instance_of(@substitution.solutions) { values.is_instance_of(result) }
+  } by {
+    prove every unknown, solution in result {
+      values.equates(:unknown(unknown), tree(solution))
+    } by {
+      answers.instance_equates(values, @substitution.solutions, :unknown(unknown), tree(solution))
+    }
+  }
+
   claim every number: Size {
     if succeeds and @is_solved(number) { @given[number].is_solved_by(result) }
   } by {
@@ -460,8 +496,14 @@ pub fn Solver.waiting(self) -> List<Waiting<C>> fails OutOfSteps | TooDeep {
     }
   }
 
+  // And a part asks for nothing that its equation doesn't.
+  claim if succeeds {
+    every part in result { @accounts_for(part) }
+  }
+
   var waiting = List<Waiting<C>>()
   for _, entry in @agenda.entries {
+    invariant every part in waiting { @accounts_for(part) }
     invariant every number: Size {
       every later: Solutions<C> {
         if @may_become(later) and every part in waiting { part.holds_for(number, later) } {
@@ -477,7 +519,19 @@ pub fn Solver.waiting(self) -> List<Waiting<C>> fails OutOfSteps | TooDeep {
   waiting
 }
 
+// Says that among the instances of the solutions, each answer to the part's equation is one to it.
+pub spec fn Solver.accounts_for(self, part: Waiting<C>) -> Bool {
+  part.origin < @given.size and every values: Assignment<C> {
+    if values.is_instance_of(@substitution.solutions) and @given[part.origin].allows(values) {
+      part.allows(values)
+    }
+  }
+}
+
 fn Solver.waiting_part(self, entry: Postponed<C>) -> Waiting<C> {
+  proved require entry.goal.follows_from(@given, @substitution.solutions)
+  claim if succeeds { @accounts_for(result) } by { part_follows(self, entry.goal, result) }
+
   claim if succeeds { result.origin == entry.goal.origin }
   claim every later: Solutions<C> {
     if succeeds and @may_become(later) and result.holds_for(result.origin, later) {
@@ -504,22 +558,42 @@ fn Solver.waiting_part(self, entry: Postponed<C>) -> Waiting<C> {
   }
 }
 
+// Says that the solver admits values that agree with these on the unknowns in the equations.
+pub spec fn Solver.keeps_answer(self, equations: [Equation<C>], values: Assignment<C>) -> Bool {
+  any extended: Assignment<C> { agree_on(equations, values, extended) and @admits(extended) }
+}
+
 // Returns a solver that has been given all of the equations, in order.
 pub fn solver_for<C: Equal + Owned>(equations: [Equation<C>], max_steps: Size) -> Solver<C> {
   claim if succeeds { identical(result.given, equations) }
+  claim every values: Assignment<C> {
+    if all_allow(equations, values) {
+      fails OutOfSteps or fails TooDeep or (succeeds and result.keeps_answer(equations, values))
+    }
+  }
 
   var solver = Solver<C>.new(max_steps)
 
   // Pruning for an early equation mustn't make up an unknown that a later one already has.
-  for equation in equations {
+  for at, equation in equations {
+    invariant every earlier in equations[..at] { is_reserved(earlier, solver.substitution) }
+    invariant every values: Assignment<C> { solver.admits(values) }
+
     var budget = Budget.new(max_steps)
     reserve_unknowns(equation, edit solver.substitution, edit budget)
   }
 
   for at, equation in equations {
     invariant identical(solver.given, equations[..at])
+    invariant every each in equations { is_reserved(each, solver.substitution) }
+    invariant every values: Assignment<C> {
+      if all_allow(equations, values) { solver.keeps_answer(equations, values) }
+    }
 
+    spec before = solver
+    proof answers_reach_next(equations, at, before)
     _ = solver.unify(equation.left, equation.right)
+    proof answers_carry_over(equations, at, before, solver)
   }
 
   solver

@@ -3,6 +3,7 @@
 pub module
 
 import scan
+import ./answers
 import ./reduce
 import ./simplify
 import ./solver
@@ -51,6 +52,20 @@ pub fn solve<C: Equal + Owned>(
   claim every number, equation in equations {
     if succeeds {
       equation.is_solved_by(result.solutions) or result.waiting.any(part => part.origin == number)
+    }
+  }
+
+  // Nothing is guessed. No answer to the equations is refused, and given values for the unknowns
+  // that were made up, each is an instance of the solutions and satisfies what waits.
+  claim every values: Assignment<C> {
+    if solver.all_allow(equations, values) {
+      fails OutOfSteps
+        or fails TooDeep
+        or (succeeds and any extended: Assignment<C> {
+          solver.agree_on(equations, values, extended)
+            and extended.is_instance_of(result.solutions)
+            and every part in result.waiting { part.allows(extended) }
+        })
     }
   }
 

@@ -181,3 +181,86 @@ proof fn still_follows<C: Owned>(given: [Equation<C>], earlier: Solutions<C>, la
     if values.is_instance_of(later) { values.is_instance_of(earlier) }
   }
 }
+
+proof fn part_follows<C: Owned>(solver: Solver<C>, goal: Goal<C>, part: Waiting<C>) {
+  spec solutions = solver.substitution.solutions
+  spec left = equality.functions(goal.depth, tree(goal.equation.left))
+  spec right = equality.functions(goal.depth, tree(goal.equation.right))
+
+  require goal.follows_from(solver.given, solutions), part.origin == goal.origin
+  require equal(solutions, left, tree(part.left)), equal(solutions, right, tree(part.right))
+
+  claim solver.accounts_for(part)
+
+  answers.same_answers(solutions, left, tree(part.left), right, tree(part.right))
+  prove every values: Assignment<C> {
+    if goal.equation.allows(values) { values.equates(left, right) }
+  } by {
+    answers.equates_bodies(values, goal.depth, tree(goal.equation.left), tree(goal.equation.right))
+  }
+}
+
+proof fn agreement_keeps_answer<C: Owned>(
+  equations: [Equation<C>],
+  at: Int,
+  values: Assignment<C>,
+  other: Assignment<C>,
+) {
+  require 0 <= at < equations.size, agree_on(equations, values, other), all_allow(equations, values)
+  claim equations[at].allows(other)
+
+  answers.fill_alike(values, other, equations[at].left)
+  answers.fill_alike(values, other, equations[at].right)
+}
+
+proof fn answers_reach_next<C: Owned>(equations: [Equation<C>], at: Int, solver: Solver<C>) {
+  require 0 <= at < equations.size
+  claim every values: Assignment<C> {
+    if all_allow(equations, values) and solver.keeps_answer(equations, values) {
+      any other: Assignment<C> { solver.admits(other) and equations[at].allows(other) }
+    }
+  } by {
+    prove every other: Assignment<C> {
+      if agree_on(equations, values, other) { equations[at].allows(other) }
+    } by {
+      agreement_keeps_answer(equations, at, values, other)
+    }
+  }
+}
+
+proof fn answers_carry_over<C: Owned>(
+  equations: [Equation<C>],
+  at: Int,
+  before: Solver<C>,
+  after: Solver<C>,
+) {
+  require 0 <= at < equations.size,
+    every equation in equations { is_reserved(equation, before.substitution) }
+  require every values: Assignment<C> {
+    if before.admits(values) and equations[at].allows(values) {
+      after.carries_over(before, equations[at], values)
+    }
+  }
+
+  claim every values: Assignment<C> {
+    if all_allow(equations, values) and before.keeps_answer(equations, values) {
+      after.keeps_answer(equations, values)
+    }
+  } by {
+    prove every other: Assignment<C> {
+      if agree_on(equations, values, other) and before.admits(other) {
+        after.keeps_answer(equations, values)
+      }
+    } by {
+      agreement_keeps_answer(equations, at, values, other)
+      prove after.carries_over(before, equations[at], other)
+      prove every last: Assignment<C> {
+        if before.substitution.sees_alike(other, last) and after.admits(last) {
+          after.keeps_answer(equations, values)
+        }
+      } by {
+        prove agree_on(equations, values, last)
+      }
+    }
+  }
+}

@@ -28,6 +28,10 @@ pub data NoSolution<C: Owned> {
   right: Term<C>,
 }
 
+pub spec fn NoSolution.has_no_answer(self) -> Bool {
+  every values: Assignment<C> { not values.equates(tree(@left), tree(@right)) }
+}
+
 pub NoSolution<C: Owned + Shown> is Shown {
   fn text(self) -> Text {
     why = match @reason {
@@ -172,6 +176,13 @@ pub fn Solver.unify<C: Equal + Owned>(edit self, left: Term<C>, right: Term<C>) 
     }
   }
 
+  // A refusal names this equation or one that was waiting, and a part that nothing can satisfy.
+  claim if fails NoSolution(conflict) {
+    conflict.has_no_answer()
+      and conflict.origin <= old @equation_count
+      and not (old self).is_solved(conflict.origin)
+  }
+
   goal = Goal { origin: @equation_count, depth: 0, equation: Equation { left, right } }
   spec given = @given + [goal.equation]
   checkpoint = @substitution.checkpoint()
@@ -253,6 +264,10 @@ fn Changes.commit(self, edit agenda: Agenda<C>) {
   }
 }
 
+spec fn is_open<C: Owned>(origin: Int, first: Goal<C>, agenda: Agenda<C>) -> Bool {
+  origin == first.origin or any _, entry in agenda.entries { entry.goal.origin == origin }
+}
+
 // Works on a goal, and on all that it wakes, until everything is either solved or stuck.
 fn settle<C: Equal + Owned>(
   first: Goal<C>,
@@ -269,6 +284,10 @@ fn settle<C: Equal + Owned>(
   }
 
   claim if succeeds { spares_answers(_given, old substitution, substitution) }
+  claim if fails NoSolution(conflict) {
+    conflict.has_no_answer() and is_open(conflict.origin, first, agenda)
+  }
+
   claim succeeds
     or fails OutOfSteps
     or fails TooDeep
@@ -293,6 +312,11 @@ fn settle<C: Equal + Owned>(
     invariant every goal in goals { goal.follows_from(_given, substitution.solutions) }
     invariant agenda.follows_from(_given, substitution.solutions)
     invariant changes.postponed.follows_from(_given, substitution.solutions)
+    invariant every goal in goals { is_open(goal.origin, first, agenda) }
+    invariant every _, entry in changes.postponed.entries {
+      is_open(entry.goal.origin, first, agenda)
+    }
+
     invariant spares_answers(_given, old substitution, substitution)
 
     invariant every origin: Size {
@@ -393,6 +417,14 @@ fn Changes.wake(edit self, unknown: Unknown, agenda: Agenda<C>, edit goals: List
 }
 
 fn no_solution<C: Owned>(goal: Goal<C>, reason: Reason) -> NoSolution<C> {
+  proved require goal.equation.has_no_answer()
+  claim result.origin == goal.origin
+  claim every values: Assignment<C> {
+    not values.equates(tree(result.left), tree(result.right))
+  } by {
+    answers.equates_bodies(values, goal.depth, tree(goal.equation.left), tree(goal.equation.right))
+  }
+
   equation = goal.in_original_scope()
   NoSolution { origin: goal.origin, reason, left: equation.left, right: equation.right }
 }

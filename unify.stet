@@ -16,8 +16,6 @@ pub type Tree<C> = equality.Tree<C>
 
 pub type Value<C> = answers.Value<C>
 
-pub type Assignment<C> = answers.Assignment<C>
-
 pub type Term<C: Owned> = terms.Term<C>
 pub type Shape<C: Owned> = terms.Shape<C>
 pub type Index = terms.Index
@@ -30,6 +28,9 @@ pub type Waiting<C: Owned> = solver.Waiting<C>
 pub type NoSolution<C: Owned> = solver.NoSolution<C>
 pub type Reason = simplify.Reason
 pub type OutOfSteps = reduce.OutOfSteps
+
+// Values for unknowns, which only claims use.
+pub type Assignment<C: Owned> = answers.Assignment<C>
 
 pub data Answer<C: Owned> {
   // Each is closed and in normal form, and mentions no unknown that's solved.

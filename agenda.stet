@@ -43,6 +43,9 @@ pub type Agenda<C: Owned> {
 }
   claim every id, _ in @entries { id < @next_id }
 
+  // Nothing is postponed that's made only of patterns.
+  claim every _, entry in @entries { entry.goal.equation.is_outside_pattern() }
+
 pub spec fn Agenda.holds_for(self, origin: Int, solutions: Solutions<C>) -> Bool {
   every _, entry in @entries { entry.goal.holds_for(origin, solutions) }
 }
@@ -58,6 +61,7 @@ pub spec fn Agenda.has(self, goal: Goal<C>) -> Bool {
 pub fn Agenda.new() -> Agenda<C> { Agenda { entries: Map(), blocked_by: Map(), next_id: 0 } }
 
 pub fn Agenda.add(edit self, take entry: Postponed<C>) {
+  proved require entry.goal.equation.is_outside_pattern()
   claim every origin: Size {
     every solutions: Solutions<C> {
       if @holds_for(origin, solutions) {

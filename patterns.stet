@@ -33,6 +33,16 @@ pub spec fn is_pattern<C: Owned>(term: Tree<C>) -> Bool {
   }
 }
 
+// Says that every unknown in the term is applied only to distinct variables.
+pub spec fn has_only_patterns<C: Owned>(term: Tree<C>) -> Bool {
+  match term {
+    :constant(_) | :variable(_) | :unknown(_) => true
+    :function(body) => has_only_patterns(body)
+    :application(_, _) if head_of(term) is :unknown(_) => is_pattern(term)
+    :application(f, a) => has_only_patterns(f) and has_only_patterns(a)
+  }
+}
+
 // The spine has to be in normal form, or an argument that reduces to a variable is missed.
 pub fn Pattern.of<C: Owned>(spine: Spine<C>) -> Pattern? {
   claim if result is some(pattern) { identical(pattern.tree<C>(), spine.tree()) } by {

@@ -6,8 +6,8 @@ import ./answers { Assignment, Value }
 import ./equality {
   Tree, called, functions, has_argument, has_free, is_normal, passed, stays_among, tree, trees,
 }
-import ./patterns { Pattern, is_pattern }
-import ./reduce { Budget, Spine }
+import ./patterns { Pattern, has_only_patterns, is_pattern }
+import ./reduce { Budget, Spine, is_resolved }
 import ./substitution { Substitution }
 import ./terms { Index, Term, Unknown, depth_limit }
 
@@ -118,9 +118,18 @@ pub fn prune_rigid_parts<C: Owned>(
       and (found.is_inside(tree(term), depth) or found.is_all_of(term, depth, wrappers))
   }
 
+  // Among patterns, whatever the solution can't contain is either pruned or an obstacle.
+  claim if succeeds
+      and has_only_patterns(tree(term))
+      and is_resolved(term, old substitution.solutions)
+      and pattern.excludes(term, depth) {
+    result is not none or substitution.solved.size > old substitution.solved.size
+  }
+
   budget.spend()
   spine = Spine.of(term)
   proof equality.normal_spine(tree(spine.head), trees(spine.arguments))
+  proof patterns.excluded_in_spine(pattern, term, spine.head, spine.arguments, depth)
   proof parts_are_in_reach(pattern, term, spine, depth)
   match spine.head.shape {
     :function(body) => {
@@ -141,6 +150,10 @@ pub fn prune_rigid_parts<C: Owned>(
       }
 
       is_kept = inner.variables.map(index => pattern.allows(index, depth))
+      prove every i, argument in spine.arguments {
+        argument.shape is :variable(index) and index == inner.variables[i]
+      }
+
       proof only_allowed_are_used(pattern, term, inner, depth, is_kept)
 
       // If this walk has pruned the unknown already, it's left for the next attempt.
@@ -154,7 +167,12 @@ pub fn prune_rigid_parts<C: Owned>(
     :constant(_) | :variable(_) | :application(_, _) => {}
   }
 
-  for argument in reverse spine.arguments {
+  for at, argument in reverse spine.arguments {
+    invariant if has_only_patterns(tree(term)) and is_resolved(term, old substitution.solutions) {
+      substitution.solved.size > old substitution.solved.size
+        or every done in spine.arguments[at..] { not pattern.excludes(done, depth) }
+    }
+
     invariant substitution.extends(old substitution)
     invariant every values: Assignment<C> {
       if is_in_reach(values, pattern, term, depth) { substitution.spares(old substitution, values) }

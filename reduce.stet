@@ -243,7 +243,7 @@ pub fn reduce_head<C: Owned>(
 
   claim if succeeds { equal(solutions, tree(term), result.tree()) }
   claim if succeeds and has_fixed_head(tree(term), solutions) {
-    result.head.shape is not :function(_)
+    identical(tree(result.head), head_of(tree(term)))
   }
 
   var spine = Spine { head: term, arguments: [] }
@@ -251,7 +251,7 @@ pub fn reduce_head<C: Owned>(
   loop {
     invariant if are_closed(solutions) { spine.is_within(term.scope) }
     invariant if has_fixed_head(tree(term), solutions) {
-      has_fixed_head(tree(spine.head), solutions)
+      identical(head_of(tree(spine.head)), head_of(tree(term)))
     }
 
     // Each pass replaces the spine by an equal one.
@@ -290,7 +290,9 @@ pub fn normalize<C: Owned>(term: Term<C>, solutions: Solutions<C>, edit budget: 
   claim if succeeds { is_resolved(result, solutions) }
   claim if succeeds { equal(solutions, tree(term), tree(result)) }
   claim if succeeds { is_normal(tree(result)) }
-  claim if succeeds and has_fixed_head(tree(term), solutions) { result.shape is not :function(_) }
+  claim if succeeds and has_fixed_head(tree(term), solutions) {
+    identical(head_of(tree(result)), head_of(tree(term)))
+  }
 
   spine = reduce_head(term, solutions, edit budget)
   if spine.head.shape is :function(body) {
@@ -310,7 +312,7 @@ pub fn normalize<C: Owned>(term: Term<C>, solutions: Solutions<C>, edit budget: 
   var normal = spine.head
   for at, argument in reverse spine.arguments {
     invariant equal(solutions, applied(head, arguments[at..]), tree(normal))
-    invariant is_normal(tree(normal)) and normal.shape is not :function(_)
+    invariant is_normal(tree(normal)) and identical(head_of(tree(normal)), head)
 
     next = normalize(argument, solutions, edit budget)
     spec done = applied(head, arguments[at + 1..])

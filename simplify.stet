@@ -4,8 +4,8 @@ part proofs/simplify
 
 import ./answers { Assignment }
 import ./chains { Chains }
-import ./equality { Tree, convertible, equal, filled, is_normal, tree, trees }
-import ./patterns { Pattern }
+import ./equality { Tree, convertible, equal, filled, head_of, is_normal, tree, trees }
+import ./patterns { Pattern, has_only_patterns }
 import ./pruning { is_in_reach, is_pattern_of, only_candidate, prune, prune_rigid_parts }
 import ./reduce {
   Budget, Solutions, Spine, is_resolved, keeps, normalize, reduce_head, shift, unknowns_in,
@@ -42,6 +42,11 @@ pub spec fn Equation.follows_from(self, whole: Equation<C>, solutions: Solutions
   every values: Assignment<C> {
     if values.is_instance_of(solutions) and whole.allows(values) { @allows(values) }
   }
+}
+
+pub spec fn Equation.is_outside_pattern(self) -> Bool {
+  opaque
+  not (has_only_patterns(tree(@left)) and has_only_patterns(tree(@right)))
 }
 
 spec fn Equation.is_between(self, one: Tree<C>, other: Tree<C>) -> Bool {
@@ -116,6 +121,8 @@ pub fn simplify<C: Equal + Owned>(
   claim if succeeds {
     result.keeps_answers(equation, old substitution, substitution)
   }
+
+  claim if succeeds and result is :stuck(part, _) { part.is_outside_pattern() }
 
   left = reduce_head(equation.left, substitution.solutions, edit budget)
   right = reduce_head(equation.right, substitution.solutions, edit budget)
@@ -211,6 +218,8 @@ fn simplify_flexible<C: Equal + Owned>(
 ) -> Outcome<C> {
   proved require is_resolved(equation.left, substitution.solutions)
   proved require is_resolved(equation.right, substitution.solutions)
+  proved require head_of(tree(equation.left)) is :unknown(_)
+    or head_of(tree(equation.right)) is :unknown(_)
   proved require is_normal(tree(equation.left)) and is_normal(tree(equation.right))
   proved require equation.left.shape is not :function(_)
     and equation.right.shape is not :function(_)
@@ -219,6 +228,8 @@ fn simplify_flexible<C: Equal + Owned>(
   claim if succeeds {
     result.keeps_answers(equation, old substitution, substitution)
   }
+
+  claim if succeeds and result is :stuck(part, _) { part.is_outside_pattern() }
 
   if is_same(equation.left, equation.right) {
     prove every later: Solutions<C> { equation.holds(later) } by {
@@ -307,6 +318,8 @@ fn solve_pattern<C: Owned>(
   claim if succeeds {
     result.keeps_answers(equation, old substitution, substitution)
   }
+
+  claim if succeeds and result is :stuck(part, _) { part.is_outside_pattern() }
 
   proof answers_stay_in_reach(pattern, term, equation)
   if pattern.solution(term, edit budget) is some(solution) {

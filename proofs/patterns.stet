@@ -59,3 +59,37 @@ proof fn free_in_arguments<C: Owned>(head: Tree<C>, arguments: [Tree<C>], index:
 
   if arguments.size > 0 { free_in_arguments(head, arguments[1..], index) }
 }
+
+// What a term has, its head or one of its arguments has.
+pub proof fn excluded_in_spine<C: Owned>(
+  pattern: Pattern,
+  term: Term<C>,
+  head: Term<C>,
+  arguments: [Term<C>],
+  depth: Int,
+) {
+  require identical(applied(tree(head), trees(arguments)), tree(term))
+  decreases arguments.size
+  claim if pattern.excludes(term, depth) {
+    pattern.excludes(head, depth) or any argument in arguments { pattern.excludes(argument, depth) }
+  }
+
+  claim every unknown: Unknown {
+    if head.mentions(unknown) or any argument in arguments { argument.mentions(unknown) } {
+      term.mentions(unknown)
+    }
+  }
+
+  claim identical(head_of(tree(term)), head_of(tree(head)))
+  claim if has_only_patterns(tree(term)) and head_of(tree(head)) is not :unknown(_) {
+    has_only_patterns(tree(head))
+      and every argument in arguments { has_only_patterns(tree(argument)) }
+  }
+
+  if arguments.size == 0 { equality.same_tree(head, term) }
+  if arguments.size > 0 and term.shape is :application(f, a) {
+    prove identical(trees(arguments)[1..], trees(arguments[1..]))
+    equality.same_tree(a, arguments[0])
+    excluded_in_spine(pattern, f, head, arguments[1..], depth)
+  }
+}

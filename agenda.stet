@@ -43,8 +43,16 @@ pub type Agenda<C: Owned> {
 }
   claim every id, _ in @entries { id < @next_id }
 
+  claim every id, entry in @entries {
+    every unknown in entry.blockers { is_listed(@blocked_by, unknown, id) }
+  }
+
   // Nothing is postponed that's made only of patterns.
   claim every _, entry in @entries { entry.goal.equation.is_outside_pattern() }
+
+spec fn is_listed(blocked_by: Map<Unknown, Set<Int>>, unknown: Unknown, id: Int) -> Bool {
+  blocked_by.get(unknown) is some(ids) and ids.has(id)
+}
 
 pub spec fn Agenda.holds_for(self, origin: Int, solutions: Solutions<C>) -> Bool {
   every _, entry in @entries { entry.goal.holds_for(origin, solutions) }
@@ -54,7 +62,11 @@ pub spec fn Agenda.follows_from(self, given: [Equation<C>], solutions: Solutions
   every _, entry in @entries { entry.goal.follows_from(given, solutions) }
 }
 
-pub spec fn Agenda.has(self, goal: Goal<C>) -> Bool {
+pub spec fn Agenda.has(self, entry: Postponed<C>) -> Bool {
+  any _, other in @entries { identical(other, entry) }
+}
+
+pub spec fn Agenda.has_goal(self, goal: Goal<C>) -> Bool {
   any _, entry in @entries { identical(entry.goal, goal) }
 }
 
@@ -70,17 +82,27 @@ pub fn Agenda.add(edit self, take entry: Postponed<C>) {
     }
   }
 
-  claim every _, kept in @entries {
-    (old self).has(kept.goal) or identical(kept.goal, (old entry).goal)
+  claim every _, kept in @entries { (old self).has(kept) or identical(kept, old entry) }
+
+  for unknown in entry.blockers {
+    invariant every id, other in @entries {
+      every blocker in other.blockers { is_listed(@blocked_by, blocker, id) }
+    }
+
+    invariant every done in entry.blockers {
+      _rest.has(done) or is_listed(@blocked_by, done, @next_id)
+    }
+
+    @blocked_by.get_or_insert(unknown, Set()).add(@next_id)
   }
 
-  for unknown in entry.blockers { @blocked_by.get_or_insert(unknown, Set()).add(@next_id) }
   @entries[@next_id] = entry
   @next_id += 1
 }
 
 pub fn Agenda.remove(edit self, id: Int) -> Goal<C>? {
   claim identical(result, (old @entries).get(id)?.goal)
+  claim not @entries.has(id)
   claim every other: Int {
     other == id or identical(@entries.get(other), (old @entries).get(other))
   }
@@ -97,6 +119,10 @@ pub fn Agenda.remove(edit self, id: Int) -> Goal<C>? {
 
 // Returns the ids of the entries that wait for an unknown.
 pub fn Agenda.waiting_for(self, unknown: Unknown) -> List<Int> {
+  claim every id, entry in @entries {
+    if entry.blockers.has(unknown) { result.has(id) }
+  }
+
   ids = @blocked_by.get(unknown) else return []
   ids.keys()
 }

@@ -24,6 +24,10 @@ pub spec fn is_resolved<C: Owned>(term: Term<C>, solutions: Solutions<C>) -> Boo
   every unknown, _ in solutions { not term.mentions(unknown) }
 }
 
+pub spec fn are_unsolved<C: Owned>(unknowns: Set<Unknown>, solutions: Solutions<C>) -> Bool {
+  every unknown in unknowns { not solutions.has(unknown) }
+}
+
 spec fn are_within<C: Owned>(terms: [Term<C>], scope: Int) -> Bool {
   every term in terms { term.scope <= scope }
 }
@@ -104,8 +108,20 @@ pub fn unknowns_in<C: Owned>(terms: [Term<C>], edit budget: Budget) -> Set<Unkno
     if succeeds and any term in terms { term.mentions(unknown) } { result.has(unknown) }
   }
 
+  claim if succeeds {
+    every unknown in result {
+      any term in terms { term.mentions(unknown) }
+    }
+  }
+
   var unknowns = Set<Unknown>(), unvisited = terms.reversed()
   while unvisited.pop() is some(term) {
+    invariant every unknown: Unknown {
+      if unknowns.has(unknown) or any part in unvisited { part.mentions(unknown) } {
+        any whole in terms { whole.mentions(unknown) }
+      }
+    }
+
     invariant every unknown: Unknown {
       if any whole in terms { whole.mentions(unknown) } {
         unknowns.has(unknown) or any part in unvisited { part.mentions(unknown) }

@@ -8,7 +8,8 @@ import ./equality { Tree, convertible, equal, filled, head_of, is_normal, tree, 
 import ./patterns { Pattern, has_only_patterns }
 import ./pruning { is_in_reach, is_pattern_of, only_candidate, prune, prune_rigid_parts }
 import ./reduce {
-  Budget, Solutions, Spine, is_resolved, keeps, normalize, reduce_head, shift, unknowns_in,
+  Budget, Solutions, Spine, are_unsolved, is_resolved, keeps, normalize, reduce_head, shift,
+  unknowns_in,
 }
 import ./substitution { Substitution }
 import ./terms { Term, Unknown, depth_limit }
@@ -122,7 +123,9 @@ pub fn simplify<C: Equal + Owned>(
     result.keeps_answers(equation, old substitution, substitution)
   }
 
-  claim if succeeds and result is :stuck(part, _) { part.is_outside_pattern() }
+  claim if succeeds and result is :stuck(part, blockers) {
+    part.is_outside_pattern() and are_unsolved(blockers, substitution.solutions)
+  }
 
   left = reduce_head(equation.left, substitution.solutions, edit budget)
   right = reduce_head(equation.right, substitution.solutions, edit budget)
@@ -229,7 +232,9 @@ fn simplify_flexible<C: Equal + Owned>(
     result.keeps_answers(equation, old substitution, substitution)
   }
 
-  claim if succeeds and result is :stuck(part, _) { part.is_outside_pattern() }
+  claim if succeeds and result is :stuck(part, blockers) {
+    part.is_outside_pattern() and are_unsolved(blockers, substitution.solutions)
+  }
 
   if is_same(equation.left, equation.right) {
     prove every later: Solutions<C> { equation.holds(later) } by {
@@ -313,13 +318,17 @@ fn solve_pattern<C: Owned>(
   proved require is_resolved(term, substitution.solutions) and is_normal(tree(term))
   proved require term.shape is not :function(_) and not is_pattern_of(term, pattern.unknown)
   proved require equation.is_between(pattern.tree<C>(), tree(term))
+  proved require is_resolved(equation.left, substitution.solutions)
+  proved require is_resolved(equation.right, substitution.solutions)
   claim substitution.extends(old substitution)
   claim if succeeds { result.implies(equation, substitution.solutions) }
   claim if succeeds {
     result.keeps_answers(equation, old substitution, substitution)
   }
 
-  claim if succeeds and result is :stuck(part, _) { part.is_outside_pattern() }
+  claim if succeeds and result is :stuck(part, blockers) {
+    part.is_outside_pattern() and are_unsolved(blockers, substitution.solutions)
+  }
 
   proof answers_stay_in_reach(pattern, term, equation)
   if pattern.solution(term, edit budget) is some(solution) {
@@ -342,5 +351,6 @@ fn solve_pattern<C: Owned>(
   }
 
   if substitution.solved.size > solved_before { return :parts([equation]) }
+  prove substitution.solved == old substitution.solved
   :stuck(equation, unknowns_in([equation.left, equation.right], edit budget))
 }

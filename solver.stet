@@ -6,7 +6,8 @@ import ./agenda { Agenda, Goal, Postponed }
 import ./answers { Assignment }
 import ./equality { equal, is_normal, tree }
 import ./reduce {
-  Budget, OutOfSteps, Solutions, are_closed, is_resolved, keeps, normalize, unknowns_in,
+  Budget, OutOfSteps, Solutions, are_closed, are_unsolved, is_resolved, keeps, normalize,
+  unknowns_in,
 }
 import ./simplify { Equation, Outcome, Reason, simplify }
 import ./substitution { Substitution }
@@ -93,6 +94,9 @@ pub type Solver<C: Owned> {
   }
 
   claim @agenda.follows_from(@given, @substitution.solutions)
+
+  // No retry is missed.
+  claim every _, entry in @agenda.entries { are_unsolved(entry.blockers, @substitution.solutions) }
   claim every equation in @given { is_reserved(equation, @substitution) }
 
 // Says that the values satisfy every equation so far, and suit the unknowns that pruning made up.
@@ -225,6 +229,14 @@ spec fn Changes.holds_for(self, agenda: Agenda<C>, origin: Int, solutions: Solut
   }
 }
 
+// Says that once the changes are made, nothing will wait for any of these unknowns.
+spec fn Changes.has_woken(self, agenda: Agenda<C>, unknowns: [Unknown]) -> Bool {
+  every unknown in unknowns {
+    (every _, entry in @postponed.entries { not entry.blockers.has(unknown) })
+      and every id, entry in agenda.entries { @woken.has(id) or not entry.blockers.has(unknown) }
+  }
+}
+
 spec fn all_hold_for<C: Owned>(goals: [Goal<C>], origin: Int, solutions: Solutions<C>) -> Bool {
   every goal in goals { goal.holds_for(origin, solutions) }
 }
@@ -237,7 +249,8 @@ fn Changes.commit(self, edit agenda: Agenda<C>) {
   }
 
   claim every _, entry in agenda.entries {
-    (old agenda).has(entry.goal) or @postponed.has(entry.goal)
+    @postponed.has(entry)
+      or any id, kept in (old agenda).entries { not @woken.has(id) and identical(kept, entry) }
   }
 
   for id in @woken {
@@ -278,7 +291,12 @@ fn settle<C: Equal + Owned>(
 ) -> Changes<C> {
   proved require first.follows_from(_given, substitution.solutions)
   proved require agenda.follows_from(_given, substitution.solutions)
+  proved require every _, entry in agenda.entries {
+    are_unsolved(entry.blockers, substitution.solutions)
+  }
+
   claim substitution.extends(old substitution)
+  claim if succeeds { result.has_woken(agenda, substitution.solved) }
   claim if succeeds {
     result.postponed.follows_from(_given, substitution.solutions)
   }
@@ -317,6 +335,8 @@ fn settle<C: Equal + Owned>(
       is_open(entry.goal.origin, first, agenda)
     }
 
+    invariant announced <= substitution.solved.size
+      and changes.has_woken(agenda, substitution.solved[..announced])
     invariant spares_answers(_given, old substitution, substitution)
 
     invariant every origin: Size {
@@ -398,17 +418,32 @@ fn Changes.wake(edit self, unknown: Unknown, agenda: Agenda<C>, edit goals: List
 
   claim every goal in goals {
     (any other in old goals { identical(goal, other) })
-      or (old @postponed).has(goal)
-      or agenda.has(goal)
+      or (old @postponed).has_goal(goal)
+      or agenda.has_goal(goal)
   }
 
-  claim every _, entry in @postponed.entries { (old @postponed).has(entry.goal) }
+  claim every _, entry in @postponed.entries {
+    (old @postponed).has(entry) and not entry.blockers.has(unknown)
+  }
 
-  for id in @postponed.waiting_for(unknown) {
+  claim every id, entry in agenda.entries {
+    if (old @woken).has(id) or entry.blockers.has(unknown) { @woken.has(id) }
+  }
+
+  ids = @postponed.waiting_for(unknown)
+  for at, id in ids {
+    invariant every other, entry in @postponed.entries {
+      identical((old @postponed).entries.get(other), some(entry)) and not ids[..at].has(other)
+    }
+
     if @postponed.remove(id) is some(goal) { goals.push(goal) }
   }
 
-  for id in agenda.waiting_for(unknown) {
+  earlier_ids = agenda.waiting_for(unknown)
+  for at, id in earlier_ids {
+    invariant every done in earlier_ids[..at] { @woken.has(done) }
+    invariant every done in old @woken { @woken.has(done) }
+
     if @woken.has(id) { continue }
     entry = agenda.entries.get(id) else panic("an agenda only lists its own entries")
     goals.push(entry.goal)
@@ -528,6 +563,12 @@ pub fn Solver.waiting(self) -> List<Waiting<C>> fails OutOfSteps | TooDeep {
     }
   }
 
+  claim if succeeds {
+    every part in result {
+      every unknown in part.blockers { not @substitution.solutions.has(unknown) }
+    }
+  }
+
   // And a part asks for nothing that its equation doesn't.
   claim if succeeds {
     every part in result { @accounts_for(part) }
@@ -564,7 +605,10 @@ fn Solver.waiting_part(self, entry: Postponed<C>) -> Waiting<C> {
   proved require entry.goal.follows_from(@given, @substitution.solutions)
   claim if succeeds { @accounts_for(result) } by { part_follows(self, entry.goal, result) }
 
-  claim if succeeds { result.origin == entry.goal.origin }
+  claim if succeeds {
+    result.origin == entry.goal.origin and result.blockers == entry.blockers.keys()
+  }
+
   claim every later: Solutions<C> {
     if succeeds and @may_become(later) and result.holds_for(result.origin, later) {
       entry.goal.equation.holds(later)

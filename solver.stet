@@ -150,11 +150,20 @@ pub spec fn Solver.may_become(self, later: Solutions<C>) -> Bool {
 }
 
 pub fn Solver.new(max_steps: Size = default_max_steps) -> Solver<C> {
+  claim result.equation_count == 0 and every values: Assignment<C> { result.admits(values) }
+
   Solver { substitution: Substitution.new(), agenda: Agenda.new(), equation_count: 0, max_steps }
 }
 
 // Returns an unknown that differs from every other that this solver has seen.
-pub fn Solver.fresh(edit self) -> Unknown { @substitution.fresh() }
+pub fn Solver.fresh(edit self) -> Unknown {
+  claim not (old @substitution).has_seen(result) and @substitution.has_seen(result)
+  claim every equation in @given { not equation.mentions(result) }
+  claim @substitution.extends(old @substitution) and identical(@given, old @given)
+  claim every values: Assignment<C> { @admits(values) == (old self).admits(values) }
+
+  @substitution.fresh()
+}
 
 // Adds an equation, solves what it can, and retries whatever that unblocks. Returns the equation's
 // number, counting from 0. If it fails, the solver is left as it was.

@@ -76,6 +76,17 @@ test "once the solutions are applied, an equation holds just when its waiting pa
   expect held > 500 and failed > 500
 }
 
+test "solve returns what a solver does" {
+  bodies = terms_up_to(2, [parse("c")], 2)
+  var rng = random.new(8)
+  for _ in 0..1_000 {
+    problem = any_problem(edit rng, bodies)
+    answer = unify.solve(problem.equations.map(((left, right)) => unify.Equation { left, right }))
+    expect answer.solutions == problem.solver.solutions()
+    expect answer.waiting == problem.solver.waiting()
+  }
+}
+
 // Says whether a new solver can do nothing with the part, once these values are in it.
 fn stays_stuck(part: Waiting<Text>, values: Values) -> Bool {
   var solver = Solver<Text>.new()

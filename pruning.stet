@@ -60,7 +60,6 @@ pub fn prune<C: Owned>(pattern: Pattern, is_kept: [Bool], edit substitution: Sub
       passed<C>(:unknown(made_up), range_list(index, is_kept.size), is_kept[index..]),
     )
 
-    prove identical(range_list(index, is_kept.size)[1..], range_list(index + 1, is_kept.size))
     if is_kept[index] { body = Term.application(body, Term.variable(index)) }
   }
 

@@ -336,7 +336,6 @@ pub fn normalize<C: Owned>(term: Term<C>, solutions: Solutions<C>, edit budget: 
     normal = Term.application(normal, next)
   }
 
-  proof equality.transitivity(solutions, tree(term), applied(head, arguments), tree(normal))
   normal
 }
 

@@ -662,15 +662,12 @@ pub fn solver_for<C: Equal + Owned>(equations: [Equation<C>], max_steps: Size) -
   // Pruning for an early equation mustn't make up an unknown that a later one already has.
   for at, equation in equations {
     invariant every earlier in equations[..at] { is_reserved(earlier, solver.substitution) }
-    invariant every values: Assignment<C> { solver.admits(values) }
 
     var budget = Budget.new(max_steps)
     reserve_unknowns(equation, edit solver.substitution, edit budget)
   }
 
   for at, equation in equations {
-    invariant identical(solver.given, equations[..at])
-    invariant every each in equations { is_reserved(each, solver.substitution) }
     invariant every values: Assignment<C> {
       if all_allow(equations, values) { solver.keeps_answer(equations, values) }
     }

@@ -126,10 +126,6 @@ pub fn Term.applied_to(self, arguments: [Term<C>]) -> Term<C> {
       equality.applied(tree(self), trees(arguments[..done]).reversed()),
     )
 
-    prove identical(
-      trees(arguments[..done + 1]).reversed()[1..],
-      trees(arguments[..done]).reversed(),
-    )
     term = Term.application(term, argument)
   }
 

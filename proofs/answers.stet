@@ -59,10 +59,7 @@ pub proof fn fill_applied<C: Owned>(values: Assignment<C>, head: Tree<C>, argume
     applied(values.fill(head), values.fill_all(arguments)),
   )
 
-  if arguments.size > 0 {
-    fill_applied(values, head, arguments[1..])
-    prove identical(values.fill_all(arguments)[1..], values.fill_all(arguments[1..]))
-  }
+  if arguments.size > 0 { fill_applied(values, head, arguments[1..]) }
 }
 
 pub proof fn fill_functions<C: Owned>(values: Assignment<C>, count: Int, body: Tree<C>) {
@@ -81,7 +78,6 @@ pub proof fn equates_bodies<C: Owned>(
     == values.equates(left, right)
 
   fill_functions(values, count, left)
-  fill_functions(values, count, right)
   equality.equal_bodies(Solutions<C>(), count, values.fill(left), values.fill(right))
 }
 
@@ -134,13 +130,9 @@ proof fn fill_derivation<C: Owned>(
 
   if why is :beta and left is :application(:function(body), argument) {
     fill_substituted(values, body, argument, 0)
-    equality.by_derivation(:beta, empty, new_left, new_right)
   }
 
-  if why is :eta {
-    fill_shifted(values, right, 1, 0)
-    equality.eta(empty, new_right)
-  }
+  if why is :eta { fill_shifted(values, right, 1, 0) }
 }
 
 // Terms that are equal under some solutions are equal under every instance of them.
@@ -174,7 +166,6 @@ pub proof fn same_answers<C: Owned>(
     }
   } by {
     instance_equates(values, solutions, left, new_left)
-    instance_equates(values, solutions, right, new_right)
     equality.linked([
       values.fill(new_left),
       values.fill(left),
@@ -206,7 +197,6 @@ pub proof fn fill_alike<C: Owned>(values: Assignment<C>, other: Assignment<C>, t
 
   claim identical(values.fill(tree(term)), other.fill(tree(term)))
 
-  if term.shape is :unknown(unknown) { prove term.mentions(unknown) }
   if term.shape is :function(body) { fill_alike(values, other, body) }
   if term.shape is :application(f, a) {
     fill_alike(values, other, f)

@@ -137,10 +137,7 @@ proof fn free_in_spine<C: Owned>(head: Tree<C>, indexes: [Int], index: Int) {
   require has_free(applied(head, variables<C>(indexes)), index)
   claim has_free(head, index) or indexes.has(index)
 
-  if indexes.size > 0 and indexes[0] != index {
-    prove identical(variables<C>(indexes)[1..], variables<C>(indexes[1..]))
-    free_in_spine(head, indexes[1..], index)
-  }
+  if indexes.size > 0 and indexes[0] != index { free_in_spine(head, indexes[1..], index) }
 }
 
 // A closed value only gives back variables that it was given.

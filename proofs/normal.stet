@@ -119,7 +119,6 @@ pub proof fn uses_only_agreements<C: Owned>(head: Tree<C>, xs: [Int], ys: [Int])
   (normal, to) = (called(head, xs), variables<C>(ys))
   linked([applied(head, to), applied(head, variables<C>(xs)), normal])
   is_called(head, ys, normal)
-  prove xs.size == ys.size
 
   values = renaming(xs, to)
   equal_when_substituted(applied(head, variables<C>(xs)), normal, values)

@@ -88,7 +88,6 @@ pub proof fn excluded_in_spine<C: Owned>(
 
   if arguments.size == 0 { equality.same_tree(head, term) }
   if arguments.size > 0 and term.shape is :application(f, a) {
-    prove identical(trees(arguments)[1..], trees(arguments[1..]))
     equality.same_tree(a, arguments[0])
     excluded_in_spine(pattern, f, head, arguments[1..], depth)
   }

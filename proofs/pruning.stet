@@ -38,7 +38,6 @@ proof fn fresh_can_stand_in<C: Owned>(
     (extended, parameters) = (Assignment.set(fresh, rest, values), range_list(0, is_kept.size))
     answers.fill_functions(extended, is_kept.size, passed<C>(:unknown(fresh), parameters, is_kept))
     fill_passed(extended, :unknown(fresh), parameters, is_kept)
-    prove extended.equates(:unknown(pattern.unknown), tree(solution))
   }
 }
 
@@ -176,7 +175,6 @@ proof fn only_variables<C: Owned>(term: Term<C>, head: Int, indexes: [Int], patt
   claim every values: Assignment<C> { identical(values.fill(tree(term)), tree(term)) }
 
   if indexes.size > 0 and term.shape is :application(f, _) {
-    prove identical(equality.variables<C>(indexes)[1..], equality.variables<C>(indexes[1..]))
     only_variables(f, head, indexes[1..], pattern)
   }
 }

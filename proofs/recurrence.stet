@@ -130,10 +130,7 @@ proof fn variable_is_free<C: Owned>(head: Tree<C>, indexes: [Int], index: Int) {
   require has_free(head, index) or indexes.has(index)
   claim has_free(applied(head, variables<C>(indexes)), index)
 
-  if indexes.size > 0 and indexes[0] != index {
-    prove identical(variables<C>(indexes)[1..], variables<C>(indexes[1..]))
-    variable_is_free(head, indexes[1..], index)
-  }
+  if indexes.size > 0 and indexes[0] != index { variable_is_free(head, indexes[1..], index) }
 }
 
 // A value that has this form for `ys` is a function that applies one of its arguments to others.

@@ -62,13 +62,9 @@ proof fn substitute_in_derivation<C: Owned>(
 
   if why is :beta and left is :application(:function(body), argument) {
     substitute_after_beta(body, argument, 0, values, depth)
-    by_derivation(:beta, empty, new_left, new_right)
   }
 
-  if why is :eta {
-    substitute_after_shift(right, 1, 0, values, depth)
-    eta(empty, new_right)
-  }
+  if why is :eta { substitute_after_shift(right, 1, 0, values, depth) }
 }
 
 proof fn equal_when_substituted<C: Owned>(left: Tree<C>, right: Tree<C>, values: [Tree<C>]) {
@@ -127,7 +123,6 @@ proof fn substitute_in_spine<C: Owned>(
   if from.size > 0 {
     substitute_in_spine(head, from[1..], to[1..], values)
     shift_by_nothing(to[0], 0)
-    prove identical(variables<C>(from)[1..], variables<C>(from[1..]))
   }
 }
 
@@ -150,10 +145,7 @@ proof fn shift_spine<C: Owned>(head: Tree<C>, from: [Int], to: [Tree<C>]) {
     applied(shifted(head, 1, 0), to),
   )
 
-  if from.size > 0 {
-    shift_spine(head, from[1..], to[1..])
-    prove identical(variables<C>(from)[1..], variables<C>(from[1..]))
-  }
+  if from.size > 0 { shift_spine(head, from[1..], to[1..]) }
 }
 
 // Closed terms that agree on some distinct variables are equal.

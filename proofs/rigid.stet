@@ -89,12 +89,6 @@ proof fn rigid_stays<C: Owned>(path: Path<C>, from: Tree<C>, to: Tree<C>) {
   if path is :then(step, rest) {
     step_converts(step)
     rigid_stays(rest, target(step), to)
-    if from is :application(f, a)
-        and target(step) is :application(g, b)
-        and to is :application(h, c) {
-      linked([f, g, h])
-      linked([a, b, c])
-    }
   } else {
     step_converts(unchanged(from))
   }
@@ -129,7 +123,6 @@ pub proof fn spines_match<C: Owned>(f: Tree<C>, xs: [Tree<C>], g: Tree<C>, ys: [
   claim every i in 0..min(xs.size, ys.size) { convertible(xs[i], ys[i]) }
 
   rigid_when_applied(f, xs)
-  rigid_when_applied(g, ys)
   rigid_terms_match(applied(f, xs), applied(g, ys))
   if xs.size > 0 and ys.size > 0 { spines_match(f, xs[1..], g, ys[1..]) }
 }

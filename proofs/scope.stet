@@ -18,11 +18,6 @@ spec fn is_form_among<C: Owned>(
   is_normal(normal) and convertible(term, normal) and stray(normal, allowed, depth) is :nothing
 }
 
-proof fn by_form<C: Owned>(normal: Tree<C>, term: Tree<C>, allowed: [Int], depth: Int) {
-  require is_form_among(normal, term, allowed, depth)
-  claim stays_among(term, allowed, depth)
-}
-
 proof fn no_stray<C: Owned>(term: Tree<C>, allowed: [Int], depth: Int, index: Int) {
   require stray(term, allowed, depth) is :nothing, index >= depth, has_free(term, index)
   claim allowed.has(index - depth)
@@ -41,7 +36,6 @@ pub proof fn stays_among_arguments<C: Owned>(head: Tree<C>, indexes: [Int], term
   normal = called(head, indexes)
   linked([term, applied(head, variables<C>(indexes)), normal])
   if stray(normal, indexes, 0) is :variable(index) { uses_only_arguments(head, indexes, index) }
-  by_form(normal, term, indexes, 0)
 }
 
 proof fn shift_keeps_bulk<C: Owned>(term: Tree<C>, cutoff: Int) {
@@ -67,8 +61,6 @@ proof fn form_of_body<C: Owned>(body: Tree<C>, normal: Tree<C>) {
   claim bulk(body_form(normal)) == bulk(normal)
 
   if normal is :function(inner) {
-    unfold functions(1, body) 2
-    unfold functions(1, inner) 2
     equal_bodies(Solutions<C>(), 1, body, inner)
   } else {
     opens_to_body(Solutions<C>(), body, normal)
@@ -90,8 +82,6 @@ pub proof fn body_stays_among<C: Owned>(body: Tree<C>, allowed: [Int], depth: In
       free_after_shift(normal, 1, 0, index + depth + 1)
       no_stray(normal, allowed, depth, index + depth)
     }
-
-    by_form(body_form(normal), body, allowed, depth + 1)
   }
 }
 
@@ -110,7 +100,6 @@ proof fn spine_has_form<C: Owned>(
   rigid_when_applied(head, arguments)
   rigid_terms_match(applied(head, arguments), normal)
   if arguments.size > 0 and normal is :application(f, a) {
-    by_form(a, arguments[0], allowed, depth)
     spine_has_form(f, head, arguments[1..], allowed, depth)
   }
 }

@@ -47,11 +47,7 @@ proof fn bodies_suffice<C: Owned>(bodies: Equation<C>, left: Tree<C>, right: Tre
     if values.equates(left, right) { bodies.allows(values) }
   } by {
     (empty, a, b) = (Solutions<C>(), tree(bodies.left), tree(bodies.right))
-    equality.symmetry(empty, :function(a), left)
-    equality.symmetry(empty, :function(b), right)
     answers.same_answers(empty, left, :function(a), right, :function(b))
-    unfold equality.functions(1, a) 2
-    unfold equality.functions(1, b) 2
     answers.equates_bodies(values, 1, a, b)
   }
 }
@@ -92,7 +88,6 @@ proof fn rigid_sides_match<C: Owned>(values: Assignment<C>, left: Spine<C>, righ
   answers.fill_applied(values, tree(left.head), xs)
   answers.fill_applied(values, tree(right.head), ys)
   equality.spines_match(tree(left.head), values.fill_all(xs), tree(right.head), values.fill_all(ys))
-  equality.same_tree(left.head, right.head)
 }
 
 proof fn only_agreements_are_used<C: Owned>(left: Pattern, right: Pattern, equation: Equation<C>) {

@@ -20,7 +20,6 @@ pub fn solution_is_listed(solver: Solver<Text>, unknown: Unknown) -> Bool {
   (one, all) = (solver.solution(unknown), solver.solutions())
   proof if one is some(solution) and all.get(unknown) is some(listed) {
     term = Term<Text>.unknown(unknown)
-    equality.reflexivity(solver.substitution.solutions, tree(term))
     reduces_alike(solver, term, solution, term, listed)
   }
 
@@ -43,7 +42,6 @@ proof fn reduces_alike(
 
   equality.symmetry(solutions, tree(left), tree(new_left))
   equality.transitivity(solutions, tree(new_left), tree(left), tree(right))
-  equality.transitivity(solutions, tree(new_left), tree(right), tree(new_right))
   equality.resolved_terms_convert(solver.substitution, new_left, new_right)
   equality.normal_forms_are_unique(tree(new_left), tree(new_right))
   equality.same_tree(new_left, new_right)
@@ -166,19 +164,12 @@ proof fn is_refuted<C: Owned>(
   }
 
   answers_extend(given, earlier, later)
-  prove every values: Assignment<C> {
-    if later.is_followed(values) { earlier.is_followed(values) }
-  }
 }
 
 proof fn still_follows<C: Owned>(given: [Equation<C>], earlier: Solutions<C>, later: Solutions<C>) {
   require keeps(later, earlier)
   claim every goal: Goal<C> {
     if goal.follows_from(given, earlier) { goal.follows_from(given, later) }
-  }
-
-  prove every values: Assignment<C> {
-    if values.is_instance_of(later) { values.is_instance_of(earlier) }
   }
 }
 
@@ -253,14 +244,6 @@ proof fn answers_carry_over<C: Owned>(
       }
     } by {
       agreement_keeps_answer(equations, at, values, other)
-      prove after.carries_over(before, equations[at], other)
-      prove every last: Assignment<C> {
-        if before.substitution.sees_alike(other, last) and after.admits(last) {
-          after.keeps_answer(equations, values)
-        }
-      } by {
-        prove agree_on(equations, values, last)
-      }
     }
   }
 }

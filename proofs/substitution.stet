@@ -18,7 +18,6 @@ proof fn followed_alike<C: Owned>(
     if pruning.allows(:set(made_up, value, other)) { pruning.allows(values) }
   } by {
     answers.fill_alike(:set(made_up, value, values), :set(made_up, value, other), pruning.solution)
-    prove pruning.allows(:set(made_up, value, values))
   }
 }
 
@@ -39,26 +38,13 @@ spec fn Substitution.can_extend(self, values: Assignment<C>, limit: Int) -> Bool
   }
 }
 
-proof fn extended_by<C: Owned>(
-  found: Substitution<C>,
-  values: Assignment<C>,
-  limit: Int,
-  extended: Assignment<C>,
-) {
-  require agree_before(values, extended, limit), found.is_followed(extended)
-  claim found.can_extend(values, limit)
-}
-
 // Extends the values to the unknown that has this number, and then to those after it.
 proof fn extend_from<C: Owned>(found: Substitution<C>, values: Assignment<C>, number: Int) {
   require Int.min_value() <= number <= found.next_number, found.is_followed_before(values, number)
   decreases found.next_number - number
   claim found.can_extend(values, number)
 
-  if number == found.next_number {
-    extended_by(found, values, number, values)
-    return
-  }
+  if number == found.next_number { return }
 
   if found.prunings.get(number) is some(pruning) and not pruning.is_followed(number, values) {
     prove every value: Value<C> {
@@ -67,7 +53,6 @@ proof fn extend_from<C: Owned>(found: Substitution<C>, values: Assignment<C>, nu
       }
     } by {
       next = Assignment<C>.set(numbered_unknown(number), value, values)
-      prove agree_before(values, next, number)
       prove every earlier, other in found.prunings {
         if earlier < number { other.is_followed(earlier, next) }
       } by {
@@ -75,28 +60,9 @@ proof fn extend_from<C: Owned>(found: Substitution<C>, values: Assignment<C>, nu
       }
 
       extend_from(found, next, number + 1)
-      extend_earlier(found, values, next, number)
     }
   } else {
     extend_from(found, values, number + 1)
-    extend_earlier(found, values, values, number)
-  }
-}
-
-proof fn extend_earlier<C: Owned>(
-  found: Substitution<C>,
-  values: Assignment<C>,
-  next: Assignment<C>,
-  number: Int,
-) {
-  require agree_before(values, next, number), found.can_extend(next, number + 1)
-  claim found.can_extend(values, number)
-  prove every extended: Assignment<C> {
-    if agree_before(next, extended, number + 1) and found.is_followed(extended) {
-      found.can_extend(values, number)
-    }
-  } by {
-    extended_by(found, values, number, extended)
   }
 }
 

@@ -238,17 +238,12 @@ proof fn shift_derivation<C: Owned>(
 
   if why is :beta and left is :application(:function(body), argument) {
     shift_after_beta(body, argument, 0, amount, cutoff)
-    by_derivation(:beta, solutions, new_left, new_right)
   }
 
-  if why is :eta {
-    shifts_commute(right, 1, 0, amount, cutoff)
-    eta(solutions, new_right)
-  }
+  if why is :eta { shifts_commute(right, 1, 0, amount, cutoff) }
 
   if why is :solution and left is :unknown(unknown) and solutions.get(unknown) is some(value) {
     shift_leaves_alone(value, amount, cutoff)
-    equals_solution(solutions, unknown)
   }
 }
 
@@ -317,7 +312,6 @@ pub proof fn equal_bodies<C: Owned>(
   if equal(solutions, :function(a), :function(b)) {
     opens_to_body(solutions, a, :function(b))
     reflexivity(solutions, :function(b))
-    opens_to_body(solutions, b, :function(b))
     symmetry(solutions, b, opened(:function(b)))
     transitivity(solutions, a, opened(:function(b)), b)
   }

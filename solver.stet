@@ -95,8 +95,10 @@ pub type Solver<C: Owned> {
 
   claim @agenda.follows_from(@given, @substitution.solutions)
 
-  // No retry is missed.
+  // Filling a blocker always wakes what it blocked.
   claim every _, entry in @agenda.entries { are_unsolved(entry.blockers, @substitution.solutions) }
+
+  // An unknown that's made up is never one from an equation.
   claim every equation in @given { is_reserved(equation, @substitution) }
 
 // Says that the values satisfy every equation so far, and suit the unknowns that pruning made up.
@@ -572,20 +574,15 @@ pub fn Solver.waiting(self) -> List<Waiting<C>> fails OutOfSteps | TooDeep {
     }
   }
 
-  claim if succeeds {
-    every part in result {
-      every unknown in part.blockers { not @substitution.solutions.has(unknown) }
-    }
-  }
-
   // And a part asks for nothing that its equation doesn't.
   claim if succeeds {
-    every part in result { @accounts_for(part) }
+    every part in result { @accounts_for(part) and @is_up_to_date(part) }
   }
 
   var waiting = List<Waiting<C>>()
   for _, entry in @agenda.entries {
-    invariant every part in waiting { @accounts_for(part) }
+    invariant every part in waiting { @accounts_for(part) and @is_up_to_date(part) }
+    invariant every part in waiting { not @is_solved(part.origin) }
     invariant every number: Size {
       every later: Solutions<C> {
         if @may_become(later) and every part in waiting { part.holds_for(number, later) } {
@@ -610,12 +607,22 @@ pub spec fn Solver.accounts_for(self, part: Waiting<C>) -> Bool {
   }
 }
 
+// Says that the part is fully reduced, and neither mentions nor waits for a solved unknown.
+pub spec fn Solver.is_up_to_date(self, part: Waiting<C>) -> Bool {
+  solutions = @substitution.solutions
+  is_normal(tree(part.left))
+    and is_normal(tree(part.right))
+    and is_resolved(part.left, solutions)
+    and is_resolved(part.right, solutions)
+    and every unknown in part.blockers { not solutions.has(unknown) }
+}
+
 fn Solver.waiting_part(self, entry: Postponed<C>) -> Waiting<C> {
   proved require entry.goal.follows_from(@given, @substitution.solutions)
+  proved require are_unsolved(entry.blockers, @substitution.solutions)
   claim if succeeds { @accounts_for(result) } by { part_follows(self, entry.goal, result) }
-
   claim if succeeds {
-    result.origin == entry.goal.origin and result.blockers == entry.blockers.keys()
+    result.origin == entry.goal.origin and @is_up_to_date(result)
   }
 
   claim every later: Solutions<C> {

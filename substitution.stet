@@ -21,6 +21,7 @@ pub type Substitution<C: Owned> {
   claim every number, pruning in @prunings {
     number < @next_number and pruning.is_before(number + 1)
   }
+
   claim are_closed(@solutions)
   claim every unknown in @solved { @solutions.has(unknown) }
   claim every unknown, _ in @solutions { @solved.has(unknown) }

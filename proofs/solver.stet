@@ -1,4 +1,5 @@
-// Laws about several calls, which are here because their proofs read the solver's private fields.
+// Laws about several calls, which are here because their proofs read the solver's private fields,
+// and then the solver's lemmas.
 
 part of solver
 

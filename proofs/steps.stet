@@ -54,6 +54,8 @@ spec fn unchanged<C: Owned>(term: Tree<C>) -> Step<C> {
 }
 
 spec fn shifted_step<C: Owned>(step: Step<C>, amount: Int, cutoff: Int) -> Step<C> {
+  opaque
+
   require amount >= 0, cutoff >= 0
   claim result.goes(shifted(source(step), amount, cutoff), shifted(target(step), amount, cutoff))
 
@@ -75,6 +77,8 @@ spec fn shifted_step<C: Owned>(step: Step<C>, amount: Int, cutoff: Int) -> Step<
 }
 
 spec fn substituted_step<C: Owned>(step: Step<C>, value: Step<C>, depth: Int) -> Step<C> {
+  opaque
+
   require depth >= 0
   claim result.goes(
     substituted(source(step), [source(value)], depth),
@@ -143,38 +147,79 @@ spec fn developed<C: Owned>(term: Tree<C>) -> Tree<C> {
   }
 }
 
-// Returns the step that contracts what this one left.
+// Returns the step that contracts what this one left. The cases that involve eta are worked out
+// apart, since one search over all of them can run out for an importer's type of constant.
 spec fn remainder<C: Owned>(step: Step<C>) -> Step<C> {
+  opaque
+
   decreases source(step).size()
-  claim result.goes(target(step), developed(source(step)))
+  claim result.finishes(step)
 
   match step {
     :constant(_) | :variable(_) | :unknown(_) => step
     :beta(body, a) => substituted_step(remainder(body), remainder(a), 0)
     :application(:function(body), a) => :beta(remainder(body), remainder(a))
-    :application(:eta(f), a) => {
-      body = Step<C>.application(shifted_step(f, 1, 0), :variable(0))
-      shift_then_substitute(target(f), target(a))
-      shift_by_nothing(target(a), 0)
-      substituted_step(remainder(body), remainder(a), 0)
-    }
+    :application(:eta(f), a) => after_applied_eta(f, a, remainder(opened_step(f)), remainder(a))
     :application(f, a) => :application(remainder(f), remainder(a))
     :function(body) if not is_eta_body(source(body)) => :function(remainder(body))
-    :function(:application(f, _)) => {
-      step_frees_nothing(f, 0)
-      lower_then_shift(target(f), 0)
-      :eta(substituted_step(remainder(f), :variable(0), 0))
-    }
-    :function(:beta(body, _)) => {
-      step_frees_nothing(body, 1)
-      lower_either(target(body), 0)
-      substituted_step(remainder(:function(body)), :variable(0), 0)
-    }
+    :function(:application(f, a)) => after_unmarked_eta(f, a, remainder(f))
+    :function(:beta(body, a)) => after_beta_in_eta(body, a, remainder(:function(body)))
     :function(_) => never
-    :eta(f) => {
-      free_after_shift(source(f), 1, 0, 0)
-      shift_then_substitute(target(f), :variable(0))
-      substituted_step(remainder(shifted_step(f, 1, 0)), :variable(0), 0)
-    }
+    :eta(f) => after_eta(f, remainder(shifted_step(f, 1, 0)))
   }
+}
+
+spec fn Step.finishes(self, step: Step<C>) -> Bool { @goes(target(step), developed(source(step))) }
+
+spec fn opened_step<C: Owned>(step: Step<C>) -> Step<C> {
+  :application(shifted_step(step, 1, 0), :variable(0))
+}
+
+spec fn after_applied_eta<C: Owned>(
+  f: Step<C>,
+  a: Step<C>,
+  body: Step<C>,
+  argument: Step<C>,
+) -> Step<C> {
+  opaque
+
+  require body.finishes(opened_step(f)), argument.finishes(a)
+  claim result.finishes(:application(:eta(f), a))
+
+  shift_then_substitute(target(f), target(a))
+  shift_by_nothing(target(a), 0)
+  substituted_step(body, argument, 0)
+}
+
+spec fn after_unmarked_eta<C: Owned>(f: Step<C>, a: Step<C>, rest: Step<C>) -> Step<C> {
+  opaque
+
+  require is_eta_body(source<C>(:application(f, a))), rest.finishes(f)
+  claim result.finishes(:function(:application(f, a)))
+
+  step_frees_nothing(f, 0)
+  lower_then_shift(target(f), 0)
+  :eta(substituted_step(rest, :variable(0), 0))
+}
+
+spec fn after_beta_in_eta<C: Owned>(body: Step<C>, a: Step<C>, rest: Step<C>) -> Step<C> {
+  opaque
+
+  require is_eta_body(source<C>(:beta(body, a))), rest.finishes(:function(body))
+  claim result.finishes(:function(:beta(body, a)))
+
+  step_frees_nothing(body, 1)
+  lower_either(target(body), 0)
+  substituted_step(rest, :variable(0), 0)
+}
+
+spec fn after_eta<C: Owned>(f: Step<C>, rest: Step<C>) -> Step<C> {
+  opaque
+
+  require rest.finishes(shifted_step(f, 1, 0))
+  claim result.finishes(:eta(f))
+
+  free_after_shift(source(f), 1, 0, 0)
+  shift_then_substitute(target(f), :variable(0))
+  substituted_step(rest, :variable(0), 0)
 }

@@ -3,6 +3,7 @@
 ## Open questions
 - **Does "equal after reduction" include eta?** We take it that it does, as Miller's algorithm does, so `\x. f x` equals `f`.
 - **What happens to a term that reduces forever?** The spec's terms have no types, so `(\x. x x) (\x. x x)` is one. A call gives up after a number of steps that the caller can set, and never reports that as "no solution".
+- **Does a solution that reduces forever count?** We take it that it doesn't, since no solution may contain itself. Otherwise a fixed point would solve `?F = f ?F`. Rule 4 is about values that have a normal form.
 
 ## Rules that must always hold
 1. When I apply the solutions, both sides of every solved equation are equal after reduction, apart from bound names.
@@ -18,6 +19,7 @@
 - Only patterns are pruned. So `?F = f (?G x x)` waits, although ?G can't use either argument.
 - An equation outside the pattern is solved, with nothing filled, once its sides reduce to the same term.
 - An unknown that recurs as a pattern is refused, unless eta flattens the recurrence to a variable, as `\x. x` does in `?F x y = x (?F y)`. That can't happen with simple types. When the one possible solution of that kind fails, the reason given is how it failed.
+- The terms of a `NoSolution` for a mismatch are only reduced as far as their heads, so their arguments may still mention solved unknowns, or ones that the refused call made up.
 - Which of two equal unknowns is solved in terms of the other isn't promised.
 - `solutions()` includes the unknowns that the solver made up and then solved.
 - An unknown that one solver made up may be given to another, which then never makes up the same one. If it has already, they count as the same unknown. `solve` looks at all of its equations first, so that can't happen there.

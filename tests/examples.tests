@@ -173,3 +173,8 @@ test "an unknown from an earlier answer isn't confused with a new one" {
   answer = solve(each([pruned, reused], [reused, pruned]))
   expect answer.solutions.get(Unknown.named("G")) is some(g) and "{g}" == `\x. ?#1`
 }
+
+test "a mismatch is reported without reducing its arguments" {
+  message = solved(`?X = a; f ?X ((\x. x x) (\x. x x)) = g`) catch e { "{e}" }
+  expect message.ends_with(`the sides differ in f ?X ((\x. x x) (\x. x x)) = g`)
+}

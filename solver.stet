@@ -582,6 +582,8 @@ pub fn Solver.waiting(self) -> List<Waiting<C>> fails OutOfSteps | TooDeep {
   var waiting = List<Waiting<C>>()
   for _, entry in @agenda.entries {
     invariant every part in waiting { @accounts_for(part) and @is_up_to_date(part) }
+
+    // Without this, the first claim has needed the prover's longer search.
     invariant every part in waiting { not @is_solved(part.origin) }
     invariant every number: Size {
       every later: Solutions<C> {

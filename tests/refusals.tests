@@ -126,3 +126,17 @@ test "a refusal names an equation that was open, and a part that has no answer f
 
   expect retried > 100 and Reason.all.all(reason => (reasons.get(reason) else 0) > 100)
 }
+
+// Writes `let x1 = p x0 x0 in let x2 = p x1 x1 in … body`, in which x{count} has 2^count leaves.
+fn with_doublings(count: Size, body: Str) -> Text {
+  var text = "{body}"
+  for i in reverse 1..=count { text = "(\\x{i}. {text}) (p x{i - 1} x{i - 1})" }
+  text
+}
+
+test "a short equation's refusal has a short message, though reducing it makes a huge term" {
+  var solver = Solver<Text>.new()
+  message = "{solver.unify(parse(with_doublings(18, "f x18")), parse("b"))}" catch e { "{e}" }
+  expect message.starts_with("equation 0 has no solution, since the sides differ")
+  expect message.size < 1_000
+}

@@ -140,3 +140,40 @@ test "a short equation's refusal has a short message, though reducing it makes a
   expect message.starts_with("equation 0 has no solution, since the sides differ")
   expect message.size < 1_000
 }
+
+test "a refusal's message is never huge, and has the whole part if that's small" {
+  (body, other, why) = each(
+    ("f", "b", "the sides differ"),
+    ("f #1", "?X #0", "a variable would leave its scope"),
+    ("f ?X", "?X", "an unknown would contain itself"),
+  )
+  (is_flipped, is_delayed) = (each(false, true), each(false, true))
+
+  // Only a mismatch that never waited can be found without visiting every node.
+  largest = if other == "b" and not is_delayed { 60 } else { 16 }
+  for count in [0, 4, 8, 10, 11, 12, 14, largest] {
+    var solver = Solver<Text>.new()
+    var last = (parse(with_doublings(count, "{body} x{count}")), parse(other))
+    if is_flipped { last = (last.1, last.0) }
+    if is_delayed {
+      _ = solver.unify(
+        parse("?Delay a").applied_to([last.0]),
+        parse("?Delay a").applied_to([last.1]),
+      )
+      last = (parse("?Delay"), parse(`\x y. y`))
+    }
+
+    _ = solver.unify(last.0, last.1) catch NoSolution(conflict) {
+      (message, start) =
+        ("{conflict}", "equation {conflict.origin} has no solution, since {why} in ")
+      expect message.size < 100_000 and message.starts_with(start)
+      if count <= 10 {
+        expect message == "{start}{conflict.left} = {conflict.right}"
+      }
+
+      continue
+    }
+
+    panic("it wasn't refused with {count} doublings")
+  }
+}

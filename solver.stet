@@ -11,11 +11,15 @@ import ./reduce {
 }
 import ./simplify { Equation, Outcome, Reason, simplify }
 import ./substitution { Substitution }
-import ./terms { Index, Term, Unknown }
+import ./terms { Index, Term, Unknown, has_more_nodes }
 
 // Enough for terms with millions of nodes, and a term that reduces forever is given up on in under
 // a second.
 pub const default_max_steps = 10_000_000
+
+// Reduction shares an argument among its uses, so a short equation can have a part that would take
+// years to print. Nobody reads a message of more than this.
+const max_nodes_shown = 10_000
 
 // The equations can't all hold. A pattern can't name a generic type, so catch it by an alias, such
 // as `type NoSolution = unify.NoSolution<Text>`.
@@ -41,7 +45,13 @@ pub NoSolution<C: Owned + Shown> is Shown {
       :contains_itself => "an unknown would contain itself"
     }
 
-    "equation {@origin} has no solution, since {why} in {@left} = {@right}"
+    part = if has_more_nodes([@left, @right], max_nodes_shown) {
+      "a part that's too large to show"
+    } else {
+      "{@left} = {@right}"
+    }
+
+    "equation {@origin} has no solution, since {why} in {part}"
   }
 }
 

@@ -147,3 +147,19 @@ pub fn Term.functions(count: Size, take body: Term<C>) -> Term<C> {
 
   term
 }
+
+// Says whether the terms have more than `limit` nodes in all, without visiting more than that. A
+// shared part is counted each time that it appears.
+pub fn has_more_nodes<C: Owned>(terms: [Term<C>], limit: Size) -> Bool {
+  var unvisited = copy terms
+  for _ in 0..limit {
+    term = unvisited.pop() else return false
+    match term.shape {
+      :function(body) => unvisited.push(body)
+      :application(function, argument) => unvisited.extend([function, argument])
+      :constant(_) | :variable(_) | :unknown(_) => {}
+    }
+  }
+
+  not unvisited.is_empty()
+}

@@ -19,3 +19,8 @@ test "arguments are applied from left to right" {
 expect Unknown.named("F") == Unknown.named("F")
 expect Unknown.named("F") != Unknown.named("G")
 expect "{Unknown.named("F")}" == "?F"
+
+test "nodes are counted across terms, up to a limit" {
+  terms = [Term.function(variable(0).applied_to([variable(1)])), variable(0)]
+  expect has_more_nodes(terms, 4) and not has_more_nodes(terms, 5) and not has_more_nodes(terms, 6)
+}

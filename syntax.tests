@@ -50,3 +50,9 @@ test "what's printed reads back the same" (sketch: Sketch) {
 test "no text makes the parser panic" (text: Text) {
   _ = parse(text) catch _ { return }
 }
+
+fn numbered_names(count: Size) -> Text { List.filled_by(count, i => "x{i}").join(" ") }
+
+test "a function with very many parameters is read quickly" {
+  expect parse("\\{numbered_names(100_000)}. {"c ".repeat(100_000)}").scope == 0
+}

@@ -56,3 +56,37 @@ fn numbered_names(count: Size) -> Text { List.filled_by(count, i => "x{i}").join
 test "a function with very many parameters is read quickly" {
   expect parse("\\{numbered_names(100_000)}. {"c ".repeat(100_000)}").scope == 0
 }
+
+// Quadratic work would exceed the limit on a test's steps.
+test "long texts are read and printed in linear time" {
+  count = 100_000
+  parameters = each("x0", numbered_names(count), "x0 ".repeat(count))
+  operand = each("c", "x0", "?F", "#0", `(\x0. x0)`, `(\y. c)`)
+  term = parse("\\{parameters}. {"{operand} ".repeat(count)}")
+  expect parse("{term}").scope == if operand == "#0" { 1 } else { 0 }
+}
+
+// A term whose variables have names, which may hide one another.
+type Written = name(Name) | function(Name, Name?, Written) | application(Written, Written)
+
+fn Written.source(self) -> Text {
+  match self {
+    :name(name) => name.name
+    :function(first, second, body) => "(\\{first.name} {second?.name else ""}. {body.source()})"
+    :application(function, argument) => "({function.source()} {argument.source()})"
+  }
+}
+
+// `scope` has the nearest parameter first.
+fn Written.term(self, scope: [Name]) -> Term<Text> {
+  match self {
+    :name(name) => Term.variable(scope.find(name) else return Term.constant(name.name))
+    :function(first, none, body) => Term.function(body.term([first] + scope))
+    :function(first, some(second), body) => Term.functions(2, body.term([second, first] + scope))
+    :application(function, argument) => Term.application(function.term(scope), argument.term(scope))
+  }
+}
+
+test "a name is the nearest parameter that has it, or else a constant" (written: Written) {
+  expect parse(written.source()) == written.term([])
+}

@@ -13,14 +13,34 @@ const digits = ascii_set("0123456789")
 // - `#0` is the nearest variable from outside the whole term, and `#1` is the next.
 // - Any other name is the nearest parameter that has it, or else a constant.
 pub fn parse(text: Str) -> Term<Text> {
-  var input = scan.new(text), parameters = List<Text>()
+  var input = scan.new(text), parameters = Parameters {}
   term = parse_term(edit input, edit parameters)
   input.expect_end()
   term
 }
 
-// `parameters` names the variables in scope, with the nearest last.
-fn parse_term(edit input: scan.Scanner, edit parameters: List<Text>) -> Term<Text> {
+// The parameters that are in scope. For each name, `positions` lists those that have it, counting
+// from the outermost.
+type Parameters { count: Int = 0, positions: Map<Text, List<Int>> = Map() }
+
+fn Parameters.enter(edit self, name: Str) {
+  @positions.get_or_insert(name, []).push(@count)
+  @count += 1
+}
+
+fn Parameters.leave(edit self, name: Str) {
+  edit positions = @positions.get(name) else panic("a name is entered before it's left")
+  _ = positions.pop()
+  @count -= 1
+}
+
+// Returns the index of the nearest parameter that has this name.
+fn Parameters.index_of(self, name: Str) -> Int? {
+  position = try (try @positions.get(name)).last()
+  @count - 1 - position
+}
+
+fn parse_term(edit input: scan.Scanner, edit parameters: Parameters) -> Term<Text> {
   max_depth terms.depth_limit
 
   var term: Term<Text>? = none
@@ -31,10 +51,9 @@ fn parse_term(edit input: scan.Scanner, edit parameters: List<Text>) -> Term<Tex
       inner
     } else if input.eat("\\") {
       names = parse_parameters(edit input)
-      outside = parameters.size
-      parameters.extend(names)
+      for name in names { parameters.enter(name) }
       body = parse_term(edit input, edit parameters)
-      parameters.truncate(outside)
+      for name in names { parameters.leave(name) }
       Term.functions(names.size, body)
     } else {
       parse_atom(edit input, parameters)
@@ -55,18 +74,17 @@ fn parse_parameters(edit input: scan.Scanner) -> List<Text> {
   }
 }
 
-fn parse_atom(edit input: scan.Scanner, parameters: [Text]) -> Term<Text> {
+fn parse_atom(edit input: scan.Scanner, parameters: Parameters) -> Term<Text> {
   if input.eat("?") { return Term.unknown(Unknown.named(parse_name(edit input))) }
   if input.eat("#") {
     number = input.eat_while(digits).to_int() else fail input.error("expected a variable's number")
     if not 0 <= number < 1 << 32 { fail input.error("a variable's number has to be below 2^32") }
-    return Term.variable(parameters.size + number)
+    return Term.variable(parameters.count + number)
   }
 
   name = parse_name(edit input)
-  position =
-    parameters.find_last_where(parameter => parameter == name) else return Term.constant(name)
-  Term.variable(parameters.size - 1 - position)
+  index = parameters.index_of(name) else return Term.constant(name)
+  Term.variable(index)
 }
 
 fn parse_name(edit input: scan.Scanner) -> Text {

@@ -1,7 +1,8 @@
 // Calls at the limits of what the package accepts.
 
+import random
 import unify { Solver, Term, parse }
-import ./generated { Expression, NoSolution }
+import ./generated { Expression, Mix, NoSolution, any_term }
 
 const largest_index = Int.max_value() - 1
 
@@ -18,4 +19,40 @@ test "an unknown that recurs under the largest variable is refused" {
     reason: :contains_itself,
     ..,
   }
+}
+
+// Renumbers the variables from outside the term, down from `top`.
+fn counted_down(term: Expression, top: Int, depth: Int = 0) -> Expression {
+  match term.shape {
+    :variable(index) if index >= depth => Term.variable(top - (index - depth))
+    :function(body) => Term.function(counted_down(body, top, depth + 1))
+    :application(function, argument) =>
+      Term.application(counted_down(function, top, depth), counted_down(argument, top, depth))
+    else => term
+  }
+}
+
+fn outcome(left: Expression, right: Expression) -> Text {
+  var solver = Solver<Text>.new(max_steps: 10_000)
+  _ = solver.unify(left, right) catch NoSolution(conflict) { return conflict.reason.name }
+  "{solver.solutions()}, and {solver.waiting().size} wait"
+}
+
+test "the largest variables are treated as small ones are, unless that's too deep" {
+  mix = Mix { oddness: 0.3, arity: each(1, 2) }
+  var rng = random.new(9), same = 0, too_deep = 0
+  for _ in 0..5_000 {
+    (left, right) = (any_term(edit rng, 3, 2, mix), any_term(edit rng, 3, 2, mix))
+    expected = outcome(counted_down(left, 100), counted_down(right, 100))
+    top = largest_index - rng.below(4)
+    actual = outcome(counted_down(left, top), counted_down(right, top)) catch TooDeep(_) {
+      too_deep += 1
+      continue
+    }
+
+    expect actual == expected
+    same += 1
+  }
+
+  expect same > 4_000 and too_deep > 100
 }

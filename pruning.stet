@@ -226,7 +226,7 @@ pub fn only_candidate<C: Owned>(
 
   :variable(head) = other_side.head.shape else return none
   inner_head = try inner.variables.get((try pattern.variables.find(head)) - missing)
-  if inner_head < recurrence.wrappers or inner_head == head + recurrence.depth { return none }
+  if inner_head < recurrence.wrappers or inner_head - recurrence.depth == head { return none }
 
   parameters = List.filled_by(recurrence.wrappers, index => Term<C>.variable(index))
   flattened = Term<C>.variable(inner_head).applied_to(parameters.reversed())

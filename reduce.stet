@@ -3,7 +3,7 @@
 import ./equality {
   Tree, applied, equal, functions, has_free, head_of, is_normal, shifted, substituted, tree, trees,
 }
-import ./terms { Index, Term, Unknown, depth_limit }
+import ./terms { Index, Term, Unknown, depth_limit, max_index }
 
 // Every solution is a closed term, so it can be put under a function without being shifted.
 pub type Solutions<C: Owned> = Map<Unknown, Term<C>>
@@ -156,6 +156,7 @@ pub fn shift<C: Owned>(
   budget.spend()
   match term.shape {
     :constant(_) | :unknown(_) => term
+    :variable(index) if index > max_index - amount => fail TooDeep {}
     :variable(index) => Term.variable(index + amount)
     :function(body) => Term.function(shift(body, amount, cutoff + 1, edit budget))
     :application(function, argument) => Term.application(

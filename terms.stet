@@ -51,6 +51,9 @@ pub spec fn Unknown.is_before(self, limit: Int) -> Bool {
 
 pub type Index = Int where it >= 0
 
+// The largest variable whose scope fits in an Int.
+pub const max_index = Int.max_value() - 1
+
 pub type Shape<C: Owned> =
   | constant(C)
   | variable(Index)
@@ -91,6 +94,8 @@ pub fn Term.constant(take value: C) -> Term<C> {
 }
 
 pub fn Term.variable(index: Index) -> Term<C> {
+  require index <= max_index
+
   Term { shape: Frozen.of(:variable(index)), scope: index + 1 }
 }
 

@@ -50,3 +50,34 @@ test "normal forms agree with the model's" {
 
   expect compared > 9_900
 }
+
+type Walk = shift | substitute | unshift | unknowns_in | reduce_head | call | normalize
+
+// Makes one walk visit at least `count` nodes.
+fn run(walk: Walk, count: Size, max_steps: Size) {
+  var budget = Budget.new(max_steps), deep = parse("#1")
+  for _ in 0..count { deep = Term.application(parse("s"), deep) }
+  arguments = List.filled(count, parse("a"))
+  var call = Spine { head: Term.functions(count, parse("c")), arguments }
+  match walk {
+    :shift => _ = shift(deep, 1, 0, edit budget)
+    :substitute => _ = substitute(deep, [parse("a")], 0, edit budget)
+    :unshift => _ = unshift(deep, 0, edit budget)
+    :unknowns_in => _ = unknowns_in([deep], edit budget)
+    :reduce_head => _ = reduce_head(parse("c").applied_to(arguments), Map(), edit budget)
+    :call => call.call(edit budget)
+    :normalize => _ = normalize(deep, Map(), edit budget)
+  }
+}
+
+test "every walk spends a step or a few at each node" {
+  walk = each(Walk.all)
+  expect run(walk, 100, max_steps: 99) fails OutOfSteps { max_steps: 99 }
+  expect run(walk, 100, max_steps: 500) succeeds
+}
+
+test "every recursive walk stops at the limit on depth" {
+  walk = each(Walk.shift, :substitute, :unshift, :normalize)
+  expect run(walk, 4_000, max_steps: 100_000) succeeds
+  expect run(walk, 5_000, max_steps: 100_000) fails TooDeep {}
+}

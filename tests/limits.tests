@@ -1,7 +1,7 @@
 // Calls at the limits of what the package accepts.
 
 import random
-import unify { Solver, Term, parse }
+import unify { Equation, OutOfSteps, Solver, Term, Unknown, parse, solve }
 import ./generated { Expression, Mix, NoSolution, any_term }
 
 const largest_index = Int.max_value() - 1
@@ -55,4 +55,33 @@ test "the largest variables are treated as small ones are, unless that's too dee
   }
 
   expect same > 4_000 and too_deep > 100
+}
+
+fn with_arguments(head: Str, count: Size) -> Text { head + " a".repeat(count) }
+
+test "solve takes as many steps as its caller allows" {
+  equations = [Equation { left: parse("?X"), right: parse(with_arguments("f", 2_000)) }]
+  expect solve(equations, max_steps: 1_000) fails OutOfSteps { max_steps: 1_000 }
+  expect solve(equations, max_steps: 50_000) succeeds
+}
+
+test "a solver's limit covers the calls that read it, and can be changed" {
+  var solver = Solver<Text>.new()
+  _ = solver.unify(parse("?X"), parse(with_arguments("f", 100)))
+  _ = solver.unify(parse("?F a"), parse("?X"))
+
+  solver.max_steps = 50
+  expect solver.apply(parse("?X")) fails OutOfSteps { max_steps: 50 }
+  expect solver.solution(Unknown.named("X")) fails OutOfSteps { max_steps: 50 }
+  expect solver.solutions() fails OutOfSteps { max_steps: 50 }
+  expect solver.waiting() fails OutOfSteps { max_steps: 50 }
+
+  solver.max_steps = 1_000
+  expect solver.solutions().size == 1 and solver.waiting().size == 1
+}
+
+test "too many arguments are too deep to compare or to put in a solution" {
+  (left, right) = (each("?X", with_arguments("?F", 5_000)), with_arguments("?F", 5_000))
+  var solver = Solver<Text>.new()
+  expect solver.unify(parse(left), parse(right)) fails TooDeep {}
 }

@@ -519,6 +519,13 @@ pub fn Solver.solution(self, unknown: Unknown) -> Term<C>? fails OutOfSteps | To
   @apply(Term.unknown(unknown))
 }
 
+// Says that these are all of the solver's solutions and no others, fully reduced.
+pub spec fn Solver.has_solutions(self, solutions: Solutions<C>) -> Bool {
+  (every unknown: Unknown {
+    solutions.has(unknown) == @substitution.solutions.has(unknown)
+  }) and every unknown, solution in solutions { @reduces(Term.unknown(unknown), solution) }
+}
+
 // Returns every solution, in the order that they were found. None mentions a solved unknown.
 pub fn Solver.solutions(self) -> Map<Unknown, Term<C>> fails OutOfSteps | TooDeep {
   claim if succeeds { are_closed(result) }
@@ -526,14 +533,7 @@ pub fn Solver.solutions(self) -> Map<Unknown, Term<C>> fails OutOfSteps | TooDee
     every _, solution in result { is_resolved(solution, result) }
   }
 
-  claim every unknown: Unknown {
-    if succeeds { result.has(unknown) == @substitution.solutions.has(unknown) }
-  }
-
-  claim if succeeds {
-    every unknown, solution in result { @reduces(Term.unknown(unknown), solution) }
-  }
-
+  claim if succeeds { @has_solutions(result) }
   claim every values: Assignment<C> {
     if succeeds and values.is_instance_of(@substitution.solutions) { values.is_instance_of(result) }
   } by {
@@ -565,26 +565,30 @@ pub fn Solver.solutions(self) -> Map<Unknown, Term<C>> fails OutOfSteps | TooDee
   solutions
 }
 
-// Returns what still waits, with the solutions applied, in the order of the equations.
-pub fn Solver.waiting(self) -> List<Waiting<C>> fails OutOfSteps | TooDeep {
-  claim every number in 0..@equation_count {
-    if succeeds {
-      @is_solved(number) == not result.any(part => part.origin == number)
-    }
+// Says that an equation has a part among these just when it isn't solved.
+pub spec fn Solver.is_open_in(self, parts: [Waiting<C>]) -> Bool {
+  every number in 0..@equation_count {
+    @is_solved(number) == not parts.any(part => part.origin == number)
   }
+}
 
-  // An equation holds once the parts that are returned for it do, whatever is solved later.
-  claim every number in 0..@equation_count {
+// Says that an equation holds once its parts among these do, whatever is solved later.
+pub spec fn Solver.needs_only(self, parts: [Waiting<C>]) -> Bool {
+  every number in 0..@equation_count {
     every later: Solutions<C> {
-      if succeeds
-          and @may_become(later)
-          and every part in result { part.holds_for(number, later) } {
+      if @may_become(later) and every part in parts { part.holds_for(number, later) } {
         @given[number].holds(later)
       }
     }
   }
+}
 
-  // And a part asks for nothing that its equation doesn't.
+// Returns what still waits, with the solutions applied, in the order of the equations.
+pub fn Solver.waiting(self) -> List<Waiting<C>> fails OutOfSteps | TooDeep {
+  claim if succeeds { @is_open_in(result) }
+  claim if succeeds { @needs_only(result) }
+
+  // A part asks for nothing that its equation doesn't.
   claim if succeeds {
     every part in result { @accounts_for(part) and @is_up_to_date(part) }
   }
@@ -670,6 +674,10 @@ pub spec fn Solver.keeps_answer(self, equations: [Equation<C>], values: Assignme
 // Returns a solver that has been given all of the equations, in order.
 pub fn solver_for<C: Equal + Owned>(equations: [Equation<C>], max_steps: Size) -> Solver<C> {
   claim if succeeds { identical(result.given, equations) }
+  claim if fails NoSolution(conflict) {
+    conflict.origin < equations.size and conflict.has_no_answer()
+  }
+
   claim every values: Assignment<C> {
     if all_allow(equations, values) {
       fails OutOfSteps or fails TooDeep or (succeeds and result.keeps_answer(equations, values))

@@ -4,13 +4,12 @@ pub module
 
 import scan
 import ./answers
+import ./equality
 import ./reduce
 import ./simplify
 import ./solver
 import ./syntax
 import ./terms
-import ./answers
-import ./equality
 
 pub type Tree<C> = equality.Tree<C>
 
@@ -54,6 +53,23 @@ pub fn solve<C: Equal + Owned>(
     if succeeds {
       equation.is_solved_by(result.solutions) or result.waiting.any(part => part.origin == number)
     }
+  }
+
+  // The answer is what a solver of these equations has, so the claims on a Solver cover it too.
+  claim if succeeds {
+    any finished: Solver<C> {
+      identical(finished.given, equations)
+        and finished.has_solutions(result.solutions)
+        and finished.is_open_in(result.waiting)
+        and finished.needs_only(result.waiting)
+        and every part in result.waiting {
+          finished.accounts_for(part) and finished.is_up_to_date(part)
+        }
+    }
+  }
+
+  claim if fails solver.NoSolution(conflict) {
+    conflict.origin < equations.size and conflict.has_no_answer()
   }
 
   // Nothing is guessed. No answer to the equations is refused, and given values for the unknowns

@@ -47,7 +47,7 @@ pub type Agenda<C: Owned> {
     every unknown in entry.blockers { is_listed(@blocked_by, unknown, id) }
   }
 
-  // Nothing is postponed that's made only of patterns.
+  // Nothing is postponed that reduction could advance, or that's made only of patterns.
   claim every _, entry in @entries { entry.goal.equation.is_outside_pattern() }
 
 spec fn is_listed(blocked_by: Map<Unknown, Set<Int>>, unknown: Unknown, id: Int) -> Bool {

@@ -45,9 +45,15 @@ pub spec fn Equation.follows_from(self, whole: Equation<C>, solutions: Solutions
   }
 }
 
+// Says that reducing the sides or taking them apart can't help, and that some unknown in them isn't
+// a pattern.
 pub spec fn Equation.is_outside_pattern(self) -> Bool {
   opaque
-  not (has_only_patterns(tree(@left)) and has_only_patterns(tree(@right)))
+  (left, right) = (tree(@left), tree(@right))
+  is_normal(left)
+    and is_normal(right)
+    and (head_of(left) is :unknown(_) or head_of(right) is :unknown(_))
+    and not (has_only_patterns(left) and has_only_patterns(right))
 }
 
 spec fn Equation.is_between(self, one: Tree<C>, other: Tree<C>) -> Bool {
@@ -318,6 +324,7 @@ fn solve_pattern<C: Owned>(
   proved require is_resolved(term, substitution.solutions) and is_normal(tree(term))
   proved require term.shape is not :function(_) and not is_pattern_of(term, pattern.unknown)
   proved require equation.is_between(pattern.tree<C>(), tree(term))
+  proved require is_normal(pattern.tree<C>()) and head_of(pattern.tree<C>()) is :unknown(_)
   proved require is_resolved(equation.left, substitution.solutions)
   proved require is_resolved(equation.right, substitution.solutions)
   claim substitution.extends(old substitution)

@@ -191,6 +191,10 @@ pub fn Solver.unify<C: Equal + Owned>(edit self, left: Term<C>, right: Term<C>) 
     result == old @given.size and identical(@given, old @given + [Equation { left, right }])
   }
 
+  claim every number: Size {
+    if (old self).is_solved(number) { @is_solved(number) }
+  }
+
   // An answer to all of the equations is never refused. It's still an answer afterward, once the
   // unknowns that this call made up are given values.
   claim every values: Assignment<C> {
@@ -320,6 +324,10 @@ fn settle<C: Equal + Owned>(
   claim if succeeds { result.has_woken(agenda, substitution.solved) }
   claim if succeeds {
     result.postponed.follows_from(_given, substitution.solutions)
+  }
+
+  claim if succeeds {
+    every _, entry in result.postponed.entries { is_open(entry.goal.origin, first, agenda) }
   }
 
   claim if succeeds { spares_answers(_given, old substitution, substitution) }

@@ -39,7 +39,7 @@ pub data Answer<C: Owned> {
 }
 
 // Solves a list of equations, which are numbered from 0. To add them as they come, use a Solver.
-// `max_steps` limits the work for each equation, and for each term of the answer.
+// `max_steps` limits the work for each equation with its retries, and for each term of the answer.
 pub fn solve<C: Equal + Owned>(
   equations: [Equation<C>],
   max_steps: Size = solver.default_max_steps,

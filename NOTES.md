@@ -1,23 +1,27 @@
 # Notes
 
 ## Open questions
-- **Does "equal after reduction" include eta?** We take it that it does, as Miller's algorithm does, so `\x. f x` equals `f`.
-- **What happens to a term that reduces forever?** The spec's terms have no types, so `(\x. x x) (\x. x x)` is one. A call gives up after a number of steps that the caller can set, and never reports that as "no solution".
-- **Does a solution that reduces forever count?** We take it that it doesn't, since no solution may contain itself. Otherwise a fixed point would solve `?F = f ?F`. Rule 4 is about values that have a normal form.
-- **Should arguments be removed from an unknown that isn't a pattern?** We take it that they shouldn't, since the spec postpones what's outside the pattern. So `?F = f (?G x x)` and `?F = f (?G x a)` wait, although ?G can't use x. Some solvers prune these too.
-- **Should made-up unknowns be unique across solvers?** Each solver counts from `?#0`, so terms from two answers can share an unknown by accident, and equations about them may then be refused or given a less general solution. The alternative is for the caller to give each solver a prefix of its own.
-- **Should a refused call use up the unknowns that it made up?** It doesn't, by rule 6. So a `NoSolution` may mention an unknown that `fresh` or pruning later makes again, and a later `apply` on its terms would fill that with something unrelated. The alternative is to let a refusal advance the numbering.
-- **How large are the problems?** The spec gives no sizes, and README.md lists the costs that grow faster than the input. 4,000 unknowns that equal one solved term of 16,000 nodes take 1.5 GB. Filling, one at a time, 4,000 unknowns in one waiting part takes 5 s. Asking `is_solved` of 80,000 equations that all wait takes 11 s. Curing the first means letting a solution refer to earlier ones, which changes the occurs check, pruning and their proofs.
+- **What should defining do with a term whose shared parts make it huge?** It has to visit every node to find the constants, and `pair t t` nested 100 times would never finish. We take it that it gives up with `OutOfSteps`, as every other walk does, after a number of steps that the caller can set. The set is left as it was.
+- **Should an ignored argument be reduced?** Names are kept along with their arguments, and what's handed back is fully reduced. So `?X = first a ((\x. x x) (\x. x x))` runs out of steps, though it's solved when written out. The alternative is to hand back arguments that aren't reduced. `?X = first a loop` is solved.
 
 ## Rules that must always hold
-1. When I apply the solutions, both sides of every solved equation are equal after reduction, apart from bound names.
-2. No solution mentions a variable outside its scope.
-3. No solution contains itself, directly or through other solutions.
+1. When I apply the solutions and unfold the definitions, both sides of every solved equation are equal after reduction, apart from bound names.
+2. No solution, as it's handed to me, mentions a variable outside its scope, even in an argument that a definition ignores.
+3. No solution contains itself, directly or through other solutions, even in an argument that a definition ignores.
 4. Nothing is guessed. Every way of satisfying my equations is an instance of the solutions that I get, and equations that can be satisfied are never refused.
 5. An equation waits only while it's outside the pattern, and it's never lost: it's either solved or handed back to me.
-6. An equation that's refused leaves my solver as it was.
+6. An equation that's refused leaves my solver as it was, and a definition that's refused leaves my set as it was.
+7. Unless a limit is reached, my equations are solved, left waiting or refused just as if I had written every definition out by hand. Once unfolded, the solutions are the same, apart from the choice and names of the unknowns left open.
+8. No constant ever stands for a term that leads back to it.
 
 ## Other rules
+- "Equal after reduction" includes eta, so `\x. f x` equals `f`.
+- A term that reduces forever runs out of steps, and that's never reported as "no solution".
+- An answer has a normal form, so a fixed point doesn't solve `?F = f ?F`. Rule 4 is about such answers.
+- Only patterns are pruned. So `?F = f (?G x x)` and `?F = f (?G x a)` wait, although ?G can't use x.
+- Each solver numbers the unknowns that it makes up from `?#0`, so terms from two answers can share one by accident.
+- A refused call uses up no numbers. So a `NoSolution` may mention an unknown that `fresh` or pruning later makes again.
+- The costs that README.md lists are acceptable. 4,000 unknowns that equal one solved term of 16,000 nodes take 1.5 GB. Filling, one at a time, 4,000 unknowns in one waiting part takes 5 s. Asking `is_solved` of 80,000 equations that all wait takes 11 s.
 - A pattern is solved even if the other side holds unknowns that aren't patterns, as in `?F x = f (?G a)`, unless it would take a guess about what those do with their arguments.
 - The parts of an equation that are patterns are solved, and pruned, even if other parts have to wait.
 - Parts that wait aren't compared with each other, so `?F a = a` and `?F a = b` both wait.
@@ -27,3 +31,11 @@
 - Which of two equal unknowns is solved in terms of the other isn't promised.
 - `solutions()` includes the unknowns that the solver made up and then solved.
 - An unknown that one solver made up may be given to another, which then never makes up the same one. If it has already, they count as the same unknown. `solve` looks at all of its equations first, so it never makes up one of theirs.
+
+With definitions:
+- A definition is refused for the first of these that applies: its constant is already defined, its constant is mentioned in its term or in an earlier definition, its term has a variable from outside, or its term has an unknown. Defining reduces nothing.
+- A solver keeps the definitions that it began with, however the set grows.
+- An argument that a definition ignores causes no refusal, pruning or waiting, and an unknown that's only there isn't a blocker.
+- A solution keeps the names in the term that solved it. One may only be unfolded if its arguments mention the unknown, or a variable that the unknown can't see. `apply` keeps names, and waiting parts and refusals keep those that the solver didn't have to look inside.
+- When both sides start with the same name and their arguments differ, both are unfolded, so `first ?X b = first a c` gives `?X := a`. When only one side unfolds to an unknown, the other keeps its name, so `id ?X = nats` gives `?X := nats`.
+- A name is equal to itself without being unfolded, if its arguments are identical once the solutions are put in. Unfolding counts toward the limits on steps and depth.

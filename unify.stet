@@ -4,6 +4,7 @@ pub module
 
 import scan
 import ./answers
+import ./definitions
 import ./equality
 import ./reduce
 import ./simplify
@@ -19,6 +20,10 @@ pub type Term<C: Owned> = terms.Term<C>
 pub type Shape<C: Owned> = terms.Shape<C>
 pub type Index = terms.Index
 pub type Unknown = terms.Unknown
+
+pub type Definitions<C: Owned> = definitions.Definitions<C>
+pub type BadDefinition<C: Owned> = definitions.BadDefinition<C>
+pub type DefinitionReason = definitions.DefinitionReason
 
 pub type Equation<C: Owned> = simplify.Equation<C>
 pub type Solver<C: Owned> = solver.Solver<C>

@@ -1,5 +1,7 @@
-// Beta and eta reduction, which also replaces each solved unknown by its solution.
+// Beta and eta reduction, which also replaces each solved unknown by its solution. It only
+// unfolds the definitions that it's given.
 
+import ./definitions { Definitions, definition_of }
 import ./equality {
   Tree, applied, equal, functions, has_free, head_of, is_normal, shifted, substituted, tree, trees,
 }
@@ -247,6 +249,7 @@ pub fn reduce_head<C: Owned>(
   term: Term<C>,
   solutions: Solutions<C>,
   edit budget: Budget,
+  definitions: Definitions<C> = Definitions.new(),
 ) -> Spine<C> {
   claim if succeeds and are_closed(solutions) { result.is_within(term.scope) }
   claim if succeeds {
@@ -277,7 +280,11 @@ pub fn reduce_head<C: Owned>(
     spec before = spine
     budget.spend()
     match spine.head.shape {
-      :constant(_) | :variable(_) => return spine
+      :variable(_) => return spine
+      :constant(constant) => {
+        definition = definition_of(constant, definitions) else return spine
+        spine.head = definition.term
+      }
       :unknown(unknown) => {
         solution = solutions.get(unknown) else return spine
         proof {
@@ -301,7 +308,12 @@ pub fn reduce_head<C: Owned>(
 }
 
 // Returns the term with its solved unknowns replaced, and with nothing left to reduce.
-pub fn normalize<C: Owned>(term: Term<C>, solutions: Solutions<C>, edit budget: Budget) -> Term<C> {
+pub fn normalize<C: Owned>(
+  term: Term<C>,
+  solutions: Solutions<C>,
+  edit budget: Budget,
+  definitions: Definitions<C> = Definitions.new(),
+) -> Term<C> {
   max_depth depth_limit
   claim if succeeds and are_closed(solutions) { result.scope <= term.scope }
   claim if succeeds { is_resolved(result, solutions) }
@@ -311,9 +323,9 @@ pub fn normalize<C: Owned>(term: Term<C>, solutions: Solutions<C>, edit budget: 
     identical(head_of(tree(result)), head_of(tree(term)))
   }
 
-  spine = reduce_head(term, solutions, edit budget)
+  spine = reduce_head(term, solutions, edit budget, definitions)
   if spine.head.shape is :function(body) {
-    normal_body = normalize(body, solutions, edit budget)
+    normal_body = normalize(body, solutions, edit budget, definitions)
     shortest = shortest_function(normal_body, edit budget)
     proof {
       equality.equal_functions(solutions, tree(body), tree(normal_body))
@@ -331,7 +343,7 @@ pub fn normalize<C: Owned>(term: Term<C>, solutions: Solutions<C>, edit budget: 
     invariant equal(solutions, applied(head, arguments[at..]), tree(normal))
     invariant is_normal(tree(normal)) and identical(head_of(tree(normal)), head)
 
-    next = normalize(argument, solutions, edit budget)
+    next = normalize(argument, solutions, edit budget, definitions)
     spec done = applied(head, arguments[at + 1..])
     proof equality.equal_applications(solutions, done, arguments[at], tree(normal), tree(next))
     normal = Term.application(normal, next)

@@ -4,6 +4,7 @@ part proofs/solver
 
 import ./agenda { Agenda, Goal, Postponed }
 import ./answers { Assignment }
+import ./definitions { Definitions }
 import ./equality { equal, is_normal, tree }
 import ./reduce {
   Budget, OutOfSteps, Solutions, are_closed, are_unsolved, is_resolved, keeps, normalize,
@@ -161,10 +162,19 @@ pub spec fn Solver.may_become(self, later: Solutions<C>) -> Bool {
   keeps(later, @substitution.solutions) and are_closed(later)
 }
 
-pub fn Solver.new(max_steps: Size = default_max_steps) -> Solver<C> {
+// The solver keeps these definitions, and doesn't see any that are added to the set later.
+pub fn Solver.new(
+  max_steps: Size = default_max_steps,
+  definitions: Definitions<C> = Definitions.new(),
+) -> Solver<C> {
   claim result.equation_count == 0 and every values: Assignment<C> { result.admits(values) }
 
-  Solver { substitution: Substitution.new(), agenda: Agenda.new(), equation_count: 0, max_steps }
+  Solver {
+    substitution: Substitution.new(definitions),
+    agenda: Agenda.new(),
+    equation_count: 0,
+    max_steps,
+  }
 }
 
 // Returns an unknown that differs from every other that this solver has seen.
@@ -507,13 +517,20 @@ pub spec fn Solver.reduces(self, term: Term<C>, reduced: Term<C>) -> Bool {
     and is_normal(tree(reduced))
 }
 
-// Replaces the solved unknowns in a term, and reduces it as far as it goes.
+// Replaces the solved unknowns in a term, and reduces it as far as it goes. Defined names are kept.
 pub fn Solver.apply(self, term: Term<C>) -> Term<C> fails OutOfSteps | TooDeep {
   claim if succeeds { result.scope <= term.scope }
   claim if succeeds { @reduces(term, result) }
 
   var budget = Budget.new(@max_steps)
   normalize(term, @substitution.solutions, edit budget)
+}
+
+// Does what `apply` does, and also unfolds every definition. This makes the sides of a solved
+// equation identical.
+pub fn Solver.apply_unfolded(self, term: Term<C>) -> Term<C> fails OutOfSteps | TooDeep {
+  var budget = Budget.new(@max_steps)
+  normalize(term, @substitution.solutions, edit budget, @substitution.definitions)
 }
 
 // Returns an unknown's solution, in normal form, or none if it has none yet.

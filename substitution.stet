@@ -1,9 +1,10 @@
-// The solutions that have been found so far.
+// The solutions that have been found so far, and the definitions that they may mention.
 
 part proofs/substitution
 
 import ./answers { Assignment, Value }
 import ./chains { Chains }
+import ./definitions { Definitions }
 import ./equality { tree }
 import ./reduce { Solutions, are_closed, is_resolved, keeps }
 import ./terms { Term, Unknown, number_of, numbered_unknown }
@@ -13,6 +14,7 @@ pub type Substitution<C: Owned> {
   pub readonly solutions: Solutions<C>,
   // The solved unknowns, oldest first.
   pub readonly solved: List<Unknown>,
+  pub readonly definitions: Definitions<C>,
   next_number: Int = 0,
   pub readonly chains: Chains = Chains.new(),
   // The solutions that pruning found, by the number of the unknown that it made up for each.
@@ -36,7 +38,9 @@ pub type Substitution<C: Owned> {
     }
   }
 
-pub fn Substitution.new() -> Substitution<C> { Substitution { solutions: Map(), solved: [] } }
+pub fn Substitution.new(definitions: Definitions<C> = Definitions.new()) -> Substitution<C> {
+  Substitution { solutions: Map(), solved: [], definitions }
+}
 
 data Pruning<C: Owned> { unknown: Unknown, solution: Term<C> }
 

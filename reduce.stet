@@ -104,6 +104,9 @@ pub fn Spine.term(self) -> Term<C> {
 // Says whether filling an unknown could change the head.
 pub fn Spine.is_flexible(self) -> Bool { @head.shape is :unknown(_) }
 
+// Says whether the head is a constant or a variable, which no solution can change.
+pub fn Spine.is_rigid(self) -> Bool { @head.shape is :constant(_) | :variable(_) }
+
 // Returns the unknowns that the terms mention, from left to right.
 pub fn unknowns_in<C: Owned>(terms: [Term<C>], edit budget: Budget) -> Set<Unknown> {
   claim every unknown: Unknown {

@@ -13,6 +13,7 @@ import ./reduce {
 }
 import ./substitution { Substitution }
 import ./terms { Term, Unknown, depth_limit }
+import ./unfolding { is_named, is_same_call, unfold_sides }
 
 pub data Equation<C: Owned> { left: Term<C>, right: Term<C> }
 
@@ -152,7 +153,14 @@ pub fn simplify<C: Equal + Owned>(
     return :bodies(bodies)
   }
 
-  if not left.is_flexible() and not right.is_flexible() { return match_arguments(left, right) }
+  if left.is_rigid() and right.is_rigid() {
+    if not is_named(left, substitution) and not is_named(right, substitution) {
+      return match_arguments(left, right)
+    }
+
+    if is_same_call(left, right, substitution, edit budget) { return :parts([]) }
+    return :parts([unfold_sides(left, right, substitution, edit budget)])
+  }
 
   proof equality.head_of_spine(tree(left.head), trees(left.arguments))
   proof equality.head_of_spine(tree(right.head), trees(right.arguments))

@@ -697,7 +697,11 @@ pub spec fn Solver.keeps_answer(self, equations: [Equation<C>], values: Assignme
 }
 
 // Returns a solver that has been given all of the equations, in order.
-pub fn solver_for<C: Equal + Owned>(equations: [Equation<C>], max_steps: Size) -> Solver<C> {
+pub fn solver_for<C: Equal + Owned>(
+  equations: [Equation<C>],
+  max_steps: Size,
+  definitions: Definitions<C>,
+) -> Solver<C> {
   claim if succeeds { identical(result.given, equations) }
   claim if fails NoSolution(conflict) {
     conflict.origin < equations.size and conflict.has_no_answer()
@@ -709,7 +713,7 @@ pub fn solver_for<C: Equal + Owned>(equations: [Equation<C>], max_steps: Size) -
     }
   }
 
-  var solver = Solver<C>.new(max_steps)
+  var solver = Solver<C>.new(max_steps, definitions)
 
   // Pruning for an early equation mustn't make up an unknown that a later one already has.
   for at, equation in equations {

@@ -48,6 +48,7 @@ pub data Answer<C: Owned> {
 pub fn solve<C: Equal + Owned>(
   equations: [Equation<C>],
   max_steps: Size = solver.default_max_steps,
+  definitions: Definitions<C> = Definitions.new(),
 ) -> Answer<C> fails NoSolution<C> | OutOfSteps | TooDeep {
   claim if succeeds { reduce.are_closed(result.solutions) }
   claim if succeeds {
@@ -91,7 +92,7 @@ pub fn solve<C: Equal + Owned>(
     }
   }
 
-  finished = solver.solver_for(equations, max_steps)
+  finished = solver.solver_for(equations, max_steps, definitions)
   Answer { solutions: finished.solutions(), waiting: finished.waiting() }
 }
 

@@ -1,14 +1,21 @@
 // Examples of solving with definitions.
 
-import unify { Definitions, OutOfSteps, Solver, parse }
+import unify { Definitions, Equation, OutOfSteps, Solver, Term, Unknown, parse, solve }
 import ./defining { basics }
 
-// Adds `loop`, and `t0` to `t100`, each of which uses the last one twice.
+type NoSolution = unify.NoSolution<Text>
+
+// Adds `loop`, and two rows of names that each use the last one twice: `t0` to `t100`, and the
+// functions `p0` to `p100`.
 fn examples() -> Definitions<Text> {
   var definitions = basics()
   definitions.define("loop", parse(`(\x. x x) (\x. x x)`))
   definitions.define("t0", parse("a"))
-  for i in 1..=100 { definitions.define("t{i}", parse("pair t{i - 1} t{i - 1}")) }
+  definitions.define("p0", parse(`\x. x`))
+  for i in 1..=100 {
+    definitions.define("t{i}", parse("pair t{i - 1} t{i - 1}"))
+    definitions.define("p{i}", parse("\\x. pair (p{i - 1} x) (p{i - 1} x)"))
+  }
 
   definitions
 }
@@ -24,6 +31,18 @@ fn solver_for(equations: Str) -> Solver<Text> {
   var solver = Solver<Text>.new(definitions: examples())
   for equation in equations.split(';') { add(edit solver, equation) }
   solver
+}
+
+fn describe(solver: Solver<Text>) -> Text {
+  solutions = solver.solutions().map((unknown, term) => "{unknown} := {term}")
+  waiting = solver.waiting().map(part => "{part.left} = {part.right} waits for {part.blockers}")
+  (solutions + waiting).join("; ")
+}
+
+fn outcome(equations: Str) -> Text {
+  describe(solver_for(equations)) catch NoSolution(conflict) {
+    "{conflict.reason.name} in {conflict.left} = {conflict.right}"
+  }
 }
 
 test "one way of applying keeps names, and the other unfolds them" {
@@ -42,4 +61,76 @@ test "unfolding everything can run out of steps" {
   term = parse(each("t100", "loop"))
   expect solver.apply(term) == term
   expect solver.apply_unfolded(term) fails OutOfSteps { max_steps: 10_000_000 }
+}
+
+test "a defined constant equals its term" {
+  expect outcome("nats = list ?E") == "?E := nat"
+  expect outcome("twice s z = s ?N") == "?N := s z"
+  expect outcome("nats = list bool") == "mismatch in nat = bool"
+  expect outcome(`id = \x. x; twice id = id; first id = \x y. y`) == ""
+  expect outcome("pair nats a = pair nats") == "mismatch in pair nats a = pair nats"
+}
+
+test "two uses of a name can be equal though their arguments differ" {
+  expect outcome("first a ?X = first a b") == ""
+  expect outcome("first a ?X = first a b; ?X = c") == "?X := c"
+  expect outcome("first ?X b = first a c") == "?X := a"
+  expect outcome(`first a ((\x. x x) (\x. x x)) = first a b`) == ""
+  expect outcome("first a c = first b c") == "mismatch in a = b"
+}
+
+test "a side that unfolds to an unknown is solved by the other side's name" {
+  name = each("nats", "t100", "loop", "twice s z", "first")
+  expect outcome("id ?X = {name}") == "?X := {name}"
+  expect outcome("{name} = p0 ?X") == "?X := {name}"
+  expect outcome("p0 (p0 ?X) = {name}") == "?X := {name}"
+}
+
+test "only what's needed is unfolded" {
+  expect outcome("t100 = t100; loop = loop; t100 = pair t99 t99") == ""
+  expect outcome("list t100 = list ?Y") == "?Y := t100"
+  expect outcome("t100 = pair ?A ?B") == "?A := t99; ?B := t99"
+  expect outcome("t100 = b") == "mismatch in pair t99 t99 = b"
+  expect outcome("t100 = t99") == "mismatch in pair t0 t0 = a"
+  expect outcome("id loop = loop; loop = first loop a; first t100 a = first t100 b") == ""
+  expect outcome("p100 ?X = p100 t100") == "?X := t100"
+  expect outcome(`loop ((\x. x x) (\x. x x)) = loop ((\x. x x) (\x. x x))`) == ""
+}
+
+test "a name that unfolds forever runs out of steps, and leaves the solver as it was" {
+  var solver = solver_for("?X = a; ?F a = b")
+  before = describe(solver)
+  expect add(edit solver, each("loop = a", "pair ?Y loop = pair a a")) fails OutOfSteps { .. }
+  expect describe(solver) == before and solver.equation_count == 2
+}
+
+test "a solver keeps the definitions that it began with" {
+  var definitions = basics()
+  var earlier = Solver<Text>.new(definitions: definitions)
+  definitions.define("b", parse("z"))
+  definitions.define("c", parse("s b"))
+
+  var later = Solver<Text>.new(definitions: definitions)
+  expect later.is_solved(later.unify(parse("c"), parse("s z")))
+  expect add(edit earlier, "c = s z") fails NoSolution { reason: :mismatch, .. }
+}
+
+test "solve takes definitions too" {
+  equations = [Equation { left: parse("nats"), right: parse("list ?E") }]
+  expect solve(equations, definitions: basics()).solutions.values() == [parse("nat")]
+  expect solve(equations) fails NoSolution { reason: :mismatch, .. }
+}
+
+test "a set that grows to ten thousand serves a new solver after each, and they all stay alive" {
+  var definitions = Definitions<Text>.new(), solvers = List<Solver<Text>>()
+  for i in 1..=10_000 {
+    definitions.define("d{i}", parse("list d{i - 1}"))
+    var solver = Solver<Text>.new(max_steps: 100, definitions: definitions)
+    add(edit solver, "d{i} = list ?E")
+    solvers.push(solver)
+  }
+
+  for i, solver in solvers {
+    expect solver.solution(Unknown.named("E")) == Term.constant("d{i}")
+  }
 }

@@ -13,7 +13,7 @@ import ./reduce {
 }
 import ./substitution { Substitution }
 import ./terms { Term, Unknown, depth_limit }
-import ./unfolding { is_named, is_same_call, unfold_sides }
+import ./unfolding { are_equal, as_pattern, is_named, is_same_call, unfold_sides }
 
 pub data Equation<C: Owned> { left: Term<C>, right: Term<C> }
 
@@ -144,11 +144,7 @@ pub fn simplify<C: Equal + Owned>(
     right.tree(),
   )
   if left.head.shape is :function(_) or right.head.shape is :function(_) {
-    bodies = Equation {
-      left: body_of(left.term(), edit budget),
-      right: body_of(right.term(), edit budget),
-    }
-
+    bodies = bodies_of(left, right, edit budget)
     proof bodies_suffice(bodies, left.tree(), right.tree())
     return :bodies(bodies)
   }
@@ -177,6 +173,10 @@ pub fn simplify<C: Equal + Owned>(
     tree(normal.right),
   )
   simplify_flexible(normal, edit substitution, edit budget)
+}
+
+pub fn bodies_of<C: Owned>(left: Spine<C>, right: Spine<C>, edit budget: Budget) -> Equation<C> {
+  Equation { left: body_of(left.term(), edit budget), right: body_of(right.term(), edit budget) }
 }
 
 // By eta, a term `f` that isn't written as a function is the same as `\x. f x`.
@@ -221,10 +221,16 @@ fn match_arguments<C: Equal + Owned>(left: Spine<C>, right: Spine<C>) -> Outcome
     return :impossible(:mismatch, Equation { left: left.term(), right: right.term() })
   }
 
-  :parts(List.filled_by(left.arguments.size, i => Equation {
+  :parts(argument_pairs(left, right))
+}
+
+pub fn argument_pairs<C: Owned>(left: Spine<C>, right: Spine<C>) -> List<Equation<C>> {
+  require left.arguments.size == right.arguments.size
+
+  List.filled_by(left.arguments.size, i => Equation {
     left: left.arguments[i],
     right: right.arguments[i],
-  }))
+  })
 }
 
 // Both sides are in normal form, and at least one has an unknown at its head.
@@ -258,7 +264,15 @@ fn simplify_flexible<C: Equal + Owned>(
     return :parts([])
   }
 
-  match (Pattern.of(Spine.of(equation.left)), Pattern.of(Spine.of(equation.right))) {
+  (left_side, right_side) = (Spine.of(equation.left), Spine.of(equation.right))
+  if not substitution.definitions.is_empty()
+      and left_side.head == right_side.head
+      and are_equal(equation, substitution, edit budget) {
+    return :parts([])
+  }
+
+  left_pattern = as_pattern(left_side, substitution, edit budget)
+  match (left_pattern, as_pattern(right_side, substitution, edit budget)) {
     (some(left), some(right)) if left.unknown == right.unknown =>
       solve_same_unknown(left, right, equation, edit substitution)
     (some(left), some(right)) if should_solve_right(left, right, substitution.chains) =>

@@ -1,8 +1,9 @@
 // Looks inside defined names, no further than each question needs.
 
 import ./definitions { Definition, definition_of }
+import ./patterns { Pattern }
 import ./reduce { Budget, Spine, reduce_head }
-import ./simplify { Equation }
+import ./simplify { Equation, argument_pairs, bodies_of }
 import ./substitution { Substitution }
 import ./terms { Term }
 
@@ -56,9 +57,7 @@ pub fn is_same_call<C: Equal + Owned>(
       return false
     }
 
-    for at, argument in one.arguments {
-      unvisited.push(Equation { left: argument, right: other.arguments[at] })
-    }
+    unvisited.append(argument_pairs(one, other))
   }
 
   true
@@ -122,4 +121,68 @@ fn urgency<C: Owned>(spine: Spine<C>, substitution: Substitution<C>) -> (Int, In
   }
 
   (latest, definition.number)
+}
+
+// Says whether the sides are equal already, with nothing more filled.
+pub fn are_equal<C: Equal + Owned>(
+  equation: Equation<C>,
+  substitution: Substitution<C>,
+  edit budget: Budget,
+) -> Bool {
+  var unvisited: List<Equation<C>> = [equation]
+  while unvisited.pop() is some(pair) {
+    left = reduce_head(pair.left, substitution.solutions, edit budget)
+    right = reduce_head(pair.right, substitution.solutions, edit budget)
+    if left.head.shape is :function(_) or right.head.shape is :function(_) {
+      unvisited.push(bodies_of(left, right, edit budget))
+    } else if is_named(left, substitution) or is_named(right, substitution) {
+      if is_same_call(left, right, substitution, edit budget) { continue }
+      unvisited.push(unfold_sides(left, right, substitution, edit budget))
+    } else if left.head == right.head and left.arguments.size == right.arguments.size {
+      unvisited.append(argument_pairs(left, right))
+    } else {
+      return false
+    }
+  }
+
+  true
+}
+
+// Returns the pattern that a term in normal form is, once its arguments are unfolded.
+pub fn as_pattern<C: Equal + Owned>(
+  spine: Spine<C>,
+  substitution: Substitution<C>,
+  edit budget: Budget,
+) -> Pattern? {
+  if substitution.definitions.is_empty() or not spine.is_flexible() { return Pattern.of(spine) }
+  var arguments = List<Term<C>>()
+  for argument in spine.arguments {
+    arguments.push(try as_variable(argument, substitution, edit budget))
+  }
+
+  Pattern.of(Spine { head: spine.head, arguments })
+}
+
+// Returns the variable that a term equals. That can only be the one at the head of its body.
+fn as_variable<C: Equal + Owned>(
+  term: Term<C>,
+  substitution: Substitution<C>,
+  edit budget: Budget,
+) -> Term<C>? {
+  if term.shape is :variable(_) { return term }
+  var body = term, depth = 0
+  while body.scope > depth {
+    head = reduce_head(body, substitution.solutions, edit budget, substitution.definitions).head
+    match head.shape {
+      :function(inner) => (body, depth) = (inner, depth + 1)
+      :variable(index) if index >= depth => {
+        variable = Term<C>.variable(index - depth)
+        is_equal = are_equal(Equation { left: term, right: variable }, substitution, edit budget)
+        return if is_equal { variable } else { none }
+      }
+      else => break
+    }
+  }
+
+  none
 }

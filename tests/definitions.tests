@@ -134,3 +134,18 @@ test "a set that grows to ten thousand serves a new solver after each, and they 
     expect solver.solution(Unknown.named("E")) == Term.constant("d{i}")
   }
 }
+
+test "an argument that unfolds to a variable is a variable" {
+  expect outcome(`\x. ?F (id x) = \x. pair x nats`) == `?F := \x. pair x nats`
+  expect outcome(`?F (first #1 loop) (\z. twice id #0 (id z)) = f #0 #1`) == `?F := \x y. f y x`
+  expect outcome("?F (id #0) #0 = a") == "?F (id #0) #0 = a waits for [?F]"
+  expect outcome("?F (twice #0) = a") == "?F (twice #0) = a waits for [?F]"
+  expect outcome("?F (p100 #0) loop = a") == "?F (p100 #0) loop = a waits for [?F]"
+  expect outcome("?F (id #1) #0 = ?F #1 (id #2)") == `?F := \x y. ?#0 x`
+}
+
+test "sides that unfold to the same term are solved with nothing filled" {
+  expect outcome("?F (id a) = ?F a; ?F (id #0) = ?F #0; ?F t100 = ?F (pair t99 (id t99))") == ""
+  expect outcome(`?F (first a ?X) id = ?F (first a ?Y) (\x. x)`) == ""
+  expect outcome("?F t100 = ?F t99") == "?F t100 = ?F t99 waits for [?F]"
+}

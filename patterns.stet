@@ -132,6 +132,16 @@ pub fn Pattern.solution<C: Owned>(self, term: Term<C>, edit budget: Budget) -> T
   Term.functions(@variables.size, body)
 }
 
+// Says whether the solution may contain a term that's under `depth` functions, as it's written.
+pub fn Pattern.can_contain<C: Owned>(
+  self,
+  term: Term<C>,
+  depth: Index,
+  edit budget: Budget,
+) -> Bool {
+  @rename(term, depth, edit budget) is not none
+}
+
 fn Pattern.rename<C: Owned>(self, term: Term<C>, depth: Index, edit budget: Budget) -> Term<C>? {
   max_depth depth_limit
   claim if succeeds and result is some(body) { body.scope <= depth + @variables.size }

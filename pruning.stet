@@ -10,6 +10,7 @@ import ./patterns { Pattern, has_only_patterns, is_pattern }
 import ./reduce { Budget, Spine, is_resolved }
 import ./substitution { Substitution }
 import ./terms { Index, Term, Unknown, depth_limit }
+import ./unfolding { as_pattern, is_named, opened_for }
 
 // What pruning can't remove.
 pub type Obstacle = out_of_scope | recurrence(Recurrence)
@@ -93,7 +94,7 @@ pub spec fn is_in_reach<C: Owned>(
 // Removes the variables that `pattern` doesn't allow from the patterns in `term`, and returns any
 // obstacle that can't be removed. It never looks in the arguments of an unknown that isn't a
 // pattern, since that unknown's solution may drop them or keep them.
-pub fn prune_rigid_parts<C: Owned>(
+pub fn prune_rigid_parts<C: Equal + Owned>(
   pattern: Pattern,
   term: Term<C>,
   depth: Index,
@@ -126,7 +127,10 @@ pub fn prune_rigid_parts<C: Owned>(
   }
 
   budget.spend()
-  spine = Spine.of(term)
+  spine = Spine.of(opened_for(pattern, term, depth, substitution, edit budget))
+
+  // A name that's left has nothing in its arguments to remove.
+  if is_named(spine, substitution) { return none }
   proof equality.normal_spine(tree(spine.head), trees(spine.arguments))
   proof patterns.excluded_in_spine(pattern, term, spine.head, spine.arguments, depth)
   proof parts_are_in_reach(pattern, term, spine, depth)
@@ -143,7 +147,7 @@ pub fn prune_rigid_parts<C: Owned>(
       )
     }
     :unknown(_) => {
-      inner = try Pattern.of(spine)
+      inner = try as_pattern(spine, substitution, edit budget)
       if inner.unknown == pattern.unknown {
         return :recurrence(Recurrence { pattern: inner, depth, wrappers })
       }

@@ -13,7 +13,7 @@ import ./reduce {
 }
 import ./substitution { Substitution }
 import ./terms { Term, Unknown, depth_limit }
-import ./unfolding { are_equal, as_pattern, is_named, is_same_call, unfold_sides }
+import ./unfolding { are_equal, as_pattern, is_named, is_same_call, solution_for, unfold_sides }
 
 pub data Equation<C: Owned> { left: Term<C>, right: Term<C> }
 
@@ -335,7 +335,7 @@ fn is_same<C: Equal + Owned>(left: Term<C>, right: Term<C>) -> Bool {
 }
 
 // One side of the equation is `pattern`, and the other is `term`.
-fn solve_pattern<C: Owned>(
+fn solve_pattern<C: Equal + Owned>(
   pattern: Pattern,
   term: Term<C>,
   equation: Equation<C>,
@@ -360,7 +360,7 @@ fn solve_pattern<C: Owned>(
   }
 
   proof answers_stay_in_reach(pattern, term, equation)
-  if pattern.solution(term, edit budget) is some(solution) {
+  if solution_for(pattern, term, substitution, edit budget) is some(solution) {
     proof solution_suffices(pattern, term, equation, solution)
     substitution.assign(pattern.unknown, solution)
     return :parts([])

@@ -2,10 +2,10 @@
 
 import ./definitions { Definition, definition_of }
 import ./patterns { Pattern }
-import ./reduce { Budget, Spine, reduce_head }
+import ./reduce { Budget, Spine, normalize, reduce_head }
 import ./simplify { Equation, argument_pairs, bodies_of }
 import ./substitution { Substitution }
-import ./terms { Term }
+import ./terms { Index, Term, depth_limit }
 
 // Returns the definition of the spine's head, if that's a defined name.
 pub fn definition_at<C: Owned>(spine: Spine<C>, substitution: Substitution<C>) -> Definition<C>? {
@@ -185,4 +185,68 @@ fn as_variable<C: Equal + Owned>(
   }
 
   none
+}
+
+// Unfolds the head of a term in normal form, for as long as that's a name with arguments that the
+// pattern's solution can't contain. The term is under `depth` functions.
+pub fn opened_for<C: Owned>(
+  pattern: Pattern,
+  term: Term<C>,
+  depth: Index,
+  substitution: Substitution<C>,
+  edit budget: Budget,
+) -> Term<C> {
+  if substitution.definitions.is_empty() { return term }
+  var opened = term
+  loop {
+    spine = Spine.of(opened)
+    if not is_named(spine, substitution) or pattern.can_contain(opened, depth, edit budget) {
+      return opened
+    }
+
+    unfolded = unfold(spine, substitution, edit budget)
+    opened = normalize(unfolded.term(), substitution.solutions, edit budget)
+  }
+}
+
+// Returns an equal term that the pattern's solution can contain, by unfolding the names that are
+// given something else. Returns none as soon as it finds such a thing really being used.
+fn fitted_to<C: Owned>(
+  pattern: Pattern,
+  term: Term<C>,
+  depth: Index,
+  substitution: Substitution<C>,
+  edit budget: Budget,
+) -> Term<C>? {
+  max_depth depth_limit
+
+  opened = opened_for(pattern, term, depth, substitution, edit budget)
+  if opened.shape is :function(body) {
+    budget.spend()
+    return Term.function(try fitted_to(pattern, body, depth + 1, substitution, edit budget))
+  }
+
+  spine = Spine.of(opened)
+  if is_named(spine, substitution) { return opened }
+  if not pattern.can_contain(spine.head, depth, edit budget) { return none }
+
+  var fitted = spine.head
+  for argument in reverse spine.arguments {
+    next = try fitted_to(pattern, argument, depth, substitution, edit budget)
+    fitted = Term.application(fitted, next)
+  }
+
+  fitted
+}
+
+// Returns the one solution that makes the pattern equal to a term in normal form, with as many of
+// its names as it can have.
+pub fn solution_for<C: Owned>(
+  pattern: Pattern,
+  term: Term<C>,
+  substitution: Substitution<C>,
+  edit budget: Budget,
+) -> Term<C>? {
+  if substitution.definitions.is_empty() { return pattern.solution(term, edit budget) }
+  pattern.solution(try fitted_to(pattern, term, 0, substitution, edit budget), edit budget)
 }

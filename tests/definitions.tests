@@ -149,3 +149,33 @@ test "sides that unfold to the same term are solved with nothing filled" {
   expect outcome(`?F (first a ?X) id = ?F (first a ?Y) (\x. x)`) == ""
   expect outcome("?F t100 = ?F t99") == "?F t100 = ?F t99 waits for [?F]"
 }
+
+test "a solution only loses the names whose arguments it can't contain" {
+  expect outcome("?F = pair nats (first a #0)") == "?F := pair nats a"
+  expect outcome("?X = first a ?X") == "?X := a"
+  expect outcome("?X = first loop ?X; ?F = first (twice s t100) #0")
+    == "?X := loop; ?F := twice s t100"
+  expect outcome("?F #0 = pair (id #0) (?G (first nats #1))") == `?F := \x. pair (id x) (?G nats)`
+  expect outcome("?X = loop; ?F = id; ?Y = id ?Z") == "?X := loop; ?F := id; ?Y := id ?Z"
+}
+
+test "an unknown in an ignored argument can be solved by the one that mentions it" {
+  solver = solver_for("?X = first a ?Y; ?Y = s ?X")
+  expect describe(solver) == "?X := first a (s a); ?Y := s a"
+  expect solver.apply_unfolded(parse("?X")) == parse("a")
+  expect solver.apply_unfolded(parse("?Y")) == parse("s a")
+}
+
+test "an argument that a name uses is pruned, and one that it ignores isn't" {
+  expect outcome(`\x y. ?F x = \x y. s (first x (?G x y))`) == "?F := s"
+  expect outcome(`\x y. ?F x = \x y. s (p100 (?G x y))`)
+    == `?G := \x y. ?#0 x; ?F := \x. s (p100 (?#0 x))`
+  expect outcome(`\x y. ?F x = \x y. pair (?G (id x) y) t100`)
+    == `?G := \x y. ?#0 x; ?F := \x. pair (?#0 (id x)) t100`
+}
+
+test "what a name uses can't leave its scope or contain itself" {
+  expect outcome("?F = pair t100 (p100 #0)") == "out_of_scope in ?F = pair t100 (p100 #0)"
+  expect outcome("?X = pair t100 (p100 ?X)") == "contains_itself in ?X = pair t100 (p100 ?X)"
+  expect outcome("?F #1 #0 = #1 (id (?F (id #0)))") == `?F := \x. x`
+}

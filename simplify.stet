@@ -9,11 +9,12 @@ import ./patterns { Pattern, has_only_patterns }
 import ./pruning { is_in_reach, is_pattern_of, only_candidate, prune, prune_rigid_parts }
 import ./reduce {
   Budget, Solutions, Spine, are_unsolved, is_resolved, keeps, normalize, reduce_head, shift,
-  unknowns_in,
 }
 import ./substitution { Substitution }
 import ./terms { Term, Unknown, depth_limit }
-import ./unfolding { are_equal, as_pattern, is_named, is_same_call, solution_for, unfold_sides }
+import ./unfolding {
+  are_equal, as_pattern, is_named, is_same_call, solution_for, unfold_sides, unknowns_used,
+}
 
 pub data Equation<C: Owned> { left: Term<C>, right: Term<C> }
 
@@ -172,7 +173,52 @@ pub fn simplify<C: Equal + Owned>(
     right.tree(),
     tree(normal.right),
   )
+  if is_named(left, substitution) or is_named(right, substitution) {
+    return simplify_named(normal, edit substitution, edit budget)
+  }
+
   simplify_flexible(normal, edit substitution, edit budget)
+}
+
+// Both sides are in normal form. One has an unknown at its head, and the other has a name.
+fn simplify_named<C: Equal + Owned>(
+  equation: Equation<C>,
+  edit substitution: Substitution<C>,
+  edit budget: Budget,
+) -> Outcome<C> {
+  (left, right) = (Spine.of(equation.left), Spine.of(equation.right))
+  (flexible, named) = if left.is_flexible() {
+    (equation.left, equation.right)
+  } else {
+    (equation.right, equation.left)
+  }
+
+  if as_pattern(Spine.of(flexible), substitution, edit budget) is some(pattern) {
+    if solution_for(pattern, named, substitution, edit budget) is some(solution) {
+      substitution.assign(pattern.unknown, solution)
+      return :parts([])
+    }
+  } else if unknowns_used([named], substitution, edit budget).is_empty() {
+    return :stuck(equation, unknowns_used([flexible], substitution, edit budget))
+  }
+
+  // The rest depends on what the name has at its head.
+  spine = reduce_head(named, substitution.solutions, edit budget, substitution.definitions)
+  if spine.head.shape is :function(_) { return :bodies(bodies_of(left, right, edit budget)) }
+  opened = normalize(spine.term(), substitution.solutions, edit budget)
+  unfolded = if left.is_flexible() {
+    Equation { ..equation, right: opened }
+  } else {
+    Equation { ..equation, left: opened }
+  }
+
+  // What's retried or reported still has the name, which a later solution may be able to keep.
+  match simplify_flexible(unfolded, edit substitution, edit budget) {
+    :parts([]) => :parts([])
+    :parts(_) | :bodies(_) => :parts([equation])
+    :stuck(_, blockers) => :stuck(equation, blockers)
+    :impossible(reason, _) => :impossible(reason, equation)
+  }
 }
 
 pub fn bodies_of<C: Owned>(left: Spine<C>, right: Spine<C>, edit budget: Budget) -> Equation<C> {
@@ -283,7 +329,7 @@ fn simplify_flexible<C: Equal + Owned>(
     (none, none) => {
       // What happens inside a rigid side can't matter while the other side isn't a pattern.
       flexible = [equation.left, equation.right].filter(side => Spine.of(side).is_flexible())
-      :stuck(equation, unknowns_in(flexible, edit budget))
+      :stuck(equation, unknowns_used(flexible, substitution, edit budget))
     }
   }
 }
@@ -381,5 +427,5 @@ fn solve_pattern<C: Equal + Owned>(
 
   if substitution.solved.size > solved_before { return :parts([equation]) }
   prove substitution.solved == old substitution.solved
-  :stuck(equation, unknowns_in([equation.left, equation.right], edit budget))
+  :stuck(equation, unknowns_used([equation.left, equation.right], substitution, edit budget))
 }

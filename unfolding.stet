@@ -2,10 +2,10 @@
 
 import ./definitions { Definition, definition_of }
 import ./patterns { Pattern }
-import ./reduce { Budget, Spine, normalize, reduce_head }
+import ./reduce { Budget, Spine, normalize, reduce_head, unknowns_in }
 import ./simplify { Equation, argument_pairs, bodies_of }
 import ./substitution { Substitution }
-import ./terms { Index, Term, depth_limit }
+import ./terms { Index, Term, Unknown, depth_limit }
 
 // Returns the definition of the spine's head, if that's a defined name.
 pub fn definition_at<C: Owned>(spine: Spine<C>, substitution: Substitution<C>) -> Definition<C>? {
@@ -249,4 +249,29 @@ pub fn solution_for<C: Owned>(
 ) -> Term<C>? {
   if substitution.definitions.is_empty() { return pattern.solution(term, edit budget) }
   pattern.solution(try fitted_to(pattern, term, 0, substitution, edit budget), edit budget)
+}
+
+// Returns the unknowns that terms in normal form still mention once they're unfolded, from left to
+// right.
+pub fn unknowns_used<C: Owned>(
+  terms: [Term<C>],
+  substitution: Substitution<C>,
+  edit budget: Budget,
+) -> Set<Unknown> {
+  if substitution.definitions.is_empty() { return unknowns_in(terms, edit budget) }
+  var used = Set<Unknown>(), unvisited = terms.reversed()
+  while unvisited.pop() is some(term) {
+    spine = reduce_head(term, substitution.solutions, edit budget)
+    if is_named(spine, substitution) {
+      if used.has_all(unknowns_in(spine.arguments, edit budget)) { continue }
+      unvisited.push(unfold(spine, substitution, edit budget).term())
+      continue
+    }
+
+    if spine.head.shape is :unknown(unknown) { used.add(unknown) }
+    if spine.head.shape is :function(body) { unvisited.push(body) }
+    unvisited.extend(spine.arguments)
+  }
+
+  used
 }

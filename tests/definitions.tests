@@ -179,3 +179,32 @@ test "what a name uses can't leave its scope or contain itself" {
   expect outcome("?X = pair t100 (p100 ?X)") == "contains_itself in ?X = pair t100 (p100 ?X)"
   expect outcome("?F #1 #0 = #1 (id (?F (id #0)))") == `?F := \x. x`
 }
+
+test "a name that's equated with an unknown is judged by what it unfolds to" {
+  expect outcome("?X = id ?X; twice id ?Y = ?Y; ?F = twice id ?F") == ""
+  expect outcome("?F = id #0") == "out_of_scope in ?F = id #0"
+  expect outcome("?X = id (s ?X)") == "contains_itself in ?X = id (s ?X)"
+  expect outcome("p100 ?X = ?X") == "contains_itself in p100 ?X = ?X"
+  expect outcome("?F = first #0") == `out_of_scope in \x. ?F x = \x. first #0 x`
+  expect outcome(`\x y. ?F x = \x y. twice s (?G x y)`)
+    == `?G := \x y. ?#0 x; ?F := \x. twice s (?#0 x)`
+  expect outcome("?F nats = id ?X") == "?X := ?F nats"
+  expect outcome("?F #0 = first (?G #0 #1) loop") == `?G := \x y. ?F x`
+}
+
+test "a part that waits keeps its names" {
+  expect outcome("?F nats = a") == "?F nats = a waits for [?F]"
+  expect outcome(`?F nats = a; ?F = \x. first a x`) == "?F := first a"
+  expect outcome("?F t100 = t100") == "?F t100 = t100 waits for [?F]"
+  expect outcome("first loop ?X = ?F loop") == "first loop ?X = ?F loop waits for [?F]"
+  expect outcome("?F a = twice s ?X") == "?F a = twice s ?X waits for [?F]"
+  expect outcome(`?F a = twice s ?X; ?F = \x. ?Y`) == `?F := \x. twice s ?X; ?Y := twice s ?X`
+}
+
+test "a part only waits for the unknowns that its names use" {
+  expect outcome("?F (first a ?X) (p100 ?Y) = a")
+    == "?F (first a ?X) (p100 ?Y) = a waits for [?F, ?Y]"
+  expect outcome("?F a = id (?G b)") == "?F a = id (?G b) waits for [?F, ?G]"
+  expect outcome(`?F a = id (?G b); ?G = \x. ?X`) == `?G := \x. ?F a; ?X := ?F a`
+  expect outcome("?F = s (?G (first a #0))") == "?F := s (?G a)"
+}

@@ -110,3 +110,13 @@ fn size(term: Named) -> Int {
     :application(f, a) => 1 + size(f) + size(a)
   }
 }
+
+// Writes every definition out by hand, and reduces nothing.
+pub fn written_out(term: Term<Text>, definitions: Map<Text, Term<Text>>) -> Term<Text> {
+  match term.shape {
+    :constant(name) if definitions.get(name) is some(value) => written_out(value, definitions)
+    :function(body) => Term.function(written_out(body, definitions))
+    :application(f, a) => Term.application(written_out(f, definitions), written_out(a, definitions))
+    :constant(_) | :variable(_) | :unknown(_) => term
+  }
+}

@@ -1,0 +1,130 @@
+// Compares a solver that has definitions with one that's given the same equations written out.
+
+import random
+import unify { Definitions, Solver, Term, Unknown, parse }
+import ../model { normal_form, written_out }
+import ./generated { Expression, NoSolution, names, subterms }
+
+// Each is a name, how many arguments it's usually given, and its term.
+const shapes: List<(Text, Size, Text)> = [
+  ("nats", 0, "c nat"),
+  ("id", 1, `\x. x`),
+  ("first", 2, `\x y. x`),
+  ("second", 2, `first id`),
+  ("twice", 2, `\f x. f (f x)`),
+  ("apply", 2, `\f x. f (id x)`),
+  ("flip", 3, `\f x y. f y x`),
+  ("both", 2, `\f x. f x x`),
+  ("cons", 2, `\x y. c x y`),
+  ("wrap", 2, `\x y. cons (first x y) nats`),
+  ("at_nats", 1, `\f. f nats`),
+]
+
+// Returns a term whose unknowns are mostly applied to variables, which names often disguise.
+fn any_named(edit rng: random.Rng, height: Int, scope: Size) -> Expression {
+  if height > 0 and rng.chance(0.12) {
+    return Term.function(any_named(edit rng, height - 1, scope + 1))
+  }
+
+  variables = List.filled_by(scope, index => Expression.variable(index))
+  if rng.chance(0.4) {
+    arguments = rng.sample(variables, rng.below(3)).map(variable => {
+      match rng.below(12) {
+        0 => any_named(edit rng, height - 1, scope)
+        1 => parse(["id", "apply", "twice id"][rng.below(3)]).applied_to([variable])
+        2 => parse("first").applied_to([variable, any_named(edit rng, height - 1, scope)])
+        else => variable
+      }
+    })
+
+    return Expression.unknown(Unknown.named(names[rng.below(names.size)])).applied_to(arguments)
+  }
+
+  var head = if rng.chance(0.5) { parse("c") } else { variables[rng.below(scope)] }
+  var count = rng.below(3)
+  if rng.chance(0.7) {
+    (name, arity, _) = shapes[rng.below(shapes.size)]
+    head = parse(name)
+    if rng.chance(0.85) { count = arity }
+  }
+
+  if height <= 0 { return head }
+  head.applied_to(List.filled_by(count, _ => any_named(edit rng, height - 1, scope)))
+}
+
+// Says what became of an equation, and of those before it.
+fn verdict(edit solver: Solver<Text>, left: Expression, right: Expression) -> Text {
+  _ = solver.unify(left, right) catch NoSolution(conflict) {
+    return "refused: {conflict.origin} {conflict.reason.name}"
+  }
+
+  "solved: {List.filled_by(solver.equation_count, number => solver.is_solved(number))}"
+}
+
+// Returns the unknowns' values, and then the sides of the parts that wait, all unfolded.
+fn state(solver: Solver<Text>) -> List<Expression> {
+  sides = solver.waiting().flat_map(part => [part.left, part.right].map(side => side))
+  (names.map(name => parse("?{name}")) + sides).map(term => solver.apply_unfolded(term))
+}
+
+// Checks that filling the unknowns in `general` can give `specific`, whose own are left alone.
+fn expect_matches(general: [Expression], specific: [Expression]) {
+  unknowns = specific.flat_map(subterms).filter_map(part => {
+    if part.shape is :unknown(unknown) { unknown } else { none }
+  })
+
+  frozen = Map.of(unknowns, unknown => (unknown, Expression.constant("{unknown}")))
+  targets = specific.map(term => normal_form(term, frozen))
+
+  var matcher = Solver<Text>.new()
+  for at in 0..names.size { _ = matcher.unify(general[at], targets[at]) }
+  expect general.map(term => normal_form(term, matcher.solutions())) == targets
+}
+
+fn expect_well_formed(solver: Solver<Text>, terms: Map<Text, Expression>) {
+  solutions = solver.solutions()
+  for unknown, solution in solutions {
+    expect solution.scope == 0
+    expect not subterms(solution).any(part => part.shape is :unknown(u) and solutions.has(u))
+    expect solver.apply_unfolded(Term.unknown(unknown)) == normal_form(written_out(solution, terms))
+  }
+}
+
+test "equations fare just as they do with every definition written out" {
+  set_time_limit(120s)
+  terms = Map.of(shapes, ((name, _, term)) => (name, parse(term)))
+  var definitions = Definitions<Text>.new()
+  for name, term in terms { definitions.define(name, term) }
+
+  height = each(1, 2, 3)
+  var rng = random.new(11), counts = Map<Text, Int>()
+  for _ in 0..4_000 {
+    var named = Solver<Text>.new(100_000, definitions), plain = Solver<Text>.new(100_000)
+    for _ in 0..5 {
+      (left, right) = (any_named(edit rng, height, 2), any_named(edit rng, height, 2))
+
+      // Terms that reduce forever reach a limit.
+      (plain_left, plain_right) = (written_out(left, terms), written_out(right, terms))
+      _ = (normal_form(plain_left), normal_form(plain_right)) catch _ { continue }
+      (expected, plain_state) = (
+        verdict(edit plain, plain_left, plain_right),
+        state(plain),
+      ) catch _ {
+        break
+      }
+
+      actual = verdict(edit named, left, right)
+      expect actual == expected
+      counts.increment(actual.cut(':').0)
+      if not named.waiting().is_empty() { counts.increment("waiting") }
+
+      expect_well_formed(named, terms)
+      expect_matches(state(named), plain_state)
+      expect_matches(plain_state, state(named))
+      expect named.waiting().map(part => part.blockers.size)
+        == plain.waiting().map(part => part.blockers.size)
+    }
+  }
+
+  expect counts.size == 3 and counts.all((_, count) => count > 1_000)
+}

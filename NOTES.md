@@ -3,6 +3,7 @@
 ## Open questions
 - **What should defining do with a term whose shared parts make it huge?** It has to visit every node to find the constants, and `pair t t` nested 100 times would never finish. We take it that it gives up with `OutOfSteps`, as every other walk does, after a number of steps that the caller can set. The set is left as it was.
 - **Should an ignored argument be reduced?** Names are kept along with their arguments, and what's handed back is fully reduced. So `?X = first a ((\x. x x) (\x. x x))` runs out of steps, though it's solved when written out. The alternative is to hand back arguments that aren't reduced. `?X = first a loop` is solved.
+- **Should a name be unfolded at any cost, just to see whether it hides an unknown?** We take it that it shouldn't, so `?X = loop ?Y` is solved. The solver looks for 10,000 steps. If a name takes longer to turn into an unknown, it's kept, and waiting parts may later be retried in another order than if it were written out. That can change which of them are solved or refused, so it counts as a limit in rule 7.
 
 ## Rules that must always hold
 1. When I apply the solutions and unfold the definitions, both sides of every solved equation are equal after reduction, apart from bound names.
@@ -38,4 +39,6 @@ With definitions:
 - An argument that a definition ignores causes no refusal, pruning or waiting, and an unknown that's only there isn't a blocker.
 - A solution keeps the names in the term that solved it. One may only be unfolded if its arguments mention the unknown, or a variable that the unknown can't see. `apply` keeps names, and waiting parts and refusals keep those that the solver didn't have to look inside.
 - When both sides start with the same name and their arguments differ, both are unfolded, so `first ?X b = first a c` gives `?X := a`. When only one side unfolds to an unknown, the other keeps its name, so `id ?X = nats` gives `?X := nats`.
+- `id ?Y = ?X` gives `?X := id ?Y`. But while any part waits, the unknown that's solved is the one that would be with the name written out, here ?Y, since rule 7 depends on the order of retries.
+- A waiting part may be inside more functions than it would be if written out, or fewer. Its sides don't use their parameters.
 - A name is equal to itself without being unfolded, if its arguments are identical once the solutions are put in. Unfolding counts toward the limits on steps and depth.

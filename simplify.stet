@@ -13,7 +13,8 @@ import ./reduce {
 import ./substitution { Substitution }
 import ./terms { Term, Unknown, depth_limit }
 import ./unfolding {
-  are_equal, as_pattern, is_named, is_same_call, solution_for, unfold_sides, unknowns_used,
+  are_equal, as_pattern, hidden_head, is_named, is_same_call, opened_for, solution_for,
+  unfold_sides, unknowns_used, with_head_unfolded,
 }
 
 pub data Equation<C: Owned> { left: Term<C>, right: Term<C> }
@@ -124,6 +125,7 @@ pub fn simplify<C: Equal + Owned>(
   equation: Equation<C>,
   edit substitution: Substitution<C>,
   edit budget: Budget,
+  is_anything_waiting: Bool = false,
 ) -> Outcome<C> {
   claim substitution.extends(old substitution)
   claim if succeeds { result.implies(equation, substitution.solutions) }
@@ -173,52 +175,50 @@ pub fn simplify<C: Equal + Owned>(
     right.tree(),
     tree(normal.right),
   )
-  if is_named(left, substitution) or is_named(right, substitution) {
-    return simplify_named(normal, edit substitution, edit budget)
+  if not is_named(left, substitution) and not is_named(right, substitution) {
+    return simplify_flexible(normal, normal, edit substitution, edit budget)
   }
 
-  simplify_flexible(normal, edit substitution, edit budget)
+  (flexible, named) = if left.is_flexible() {
+    (normal.left, normal.right)
+  } else {
+    (normal.right, normal.left)
+  }
+
+  if not needs_head(flexible, named, is_anything_waiting, substitution, edit budget) {
+    return simplify_flexible(normal, normal, edit substitution, edit budget)
+  }
+
+  opened = with_head_unfolded(named, substitution, edit budget)
+    else return :bodies(bodies_of(left, right, edit budget))
+  heads = if left.is_flexible() {
+    Equation { ..normal, right: opened }
+  } else {
+    Equation { ..normal, left: opened }
+  }
+
+  simplify_flexible(normal, heads, edit substitution, edit budget)
 }
 
-// Both sides are in normal form. One has an unknown at its head, and the other has a name.
-fn simplify_named<C: Equal + Owned>(
-  equation: Equation<C>,
-  edit substitution: Substitution<C>,
+// Says whether it matters what a name has at its head, when the other side has an unknown there.
+fn needs_head<C: Equal + Owned>(
+  flexible: Term<C>,
+  named: Term<C>,
+  is_anything_waiting: Bool,
+  substitution: Substitution<C>,
   edit budget: Budget,
-) -> Outcome<C> {
-  (left, right) = (Spine.of(equation.left), Spine.of(equation.right))
-  (flexible, named) = if left.is_flexible() {
-    (equation.left, equation.right)
-  } else {
-    (equation.right, equation.left)
+) -> Bool {
+  pattern = as_pattern(Spine.of(flexible), substitution, edit budget)
+    else return not unknowns_used([named], substitution, edit budget).is_empty()
+
+  // In `id ?Y = ?X`, either unknown can be solved, and solving ?X keeps the name. But the choice
+  // sets the order in which waiting parts are retried, and that can change which of them get
+  // solved. So while any wait, it's made just as it would be with the name written out.
+  if is_anything_waiting and hidden_head(named, substitution.definitions) is not none {
+    return true
   }
 
-  if as_pattern(Spine.of(flexible), substitution, edit budget) is some(pattern) {
-    if solution_for(pattern, named, substitution, edit budget) is some(solution) {
-      substitution.assign(pattern.unknown, solution)
-      return :parts([])
-    }
-  } else if unknowns_used([named], substitution, edit budget).is_empty() {
-    return :stuck(equation, unknowns_used([flexible], substitution, edit budget))
-  }
-
-  // The rest depends on what the name has at its head.
-  spine = reduce_head(named, substitution.solutions, edit budget, substitution.definitions)
-  if spine.head.shape is :function(_) { return :bodies(bodies_of(left, right, edit budget)) }
-  opened = normalize(spine.term(), substitution.solutions, edit budget)
-  unfolded = if left.is_flexible() {
-    Equation { ..equation, right: opened }
-  } else {
-    Equation { ..equation, left: opened }
-  }
-
-  // What's retried or reported still has the name, which a later solution may be able to keep.
-  match simplify_flexible(unfolded, edit substitution, edit budget) {
-    :parts([]) => :parts([])
-    :parts(_) | :bodies(_) => :parts([equation])
-    :stuck(_, blockers) => :stuck(equation, blockers)
-    :impossible(reason, _) => :impossible(reason, equation)
-  }
+  solution_for(pattern, named, substitution, edit budget) is none
 }
 
 pub fn bodies_of<C: Owned>(left: Spine<C>, right: Spine<C>, edit budget: Budget) -> Equation<C> {
@@ -279,9 +279,12 @@ pub fn argument_pairs<C: Owned>(left: Spine<C>, right: Spine<C>) -> List<Equatio
   })
 }
 
-// Both sides are in normal form, and at least one has an unknown at its head.
+// Both sides are in normal form, and at least one has an unknown at its head. `heads` is the same
+// equation, except that a name at the other head is unfolded if that matters. What's solved,
+// retried or reported comes from `equation`, which still has the name.
 fn simplify_flexible<C: Equal + Owned>(
   equation: Equation<C>,
+  heads: Equation<C>,
   edit substitution: Substitution<C>,
   edit budget: Budget,
 ) -> Outcome<C> {
@@ -310,7 +313,7 @@ fn simplify_flexible<C: Equal + Owned>(
     return :parts([])
   }
 
-  (left_side, right_side) = (Spine.of(equation.left), Spine.of(equation.right))
+  (left_side, right_side) = (Spine.of(heads.left), Spine.of(heads.right))
   if not substitution.definitions.is_empty()
       and left_side.head == right_side.head
       and are_equal(equation, substitution, edit budget) {
@@ -328,7 +331,7 @@ fn simplify_flexible<C: Equal + Owned>(
       solve_pattern(right, equation.left, equation, edit substitution, edit budget)
     (none, none) => {
       // What happens inside a rigid side can't matter while the other side isn't a pattern.
-      flexible = [equation.left, equation.right].filter(side => Spine.of(side).is_flexible())
+      flexible = [heads.left, heads.right].filter(side => Spine.of(side).is_flexible())
       :stuck(equation, unknowns_used(flexible, substitution, edit budget))
     }
   }
@@ -416,7 +419,7 @@ fn solve_pattern<C: Equal + Owned>(
   match prune_rigid_parts(pattern, term, 0, 0, edit substitution, edit budget) {
     some(:out_of_scope) => return :impossible(:out_of_scope, equation)
     some(:recurrence(recurrence)) => {
-      other_side = Spine.of(term)
+      other_side = Spine.of(opened_for(pattern, term, 0, substitution, edit budget))
       proof equality.normal_spine(tree(other_side.head), trees(other_side.arguments))
       candidate = only_candidate(pattern, other_side, recurrence, edit budget)
         else return :impossible(:contains_itself, equation)

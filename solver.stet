@@ -390,7 +390,9 @@ fn settle<C: Equal + Owned>(
 
     if goals.pop() is some(goal) {
       spec before = substitution
-      outcome = simplify(goal.equation, edit substitution, edit budget)
+      is_anything_waiting =
+        not agenda.entries.is_empty() or not changes.postponed.entries.is_empty()
+      outcome = simplify(goal.equation, edit substitution, edit budget, is_anything_waiting)
       proof after_simplifying(_given, goal, outcome, old substitution, before, substitution)
       proof still_follows(_given, before.solutions, substitution.solutions)
       prove changes.postponed.follows_from(_given, substitution.solutions)

@@ -128,7 +128,7 @@ pub fn Substitution.assign(edit self, unknown: Unknown, take solution: Term<C>) 
     if values.equates(:unknown(unknown), tree(old solution)) { @spares(old self, values) }
   }
 
-  @chains.link(unknown, solution)
+  @chains.link(unknown, solution, @definitions)
   @solutions[unknown] = solution
   @solved.push(unknown)
 }
@@ -174,7 +174,9 @@ pub fn Substitution.roll_back(edit self, checkpoint: Checkpoint) {
     invariant @solved.size >= min(checkpoint.solved_count, old @solved.size)
 
     unknown = @solved.remove(@solved.size - 1)
-    if @solutions.swap_remove(unknown) is some(solution) { @chains.unlink(unknown, solution) }
+    if @solutions.swap_remove(unknown) is some(solution) {
+      @chains.unlink(unknown, solution, @definitions)
+    }
   }
 
   @prunings = proof_only(@prunings.filter((number, _) => number < checkpoint.next_number))

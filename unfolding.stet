@@ -1,11 +1,14 @@
 // Looks inside defined names, no further than each question needs.
 
-import ./definitions { Definition, definition_of }
+import ./definitions { Definition, Definitions, definition_of }
 import ./patterns { Pattern }
 import ./reduce { Budget, Spine, normalize, reduce_head, unknowns_in }
 import ./simplify { Equation, argument_pairs, bodies_of }
 import ./substitution { Substitution }
 import ./terms { Index, Term, Unknown, depth_limit }
+
+// How far `hidden_head` looks. Nothing needs its answer, so a costly name mustn't hold it up.
+const glance_steps = 10_000
 
 // Returns the definition of the spine's head, if that's a defined name.
 pub fn definition_at<C: Owned>(spine: Spine<C>, substitution: Substitution<C>) -> Definition<C>? {
@@ -24,7 +27,33 @@ fn unfold<C: Owned>(
   edit budget: Budget,
 ) -> Spine<C> {
   definition = definition_at(spine, substitution) else return spine
-  reduce_head(Spine { ..spine, head: definition.term }.term(), substitution.solutions, edit budget)
+  call = definition.term.applied_to(spine.arguments.reversed())
+  reduce_head(call, substitution.solutions, edit budget)
+}
+
+// Returns an equal term in normal form that has no name at its head, or none if that's a function.
+pub fn with_head_unfolded<C: Owned>(
+  term: Term<C>,
+  substitution: Substitution<C>,
+  edit budget: Budget,
+) -> Term<C>? {
+  spine = reduce_head(term, substitution.solutions, edit budget, substitution.definitions)
+  if spine.head.shape is :function(_) { return none }
+  normalize(spine.term(), substitution.solutions, edit budget)
+}
+
+// Returns the unknown that a term has at its head, inside any functions, once it's unfolded.
+// Returns none if there isn't one, or if a glance doesn't show it.
+pub fn hidden_head<C: Owned>(term: Term<C>, definitions: Definitions<C>) -> Unknown? {
+  var body = term, budget = Budget.new(glance_steps)
+  loop {
+    spine = reduce_head(body, Map(), edit budget, definitions) catch _ { return none }
+    match spine.head.shape {
+      :function(inner) => body = inner
+      :unknown(unknown) => return unknown
+      else => return none
+    }
+  }
 }
 
 fn have_same_name<C: Owned>(

@@ -208,3 +208,17 @@ test "a part only waits for the unknowns that its names use" {
   expect outcome(`?F a = id (?G b); ?G = \x. ?X`) == `?G := \x. ?F a; ?X := ?F a`
   expect outcome("?F = s (?G (first a #0))") == "?F := s (?G a)"
 }
+
+test "a name that unfolds to an unknown doesn't change which of the waiting parts gets solved" {
+  (earlier, link) = (each("", "?V = id ?X; ", "?V = id ?Y; "), each("id ?Y = ?X", "?X = id ?Y"))
+  equations = "{earlier}?X a = ?H a; ?Y a = b; {link}; ?X = \\z. ?G"
+  (named, plain) = (solver_for(equations), solver_for(equations.replace("id ", "")))
+  expect named.apply_unfolded(parse("?G")) == plain.apply(parse("?G"))
+  expect named.waiting() == plain.waiting()
+}
+
+test "a name that unfolds to an unknown is kept, and one that unfolds forever is too" {
+  expect outcome("id ?Y = ?X; ?Z = loop ?Y") == "?X := id ?Y; ?Z := loop ?Y"
+  expect outcome("?F a = a; ?X = id ?Y; ?Z = loop ?Y; ?G = first ?H")
+    == "?X := id ?Y; ?Z := loop ?Y; ?G := first ?H; ?F a = a waits for [?F]"
+}

@@ -20,6 +20,15 @@ const shapes: List<(Text, Size, Text)> = [
   ("at_nats", 1, `\f. f nats`),
 ]
 
+// Returns the definitions as the model takes them, and as a solver does.
+fn defined() -> (Map<Text, Expression>, Definitions<Text>) {
+  terms = Map.of(shapes, ((name, _, term)) => (name, parse(term)))
+  var definitions = Definitions<Text>.new()
+  for name, term in terms { definitions.define(name, term) }
+
+  (terms, definitions)
+}
+
 // Returns a term whose unknowns are mostly applied to variables, which names often disguise.
 fn any_named(edit rng: random.Rng, height: Int, scope: Size) -> Expression {
   if height > 0 and rng.chance(0.12) {
@@ -92,10 +101,7 @@ fn expect_well_formed(solver: Solver<Text>, terms: Map<Text, Expression>) {
 
 test "equations fare just as they do with every definition written out" {
   set_time_limit(120s)
-  terms = Map.of(shapes, ((name, _, term)) => (name, parse(term)))
-  var definitions = Definitions<Text>.new()
-  for name, term in terms { definitions.define(name, term) }
-
+  (terms, definitions) = defined()
   height = each(1, 2, 3)
   var rng = random.new(11), counts = Map<Text, Int>()
   for _ in 0..4_000 {
@@ -127,4 +133,26 @@ test "equations fare just as they do with every definition written out" {
   }
 
   expect counts.size == 3 and counts.all((_, count) => count > 1_000)
+}
+
+// Longer random runs found these, when a name could change the order of retries.
+const retried: List<List<Text>> = [
+  ["both (?I #0) nats = #1 c", "?G = c", `apply ?I nats = \x. ?F #0`, "id ?I = ?F", `\x. ?G = ?F`],
+  [
+    "?H = twice ?F (id ?I (?I #1))",
+    `first ?H (\x. ?I x (?H #1)) = both (id ?G (?G (id #0))) (twice (?I (twice id #1) #0) at_nats)`,
+    `apply (\x. ?G) (id cons) = ?I`,
+    "?I = twice (both ?F ?F) (flip both wrap #0)",
+    `\x y. c = ?I`,
+  ],
+]
+
+test "waiting parts are retried in the order that they would be if written out" {
+  (terms, definitions) = defined()
+  var named = Solver<Text>.new(definitions: definitions), plain = Solver<Text>.new()
+  for equation in retried[each(0..retried.size)] {
+    [left, right] = equation.split('=').map(side => parse(side)) else panic("it has two sides")
+    expect verdict(edit named, left, right)
+      == verdict(edit plain, written_out(left, terms), written_out(right, terms))
+  }
 }

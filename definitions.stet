@@ -1,9 +1,11 @@
 // Constants that stand for terms.
 
+part proofs/definitions
+
 import ./layered { LayeredMap }
 import ./reduce { Budget, OutOfSteps }
 import ./solver { default_max_steps }
-import ./terms { Term }
+import ./terms { Term, Unknown }
 
 // Why a constant can't be defined. The first of these that applies is the one that's given.
 pub type DefinitionReason =
@@ -29,10 +31,15 @@ pub BadDefinition<C: Owned + Shown> is Shown {
   }
 }
 
-pub data Definition<C: Owned> {
+pub type Definition<C: Owned> {
   // How many were made before it.
-  number: Size,
-  term: Term<C>,
+  pub readonly number: Size,
+  pub readonly term: Term<C>,
+}
+  claim @term.scope == 0 and not has_unknown(@term)
+
+spec fn has_unknown<C: Owned>(term: Term<C>) -> Bool {
+  any unknown: Unknown { term.mentions(unknown) }
 }
 
 // A set of definitions. Copying one is cheap, however large it is.
@@ -41,17 +48,67 @@ pub type Definitions<C: Owned> {
   constants: LayeredMap<C, Role<C>>,
   count: Size,
 }
+  claim @constants.is_empty() == (@count == 0)
+  claim every constant: C {
+    if @constants.get(constant) is some(:defined(definition)) {
+      definition.number < @count and is_grounded(definition, @constants)
+    }
+  }
+
+  claim every constant: C {
+    if @constants.get(constant) is some(:mentioned) { is_mentioned(constant, @constants) }
+  }
+
+spec fn is_mentioned<C: Owned>(constant: C, constants: LayeredMap<C, Role<C>>) -> Bool {
+  any name: C {
+    constants.get(name) is some(:defined(definition))
+      and definition.term.mentions_constant(constant)
+  }
+}
+
+// Says that each constant in the term was either defined earlier, or can never be.
+spec fn is_grounded<C: Owned>(
+  definition: Definition<C>,
+  constants: LayeredMap<C, Role<C>>,
+) -> Bool {
+  every constant: C {
+    if definition.term.mentions_constant(constant) {
+      match constants.get(constant) {
+        some(:defined(earlier)) => earlier.number < definition.number
+        some(:mentioned) => true
+        none => false
+      }
+    }
+  }
+}
 
 type Role<C: Owned> = mentioned | defined(Definition<C>)
 
 pub fn Definitions.new() -> Definitions<C> { Definitions { constants: LayeredMap.new(), count: 0 } }
 
-pub fn Definitions.is_empty(self) -> Bool { @constants.is_empty() }
+pub fn Definitions.is_empty(self) -> Bool {
+  claim result == identical(self, Definitions<C>.new())
+
+  @constants.is_empty()
+}
 
 // Returns none if the constant isn't defined.
 pub fn definition_of<C: Owned>(constant: C, definitions: Definitions<C>) -> read Definition<C>? {
+  claim if definitions.is_empty() { result is none }
+
   :defined(definition) = try definitions.constants.get(constant) else return none
   definition
+}
+
+// Returns the first reason, if any, why this constant can't stand for this term.
+pub spec fn Definitions.objection(self, constant: C, term: Term<C>) -> DefinitionReason? {
+  if definition_of(constant, self) is not none { return :already_defined }
+  if term.mentions_constant(constant) or is_mentioned(constant, @constants) {
+    return :already_mentioned
+  }
+
+  if term.scope > 0 { return :has_outside_variable }
+  if has_unknown(term) { :has_unknown } else { none }
 }
 
 // Lets a constant stand for a term, which isn't reduced. If it fails, the set is left as it was.
@@ -63,6 +120,21 @@ pub fn Definitions.define<C: Key + Copy + Owned>(
   term: Term<C>,
   max_steps: Size = default_max_steps,
 ) fails BadDefinition<C> | OutOfSteps {
+  claim if fails { identical(self, old self) }
+  claim if fails BadDefinition(bad) {
+    bad.constant == constant and (old self).objection(constant, term) == bad.reason
+  }
+
+  claim if succeeds {
+    (old self).objection(constant, term) is none
+      and definition_of(constant, self) is some(added)
+      and identical(added.term, term)
+  }
+
+  claim every other: C {
+    other == constant or identical(definition_of(other, self), definition_of(other, old self))
+  }
+
   match @constants.get(constant) {
     some(:defined(_)) => fail BadDefinition { constant, reason: :already_defined }
     some(:mentioned) => fail BadDefinition { constant, reason: :already_mentioned }
@@ -78,7 +150,23 @@ pub fn Definitions.define<C: Key + Copy + Owned>(
 
   if leaves.has_unknown { fail BadDefinition { constant, reason: :has_unknown } }
 
-  for mentioned in leaves.constants { @constants.add(mentioned, :mentioned) }
+  for mentioned in leaves.constants {
+    invariant every other: C {
+      identical(
+        @constants.get(other),
+        if (old @constants).get(other) is none
+            and leaves.constants.has(other)
+            and not _rest.has(other) {
+          some(Role<C>.mentioned)
+        } else {
+          (old @constants).get(other)
+        },
+      )
+    }
+
+    @constants.add(mentioned, :mentioned)
+  }
+
   @constants.add(constant, :defined(Definition { number: @count, term }))
   @count += 1
 }
@@ -86,9 +174,24 @@ pub fn Definitions.define<C: Key + Copy + Owned>(
 data Leaves<C: Key + Owned> { constants: Set<C>, has_unknown: Bool }
 
 fn Leaves.of<C: Key + Copy + Owned>(whole: Term<C>, edit budget: Budget) -> Leaves<C> {
+  claim if succeeds { result.has_unknown == has_unknown(whole) }
+  claim every constant: C {
+    if succeeds {
+      result.constants.has(constant) == whole.mentions_constant(constant)
+    }
+  }
+
   var leaves = Leaves<C> { constants: Set(), has_unknown: false }
   var unvisited: List<Term<C>> = [whole]
   while unvisited.pop() is some(term) {
+    invariant has_unknown(whole)
+      == (leaves.has_unknown or any part in unvisited { has_unknown(part) })
+    invariant every constant: C {
+      whole.mentions_constant(constant)
+        == (leaves.constants.has(constant)
+          or any part in unvisited { part.mentions_constant(constant) })
+    }
+
     budget.spend()
     match term.shape {
       :constant(constant) => leaves.constants.add(constant)

@@ -8,13 +8,43 @@ const growth = 8
 
 // Copies share their layers, so a layer never changes. Small ones are merged into new ones.
 pub type LayeredMap<K: Owned, V: Owned> { layers: List<Layer<K, V>> }
+  // A key has one value.
+  claim every key: K {
+    every one: V {
+      every other: V {
+        if @has(key, one) and @has(key, other) { identical(one, other) }
+      }
+    }
+  }
+
+spec fn LayeredMap.has(self, key: K, value: V) -> Bool { is_in_layers(@layers, key, value) }
+
+spec fn is_in_layers<K: Owned, V: Owned>(layers: [Layer<K, V>], key: K, value: V) -> Bool {
+  any layer in layers { is_among(layer.entries, key, value) }
+}
+
+spec fn is_among<K: Owned, V: Owned>(entries: [(K, V)], key: K, value: V) -> Bool {
+  any entry in entries { identical(entry, (key, value)) }
+}
 
 // The Map of positions is stored inside a function, which keeps it out of this type.
 type Layer<K: Owned, V: Owned> { entries: Frozen<List<(K, V)>>, position_of: fn(K) -> Size? }
+  claim every key: K { finds(@entries, key, @position_of(key)) }
+
+spec fn finds<K: Owned, V: Owned>(entries: [(K, V)], key: K, position: Size?) -> Bool {
+  match position {
+    some(at) => at < entries.size and identical(entries[at].0, key)
+    none => every entry in entries { not identical(entry.0, key) }
+  }
+}
 
 fn Layer.of<K: Key + Copy + Owned, V: Owned>(take entries: List<(K, V)>) -> Layer<K, V> {
   var positions = Map<K, Size>()
-  for at, entry in entries { positions[entry.0] = at }
+  for at, entry in entries {
+    invariant every key: K { finds(entries[..at], key, positions.get(key)) }
+
+    positions[entry.0] = at
+  }
 
   Layer { entries: Frozen.of(entries), position_of: position_in(Frozen.of(positions), _) }
 }
@@ -28,6 +58,11 @@ pub fn LayeredMap.new() -> LayeredMap<K, V> { LayeredMap { layers: [] } }
 pub fn LayeredMap.is_empty(self) -> Bool { @layers.is_empty() }
 
 pub fn LayeredMap.get(self, key: K) -> read V? {
+  claim if result is some(value) { @has(key, value) }
+  claim every value: V {
+    if @has(key, value) { identical(result, some(value)) }
+  }
+
   for layer in @layers {
     if layer.position_of(key) is some(at) { return layer.entries[at].1 }
   }
@@ -37,9 +72,24 @@ pub fn LayeredMap.get(self, key: K) -> read V? {
 
 // Adds an entry, unless the key has one already.
 pub fn LayeredMap.add<K: Key + Copy + Owned, V: Copy + Owned>(edit self, key: K, value: V) {
+  claim not @is_empty()
+  claim every other: K {
+    identical(
+      @get(other),
+      if other == key { some((old self).get(key) else value) } else { (old self).get(other) },
+    )
+  }
+
   if @get(key) is not none { return }
   var entries: List<(K, V)> = [(key, value)]
   while @layers.last() is some(last) and last.entries.size <= growth * entries.size {
+    invariant every k: K {
+      every v: V {
+        (is_in_layers(@layers, k, v) or is_among(entries, k, v))
+          == ((old self).has(k, v) or identical((k, v), (key, value)))
+      }
+    }
+
     entries.extend(last.entries)
     _ = @layers.pop()
   }

@@ -1,7 +1,7 @@
 // A generic function is only proved for the types that something gives it, so this file uses every
 // public call with constants of type Text. The package's users can't import it.
 
-import ./unify { Answer, Equation, Solver, Term, Unknown }
+import ./unify { Answer, Definitions, Equation, Solver, Term, Unknown }
 
 pub fn solve(equations: [Equation<Text>]) -> Answer<Text> { unify.solve(equations) }
 
@@ -16,3 +16,7 @@ pub fn use_solver(edit solver: Solver<Text>, term: Term<Text>) -> Term<Text>? {
 pub type Symbol = arrow | number(Int)
 
 pub fn solve_symbols(equations: [Equation<Symbol>]) -> Answer<Symbol> { unify.solve(equations) }
+
+pub fn define(edit definitions: Definitions<Text>, constant: Text, term: Term<Text>) {
+  definitions.define(constant, term)
+}

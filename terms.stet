@@ -89,6 +89,16 @@ pub spec fn Term.mentions(self, unknown: Unknown) -> Bool {
   }
 }
 
+pub spec fn Term.mentions_constant(self, constant: C) -> Bool {
+  match @shape {
+    :constant(other) => identical(other, constant)
+    :variable(_) | :unknown(_) => false
+    :function(body) => body.mentions_constant(constant)
+    :application(function, argument) =>
+      function.mentions_constant(constant) or argument.mentions_constant(constant)
+  }
+}
+
 pub fn Term.constant(take value: C) -> Term<C> {
   Term { shape: Frozen.of(:constant(value)), scope: 0 }
 }

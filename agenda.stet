@@ -1,6 +1,6 @@
 // The equations that wait, indexed by the unknowns that they wait for.
 
-import ./reduce { Solutions }
+import ./equality { Context }
 import ./simplify { Equation }
 import ./terms { Index, Term, Unknown }
 
@@ -14,14 +14,17 @@ pub data Goal<C: Owned> {
 }
 
 // Says that the goal holds if it's a part of the equation with this number.
-pub spec fn Goal.holds_for(self, origin: Int, solutions: Solutions<C>) -> Bool {
-  @origin != origin or @equation.holds(solutions)
+pub spec fn Goal.holds_for(self, origin: Int, context: Context<C>) -> Bool {
+  @origin != origin or @equation.holds_in(context)
 }
 
-// Says that the goal asks for nothing that its equation doesn't, given the solutions.
-pub spec fn Goal.follows_from(self, given: [Equation<C>], solutions: Solutions<C>) -> Bool {
+// Says that the goal asks for nothing that its equation doesn't, given the solutions. With
+// definitions, it only says that there is such an equation.
+pub spec fn Goal.follows_from(self, given: [Equation<C>], context: Context<C>) -> Bool {
   opaque
-  @origin < given.size and @equation.follows_from(given[@origin], solutions)
+  @origin < given.size
+    and (not context.definitions.is_empty()
+      or @equation.follows_from(given[@origin], context.solutions))
 }
 
 // Puts the functions back around both sides, so that their variables mean what the caller's did.
@@ -47,19 +50,23 @@ pub type Agenda<C: Owned> {
     every unknown in entry.blockers { is_listed(@blocked_by, unknown, id) }
   }
 
-  // Nothing is postponed that reduction could advance, or that's made only of patterns.
-  claim every _, entry in @entries { entry.goal.equation.is_outside_pattern() }
+  // Nothing is postponed that reduction could advance.
+  claim every _, entry in @entries { entry.goal.equation.is_flexible() }
 
 spec fn is_listed(blocked_by: Map<Unknown, Set<Int>>, unknown: Unknown, id: Int) -> Bool {
   blocked_by.get(unknown) is some(ids) and ids.has(id)
 }
 
-pub spec fn Agenda.holds_for(self, origin: Int, solutions: Solutions<C>) -> Bool {
-  every _, entry in @entries { entry.goal.holds_for(origin, solutions) }
+pub spec fn Agenda.holds_for(self, origin: Int, context: Context<C>) -> Bool {
+  every _, entry in @entries { entry.goal.holds_for(origin, context) }
 }
 
-pub spec fn Agenda.follows_from(self, given: [Equation<C>], solutions: Solutions<C>) -> Bool {
-  every _, entry in @entries { entry.goal.follows_from(given, solutions) }
+pub spec fn Agenda.follows_from(self, given: [Equation<C>], context: Context<C>) -> Bool {
+  every _, entry in @entries { entry.goal.follows_from(given, context) }
+}
+
+pub spec fn Agenda.is_outside_pattern(self) -> Bool {
+  every _, entry in @entries { entry.goal.equation.is_outside_pattern() }
 }
 
 pub spec fn Agenda.has(self, entry: Postponed<C>) -> Bool {
@@ -73,11 +80,11 @@ pub spec fn Agenda.has_goal(self, goal: Goal<C>) -> Bool {
 pub fn Agenda.new() -> Agenda<C> { Agenda { entries: Map(), blocked_by: Map(), next_id: 0 } }
 
 pub fn Agenda.add(edit self, take entry: Postponed<C>) {
-  proved require entry.goal.equation.is_outside_pattern()
+  proved require entry.goal.equation.is_flexible()
   claim every origin: Size {
-    every solutions: Solutions<C> {
-      if @holds_for(origin, solutions) {
-        (old self).holds_for(origin, solutions) and (old entry).goal.holds_for(origin, solutions)
+    every context: Context<C> {
+      if @holds_for(origin, context) {
+        (old self).holds_for(origin, context) and (old entry).goal.holds_for(origin, context)
       }
     }
   }

@@ -50,18 +50,18 @@ pub type Definitions<C: Owned> {
 }
   claim @constants.is_empty() == (@count == 0)
   claim every constant: C {
-    if @constants.get(constant) is some(:defined(definition)) {
+    if @constants.value_of(constant) is some(:defined(definition)) {
       definition.number < @count and is_grounded(definition, @constants)
     }
   }
 
   claim every constant: C {
-    if @constants.get(constant) is some(:mentioned) { is_mentioned(constant, @constants) }
+    if @constants.value_of(constant) is some(:mentioned) { is_mentioned(constant, @constants) }
   }
 
 spec fn is_mentioned<C: Owned>(constant: C, constants: LayeredMap<C, Role<C>>) -> Bool {
   any name: C {
-    constants.get(name) is some(:defined(definition))
+    constants.value_of(name) is some(:defined(definition))
       and definition.term.mentions_constant(constant)
   }
 }
@@ -73,7 +73,7 @@ spec fn is_grounded<C: Owned>(
 ) -> Bool {
   every constant: C {
     if definition.term.mentions_constant(constant) {
-      match constants.get(constant) {
+      match constants.value_of(constant) {
         some(:defined(earlier)) => earlier.number < definition.number
         some(:mentioned) => true
         none => false
@@ -92,17 +92,32 @@ pub fn Definitions.is_empty(self) -> Bool {
   @constants.is_empty()
 }
 
+// This is what `definition_of` returns, for claims to use.
+pub spec fn Definitions.of(self, constant: C) -> Definition<C>? {
+  opaque
+
+  claim if @is_empty() { result is none }
+
+  if @constants.value_of(constant) is some(:defined(definition)) { definition } else { none }
+}
+
 // Returns none if the constant isn't defined.
 pub fn definition_of<C: Owned>(constant: C, definitions: Definitions<C>) -> read Definition<C>? {
-  claim if definitions.is_empty() { result is none }
+  claim identical(result, definitions.of(constant))
 
   :defined(definition) = try definitions.constants.get(constant) else return none
   definition
 }
 
+pub spec fn has_no_names<C: Owned>(term: Term<C>, definitions: Definitions<C>) -> Bool {
+  every constant: C {
+    if term.mentions_constant(constant) { definitions.of(constant) is none }
+  }
+}
+
 // Returns the first reason, if any, why this constant can't stand for this term.
 pub spec fn Definitions.objection(self, constant: C, term: Term<C>) -> DefinitionReason? {
-  if definition_of(constant, self) is not none { return :already_defined }
+  if @of(constant) is not none { return :already_defined }
   if term.mentions_constant(constant) or is_mentioned(constant, @constants) {
     return :already_mentioned
   }
@@ -127,12 +142,12 @@ pub fn Definitions.define<C: Key + Copy + Owned>(
 
   claim if succeeds {
     (old self).objection(constant, term) is none
-      and definition_of(constant, self) is some(added)
+      and @of(constant) is some(added)
       and identical(added.term, term)
   }
 
   claim every other: C {
-    other == constant or identical(definition_of(other, self), definition_of(other, old self))
+    other == constant or identical(@of(other), (old self).of(other))
   }
 
   match @constants.get(constant) {
@@ -153,13 +168,13 @@ pub fn Definitions.define<C: Key + Copy + Owned>(
   for mentioned in leaves.constants {
     invariant every other: C {
       identical(
-        @constants.get(other),
-        if (old @constants).get(other) is none
+        @constants.value_of(other),
+        if (old @constants).value_of(other) is none
             and leaves.constants.has(other)
             and not _rest.has(other) {
           some(Role<C>.mentioned)
         } else {
-          (old @constants).get(other)
+          (old @constants).value_of(other)
         },
       )
     }

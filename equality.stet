@@ -3,11 +3,13 @@
 
 part proofs/equality
 part proofs/expansion
+part proofs/contexts, proofs/unfolded
 part proofs/variables
 part proofs/steps
 part proofs/confluence
 part proofs/rigid, proofs/renaming, proofs/normal, proofs/dropping, proofs/scope, proofs/recurrence
 
+import ./definitions { Definitions, has_no_names, names_are_earlier }
 import ./reduce { Solutions, are_closed, is_resolved, keeps }
 import ./substitution { Substitution }
 import ./terms { Term, Unknown }
@@ -152,4 +154,70 @@ pub spec fn filled<C: Owned>(term: Tree<C>, solutions: Solutions<C>) -> Tree<C> 
     :function(body) => :function(filled(body, solutions))
     :application(f, a) => :application(filled(f, solutions), filled(a, solutions))
   }
+}
+
+// What the unknowns and the defined constants stand for.
+pub spec data Context<C: Owned> { solutions: Solutions<C>, definitions: Definitions<C> }
+
+// Says that this has the same definitions as `earlier`, and all of its solutions.
+pub spec fn Context.extends(self, earlier: Context<C>) -> Bool {
+  keeps(@solutions, earlier.solutions) and identical(@definitions, earlier.definitions)
+}
+
+// A reason for two terms to be equal, which may also exchange a constant with its definition.
+pub spec type Reasoning<C: Owned> =
+  | plain
+  | definition
+  | flipped(Reasoning<C>)
+  | through(Tree<C>, Reasoning<C>, Reasoning<C>)
+  | in_function(Reasoning<C>)
+  | in_application(Reasoning<C>, Reasoning<C>)
+
+pub spec fn Reasoning.size(self) -> Int {
+  claim result > 0
+
+  match self {
+    :plain | :definition => 1
+    :flipped(inner) | :in_function(inner) => 1 + inner.size()
+    :through(_, first, second) | :in_application(first, second) => 1 + first.size() + second.size()
+  }
+}
+
+pub spec fn Reasoning.shows(self, context: Context<C>, left: Tree<C>, right: Tree<C>) -> Bool {
+  decreases @size()
+
+  match self {
+    :plain => equal(context.solutions, left, right)
+    :definition => left is :constant(constant)
+      and context.definitions.of(constant) is some(definition)
+      and identical(right, tree(definition.term))
+    :flipped(inner) => inner.shows(context, right, left)
+    :through(middle, first, second) =>
+      first.shows(context, left, middle) and second.shows(context, middle, right)
+    :in_function(inner) =>
+      left is :function(a) and right is :function(b) and inner.shows(context, a, b)
+    :in_application(first, second) => left is :application(f, a)
+      and right is :application(g, b)
+      and first.shows(context, f, g)
+      and second.shows(context, a, b)
+  }
+}
+
+pub spec fn Context.has_reasoning(self, left: Tree<C>, right: Tree<C>) -> Bool {
+  opaque
+  any why: Reasoning<C> { why.shows(self, left, right) }
+}
+
+// Says that the terms are equal, given the definitions too. With none, this is just `equal`.
+pub spec fn Context.equates(self, left: Tree<C>, right: Tree<C>) -> Bool {
+  equal(@solutions, left, right) or (not @definitions.is_empty() and @has_reasoning(left, right))
+}
+
+// Says that the terms are equal by beta, eta and the definitions alone.
+pub spec fn convertible_by<C: Owned>(
+  definitions: Definitions<C>,
+  left: Tree<C>,
+  right: Tree<C>,
+) -> Bool {
+  Context { solutions: Solutions<C>(), definitions }.equates(left, right)
 }

@@ -19,6 +19,19 @@ pub type LayeredMap<K: Owned, V: Owned> { layers: List<Layer<K, V>> }
 
 spec fn LayeredMap.has(self, key: K, value: V) -> Bool { is_in_layers(@layers, key, value) }
 
+// This is what `get` returns, for claims to use.
+pub spec fn LayeredMap.value_of(self, key: K) -> V? {
+  opaque
+
+  claim if result is some(value) { @has(key, value) }
+  claim every value: V {
+    if @has(key, value) { identical(result, some(value)) }
+  }
+
+  layer = try @layers.first_where(layer => layer.entries.any(entry => identical(entry.0, key)))
+  (try layer.entries.first_where(entry => identical(entry.0, key))).1
+}
+
 spec fn is_in_layers<K: Owned, V: Owned>(layers: [Layer<K, V>], key: K, value: V) -> Bool {
   any layer in layers { is_among(layer.entries, key, value) }
 }
@@ -30,6 +43,8 @@ spec fn is_among<K: Owned, V: Owned>(entries: [(K, V)], key: K, value: V) -> Boo
 // The Map of positions is stored inside a function, which keeps it out of this type.
 type Layer<K: Owned, V: Owned> { entries: Frozen<List<(K, V)>>, position_of: fn(K) -> Size? }
   claim every key: K { finds(@entries, key, @position_of(key)) }
+
+fn nowhere<K: Owned>(_key: K) -> Size? { none }
 
 spec fn finds<K: Owned, V: Owned>(entries: [(K, V)], key: K, position: Size?) -> Bool {
   match position {
@@ -53,17 +68,23 @@ fn position_in<K: Key + Owned>(positions: Frozen<Map<K, Size>>, key: K) -> Size?
   positions.get(key)
 }
 
-pub fn LayeredMap.new() -> LayeredMap<K, V> { LayeredMap { layers: [] } }
+pub fn LayeredMap.new() -> LayeredMap<K, V> {
+  // The prover can't check the claim on a Layer unless the program stores some function of that
+  // type, and one that adds nothing wouldn't. It also checks the claim for keys of type Int.
+  _for_these_keys: fn(K) -> Size? = nowhere
+  _for_ints: fn(Int) -> Size? = nowhere
+
+  LayeredMap { layers: [] }
+}
 
 pub fn LayeredMap.is_empty(self) -> Bool { @layers.is_empty() }
 
 pub fn LayeredMap.get(self, key: K) -> read V? {
-  claim if result is some(value) { @has(key, value) }
-  claim every value: V {
-    if @has(key, value) { identical(result, some(value)) }
-  }
+  claim identical(result, @value_of(key))
 
-  for layer in @layers {
+  for done, layer in @layers {
+    invariant every value: V { not is_in_layers(@layers[..done], key, value) }
+
     if layer.position_of(key) is some(at) { return layer.entries[at].1 }
   }
 
@@ -75,8 +96,12 @@ pub fn LayeredMap.add<K: Key + Copy + Owned, V: Copy + Owned>(edit self, key: K,
   claim not @is_empty()
   claim every other: K {
     identical(
-      @get(other),
-      if other == key { some((old self).get(key) else value) } else { (old self).get(other) },
+      @value_of(other),
+      if other == key {
+        some((old self).value_of(key) else value)
+      } else {
+        (old self).value_of(other)
+      },
     )
   }
 

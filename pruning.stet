@@ -103,23 +103,28 @@ pub fn prune_rigid_parts<C: Equal + Owned>(
   edit budget: Budget,
 ) -> Obstacle? {
   max_depth depth_limit
+  spec is_plain = (old substitution).definitions.is_empty()
+
   proved require is_normal(tree(term))
   claim substitution.solutions.has(pattern.unknown)
     == (old substitution).solutions.has(pattern.unknown)
   claim substitution.extends(old substitution)
   claim every values: Assignment<C> {
-    if succeeds and is_in_reach(values, pattern, term, depth) {
+    if succeeds and is_plain and is_in_reach(values, pattern, term, depth) {
       result is not some(:out_of_scope) and substitution.spares(old substitution, values)
     }
   }
 
   claim if succeeds and result is some(:recurrence(found)) {
     found.pattern.unknown == pattern.unknown
-      and (found.is_inside(tree(term), depth) or found.is_all_of(term, depth, wrappers))
+      and (not is_plain
+        or found.is_inside(tree(term), depth)
+        or found.is_all_of(term, depth, wrappers))
   }
 
   // Among patterns, whatever the solution can't contain is either pruned or an obstacle.
   claim if succeeds
+      and is_plain
       and has_only_patterns(tree(term))
       and is_resolved(term, old substitution.solutions)
       and pattern.excludes(term, depth) {
@@ -127,13 +132,14 @@ pub fn prune_rigid_parts<C: Equal + Owned>(
   }
 
   budget.spend()
-  spine = Spine.of(opened_for(pattern, term, depth, substitution, edit budget))
+  opened = opened_for(pattern, term, depth, substitution, edit budget)
+  spine = Spine.of(opened)
 
   // A name that's left has nothing in its arguments to remove.
   if is_named(spine, substitution) { return none }
   proof equality.normal_spine(tree(spine.head), trees(spine.arguments))
-  proof patterns.excluded_in_spine(pattern, term, spine.head, spine.arguments, depth)
-  proof parts_are_in_reach(pattern, term, spine, depth)
+  proof patterns.excluded_in_spine(pattern, opened, spine.head, spine.arguments, depth)
+  proof parts_are_in_reach(pattern, opened, spine, depth)
   match spine.head.shape {
     :function(body) => {
       proof equality.one_more_function(wrappers, tree(body))
@@ -153,11 +159,10 @@ pub fn prune_rigid_parts<C: Equal + Owned>(
       }
 
       is_kept = inner.variables.map(index => pattern.allows(index, depth))
-      prove every i, argument in spine.arguments {
-        argument.shape is :variable(index) and index == inner.variables[i]
+      proof if is_plain {
+        patterns.has_only_its_variables(inner, spine)
+        only_allowed_are_used(pattern, term, inner, depth, is_kept)
       }
-
-      proof only_allowed_are_used(pattern, term, inner, depth, is_kept)
 
       // If this walk has pruned the unknown already, it's left for the next attempt.
       if is_kept.has(false) and not substitution.solutions.has(inner.unknown) {
@@ -171,18 +176,22 @@ pub fn prune_rigid_parts<C: Equal + Owned>(
   }
 
   for at, argument in reverse spine.arguments {
-    invariant if has_only_patterns(tree(term)) and is_resolved(term, old substitution.solutions) {
+    invariant if is_plain
+        and has_only_patterns(tree(term))
+        and is_resolved(term, old substitution.solutions) {
       substitution.solved.size > old substitution.solved.size
         or every done in spine.arguments[at..] { not pattern.excludes(done, depth) }
     }
 
     invariant substitution.extends(old substitution)
     invariant every values: Assignment<C> {
-      if is_in_reach(values, pattern, term, depth) { substitution.spares(old substitution, values) }
+      if is_plain and is_in_reach(values, pattern, term, depth) {
+        substitution.spares(old substitution, values)
+      }
     }
 
     obstacle = prune_rigid_parts(pattern, argument, depth, 0, edit substitution, edit budget)
-    proof if obstacle is some(:recurrence(found)) {
+    proof if is_plain and obstacle is some(:recurrence(found)) {
       equality.spine_has_argument(
         tree(spine.head),
         trees(spine.arguments),
@@ -210,11 +219,13 @@ pub fn only_candidate<C: Owned>(
   recurrence: Recurrence,
   edit budget: Budget,
 ) -> Term<C>? {
+  // A name can hide the recurrence, and then this is only so of the term that it unfolds to.
+  spec is_visible = recurrence.is_inside(other_side.tree(), 0)
+    and other_side.head.shape is not :function(_) | :application(_, _)
+
   proved require recurrence.pattern.unknown == pattern.unknown
-  proved require recurrence.is_inside(other_side.tree(), 0)
-  proved require other_side.head.shape is not :function(_) | :application(_, _)
   claim every values: Assignment<C> {
-    if succeeds and values.equates(pattern.tree<C>(), other_side.tree()) {
+    if succeeds and is_visible and values.equates(pattern.tree<C>(), other_side.tree()) {
       result is some(candidate) and values.equates(:unknown(pattern.unknown), tree(candidate))
     }
   }
@@ -223,7 +234,7 @@ pub fn only_candidate<C: Owned>(
     candidate.scope == 0 and every unknown: Unknown { not candidate.mentions(unknown) }
   }
 
-  proof recurrence_is_flat(pattern, other_side, recurrence)
+  proof if is_visible { recurrence_is_flat(pattern, other_side, recurrence) }
   inner = recurrence.pattern
   missing = pattern.variables.size - inner.variables.size
   if other_side.arguments.size != recurrence.wrappers + missing { return none }

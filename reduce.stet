@@ -1,9 +1,10 @@
 // Beta and eta reduction, which also replaces each solved unknown by its solution. It only
 // unfolds the definitions that it's given.
 
-import ./definitions { Definitions, definition_of }
+import ./definitions { Definitions, definition_of, has_no_names }
 import ./equality {
-  Tree, applied, equal, functions, has_free, head_of, is_normal, shifted, substituted, tree, trees,
+  Context, Tree, applied, equal, functions, has_free, head_of, is_normal, shifted, substituted,
+  tree, trees,
 }
 import ./terms { Index, Term, Unknown, depth_limit, max_index }
 
@@ -34,11 +35,12 @@ spec fn are_within<C: Owned>(terms: [Term<C>], scope: Int) -> Bool {
   every term in terms { term.scope <= scope }
 }
 
-// Says that no reduction or solution can change the term's head.
-pub spec fn has_fixed_head<C: Owned>(term: Tree<C>, solutions: Solutions<C>) -> Bool {
+// Says that no reduction, solution or definition can change the term's head.
+pub spec fn has_fixed_head<C: Owned>(term: Tree<C>, context: Context<C>) -> Bool {
   match head_of(term) {
-    :unknown(unknown) => not solutions.has(unknown)
-    :constant(_) | :variable(_) => true
+    :unknown(unknown) => not context.solutions.has(unknown)
+    :constant(constant) => context.definitions.of(constant) is none
+    :variable(_) => true
     :function(_) | :application(_, _) => false
   }
 }
@@ -254,18 +256,21 @@ pub fn reduce_head<C: Owned>(
   edit budget: Budget,
   definitions: Definitions<C> = Definitions.new(),
 ) -> Spine<C> {
+  spec context = Context { solutions, definitions }
+
   claim if succeeds and are_closed(solutions) { result.is_within(term.scope) }
   claim if succeeds {
     match result.head.shape {
-      :constant(_) | :variable(_) => true
+      :constant(constant) => definitions.of(constant) is none
+      :variable(_) => true
       :unknown(unknown) => not solutions.has(unknown)
       :function(_) => result.arguments.is_empty()
       :application(_, _) => false
     }
   }
 
-  claim if succeeds { equal(solutions, tree(term), result.tree()) }
-  claim if succeeds and has_fixed_head(tree(term), solutions) {
+  claim if succeeds { context.equates(tree(term), result.tree()) }
+  claim if succeeds and has_fixed_head(tree(term), context) {
     identical(tree(result.head), head_of(tree(term)))
   }
 
@@ -273,12 +278,12 @@ pub fn reduce_head<C: Owned>(
   proof equality.reflexivity(solutions, tree(term))
   loop {
     invariant if are_closed(solutions) { spine.is_within(term.scope) }
-    invariant if has_fixed_head(tree(term), solutions) {
+    invariant if has_fixed_head(tree(term), context) {
       identical(head_of(tree(spine.head)), head_of(tree(term)))
     }
 
     // Each pass replaces the spine by an equal one.
-    invariant equal(solutions, tree(term), spine.tree())
+    invariant context.equates(tree(term), spine.tree())
 
     spec before = spine
     budget.spend()
@@ -286,6 +291,7 @@ pub fn reduce_head<C: Owned>(
       :variable(_) => return spine
       :constant(constant) => {
         definition = definition_of(constant, definitions) else return spine
+        proof equality.equates_definition(context, constant, trees(spine.arguments))
         spine.head = definition.term
       }
       :unknown(unknown) => {
@@ -306,7 +312,7 @@ pub fn reduce_head<C: Owned>(
       }
     }
 
-    proof equality.transitivity(solutions, tree(term), before.tree(), spine.tree())
+    proof equality.equates_through(context, tree(term), before.tree(), spine.tree())
   }
 }
 
@@ -318,11 +324,16 @@ pub fn normalize<C: Owned>(
   definitions: Definitions<C> = Definitions.new(),
 ) -> Term<C> {
   max_depth depth_limit
+  spec context = Context { solutions, definitions }
+
   claim if succeeds and are_closed(solutions) { result.scope <= term.scope }
-  claim if succeeds { is_resolved(result, solutions) }
-  claim if succeeds { equal(solutions, tree(term), tree(result)) }
+  claim if succeeds {
+    is_resolved(result, solutions) and has_no_names(result, definitions)
+  }
+
+  claim if succeeds { context.equates(tree(term), tree(result)) }
   claim if succeeds { is_normal(tree(result)) }
-  claim if succeeds and has_fixed_head(tree(term), solutions) {
+  claim if succeeds and has_fixed_head(tree(term), context) {
     identical(head_of(tree(result)), head_of(tree(term)))
   }
 
@@ -331,9 +342,9 @@ pub fn normalize<C: Owned>(
     normal_body = normalize(body, solutions, edit budget, definitions)
     shortest = shortest_function(normal_body, edit budget)
     proof {
-      equality.equal_functions(solutions, tree(body), tree(normal_body))
-      equality.transitivity(solutions, tree(term), spine.tree(), :function(tree(normal_body)))
-      equality.transitivity(solutions, tree(term), :function(tree(normal_body)), tree(shortest))
+      equality.equates_functions(context, tree(body), tree(normal_body))
+      equality.equates_through(context, tree(term), spine.tree(), :function(tree(normal_body)))
+      equality.equates_through(context, tree(term), :function(tree(normal_body)), tree(shortest))
     }
 
     return shortest
@@ -343,12 +354,12 @@ pub fn normalize<C: Owned>(
   proof equality.reflexivity(solutions, head)
   var normal = spine.head
   for at, argument in reverse spine.arguments {
-    invariant equal(solutions, applied(head, arguments[at..]), tree(normal))
+    invariant context.equates(applied(head, arguments[at..]), tree(normal))
     invariant is_normal(tree(normal)) and identical(head_of(tree(normal)), head)
 
     next = normalize(argument, solutions, edit budget, definitions)
     spec done = applied(head, arguments[at + 1..])
-    proof equality.equal_applications(solutions, done, arguments[at], tree(normal), tree(next))
+    proof equality.equates_applications(context, done, arguments[at], tree(normal), tree(next))
     normal = Term.application(normal, next)
   }
 
@@ -381,6 +392,12 @@ fn unshift<C: Owned>(term: Term<C>, variable: Index, edit budget: Budget) -> Ter
   claim if succeeds and result is some(lower) { lower.scope <= max(term.scope - 1, variable) }
   claim if succeeds and result is some(lower) {
     every unknown: Unknown { lower.mentions(unknown) == term.mentions(unknown) }
+  }
+
+  claim if succeeds and result is some(lower) {
+    every constant: C {
+      lower.mentions_constant(constant) == term.mentions_constant(constant)
+    }
   }
 
   claim if succeeds and result is some(lower) {

@@ -4,11 +4,14 @@ part proofs/simplify
 
 import ./answers { Assignment }
 import ./chains { Chains }
-import ./equality { Tree, convertible, equal, filled, head_of, is_normal, tree, trees }
+import ./definitions { Definitions }
+import ./equality {
+  Context, Tree, convertible, convertible_by, equal, filled, head_of, is_normal, tree, trees,
+}
 import ./patterns { Pattern, has_only_patterns }
 import ./pruning { is_in_reach, is_pattern_of, only_candidate, prune, prune_rigid_parts }
 import ./reduce {
-  Budget, Solutions, Spine, are_unsolved, is_resolved, keeps, normalize, reduce_head, shift,
+  Budget, Solutions, Spine, are_unsolved, is_resolved, normalize, reduce_head, shift,
 }
 import ./substitution { Substitution }
 import ./terms { Term, Unknown, depth_limit }
@@ -23,9 +26,22 @@ pub spec fn Equation.holds(self, solutions: Solutions<C>) -> Bool {
   equal(solutions, tree(@left), tree(@right))
 }
 
+pub spec fn Equation.holds_in(self, context: Context<C>) -> Bool {
+  context.equates(tree(@left), tree(@right))
+}
+
 // Says that applying the solutions once makes the sides equal by beta and eta.
 pub spec fn Equation.is_solved_by(self, solutions: Solutions<C>) -> Bool {
   convertible(filled(tree(@left), solutions), filled(tree(@right), solutions))
+}
+
+// Says the same of beta, eta and the definitions.
+pub spec fn Equation.is_solved_using(
+  self,
+  definitions: Definitions<C>,
+  solutions: Solutions<C>,
+) -> Bool {
+  convertible_by(definitions, filled(tree(@left), solutions), filled(tree(@right), solutions))
 }
 
 pub spec fn Equation.allows(self, values: Assignment<C>) -> Bool {
@@ -48,20 +64,31 @@ pub spec fn Equation.follows_from(self, whole: Equation<C>, solutions: Solutions
   }
 }
 
-// Says that reducing the sides or taking them apart can't help, and that some unknown in them isn't
-// a pattern.
-pub spec fn Equation.is_outside_pattern(self) -> Bool {
+// Says that reducing the sides or taking them apart can't help.
+pub spec fn Equation.is_flexible(self) -> Bool {
   opaque
   (left, right) = (tree(@left), tree(@right))
   is_normal(left)
     and is_normal(right)
     and (head_of(left) is :unknown(_) or head_of(right) is :unknown(_))
-    and not (has_only_patterns(left) and has_only_patterns(right))
+}
+
+// Says that it's flexible, and that some unknown in it isn't a pattern.
+pub spec fn Equation.is_outside_pattern(self) -> Bool {
+  opaque
+  @is_flexible() and not (has_only_patterns(tree(@left)) and has_only_patterns(tree(@right)))
 }
 
 spec fn Equation.is_between(self, one: Tree<C>, other: Tree<C>) -> Bool {
   sides = (tree(@left), tree(@right))
   identical(sides, (one, other)) or identical(sides, (other, one))
+}
+
+// Says that one side is equal to `one`, and the other is identical to `other`.
+spec fn Equation.has_sides(self, one: Tree<C>, other: Tree<C>, context: Context<C>) -> Bool {
+  (left, right) = (tree(@left), tree(@right))
+  (context.equates(left, one) and identical(right, other))
+    or (context.equates(right, one) and identical(left, other))
 }
 
 // Why an equation has no solution.
@@ -83,10 +110,10 @@ pub type Outcome<C: Owned> =
   | stuck(Equation<C>, Set<Unknown>)
   | impossible(Reason, Equation<C>)
 
-pub spec fn Outcome.holds(self, solutions: Solutions<C>) -> Bool {
+pub spec fn Outcome.holds_in(self, context: Context<C>) -> Bool {
   match self {
-    :parts(parts) => every part in parts { part.holds(solutions) }
-    :bodies(equation) | :stuck(equation, _) => equation.holds(solutions)
+    :parts(parts) => every part in parts { part.holds_in(context) }
+    :bodies(equation) | :stuck(equation, _) => equation.holds_in(context)
     :impossible(_, _) => false
   }
 }
@@ -100,9 +127,19 @@ pub spec fn Outcome.allows(self, values: Assignment<C>) -> Bool {
 }
 
 // Says that the outcome can stand in for the equation, whatever solutions are added to these.
-pub spec fn Outcome.implies(self, equation: Equation<C>, solutions: Solutions<C>) -> Bool {
-  every later: Solutions<C> {
-    if keeps(later, solutions) and @holds(later) { equation.holds(later) }
+pub spec fn Outcome.implies(self, equation: Equation<C>, context: Context<C>) -> Bool {
+  every later: Context<C> {
+    if later.extends(context) and @holds_in(later) { equation.holds_in(later) }
+  }
+}
+
+// Says that a part is only stuck if it's flexible, and on unknowns that are unsolved. Without
+// definitions, it's also outside the pattern.
+pub spec fn Outcome.waits_rightly(self, substitution: Substitution<C>) -> Bool {
+  if self is :stuck(part, blockers) {
+    part.is_flexible()
+      and are_unsolved(blockers, substitution.solutions)
+      and (not substitution.definitions.is_empty() or part.is_outside_pattern())
   }
 }
 
@@ -128,28 +165,24 @@ pub fn simplify<C: Equal + Owned>(
   is_anything_waiting: Bool = false,
 ) -> Outcome<C> {
   claim substitution.extends(old substitution)
-  claim if succeeds { result.implies(equation, substitution.solutions) }
-  claim if succeeds {
+  claim if succeeds { result.implies(equation, substitution.context()) }
+  claim if succeeds and substitution.definitions.is_empty() {
     result.keeps_answers(equation, old substitution, substitution)
   }
 
-  claim if succeeds and result is :stuck(part, blockers) {
-    part.is_outside_pattern() and are_unsolved(blockers, substitution.solutions)
-  }
+  claim if succeeds { result.waits_rightly(substitution) }
 
   left = reduce_head(equation.left, substitution.solutions, edit budget)
   right = reduce_head(equation.right, substitution.solutions, edit budget)
   proof can_replace_sides(
-    substitution.solutions,
+    substitution.context(),
     tree(equation.left),
     left.tree(),
     tree(equation.right),
     right.tree(),
   )
   if left.head.shape is :function(_) or right.head.shape is :function(_) {
-    bodies = bodies_of(left, right, edit budget)
-    proof bodies_suffice(bodies, left.tree(), right.tree())
-    return :bodies(bodies)
+    return :bodies(bodies_of(left, right, edit budget))
   }
 
   if left.is_rigid() and right.is_rigid() {
@@ -157,8 +190,20 @@ pub fn simplify<C: Equal + Owned>(
       return match_arguments(left, right)
     }
 
-    if is_same_call(left, right, substitution, edit budget) { return :parts([]) }
-    return :parts([unfold_sides(left, right, substitution, edit budget)])
+    if is_same_call(left, right, substitution, edit budget) {
+      proof equality.still_equates(substitution.context(), left.tree(), right.tree())
+      return :parts([])
+    }
+
+    sides = unfold_sides(left, right, substitution, edit budget)
+    proof equality.equates_sides(
+      substitution.context(),
+      left.tree(),
+      tree(sides.left),
+      right.tree(),
+      tree(sides.right),
+    )
+    return :parts([sides])
   }
 
   proof equality.head_of_spine(tree(left.head), trees(left.arguments))
@@ -169,12 +214,14 @@ pub fn simplify<C: Equal + Owned>(
   }
 
   proof can_replace_sides(
-    substitution.solutions,
+    substitution.context(),
     left.tree(),
     tree(normal.left),
     right.tree(),
     tree(normal.right),
   )
+  proof equality.reflexivity(substitution.solutions, tree(normal.left))
+  proof equality.reflexivity(substitution.solutions, tree(normal.right))
   if not is_named(left, substitution) and not is_named(right, substitution) {
     return simplify_flexible(normal, normal, edit substitution, edit budget)
   }
@@ -208,6 +255,8 @@ fn needs_head<C: Equal + Owned>(
   substitution: Substitution<C>,
   edit budget: Budget,
 ) -> Bool {
+  proved require is_resolved(named, substitution.solutions)
+
   pattern = as_pattern(Spine.of(flexible), substitution, edit budget)
     else return not unknowns_used([named], substitution, edit budget).is_empty()
 
@@ -222,7 +271,21 @@ fn needs_head<C: Equal + Owned>(
 }
 
 pub fn bodies_of<C: Owned>(left: Spine<C>, right: Spine<C>, edit budget: Budget) -> Equation<C> {
-  Equation { left: body_of(left.term(), edit budget), right: body_of(right.term(), edit budget) }
+  claim every context: Context<C> {
+    if succeeds and result.holds_in(context) { context.equates(left.tree(), right.tree()) }
+  }
+
+  claim every values: Assignment<C> {
+    if succeeds and values.equates(left.tree(), right.tree()) { result.allows(values) }
+  }
+
+  bodies = Equation {
+    left: body_of(left.term(), edit budget),
+    right: body_of(right.term(), edit budget),
+  }
+
+  proof bodies_suffice(bodies, left.tree(), right.tree())
+  bodies
 }
 
 // By eta, a term `f` that isn't written as a function is the same as `\x. f x`.
@@ -250,12 +313,12 @@ fn match_arguments<C: Equal + Owned>(left: Spine<C>, right: Spine<C>) -> Outcome
 
   claim if result is :impossible(_, part) { part.has_no_answer() }
 
-  claim every solutions: Solutions<C> {
-    if result.holds(solutions) { equal(solutions, left.tree(), right.tree()) }
+  claim every context: Context<C> {
+    if result.holds_in(context) { context.equates(left.tree(), right.tree()) }
   } by {
-    equality.reflexivity(solutions, tree(left.head))
-    equality.equal_spines(
-      solutions,
+    equality.reflexivity(context.solutions, tree(left.head))
+    equality.equates_spines(
+      context,
       tree(left.head),
       trees(left.arguments),
       tree(right.head),
@@ -295,19 +358,22 @@ fn simplify_flexible<C: Equal + Owned>(
   proved require is_normal(tree(equation.left)) and is_normal(tree(equation.right))
   proved require equation.left.shape is not :function(_)
     and equation.right.shape is not :function(_)
+  proved require is_resolved(heads.left, substitution.solutions)
+  proved require is_resolved(heads.right, substitution.solutions)
+  proved require substitution.context().equates(tree(equation.left), tree(heads.left))
+  proved require substitution.context().equates(tree(equation.right), tree(heads.right))
+  proved require if substitution.definitions.is_empty() { identical(heads, equation) }
   claim substitution.extends(old substitution)
-  claim if succeeds { result.implies(equation, substitution.solutions) }
-  claim if succeeds {
+  claim if succeeds { result.implies(equation, substitution.context()) }
+  claim if succeeds and substitution.definitions.is_empty() {
     result.keeps_answers(equation, old substitution, substitution)
   }
 
-  claim if succeeds and result is :stuck(part, blockers) {
-    part.is_outside_pattern() and are_unsolved(blockers, substitution.solutions)
-  }
+  claim if succeeds { result.waits_rightly(substitution) }
 
   if is_same(equation.left, equation.right) {
-    prove every later: Solutions<C> { equation.holds(later) } by {
-      equality.reflexivity(later, tree(equation.left))
+    prove every later: Context<C> { equation.holds_in(later) } by {
+      equality.reflexivity(later.solutions, tree(equation.left))
     }
 
     return :parts([])
@@ -317,11 +383,31 @@ fn simplify_flexible<C: Equal + Owned>(
   if not substitution.definitions.is_empty()
       and left_side.head == right_side.head
       and are_equal(equation, substitution, edit budget) {
+    proof equality.still_equates(substitution.context(), tree(equation.left), tree(equation.right))
     return :parts([])
   }
 
   left_pattern = as_pattern(left_side, substitution, edit budget)
-  match (left_pattern, as_pattern(right_side, substitution, edit budget)) {
+  right_pattern = as_pattern(right_side, substitution, edit budget)
+  proof if left_pattern is some(left) {
+    equality.equates_through(
+      substitution.context(),
+      tree(equation.left),
+      tree(heads.left),
+      left.tree<C>(),
+    )
+  }
+
+  proof if right_pattern is some(right) {
+    equality.equates_through(
+      substitution.context(),
+      tree(equation.right),
+      tree(heads.right),
+      right.tree<C>(),
+    )
+  }
+
+  match (left_pattern, right_pattern) {
     (some(left), some(right)) if left.unknown == right.unknown =>
       solve_same_unknown(left, right, equation, edit substitution)
     (some(left), some(right)) if should_solve_right(left, right, substitution.chains) =>
@@ -352,15 +438,17 @@ fn solve_same_unknown<C: Owned>(
   edit substitution: Substitution<C>,
 ) -> Outcome<C> {
   proved require not substitution.solutions.has(left.unknown) and left.unknown == right.unknown
-  proved require identical(
-    (tree(equation.left), tree(equation.right)),
-    (left.tree<C>(), right.tree<C>()),
-  )
-  claim substitution.extends(old substitution)
-  claim result.implies(equation, substitution.solutions)
-  claim result.keeps_answers(equation, old substitution, substitution)
+  proved require if substitution.definitions.is_empty() {
+    identical((tree(equation.left), tree(equation.right)), (left.tree<C>(), right.tree<C>()))
+  }
 
-  proof only_agreements_are_used(left, right, equation)
+  claim substitution.extends(old substitution)
+  claim result.implies(equation, substitution.context())
+  claim if substitution.definitions.is_empty() {
+    result.keeps_answers(equation, old substitution, substitution)
+  }
+
+  proof if substitution.definitions.is_empty() { only_agreements_are_used(left, right, equation) }
 
   // Only a function that takes arguments forever could make up for an extra one.
   if left.variables.size != right.variables.size { return :impossible(:contains_itself, equation) }
@@ -391,26 +479,29 @@ fn solve_pattern<C: Equal + Owned>(
   edit substitution: Substitution<C>,
   edit budget: Budget,
 ) -> Outcome<C> {
+  spec is_plain = (old substitution).definitions.is_empty()
+
   proved require not substitution.solutions.has(pattern.unknown)
   proved require is_resolved(term, substitution.solutions) and is_normal(tree(term))
-  proved require term.shape is not :function(_) and not is_pattern_of(term, pattern.unknown)
-  proved require equation.is_between(pattern.tree<C>(), tree(term))
-  proved require is_normal(pattern.tree<C>()) and head_of(pattern.tree<C>()) is :unknown(_)
+  proved require term.shape is not :function(_) and equation.is_flexible()
+  proved require equation.has_sides(pattern.tree<C>(), tree(term), substitution.context())
+  proved require if is_plain {
+    equation.is_between(pattern.tree<C>(), tree(term)) and not is_pattern_of(term, pattern.unknown)
+  }
+
   proved require is_resolved(equation.left, substitution.solutions)
   proved require is_resolved(equation.right, substitution.solutions)
   claim substitution.extends(old substitution)
-  claim if succeeds { result.implies(equation, substitution.solutions) }
-  claim if succeeds {
+  claim if succeeds { result.implies(equation, substitution.context()) }
+  claim if succeeds and substitution.definitions.is_empty() {
     result.keeps_answers(equation, old substitution, substitution)
   }
 
-  claim if succeeds and result is :stuck(part, blockers) {
-    part.is_outside_pattern() and are_unsolved(blockers, substitution.solutions)
-  }
+  claim if succeeds { result.waits_rightly(substitution) }
 
-  proof answers_stay_in_reach(pattern, term, equation)
+  proof if is_plain { answers_stay_in_reach(pattern, term, equation) }
   if solution_for(pattern, term, substitution, edit budget) is some(solution) {
-    proof solution_suffices(pattern, term, equation, solution)
+    proof solution_suffices(substitution.context(), pattern, term, equation, solution)
     substitution.assign(pattern.unknown, solution)
     return :parts([])
   }

@@ -4,8 +4,8 @@ part proofs/solver
 
 import ./agenda { Agenda, Goal, Postponed }
 import ./answers { Assignment }
-import ./definitions { Definitions }
-import ./equality { equal, is_normal, tree }
+import ./definitions { Definitions, has_no_names }
+import ./equality { Context, equal, is_normal, tree }
 import ./reduce {
   Budget, OutOfSteps, Solutions, are_closed, are_unsolved, is_resolved, keeps, normalize,
   unknowns_in,
@@ -66,9 +66,14 @@ pub data Waiting<C: Owned> {
   blockers: List<Unknown>,
 }
 
-// Says that the part holds if it's from the equation with this number.
+// Says that the part holds if it's from the equation with this number. Without definitions, this
+// and `holds_in` agree.
 pub spec fn Waiting.holds_for(self, origin: Int, solutions: Solutions<C>) -> Bool {
   @origin != origin or equal(solutions, tree(@left), tree(@right))
+}
+
+pub spec fn Waiting.holds_in(self, origin: Int, context: Context<C>) -> Bool {
+  @origin != origin or context.equates(tree(@left), tree(@right))
 }
 
 pub spec fn Waiting.allows(self, values: Assignment<C>) -> Bool {
@@ -88,23 +93,28 @@ pub type Solver<C: Owned> {
 
   // No part of an equation is lost. It holds once its waiting parts do, whatever is solved later.
   claim every origin: Size {
-    every later: Solutions<C> {
+    every later: Context<C> {
       if origin < @given.size
-          and keeps(later, @substitution.solutions)
+          and later.extends(@substitution.context())
           and @agenda.holds_for(origin, later) {
-        @given[origin].holds(later)
+        @given[origin].holds_in(later)
       }
     }
   }
 
   // Nothing is guessed. The solutions and the waiting parts ask for no more than the equations do.
   claim every values: Assignment<C> {
-    if all_allow(@given, values) and @substitution.is_followed(values) {
+    if @substitution.definitions.is_empty()
+        and all_allow(@given, values)
+        and @substitution.is_followed(values) {
       values.is_instance_of(@substitution.solutions)
     }
   }
 
-  claim @agenda.follows_from(@given, @substitution.solutions)
+  claim @agenda.follows_from(@given, @substitution.context())
+
+  // Nothing is postponed that's made only of patterns. With definitions, that's only tested.
+  claim if @substitution.definitions.is_empty() { @agenda.is_outside_pattern() }
 
   // Filling a blocker always wakes what it blocked.
   claim every _, entry in @agenda.entries { are_unsolved(entry.blockers, @substitution.solutions) }
@@ -112,9 +122,14 @@ pub type Solver<C: Owned> {
   // An unknown that's made up is never one from an equation.
   claim every equation in @given { is_reserved(equation, @substitution) }
 
+pub spec fn Solver.definitions(self) -> Definitions<C> { @substitution.definitions }
+
+pub spec fn Solver.has_no_definitions(self) -> Bool { @definitions().is_empty() }
+
 // Says that the values satisfy every equation so far, and suit the unknowns that pruning made up.
+// An Assignment knows nothing of definitions, so this is only true of a solver that has none.
 pub spec fn Solver.admits(self, values: Assignment<C>) -> Bool {
-  all_allow(@given, values) and @substitution.is_followed(values)
+  @has_no_definitions() and all_allow(@given, values) and @substitution.is_followed(values)
 }
 
 // Says that the solver admits these values, once they're extended to the unknowns that it made up
@@ -162,12 +177,19 @@ pub spec fn Solver.may_become(self, later: Solutions<C>) -> Bool {
   keeps(later, @substitution.solutions) and are_closed(later)
 }
 
+pub spec fn Solver.may_grow_to(self, later: Context<C>) -> Bool {
+  @may_become(later.solutions) and identical(later.definitions, @substitution.definitions)
+}
+
 // The solver keeps these definitions, and doesn't see any that are added to the set later.
 pub fn Solver.new(
   max_steps: Size = default_max_steps,
   definitions: Definitions<C> = Definitions.new(),
 ) -> Solver<C> {
-  claim result.equation_count == 0 and every values: Assignment<C> { result.admits(values) }
+  claim result.equation_count == 0 and identical(result.definitions(), definitions)
+  claim if definitions.is_empty() {
+    every values: Assignment<C> { result.admits(values) }
+  }
 
   Solver {
     substitution: Substitution.new(definitions),
@@ -217,7 +239,7 @@ pub fn Solver.unify<C: Equal + Owned>(edit self, left: Term<C>, right: Term<C>) 
 
   // A refusal names this equation or one that was waiting, and a part that nothing can satisfy.
   claim if fails NoSolution(conflict) {
-    conflict.has_no_answer()
+    (not @has_no_definitions() or conflict.has_no_answer())
       and conflict.origin <= old @equation_count
       and not (old self).is_solved(conflict.origin)
   }
@@ -229,7 +251,7 @@ pub fn Solver.unify<C: Equal + Owned>(edit self, left: Term<C>, right: Term<C>) 
   reserve_unknowns(goal.equation, edit @substitution, edit budget)
 
   spec reserved = @substitution
-  proof goal_follows(goal, given, @substitution.solutions)
+  proof goal_follows(goal, given, @substitution.context())
   changes = settle(
     goal,
     @agenda,
@@ -237,7 +259,7 @@ pub fn Solver.unify<C: Equal + Owned>(edit self, left: Term<C>, right: Term<C>) 
     edit budget,
     proof_only(given),
   ) catch problem {
-    proof if problem is not OutOfSteps(_) | TooDeep(_) {
+    proof if reserved.definitions.is_empty() and problem is not OutOfSteps(_) | TooDeep(_) {
       is_refuted(given, reserved, @substitution)
     }
 
@@ -246,9 +268,9 @@ pub fn Solver.unify<C: Equal + Owned>(edit self, left: Term<C>, right: Term<C>) 
   }
 
   proof answers_extend(given, reserved, @substitution)
-  proof still_follows(given, reserved.solutions, @substitution.solutions)
+  proof still_follows(given, reserved.context(), @substitution.context())
   changes.commit(edit @agenda)
-  prove @agenda.follows_from(given, @substitution.solutions)
+  prove @agenda.follows_from(given, @substitution.context())
   @given = proof_only(given)
   @equation_count += 1
   goal.origin
@@ -258,9 +280,9 @@ pub fn Solver.unify<C: Equal + Owned>(edit self, left: Term<C>, right: Term<C>) 
 data Changes<C: Owned> { woken: Set<Int>, postponed: Agenda<C> }
 
 // Says that an equation's parts hold, among those that will wait once the changes are made.
-spec fn Changes.holds_for(self, agenda: Agenda<C>, origin: Int, solutions: Solutions<C>) -> Bool {
-  @postponed.holds_for(origin, solutions) and every id, entry in agenda.entries {
-    @woken.has(id) or entry.goal.holds_for(origin, solutions)
+spec fn Changes.holds_for(self, agenda: Agenda<C>, origin: Int, context: Context<C>) -> Bool {
+  @postponed.holds_for(origin, context) and every id, entry in agenda.entries {
+    @woken.has(id) or entry.goal.holds_for(origin, context)
   }
 }
 
@@ -272,13 +294,13 @@ spec fn Changes.has_woken(self, agenda: Agenda<C>, unknowns: [Unknown]) -> Bool 
   }
 }
 
-spec fn all_hold_for<C: Owned>(goals: [Goal<C>], origin: Int, solutions: Solutions<C>) -> Bool {
-  every goal in goals { goal.holds_for(origin, solutions) }
+spec fn all_hold_for<C: Owned>(goals: [Goal<C>], origin: Int, context: Context<C>) -> Bool {
+  every goal in goals { goal.holds_for(origin, context) }
 }
 
 fn Changes.commit(self, edit agenda: Agenda<C>) {
   claim every origin: Size {
-    every later: Solutions<C> {
+    every later: Context<C> {
       if agenda.holds_for(origin, later) { @holds_for(old agenda, origin, later) }
     }
   }
@@ -299,7 +321,7 @@ fn Changes.commit(self, edit agenda: Agenda<C>) {
   spec kept = agenda
   for _, entry in @postponed.entries {
     invariant every origin: Size {
-      every later: Solutions<C> {
+      every later: Context<C> {
         if agenda.holds_for(origin, later) {
           kept.holds_for(origin, later) and every id, added in @postponed.entries {
             _rest.has(id) or added.goal.holds_for(origin, later)
@@ -324,8 +346,10 @@ fn settle<C: Equal + Owned>(
   edit budget: Budget,
   _given: ProofOnly<List<Equation<C>>>,
 ) -> Changes<C> {
-  proved require first.follows_from(_given, substitution.solutions)
-  proved require agenda.follows_from(_given, substitution.solutions)
+  spec is_plain = (old substitution).definitions.is_empty()
+
+  proved require first.follows_from(_given, substitution.context())
+  proved require agenda.follows_from(_given, substitution.context())
   proved require every _, entry in agenda.entries {
     are_unsolved(entry.blockers, substitution.solutions)
   }
@@ -333,26 +357,28 @@ fn settle<C: Equal + Owned>(
   claim substitution.extends(old substitution)
   claim if succeeds { result.has_woken(agenda, substitution.solved) }
   claim if succeeds {
-    result.postponed.follows_from(_given, substitution.solutions)
+    result.postponed.follows_from(_given, substitution.context())
   }
 
   claim if succeeds {
     every _, entry in result.postponed.entries { is_open(entry.goal.origin, first, agenda) }
   }
 
-  claim if succeeds { spares_answers(_given, old substitution, substitution) }
+  claim if succeeds and is_plain { result.postponed.is_outside_pattern() }
+  claim if succeeds and is_plain { spares_answers(_given, old substitution, substitution) }
   claim if fails NoSolution(conflict) {
-    conflict.has_no_answer() and is_open(conflict.origin, first, agenda)
+    (not is_plain or conflict.has_no_answer()) and is_open(conflict.origin, first, agenda)
   }
 
   claim succeeds
     or fails OutOfSteps
     or fails TooDeep
+    or not is_plain
     or refutes(_given, old substitution, substitution)
   claim every origin: Size {
-    every later: Solutions<C> {
+    every later: Context<C> {
       if succeeds
-          and keeps(later, substitution.solutions)
+          and later.extends(substitution.context())
           and result.holds_for(agenda, origin, later) {
         first.holds_for(origin, later) and agenda.holds_for(origin, later)
       }
@@ -366,9 +392,9 @@ fn settle<C: Equal + Owned>(
   var announced = substitution.solved.size
   loop {
     invariant substitution.extends(old substitution)
-    invariant every goal in goals { goal.follows_from(_given, substitution.solutions) }
-    invariant agenda.follows_from(_given, substitution.solutions)
-    invariant changes.postponed.follows_from(_given, substitution.solutions)
+    invariant every goal in goals { goal.follows_from(_given, substitution.context()) }
+    invariant agenda.follows_from(_given, substitution.context())
+    invariant changes.postponed.follows_from(_given, substitution.context())
     invariant every goal in goals { is_open(goal.origin, first, agenda) }
     invariant every _, entry in changes.postponed.entries {
       is_open(entry.goal.origin, first, agenda)
@@ -376,11 +402,12 @@ fn settle<C: Equal + Owned>(
 
     invariant announced <= substitution.solved.size
       and changes.has_woken(agenda, substitution.solved[..announced])
-    invariant spares_answers(_given, old substitution, substitution)
+    invariant if is_plain { changes.postponed.is_outside_pattern() }
+    invariant if is_plain { spares_answers(_given, old substitution, substitution) }
 
     invariant every origin: Size {
-      every later: Solutions<C> {
-        if keeps(later, substitution.solutions)
+      every later: Context<C> {
+        if later.extends(substitution.context())
             and all_hold_for(goals, origin, later)
             and changes.holds_for(agenda, origin, later) {
           first.holds_for(origin, later) and agenda.holds_for(origin, later)
@@ -394,8 +421,8 @@ fn settle<C: Equal + Owned>(
         not agenda.entries.is_empty() or not changes.postponed.entries.is_empty()
       outcome = simplify(goal.equation, edit substitution, edit budget, is_anything_waiting)
       proof after_simplifying(_given, goal, outcome, old substitution, before, substitution)
-      proof still_follows(_given, before.solutions, substitution.solutions)
-      prove changes.postponed.follows_from(_given, substitution.solutions)
+      proof still_follows(_given, before.context(), substitution.context())
+      prove changes.postponed.follows_from(_given, substitution.context())
       match outcome {
         :parts(parts) => push_parts(goal, parts, edit goals)
         :bodies(equation) => goals.push(Goal { ..goal, depth: goal.depth + 1, equation })
@@ -413,10 +440,10 @@ fn settle<C: Equal + Owned>(
 
 fn push_parts<C: Owned>(whole: Goal<C>, parts: [Equation<C>], edit goals: List<Goal<C>>) {
   claim every origin: Size {
-    every later: Solutions<C> {
+    every later: Context<C> {
       if all_hold_for(goals, origin, later) {
         all_hold_for(old goals, origin, later)
-          and (whole.origin != origin or every part in parts { part.holds(later) })
+          and (whole.origin != origin or every part in parts { part.holds_in(later) })
       }
     }
   }
@@ -450,7 +477,7 @@ fn reserve_unknowns<C: Owned>(
 // Moves what waits for an unknown to `goals`, whether this call postponed it or an earlier one did.
 fn Changes.wake(edit self, unknown: Unknown, agenda: Agenda<C>, edit goals: List<Goal<C>>) {
   claim every origin: Size {
-    every later: Solutions<C> {
+    every later: Context<C> {
       if all_hold_for(goals, origin, later) and @holds_for(agenda, origin, later) {
         all_hold_for(old goals, origin, later) and (old self).holds_for(agenda, origin, later)
       }
@@ -493,10 +520,9 @@ fn Changes.wake(edit self, unknown: Unknown, agenda: Agenda<C>, edit goals: List
 }
 
 fn no_solution<C: Owned>(goal: Goal<C>, reason: Reason) -> NoSolution<C> {
-  proved require goal.equation.has_no_answer()
   claim result.origin == goal.origin
   claim every values: Assignment<C> {
-    not values.equates(tree(result.left), tree(result.right))
+    if goal.equation.has_no_answer() { not values.equates(tree(result.left), tree(result.right)) }
   } by {
     answers.equates_bodies(values, goal.depth, tree(goal.equation.left), tree(goal.equation.right))
   }
@@ -507,7 +533,7 @@ fn no_solution<C: Owned>(goal: Goal<C>, reason: Reason) -> NoSolution<C> {
 
 // Says whether the equation with this number has been added, and no part of it waits.
 pub fn Solver.is_solved(self, number: Size) -> Bool {
-  claim if result { @given[number].holds(@substitution.solutions) }
+  claim if result { @given[number].holds_in(@substitution.context()) }
 
   number < @equation_count and @agenda.entries.all((_, entry) => entry.goal.origin != number)
 }
@@ -528,9 +554,20 @@ pub fn Solver.apply(self, term: Term<C>) -> Term<C> fails OutOfSteps | TooDeep {
   normalize(term, @substitution.solutions, edit budget)
 }
 
+// Says that `unfolded` is equal to the term, and has nothing left to replace, unfold or reduce.
+pub spec fn Solver.unfolds(self, term: Term<C>, unfolded: Term<C>) -> Bool {
+  @substitution.context().equates(tree(term), tree(unfolded))
+    and is_resolved(unfolded, @substitution.solutions)
+    and has_no_names(unfolded, @substitution.definitions)
+    and is_normal(tree(unfolded))
+}
+
 // Does what `apply` does, and also unfolds every definition. This makes the sides of a solved
 // equation identical.
 pub fn Solver.apply_unfolded(self, term: Term<C>) -> Term<C> fails OutOfSteps | TooDeep {
+  claim if succeeds { result.scope <= term.scope }
+  claim if succeeds { @unfolds(term, result) }
+
   var budget = Budget.new(@max_steps)
   normalize(term, @substitution.solutions, edit budget, @substitution.definitions)
 }
@@ -572,7 +609,7 @@ pub fn Solver.solutions(self) -> Map<Unknown, Term<C>> fails OutOfSteps | TooDee
   }
 
   claim every number: Size {
-    if succeeds and @is_solved(number) { @given[number].is_solved_by(result) }
+    if succeeds and @is_solved(number) { @given[number].is_solved_using(@definitions(), result) }
   } by {
     equation = @given[number]
     equality.filled_terms_convert(@substitution, result, tree(equation.left), tree(equation.right))
@@ -602,9 +639,9 @@ pub spec fn Solver.is_open_in(self, parts: [Waiting<C>]) -> Bool {
 // Says that an equation holds once its parts among these do, whatever is solved later.
 pub spec fn Solver.needs_only(self, parts: [Waiting<C>]) -> Bool {
   every number in 0..@equation_count {
-    every later: Solutions<C> {
-      if @may_become(later) and every part in parts { part.holds_for(number, later) } {
-        @given[number].holds(later)
+    every later: Context<C> {
+      if @may_grow_to(later) and every part in parts { part.holds_in(number, later) } {
+        @given[number].holds_in(later)
       }
     }
   }
@@ -627,8 +664,8 @@ pub fn Solver.waiting(self) -> List<Waiting<C>> fails OutOfSteps | TooDeep {
     // Without this, the first claim has needed the prover's longer search.
     invariant every part in waiting { not @is_solved(part.origin) }
     invariant every number: Size {
-      every later: Solutions<C> {
-        if @may_become(later) and every part in waiting { part.holds_for(number, later) } {
+      every later: Context<C> {
+        if @may_grow_to(later) and every part in waiting { part.holds_in(number, later) } {
           every id, done in @agenda.entries { _rest.has(id) or done.goal.holds_for(number, later) }
         }
       }
@@ -642,9 +679,12 @@ pub fn Solver.waiting(self) -> List<Waiting<C>> fails OutOfSteps | TooDeep {
 }
 
 // Says that among the instances of the solutions, each answer to the part's equation is one to it.
+// With definitions, it only says that there is such an equation.
 pub spec fn Solver.accounts_for(self, part: Waiting<C>) -> Bool {
   part.origin < @given.size and every values: Assignment<C> {
-    if values.is_instance_of(@substitution.solutions) and @given[part.origin].allows(values) {
+    if @has_no_definitions()
+        and values.is_instance_of(@substitution.solutions)
+        and @given[part.origin].allows(values) {
       part.allows(values)
     }
   }
@@ -661,27 +701,27 @@ pub spec fn Solver.is_up_to_date(self, part: Waiting<C>) -> Bool {
 }
 
 fn Solver.waiting_part(self, entry: Postponed<C>) -> Waiting<C> {
-  proved require entry.goal.follows_from(@given, @substitution.solutions)
+  proved require entry.goal.follows_from(@given, @substitution.context())
   proved require are_unsolved(entry.blockers, @substitution.solutions)
   claim if succeeds { @accounts_for(result) } by { part_follows(self, entry.goal, result) }
   claim if succeeds {
     result.origin == entry.goal.origin and @is_up_to_date(result)
   }
 
-  claim every later: Solutions<C> {
-    if succeeds and @may_become(later) and result.holds_for(result.origin, later) {
-      entry.goal.equation.holds(later)
+  claim every later: Context<C> {
+    if succeeds and @may_grow_to(later) and result.holds_in(result.origin, later) {
+      entry.goal.equation.holds_in(later)
     }
   } by {
     (goal, depth) = (entry.goal.equation, entry.goal.depth)
-    equality.both_sides(
-      @substitution.solutions,
+    equality.equates_sides(
+      @substitution.context(),
       equality.functions(depth, tree(goal.left)),
       tree(result.left),
       equality.functions(depth, tree(goal.right)),
       tree(result.right),
     )
-    equality.equal_bodies(later, depth, tree(goal.left), tree(goal.right))
+    equality.equates_inside(later, depth, tree(goal.left), tree(goal.right))
   }
 
   equation = entry.goal.in_original_scope()
@@ -704,13 +744,16 @@ pub fn solver_for<C: Equal + Owned>(
   max_steps: Size,
   definitions: Definitions<C>,
 ) -> Solver<C> {
-  claim if succeeds { identical(result.given, equations) }
+  claim if succeeds {
+    identical(result.given, equations) and identical(result.definitions(), definitions)
+  }
+
   claim if fails NoSolution(conflict) {
-    conflict.origin < equations.size and conflict.has_no_answer()
+    conflict.origin < equations.size and (not definitions.is_empty() or conflict.has_no_answer())
   }
 
   claim every values: Assignment<C> {
-    if all_allow(equations, values) {
+    if definitions.is_empty() and all_allow(equations, values) {
       fails OutOfSteps or fails TooDeep or (succeeds and result.keeps_answer(equations, values))
     }
   }
@@ -727,7 +770,9 @@ pub fn solver_for<C: Equal + Owned>(
 
   for at, equation in equations {
     invariant every values: Assignment<C> {
-      if all_allow(equations, values) { solver.keeps_answer(equations, values) }
+      if definitions.is_empty() and all_allow(equations, values) {
+        solver.keeps_answer(equations, values)
+      }
     }
 
     spec before = solver

@@ -5,8 +5,8 @@ part proofs/substitution
 import ./answers { Assignment, Value }
 import ./chains { Chains }
 import ./definitions { Definitions }
-import ./equality { tree }
-import ./reduce { Solutions, are_closed, is_resolved, keeps }
+import ./equality { Context, tree }
+import ./reduce { Solutions, are_closed, is_resolved }
 import ./terms { Term, Unknown, number_of, numbered_unknown }
 
 pub type Substitution<C: Owned> {
@@ -40,6 +40,10 @@ pub type Substitution<C: Owned> {
 
 pub fn Substitution.new(definitions: Definitions<C> = Definitions.new()) -> Substitution<C> {
   Substitution { solutions: Map(), solved: [], definitions }
+}
+
+pub spec fn Substitution.context(self) -> Context<C> {
+  Context { solutions: @solutions, definitions: @definitions }
 }
 
 data Pruning<C: Owned> { unknown: Unknown, solution: Term<C> }
@@ -82,7 +86,7 @@ pub spec fn Substitution.sees_alike(self, values: Assignment<C>, other: Assignme
 // Says that solutions have only been added since `earlier`.
 pub spec fn Substitution.extends(self, earlier: Substitution<C>) -> Bool {
   earlier.solved.is_prefix_of(@solved)
-    and keeps(@solutions, earlier.solutions)
+    and @context().extends(earlier.context())
     and earlier.next_number <= @next_number
     and every number: Int {
       if number < earlier.next_number {

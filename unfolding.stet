@@ -1,8 +1,14 @@
 // Looks inside defined names, no further than each question needs.
 
+part proofs/unfolding
+
+import ./answers { Assignment }
 import ./definitions { Definition, Definitions, definition_of }
-import ./patterns { Pattern }
-import ./reduce { Budget, Spine, normalize, reduce_head, unknowns_in }
+import ./equality { Context, Tree, applied, equal, head_of, is_normal, tree, trees }
+import ./patterns { Pattern, is_pattern }
+import ./reduce {
+  Budget, Solutions, Spine, are_unsolved, is_resolved, normalize, reduce_head, unknowns_in,
+}
 import ./simplify { Equation, argument_pairs, bodies_of }
 import ./substitution { Substitution }
 import ./terms { Index, Term, Unknown, depth_limit }
@@ -26,9 +32,24 @@ fn unfold<C: Owned>(
   substitution: Substitution<C>,
   edit budget: Budget,
 ) -> Spine<C> {
+  claim if succeeds { substitution.context().equates(spine.tree(), result.tree()) } by {
+    equality.reflexivity(substitution.solutions, spine.tree())
+    if spine.head.shape is :constant(constant)
+        and substitution.definitions.of(constant) is some(definition) {
+      (context, arguments) = (substitution.context(), trees(spine.arguments))
+      equality.equates_definition(context, constant, arguments)
+      equality.equates_through(
+        context,
+        spine.tree(),
+        applied(tree(definition.term), arguments),
+        result.tree(),
+      )
+    }
+  }
+
   definition = definition_at(spine, substitution) else return spine
-  call = definition.term.applied_to(spine.arguments.reversed())
-  reduce_head(call, substitution.solutions, edit budget)
+  call = Spine { head: definition.term, arguments: copy spine.arguments }
+  reduce_head(call.term(), substitution.solutions, edit budget)
 }
 
 // Returns an equal term in normal form that has no name at its head, or none if that's a function.
@@ -37,9 +58,16 @@ pub fn with_head_unfolded<C: Owned>(
   substitution: Substitution<C>,
   edit budget: Budget,
 ) -> Term<C>? {
+  claim if succeeds and result is some(opened) {
+    substitution.context().equates(tree(term), tree(opened))
+      and is_resolved(opened, substitution.solutions)
+  }
+
   spine = reduce_head(term, substitution.solutions, edit budget, substitution.definitions)
   if spine.head.shape is :function(_) { return none }
-  normalize(spine.term(), substitution.solutions, edit budget)
+  opened = normalize(spine.term(), substitution.solutions, edit budget)
+  proof equality.equates_through(substitution.context(), tree(term), spine.tree(), tree(opened))
+  opened
 }
 
 // Returns the unknown that a term has at its head, inside any functions, once it's unfolded.
@@ -74,11 +102,18 @@ pub fn is_same_call<C: Equal + Owned>(
   substitution: Substitution<C>,
   edit budget: Budget,
 ) -> Bool {
+  spec context = substitution.context()
+
+  claim if succeeds and result { context.equates(left.tree(), right.tree()) }
+
   if not have_same_name(left, right, substitution) { return false }
   var unvisited: List<Equation<C>> = [Equation { left: left.term(), right: right.term() }]
   while unvisited.pop() is some(pair) {
+    invariant if all_hold(unvisited, context) { context.equates(left.tree(), right.tree()) }
+
     one = with_head_filled(pair.left, substitution, edit budget)
     other = with_head_filled(pair.right, substitution, edit budget)
+    proof parts_suffice(context, pair, one, other)
     if one.arguments.size != other.arguments.size { return false }
     if one.head.shape is :function(body) and other.head.shape is :function(other_body) {
       unvisited.push(Equation { left: body, right: other_body })
@@ -97,6 +132,10 @@ fn with_head_filled<C: Owned>(
   substitution: Substitution<C>,
   edit budget: Budget,
 ) -> Spine<C> {
+  claim if succeeds { equal(substitution.solutions, tree(term), result.tree()) } by {
+    equality.reflexivity(substitution.solutions, tree(term))
+  }
+
   budget.spend()
   spine = Spine.of(term)
   if spine.is_flexible() { reduce_head(term, substitution.solutions, edit budget) } else { spine }
@@ -109,6 +148,16 @@ pub fn unfold_sides<C: Equal + Owned>(
   substitution: Substitution<C>,
   edit budget: Budget,
 ) -> Equation<C> {
+  spec context = substitution.context()
+
+  claim if succeeds {
+    context.equates(left.tree(), tree(result.left))
+      and context.equates(right.tree(), tree(result.right))
+  }
+
+  proof equality.reflexivity(substitution.solutions, left.tree())
+  proof equality.reflexivity(substitution.solutions, right.tree())
+
   // The arguments can't be equated, since the name may ignore them.
   if have_same_name(left, right, substitution) {
     return Equation {
@@ -120,11 +169,17 @@ pub fn unfold_sides<C: Equal + Owned>(
   // A side that turns into an unknown or a function is given the other as it was, with its name.
   var one = left, other = right
   loop {
+    invariant context.equates(left.tree(), one.tree())
+      and context.equates(right.tree(), other.tree())
+
+    spec (before, other_before) = (one.tree(), other.tree())
     if urgency(one, substitution) >= urgency(other, substitution) {
       one = unfold(one, substitution, edit budget)
+      proof equality.equates_through(context, left.tree(), before, one.tree())
       if not one.is_rigid() { return Equation { left: one.term(), right: right.term() } }
     } else {
       other = unfold(other, substitution, edit budget)
+      proof equality.equates_through(context, right.tree(), other_before, other.tree())
       if not other.is_rigid() { return Equation { left: left.term(), right: other.term() } }
     }
 
@@ -158,15 +213,30 @@ pub fn are_equal<C: Equal + Owned>(
   substitution: Substitution<C>,
   edit budget: Budget,
 ) -> Bool {
+  spec context = substitution.context()
+
+  claim if succeeds and result { equation.holds_in(context) }
+
   var unvisited: List<Equation<C>> = [equation]
   while unvisited.pop() is some(pair) {
+    invariant if all_hold(unvisited, context) { equation.holds_in(context) }
+
     left = reduce_head(pair.left, substitution.solutions, edit budget)
     right = reduce_head(pair.right, substitution.solutions, edit budget)
+    proof parts_suffice(context, pair, left, right)
     if left.head.shape is :function(_) or right.head.shape is :function(_) {
       unvisited.push(bodies_of(left, right, edit budget))
     } else if is_named(left, substitution) or is_named(right, substitution) {
       if is_same_call(left, right, substitution, edit budget) { continue }
-      unvisited.push(unfold_sides(left, right, substitution, edit budget))
+      sides = unfold_sides(left, right, substitution, edit budget)
+      proof equality.equates_sides(
+        context,
+        left.tree(),
+        tree(sides.left),
+        right.tree(),
+        tree(sides.right),
+      )
+      unvisited.push(sides)
     } else if left.head == right.head and left.arguments.size == right.arguments.size {
       unvisited.append(argument_pairs(left, right))
     } else {
@@ -183,12 +253,36 @@ pub fn as_pattern<C: Equal + Owned>(
   substitution: Substitution<C>,
   edit budget: Budget,
 ) -> Pattern? {
+  spec context = substitution.context()
+
+  claim if succeeds and result is some(pattern) {
+    context.equates(spine.tree(), pattern.tree<C>())
+      and identical(head_of(spine.tree()), :unknown(pattern.unknown))
+      and spine.head.shape is :unknown(unknown)
+      and unknown == pattern.unknown
+  }
+
+  claim if succeeds and substitution.definitions.is_empty() {
+    (if result is some(pattern) { identical(pattern.tree<C>(), spine.tree()) })
+      and (spine.head.shape is :application(_, _)
+        or (result is not none) == is_pattern(spine.tree()))
+  }
+
+  proof equality.reflexivity(substitution.solutions, spine.tree())
   if substitution.definitions.is_empty() or not spine.is_flexible() { return Pattern.of(spine) }
   var arguments = List<Term<C>>()
-  for argument in spine.arguments {
+  for at, argument in spine.arguments {
+    invariant arguments.size == at and every i in 0..at {
+      context.equates(tree(spine.arguments[i]), tree(arguments[i]))
+    }
+
     arguments.push(try as_variable(argument, substitution, edit budget))
   }
 
+  spec head = tree(spine.head)
+  proof equality.reflexivity(substitution.solutions, head)
+  proof equality.head_of_spine(head, trees(spine.arguments))
+  proof equality.equates_spines(context, head, trees(spine.arguments), head, trees(arguments))
   Pattern.of(Spine { head: spine.head, arguments })
 }
 
@@ -198,6 +292,12 @@ fn as_variable<C: Equal + Owned>(
   substitution: Substitution<C>,
   edit budget: Budget,
 ) -> Term<C>? {
+  claim if succeeds and result is some(variable) {
+    substitution.context().equates(tree(term), tree(variable))
+  } by {
+    equality.reflexivity(substitution.solutions, tree(term))
+  }
+
   if term.shape is :variable(_) { return term }
   var body = term, depth = 0
   while body.scope > depth {
@@ -225,9 +325,24 @@ pub fn opened_for<C: Owned>(
   substitution: Substitution<C>,
   edit budget: Budget,
 ) -> Term<C> {
+  spec context = substitution.context()
+
+  claim if succeeds { context.equates(tree(term), tree(result)) }
+  claim if succeeds and is_normal(tree(term)) { is_normal(tree(result)) }
+  claim if succeeds and is_resolved(term, substitution.solutions) {
+    is_resolved(result, substitution.solutions)
+  }
+
+  claim if succeeds and substitution.definitions.is_empty() { identical(result, term) }
+
+  proof equality.reflexivity(substitution.solutions, tree(term))
   if substitution.definitions.is_empty() { return term }
   var opened = term
   loop {
+    invariant context.equates(tree(term), tree(opened))
+    invariant identical(opened, term)
+      or (is_normal(tree(opened)) and is_resolved(opened, substitution.solutions))
+
     spine = Spine.of(opened)
     if not is_named(spine, substitution) or pattern.can_contain(opened, depth, edit budget) {
       return opened
@@ -235,6 +350,8 @@ pub fn opened_for<C: Owned>(
 
     unfolded = unfold(spine, substitution, edit budget)
     opened = normalize(unfolded.term(), substitution.solutions, edit budget)
+    proof equality.equates_through(context, tree(term), spine.tree(), unfolded.tree())
+    proof equality.equates_through(context, tree(term), unfolded.tree(), tree(opened))
   }
 }
 
@@ -248,23 +365,41 @@ fn fitted_to<C: Owned>(
   edit budget: Budget,
 ) -> Term<C>? {
   max_depth depth_limit
+  spec context = substitution.context()
+
+  proved require is_resolved(term, substitution.solutions)
+  claim if succeeds and result is some(fitted) {
+    context.equates(tree(term), tree(fitted)) and is_resolved(fitted, substitution.solutions)
+  }
 
   opened = opened_for(pattern, term, depth, substitution, edit budget)
   if opened.shape is :function(body) {
     budget.spend()
-    return Term.function(try fitted_to(pattern, body, depth + 1, substitution, edit budget))
+    inner = try fitted_to(pattern, body, depth + 1, substitution, edit budget)
+    proof equality.equates_functions(context, tree(body), tree(inner))
+    proof equality.equates_through(context, tree(term), tree(opened), :function(tree(inner)))
+    return Term.function(inner)
   }
 
   spine = Spine.of(opened)
   if is_named(spine, substitution) { return opened }
   if not pattern.can_contain(spine.head, depth, edit budget) { return none }
 
+  spec (head, arguments) = (tree(spine.head), trees(spine.arguments))
+  proof patterns.excluded_in_spine(pattern, opened, spine.head, spine.arguments, depth)
+  proof equality.reflexivity(substitution.solutions, head)
   var fitted = spine.head
-  for argument in reverse spine.arguments {
+  for at, argument in reverse spine.arguments {
+    invariant context.equates(applied(head, arguments[at..]), tree(fitted))
+    invariant is_resolved(fitted, substitution.solutions)
+
     next = try fitted_to(pattern, argument, depth, substitution, edit budget)
+    spec done = applied(head, arguments[at + 1..])
+    proof equality.equates_applications(context, done, arguments[at], tree(fitted), tree(next))
     fitted = Term.application(fitted, next)
   }
 
+  proof equality.equates_through(context, tree(term), tree(opened), tree(fitted))
   fitted
 }
 
@@ -276,8 +411,43 @@ pub fn solution_for<C: Owned>(
   substitution: Substitution<C>,
   edit budget: Budget,
 ) -> Term<C>? {
+  spec context = substitution.context()
+
+  proved require is_resolved(term, substitution.solutions)
+  claim if succeeds and result is some(solution) {
+    solution.scope == 0
+      and is_resolved(solution, substitution.solutions)
+      and not solution.mentions(pattern.unknown)
+      and context.equates(applied(tree(solution), pattern.arguments<C>()), tree(term))
+  }
+
+  claim if succeeds and substitution.definitions.is_empty() and result is none {
+    pattern.excludes(term, 0)
+  }
+
+  claim every values: Assignment<C> {
+    if succeeds
+        and substitution.definitions.is_empty()
+        and result is some(solution)
+        and values.equates(pattern.tree<C>(), tree(term)) {
+      values.equates(:unknown(pattern.unknown), tree(solution))
+    }
+  }
+
   if substitution.definitions.is_empty() { return pattern.solution(term, edit budget) }
-  pattern.solution(try fitted_to(pattern, term, 0, substitution, edit budget), edit budget)
+  fitted = try fitted_to(pattern, term, 0, substitution, edit budget)
+  solution = try pattern.solution(fitted, edit budget)
+  proof {
+    equality.equates_flipped(context, tree(term), tree(fitted))
+    equality.equates_through(
+      context,
+      applied(tree(solution), pattern.arguments<C>()),
+      tree(fitted),
+      tree(term),
+    )
+  }
+
+  solution
 }
 
 // Returns the unknowns that terms in normal form still mention once they're unfolded, from left to
@@ -287,9 +457,15 @@ pub fn unknowns_used<C: Owned>(
   substitution: Substitution<C>,
   edit budget: Budget,
 ) -> Set<Unknown> {
+  claim if succeeds and every term in terms { is_resolved(term, substitution.solutions) } {
+    are_unsolved(result, substitution.solutions)
+  }
+
   if substitution.definitions.is_empty() { return unknowns_in(terms, edit budget) }
   var used = Set<Unknown>(), unvisited = terms.reversed()
   while unvisited.pop() is some(term) {
+    invariant are_unsolved(used, substitution.solutions)
+
     spine = reduce_head(term, substitution.solutions, edit budget)
     if is_named(spine, substitution) {
       if used.has_all(unknowns_in(spine.arguments, edit budget)) { continue }

@@ -36,6 +36,10 @@ pub type OutOfSteps = reduce.OutOfSteps
 // Values for unknowns, which only claims use.
 pub type Assignment<C: Owned> = answers.Assignment<C>
 
+// What unknowns and defined constants stand for, which only claims use.
+pub type Context<C: Owned> = equality.Context<C>
+pub type Definition<C: Owned> = definitions.Definition<C>
+
 pub data Answer<C: Owned> {
   // Each is closed and in normal form, and mentions no unknown that's solved.
   solutions: Map<Unknown, Term<C>>,
@@ -57,7 +61,8 @@ pub fn solve<C: Equal + Owned>(
 
   claim every number, equation in equations {
     if succeeds {
-      equation.is_solved_by(result.solutions) or result.waiting.any(part => part.origin == number)
+      equation.is_solved_using(definitions, result.solutions)
+        or result.waiting.any(part => part.origin == number)
     }
   }
 
@@ -65,6 +70,7 @@ pub fn solve<C: Equal + Owned>(
   claim if succeeds {
     any finished: Solver<C> {
       identical(finished.given, equations)
+        and identical(finished.definitions(), definitions)
         and finished.has_solutions(result.solutions)
         and finished.is_open_in(result.waiting)
         and finished.needs_only(result.waiting)
@@ -75,13 +81,14 @@ pub fn solve<C: Equal + Owned>(
   }
 
   claim if fails solver.NoSolution(conflict) {
-    conflict.origin < equations.size and conflict.has_no_answer()
+    conflict.origin < equations.size and (not definitions.is_empty() or conflict.has_no_answer())
   }
 
   // Nothing is guessed. No answer to the equations is refused, and given values for the unknowns
-  // that were made up, each is an instance of the solutions and satisfies what waits.
+  // that were made up, each is an instance of the solutions and satisfies what waits. With
+  // definitions, that's only tested.
   claim every values: Assignment<C> {
-    if solver.all_allow(equations, values) {
+    if definitions.is_empty() and solver.all_allow(equations, values) {
       fails OutOfSteps
         or fails TooDeep
         or (succeeds and any extended: Assignment<C> {

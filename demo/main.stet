@@ -1,6 +1,6 @@
 // A proof tool applies induction to a goal, and has to work out what the rule's ?P stands for.
 
-import unify { Equation, Solver, parse }
+import unify { Definitions, Equation, Solver, parse }
 
 type NoSolution = unify.NoSolution<Text>
 
@@ -26,7 +26,12 @@ fn main() {
     Console.print("By reflexivity, {unknown} := {solution}")
   }
 
-  var solver = Solver<Text>.new()
+  var definitions = Definitions<Text>.new()
+  definitions.define("one", parse("succ zero"))
+  var solver = Solver<Text>.new(definitions: definitions)
+
+  // A name is unfolded where it has to be, and kept elsewhere.
+  equate(edit solver, "less one one", "less (succ ?Low) ?High")
 
   // The base case alone doesn't say which zeros ?P abstracts, so it waits.
   equate(edit solver, "?P zero", "equal (plus zero zero) ?Sum")

@@ -306,30 +306,6 @@ pub proof fn one_more_argument<C: Owned>(head: Tree<C>, later: [Term<C>], first:
   applied_in_turn(head, trees(later), [tree(first)])
 }
 
-// If each side is equal to something, and those are equal under later solutions, so are the sides.
-pub proof fn both_sides<C: Owned>(
-  earlier: Solutions<C>,
-  left: Tree<C>,
-  new_left: Tree<C>,
-  right: Tree<C>,
-  new_right: Tree<C>,
-) {
-  require equal(earlier, left, new_left), equal(earlier, right, new_right)
-  claim every later: Solutions<C> {
-    if keeps(later, earlier) and equal(later, new_left, new_right) { equal(later, left, right) }
-  } by {
-    still_equal(earlier, later, left, new_left)
-
-    // The same goes for the right side.
-    still_equal(earlier, later, right, new_right)
-    symmetry(later, right, new_right)
-    transitivity(later, left, new_left, new_right)
-
-    // This completes the chain from left to right.
-    transitivity(later, left, new_right, right)
-  }
-}
-
 pub proof fn same_tree<C: Owned>(left: Term<C>, right: Term<C>) {
   require identical(tree(left), tree(right))
   claim identical(left, right)

@@ -275,19 +275,18 @@ pub proof fn filled_terms_convert<C: Owned>(
   left: Tree<C>,
   right: Tree<C>,
 ) {
-  require resolves(resolved, found.solutions), equal(found.solutions, left, right)
-  claim convertible(filled(left, resolved), filled(right, resolved))
+  require resolves(resolved, found.solutions), found.context().equates(left, right)
+  claim convertible_by(found.definitions, filled(left, resolved), filled(right, resolved))
 
   empty = Solutions<C>()
   (full_left, full_right) = (expanded(found, left, 0), expanded(found, right, 0))
-  expand_equality(found, left, right)
+  expand_in_context(found, left, right)
   expansion_is_filling(found, resolved, left)
 
   // The same goes for the right side.
   expansion_is_filling(found, resolved, right)
   symmetry(empty, full_left, filled(left, resolved))
-  transitivity(empty, filled(left, resolved), full_left, full_right)
-
-  // This completes the chain from left to right.
-  transitivity(empty, filled(left, resolved), full_right, filled(right, resolved))
+  symmetry(empty, full_right, filled(right, resolved))
+  bare = Context { solutions: empty, definitions: found.definitions }
+  equates_sides(bare, filled(left, resolved), full_left, filled(right, resolved), full_right)
 }

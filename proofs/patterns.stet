@@ -92,3 +92,24 @@ pub proof fn excluded_in_spine<C: Owned>(
     excluded_in_spine(pattern, f, head, arguments[1..], depth)
   }
 }
+
+pub proof fn has_only_its_variables<C: Owned>(pattern: Pattern, spine: Spine<C>) {
+  require identical(pattern.tree<C>(), spine.tree()), spine.head.shape is :unknown(_)
+  claim spine.arguments.size == pattern.variables.size and every i, argument in spine.arguments {
+    argument.shape is :variable(index) and index == pattern.variables[i]
+  }
+
+  same_arguments(
+    :unknown(pattern.unknown),
+    pattern.arguments<C>(),
+    tree(spine.head),
+    trees(spine.arguments),
+  )
+}
+
+proof fn same_arguments<C: Owned>(f: Tree<C>, xs: [Tree<C>], g: Tree<C>, ys: [Tree<C>]) {
+  require f is :unknown(_), g is :unknown(_), identical(applied(f, xs), applied(g, ys))
+  claim identical(xs, ys)
+
+  if xs.size > 0 and ys.size > 0 { same_arguments(f, xs[1..], g, ys[1..]) }
+}

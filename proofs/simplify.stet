@@ -3,15 +3,18 @@
 part of simplify
 
 proof fn can_replace_sides<C: Owned>(
-  solutions: Solutions<C>,
+  context: Context<C>,
   left: Tree<C>,
   new_left: Tree<C>,
   right: Tree<C>,
   new_right: Tree<C>,
 ) {
+  spec solutions = context.solutions
+
   require equal(solutions, left, new_left), equal(solutions, right, new_right)
-  claim every later: Solutions<C> {
-    if keeps(later, solutions) and equal(later, new_left, new_right) { equal(later, left, right) }
+
+  claim every later: Context<C> {
+    if later.extends(context) and later.equates(new_left, new_right) { later.equates(left, right) }
   }
 
   claim every values: Assignment<C> {
@@ -20,27 +23,21 @@ proof fn can_replace_sides<C: Owned>(
     }
   }
 
-  equality.both_sides(solutions, left, new_left, right, new_right)
+  equality.equates_sides(context, left, new_left, right, new_right)
   answers.same_answers(solutions, left, new_left, right, new_right)
 }
 
 proof fn bodies_suffice<C: Owned>(bodies: Equation<C>, left: Tree<C>, right: Tree<C>) {
   require every solutions: Solutions<C> { equal(solutions, :function(tree(bodies.left)), left) }
   require every solutions: Solutions<C> { equal(solutions, :function(tree(bodies.right)), right) }
-  claim every solutions: Solutions<C> {
-    if bodies.holds(solutions) { equal(solutions, left, right) }
+  claim every context: Context<C> {
+    if bodies.holds_in(context) { context.equates(left, right) }
   } by {
-    equality.equal_functions(solutions, tree(bodies.left), tree(bodies.right))
-    equality.symmetry(solutions, :function(tree(bodies.left)), left)
-    equality.transitivity(
-      solutions,
-      left,
-      :function(tree(bodies.left)),
-      :function(tree(bodies.right)),
-    )
-
-    // This completes the chain from left to right.
-    equality.transitivity(solutions, left, :function(tree(bodies.right)), right)
+    (a, b) = (tree(bodies.left), tree(bodies.right))
+    equality.equates_functions(context, a, b)
+    equality.symmetry(context.solutions, :function(a), left)
+    equality.symmetry(context.solutions, :function(b), right)
+    equality.equates_sides(context, left, :function(a), right, :function(b))
   }
 
   claim every values: Assignment<C> {
@@ -53,6 +50,7 @@ proof fn bodies_suffice<C: Owned>(bodies: Equation<C>, left: Tree<C>, right: Tre
 }
 
 proof fn solution_suffices<C: Owned>(
+  context: Context<C>,
   pattern: Pattern,
   term: Term<C>,
   equation: Equation<C>,
@@ -60,18 +58,35 @@ proof fn solution_suffices<C: Owned>(
 ) {
   spec filled = equality.applied(tree(solution), pattern.arguments<C>())
 
-  require equation.is_between(pattern.tree<C>(), tree(term))
-  require every solutions: Solutions<C> { equal(solutions, filled, tree(term)) }
+  require equation.has_sides(pattern.tree<C>(), tree(term), context)
+  require context.equates(filled, tree(term))
 
-  claim every later: Solutions<C> {
-    if later.get(pattern.unknown) is some(kept) and identical(kept, solution) {
-      equation.holds(later)
+  claim every later: Context<C> {
+    if later.extends(context)
+        and later.solutions.get(pattern.unknown) is some(kept)
+        and identical(kept, solution) {
+      equation.holds_in(later)
     }
   } by {
-    equality.equals_solution(later, pattern.unknown)
-    equality.equal_heads(later, :unknown(pattern.unknown), tree(solution), pattern.arguments<C>())
-    equality.transitivity(later, pattern.tree<C>(), filled, tree(term))
-    equality.symmetry(later, pattern.tree<C>(), tree(term))
+    side = if context.equates(tree(equation.left), pattern.tree<C>())
+        and identical(tree(equation.right), tree(term)) {
+      equation.left
+    } else {
+      equation.right
+    }
+
+    equality.still_equates(context, tree(side), pattern.tree<C>())
+    equality.still_equates(context, filled, tree(term))
+    equality.equals_solution(later.solutions, pattern.unknown)
+    equality.equal_heads(
+      later.solutions,
+      :unknown(pattern.unknown),
+      tree(solution),
+      pattern.arguments<C>(),
+    )
+    equality.equates_through(later, pattern.tree<C>(), filled, tree(term))
+    equality.equates_through(later, tree(side), pattern.tree<C>(), tree(term))
+    equality.equates_flipped(later, tree(side), tree(term))
   }
 }
 

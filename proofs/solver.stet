@@ -3,14 +3,44 @@
 
 part of solver
 
-// Calling `apply` on the two sides of a solved equation gives terms that are `==`.
+// Calling `apply` on the two sides of a solved equation gives terms that are `==`, if there are
+// no definitions.
 pub fn applied_sides_match(solver: Solver<Text>, number: Size, equation: Equation<Text>) -> Bool {
+  proved require solver.is_solved(number)
+  proved require number < solver.given.size and identical(solver.given[number], equation)
+  claim if succeeds and solver.has_no_definitions() { result }
+
+  (left, right) = (solver.apply(equation.left), solver.apply(equation.right))
+  proof if solver.has_no_definitions() {
+    reduces_alike(solver, equation.left, left, equation.right, right)
+  }
+
+  left == right
+}
+
+// With `apply_unfolded`, they're `==` whatever the definitions are.
+pub fn unfolded_sides_match(solver: Solver<Text>, number: Size, equation: Equation<Text>) -> Bool {
   proved require solver.is_solved(number)
   proved require number < solver.given.size and identical(solver.given[number], equation)
   claim if succeeds { result }
 
-  (left, right) = (solver.apply(equation.left), solver.apply(equation.right))
-  proof reduces_alike(solver, equation.left, left, equation.right, right)
+  (left, right) = (solver.apply_unfolded(equation.left), solver.apply_unfolded(equation.right))
+  proof {
+    context = solver.substitution.context()
+    equality.equates_flipped(context, tree(equation.left), tree(left))
+    equality.equates_flipped(context, tree(equation.right), tree(right))
+    equality.equates_sides(
+      context,
+      tree(left),
+      tree(equation.left),
+      tree(right),
+      tree(equation.right),
+    )
+    equality.unfolded_terms_convert(solver.substitution, left, right)
+    equality.normal_forms_are_unique(tree(left), tree(right))
+    equality.same_tree(left, right)
+  }
+
   left == right
 }
 
@@ -101,13 +131,11 @@ spec fn refutes<C: Owned>(
   }
 }
 
-proof fn goal_follows<C: Owned>(goal: Goal<C>, given: [Equation<C>], solutions: Solutions<C>) {
+proof fn goal_follows<C: Owned>(goal: Goal<C>, given: [Equation<C>], context: Context<C>) {
   require goal.origin < given.size, identical(given[goal.origin], goal.equation)
-  claim goal.follows_from(given, solutions)
+  claim goal.follows_from(given, context)
   claim every other: Goal<C> {
-    if other.follows_from(given[..given.size - 1], solutions) {
-      other.follows_from(given, solutions)
-    }
+    if other.follows_from(given[..given.size - 1], context) { other.follows_from(given, context) }
   }
 }
 
@@ -119,17 +147,22 @@ proof fn after_simplifying<C: Owned>(
   before: Substitution<C>,
   after: Substitution<C>,
 ) {
-  require goal.follows_from(given, before.solutions), spares_answers(given, start, before)
-  require after.extends(before), outcome.keeps_answers(goal.equation, before, after)
-  claim spares_answers(given, start, after)
+  spec is_plain = before.definitions.is_empty()
+
+  require goal.follows_from(given, before.context()), after.extends(before)
+  require if is_plain {
+    spares_answers(given, start, before) and outcome.keeps_answers(goal.equation, before, after)
+  }
+
+  claim if is_plain { spares_answers(given, start, after) }
   claim match outcome {
     :parts(parts) => every equation in parts {
-      Goal { ..goal, equation }.follows_from(given, after.solutions)
+      Goal { ..goal, equation }.follows_from(given, after.context())
     }
     :bodies(equation) | :stuck(equation, _) => every depth: Index {
-      Goal { ..goal, depth, equation }.follows_from(given, after.solutions)
+      Goal { ..goal, depth, equation }.follows_from(given, after.context())
     }
-    :impossible(_, part) => part.has_no_answer() and refutes(given, start, after)
+    :impossible(_, part) => not is_plain or (part.has_no_answer() and refutes(given, start, after))
   }
 
   prove every values: Assignment<C> {
@@ -141,7 +174,7 @@ proof fn after_simplifying<C: Owned>(
   }
 
   prove every values: Assignment<C> {
-    if values.is_instance_of(before.solutions) and given[goal.origin].allows(values) {
+    if is_plain and values.is_instance_of(before.solutions) and given[goal.origin].allows(values) {
       outcome.allows(values) and after.spares(before, values)
     }
   }
@@ -167,8 +200,8 @@ proof fn is_refuted<C: Owned>(
   answers_extend(given, earlier, later)
 }
 
-proof fn still_follows<C: Owned>(given: [Equation<C>], earlier: Solutions<C>, later: Solutions<C>) {
-  require keeps(later, earlier)
+proof fn still_follows<C: Owned>(given: [Equation<C>], earlier: Context<C>, later: Context<C>) {
+  require later.extends(earlier)
   claim every goal: Goal<C> {
     if goal.follows_from(given, earlier) { goal.follows_from(given, later) }
   }
@@ -179,7 +212,7 @@ proof fn part_follows<C: Owned>(solver: Solver<C>, goal: Goal<C>, part: Waiting<
   spec left = equality.functions(goal.depth, tree(goal.equation.left))
   spec right = equality.functions(goal.depth, tree(goal.equation.right))
 
-  require goal.follows_from(solver.given, solutions), part.origin == goal.origin
+  require goal.follows_from(solver.given, solver.substitution.context()), part.origin == goal.origin
   require equal(solutions, left, tree(part.left)), equal(solutions, right, tree(part.right))
 
   claim solver.accounts_for(part)

@@ -254,14 +254,14 @@ pub fn reduce_head<C: Owned>(
   term: Term<C>,
   solutions: Solutions<C>,
   edit budget: Budget,
-  definitions: Definitions<C> = Definitions.new(),
+  definitions: read Definitions<C>? = none,
 ) -> Spine<C> {
-  spec context = Context { solutions, definitions }
+  spec context = Context { solutions, definitions: definitions else Definitions.new() }
 
   claim if succeeds and are_closed(solutions) { result.is_within(term.scope) }
   claim if succeeds {
     match result.head.shape {
-      :constant(constant) => definitions.of(constant) is none
+      :constant(constant) => context.definitions.of(constant) is none
       :variable(_) => true
       :unknown(unknown) => not solutions.has(unknown)
       :function(_) => result.arguments.is_empty()
@@ -290,7 +290,8 @@ pub fn reduce_head<C: Owned>(
     match spine.head.shape {
       :variable(_) => return spine
       :constant(constant) => {
-        definition = definition_of(constant, definitions) else return spine
+        known = definitions else return spine
+        definition = definition_of(constant, known) else return spine
         proof equality.equates_definition(context, constant, trees(spine.arguments))
         spine.head = definition.term
       }
@@ -321,14 +322,14 @@ pub fn normalize<C: Owned>(
   term: Term<C>,
   solutions: Solutions<C>,
   edit budget: Budget,
-  definitions: Definitions<C> = Definitions.new(),
+  definitions: read Definitions<C>? = none,
 ) -> Term<C> {
   max_depth depth_limit
-  spec context = Context { solutions, definitions }
+  spec context = Context { solutions, definitions: definitions else Definitions.new() }
 
   claim if succeeds and are_closed(solutions) { result.scope <= term.scope }
   claim if succeeds {
-    is_resolved(result, solutions) and has_no_names(result, definitions)
+    is_resolved(result, solutions) and has_no_names(result, context.definitions)
   }
 
   claim if succeeds { context.equates(tree(term), tree(result)) }

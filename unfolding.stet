@@ -136,9 +136,18 @@ fn with_head_filled<C: Owned>(
     equality.reflexivity(substitution.solutions, tree(term))
   }
 
-  budget.spend()
-  spine = Spine.of(term)
+  spine = spine_of(term, edit budget)
   if spine.is_flexible() { reduce_head(term, substitution.solutions, edit budget) } else { spine }
+}
+
+// Each name in a long chain may look at the same arguments again, so looking has to cost steps.
+fn spine_of<C: Owned>(term: Term<C>, edit budget: Budget) -> Spine<C> {
+  claim if succeeds { identical(result.tree(), tree(term)) }
+
+  spine = Spine.of(term)
+  for _ in 0..=spine.arguments.size { budget.spend() }
+
+  spine
 }
 
 // One side or both has a name at its head. This unfolds them until they can be compared.
@@ -173,7 +182,7 @@ pub fn unfold_sides<C: Equal + Owned>(
       and context.equates(right.tree(), other.tree())
 
     spec (before, other_before) = (one.tree(), other.tree())
-    if urgency(one, substitution) >= urgency(other, substitution) {
+    if urgency(one, substitution, edit budget) >= urgency(other, substitution, edit budget) {
       one = unfold(one, substitution, edit budget)
       proof equality.equates_through(context, left.tree(), before, one.tree())
       if not one.is_rigid() { return Equation { left: one.term(), right: right.term() } }
@@ -193,11 +202,11 @@ pub fn unfold_sides<C: Equal + Owned>(
 // Of two sides, the one to unfold first is the one that may turn into the other, or into an
 // unknown, since the other then needn't be unfolded at all. A name can lead to an earlier name, or
 // to one of its arguments. This only affects the cost.
-fn urgency<C: Owned>(spine: Spine<C>, substitution: Substitution<C>) -> (Int, Int) {
+fn urgency<C: Owned>(spine: Spine<C>, substitution: Substitution<C>, edit budget: Budget) -> (Int, Int) {
   definition = definition_at(spine, substitution) else return (-1, -1)
   var latest: Int = definition.number
   for argument in spine.arguments {
-    inner = Spine.of(argument)
+    inner = spine_of(argument, edit budget)
     if inner.is_flexible() { latest = Int.max_value() }
     if definition_at(inner, substitution) is some(passed) {
       latest = max(latest, passed.number + 1)

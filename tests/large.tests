@@ -1,6 +1,6 @@
 // Large inputs. A small `max_steps` shows that a call's work doesn't grow with the solver.
 
-import unify { OutOfSteps, Solver, Term, Unknown, parse }
+import unify { Definitions, OutOfSteps, Solver, Term, Unknown, parse }
 
 type Expression = Term<Text>
 
@@ -78,4 +78,57 @@ test "a term whose shared parts make it huge is given up on" {
   for _ in 0..100 { term = Expression.constant("f").applied_to([term, term]) }
   var solver = Solver<Text>.new(max_steps: 100_000)
   expect solver.unify(unknown(0), term) fails OutOfSteps { .. }
+}
+
+// Defines `a0` as `\x. s x`, and then a long chain in which each name stands for the last.
+fn aliases() -> Definitions<Text> {
+  var definitions = Definitions<Text>.new()
+  definitions.define("a0", parse(`\x. s x`))
+  for i in 1..=count { definitions.define("a{i}", parse("a{i - 1}")) }
+
+  definitions
+}
+
+test "a long chain of names costs steps, but not depth" {
+  var solver = Solver<Text>.new(max_steps: 1_000, definitions: aliases())
+  (left, right) = (parse(each("s ?X", "?F #0")), parse("a{count} (?G #0 #1)"))
+  expect solver.unify(left, right) fails OutOfSteps { max_steps: 1_000 }
+
+  solver.max_steps = 100 * count
+  expect solver.is_solved(solver.unify(left, right))
+  expect solver.apply_unfolded(left) == solver.apply_unfolded(right)
+}
+
+test "a long chain of names can't look at a wide argument for free" {
+  var solver = Solver<Text>.new(max_steps: 1_000_000, definitions: aliases())
+  wide = parse("f").applied_to(List.filled(100_000, parse("a")))
+  left = parse(each("a0", "a{count}")).applied_to([wide])
+  expect solver.unify(left, parse("a{count} b")) fails OutOfSteps { .. }
+}
+
+test "a name is equal to itself with arguments of any depth, and huge ones are given up on" {
+  var solver = Solver<Text>.new(definitions: aliases())
+  deep = parse("a0").applied_to([nested(100_000, parse("z"))])
+  expect solver.is_solved(solver.unify(deep, deep))
+
+  var huge = parse("a")
+  for _ in 0..100 { huge = parse("a0").applied_to([huge, huge]) }
+  solver.max_steps = 100_000
+  expect solver.unify(huge, huge) fails OutOfSteps { .. }
+}
+
+test "unfolding counts toward the limit on depth, and the stack holds it" {
+  var definitions = Definitions<Text>.new()
+  definitions.define("deep", Term.function(nested(4_090, Term.variable(0))))
+  function = Term.functions(2, nested(4_090, Term.variable(1)))
+  definitions.define(
+    "deeper",
+    Term.function(nested(4_090, Term.application(function, nested(4_090, Term.variable(0))))),
+  )
+
+  var solver = Solver<Text>.new(definitions: definitions)
+  expect solver.apply_unfolded(parse("deep (deep z)")) fails TooDeep {}
+  expect solver.unify(unknown(0), parse("deep (deep #0)")) fails TooDeep {}
+  expect solver.unify(unknown(0), nested(4_090, parse("deeper #0"))) fails TooDeep {}
+  expect solver.is_solved(solver.unify(unknown(0), parse("deep (deeper z)")))
 }

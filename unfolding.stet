@@ -202,7 +202,11 @@ pub fn unfold_sides<C: Equal + Owned>(
 // Of two sides, the one to unfold first is the one that may turn into the other, or into an
 // unknown, since the other then needn't be unfolded at all. A name can lead to an earlier name, or
 // to one of its arguments. This only affects the cost.
-fn urgency<C: Owned>(spine: Spine<C>, substitution: Substitution<C>, edit budget: Budget) -> (Int, Int) {
+fn urgency<C: Owned>(
+  spine: Spine<C>,
+  substitution: Substitution<C>,
+  edit budget: Budget,
+) -> (Int, Int) {
   definition = definition_at(spine, substitution) else return (-1, -1)
   var latest: Int = definition.number
   for argument in spine.arguments {

@@ -222,3 +222,21 @@ test "a name that unfolds to an unknown is kept, and one that unfolds forever is
   expect outcome("?F a = a; ?X = id ?Y; ?Z = loop ?Y; ?G = first ?H")
     == "?X := id ?Y; ?Z := loop ?Y; ?G := first ?H; ?F a = a waits for [?F]"
 }
+
+type Symbol = list | number | numbers
+
+test "constants of the caller's own type can be defined" {
+  (list, number) = (Term<Symbol>.constant(:list), Term<Symbol>.constant(:number))
+  var definitions = Definitions<Symbol>.new()
+  definitions.define(:numbers, list.applied_to([number]))
+
+  var solver = Solver<Symbol>.new(definitions: definitions)
+  element = Term<Symbol>.unknown(solver.fresh())
+  _ = solver.unify(Term.constant(:numbers), list.applied_to([element]))
+  expect solver.apply(element) == number
+}
+
+test "a program that defines nothing can still have constants that can't be a key" {
+  (unknown, half) = (Term<F64>.unknown(Unknown.named("X")), Term<F64>.constant(0.5))
+  expect solve([Equation { left: unknown, right: half }]).solutions.values() == [half]
+}

@@ -1,7 +1,7 @@
 // Compares a solver that has definitions with one that's given the same equations written out.
 
 import random
-import unify { Definitions, Solver, Term, Unknown, parse }
+import unify { Definitions, OutOfSteps, Solver, Term, Unknown, parse }
 import ../model { normal_form, written_out }
 import ./generated { Expression, NoSolution, names, subterms }
 
@@ -154,5 +154,41 @@ test "waiting parts are retried in the order that they would be if written out" 
     [left, right] = equation.split('=').map(side => parse(side)) else panic("it has two sides")
     expect verdict(edit named, left, right)
       == verdict(edit plain, written_out(left, terms), written_out(right, terms))
+  }
+}
+
+test "a term that an unknown can contain is its solution, with every name" (seed: u32) {
+  (_, definitions) = defined()
+  var rng = random.new(seed)
+  for _ in 0..20 {
+    (pattern, term) = (parse("?New #0 #1"), any_named(edit rng, 3, 2))
+    var solver = Solver<Text>.new(definitions: definitions)
+    _ = solver.unify(pattern, term)
+    expect solver.apply(pattern) == normal_form(term)
+  }
+}
+
+test "running out of steps while unfolding changes nothing that follows" (seed: u32) {
+  (_, definitions) = defined()
+  var rng = random.new(seed)
+  var solver = Solver<Text>.new(100_000, definitions), untouched = copy solver
+  for _ in 0..8 {
+    (left, right) = (any_named(edit rng, 2, 2), any_named(edit rng, 2, 2))
+    _ = untouched.unify(left, right) catch _ { continue }
+
+    // Any other failure would be a limit that was reported as something else.
+    solver.max_steps = 0
+    loop {
+      _ = solver.unify(left, right) catch OutOfSteps(_) {
+        solver.max_steps += 1 + solver.max_steps / 10
+        continue
+      }
+
+      break
+    }
+
+    solver.max_steps = untouched.max_steps
+    expected = (untouched.solutions(), untouched.waiting()) catch _ { break }
+    expect (solver.solutions(), solver.waiting()) == expected
   }
 }

@@ -39,7 +39,16 @@ pub type Definition<C: Owned> {
   claim @term.scope == 0 and not has_unknown(@term)
 
 spec fn has_unknown<C: Owned>(term: Term<C>) -> Bool {
-  any unknown: Unknown { term.mentions(unknown) }
+  claim every unknown: Unknown {
+    if term.mentions(unknown) { result }
+  }
+
+  match term.shape {
+    :constant(_) | :variable(_) => false
+    :unknown(_) => true
+    :function(body) => has_unknown(body)
+    :application(function, argument) => has_unknown(function) or has_unknown(argument)
+  }
 }
 
 // A set of definitions. Copying one is cheap, however large it is.

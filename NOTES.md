@@ -40,5 +40,5 @@ With definitions:
 - A solution keeps the names in the term that solved it. One may only be unfolded if its arguments mention the unknown, or a variable that the unknown can't see. `apply` keeps names, and waiting parts and refusals keep those that the solver didn't have to look inside.
 - When both sides start with the same name and their arguments differ, both are unfolded, so `first ?X b = first a c` gives `?X := a`. When only one side unfolds to an unknown, the other keeps its name, so `id ?X = nats` gives `?X := nats`.
 - `id ?Y = ?X` gives `?X := id ?Y`. But while any part waits, the unknown that's solved is the one that would be with the name written out, here ?Y, since rule 7 depends on the order of retries.
-- A waiting part may be inside more functions than it would be if written out, or fewer. Its sides don't use their parameters.
+- A waiting part may be inside more functions than it would be if written out, or fewer. It has the same answers either way.
 - A name is equal to itself without being unfolded, if its arguments are identical once the solutions are put in. Unfolding counts toward the limits on steps and depth.

@@ -9,7 +9,7 @@ part proofs/steps
 part proofs/confluence
 part proofs/rigid, proofs/renaming, proofs/normal, proofs/dropping, proofs/scope, proofs/recurrence
 
-import ./definitions { Definitions, has_no_names, names_are_earlier }
+import ./definitions { Definitions, has_no_names }
 import ./reduce { Solutions, are_closed, is_resolved, keeps }
 import ./substitution { Substitution }
 import ./terms { Term, Unknown }

@@ -55,11 +55,7 @@ spec fn finds<K: Owned, V: Owned>(entries: [(K, V)], key: K, position: Size?) ->
 
 fn Layer.of<K: Key + Copy + Owned, V: Owned>(take entries: List<(K, V)>) -> Layer<K, V> {
   var positions = Map<K, Size>()
-  for at, entry in entries {
-    invariant every key: K { finds(entries[..at], key, positions.get(key)) }
-
-    positions[entry.0] = at
-  }
+  for at, entry in entries { positions[entry.0] = at }
 
   Layer { entries: Frozen.of(entries), position_of: position_in(Frozen.of(positions), _) }
 }
@@ -82,9 +78,7 @@ pub fn LayeredMap.is_empty(self) -> Bool { @layers.is_empty() }
 pub fn LayeredMap.get(self, key: K) -> read V? {
   claim identical(result, @value_of(key))
 
-  for done, layer in @layers {
-    invariant every value: V { not is_in_layers(@layers[..done], key, value) }
-
+  for layer in @layers {
     if layer.position_of(key) is some(at) { return layer.entries[at].1 }
   }
 

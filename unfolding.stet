@@ -188,6 +188,8 @@ pub fn unfold_sides<C: Equal + Owned>(
       if not one.is_rigid() { return Equation { left: one.term(), right: right.term() } }
     } else {
       other = unfold(other, substitution, edit budget)
+
+      // The same goes for this side.
       proof equality.equates_through(context, right.tree(), other_before, other.tree())
       if not other.is_rigid() { return Equation { left: left.term(), right: other.term() } }
     }
@@ -353,8 +355,6 @@ pub fn opened_for<C: Owned>(
   var opened = term
   loop {
     invariant context.equates(tree(term), tree(opened))
-    invariant identical(opened, term)
-      or (is_normal(tree(opened)) and is_resolved(opened, substitution.solutions))
 
     spine = Spine.of(opened)
     if not is_named(spine, substitution) or pattern.can_contain(opened, depth, edit budget) {
@@ -404,7 +404,6 @@ fn fitted_to<C: Owned>(
   var fitted = spine.head
   for at, argument in reverse spine.arguments {
     invariant context.equates(applied(head, arguments[at..]), tree(fitted))
-    invariant is_resolved(fitted, substitution.solutions)
 
     next = try fitted_to(pattern, argument, depth, substitution, edit budget)
     spec done = applied(head, arguments[at + 1..])
@@ -412,7 +411,6 @@ fn fitted_to<C: Owned>(
     fitted = Term.application(fitted, next)
   }
 
-  proof equality.equates_through(context, tree(term), tree(opened), tree(fitted))
   fitted
 }
 

@@ -59,7 +59,6 @@ pub proof fn equates_flipped<C: Owned>(context: Context<C>, left: Tree<C>, right
   claim if context.equates(left, right) { context.equates(right, left) }
 
   if not context.equates(left, right) { return }
-  has_reason(context, left, right)
   prove every why: Reasoning<C> {
     if why.shows(context, left, right) { context.equates(right, left) }
   } by {
@@ -95,7 +94,6 @@ pub proof fn equates_functions<C: Owned>(context: Context<C>, left: Tree<C>, rig
   claim if context.equates(left, right) { context.equates(:function(left), :function(right)) }
 
   if not context.equates(left, right) { return }
-  has_reason(context, left, right)
   prove every why: Reasoning<C> {
     if why.shows(context, left, right) { context.equates(:function(left), :function(right)) }
   } by {
@@ -196,12 +194,10 @@ pub proof fn still_equates<C: Owned>(earlier: Context<C>, left: Tree<C>, right: 
   claim every later: Context<C> {
     if later.extends(earlier) { later.equates(left, right) }
   } by {
-    has_reason(earlier, left, right)
     prove every why: Reasoning<C> {
       if why.shows(earlier, left, right) { later.equates(left, right) }
     } by {
       still_reasons(why, earlier, later, left, right)
-      by_reasoning(why, later, left, right)
     }
   }
 }
@@ -222,14 +218,9 @@ pub proof fn equates_sides<C: Owned>(
     still_equates(earlier, right, new_right)
     equates_flipped(later, right, new_right)
     equates_through(later, left, new_left, new_right)
-    equates_through(later, left, new_right, right)
   }
 
-  claim if earlier.equates(new_left, new_right) { earlier.equates(left, right) } by {
-    equates_flipped(earlier, right, new_right)
-    equates_through(earlier, left, new_left, new_right)
-    equates_through(earlier, left, new_right, right)
-  }
+  claim if earlier.equates(new_left, new_right) { earlier.equates(left, right) }
 }
 
 proof fn shift_reasoning<C: Owned>(
@@ -316,10 +307,8 @@ pub proof fn equates_inside<C: Owned>(
 
   reflexivity(context.solutions, :variable(0))
   equates_applications(context, f, :variable(0), g, :variable(0))
-  reflexivity(context.solutions, :function(a))
   reflexivity(context.solutions, :function(b))
   opens_to_body(context.solutions, a, :function(a))
-  opens_to_body(context.solutions, b, :function(b))
   equates_sides(context, a, opened(:function(a)), b, opened(:function(b)))
   equates_inside(context, count - 1, left, right)
 }

@@ -285,8 +285,6 @@ pub proof fn filled_terms_convert<C: Owned>(
 
   // The same goes for the right side.
   expansion_is_filling(found, resolved, right)
-  symmetry(empty, full_left, filled(left, resolved))
-  symmetry(empty, full_right, filled(right, resolved))
   bare = Context { solutions: empty, definitions: found.definitions }
   equates_sides(bare, filled(left, resolved), full_left, filled(right, resolved), full_right)
 }

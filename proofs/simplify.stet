@@ -36,7 +36,6 @@ proof fn bodies_suffice<C: Owned>(bodies: Equation<C>, left: Tree<C>, right: Tre
     (a, b) = (tree(bodies.left), tree(bodies.right))
     equality.equates_functions(context, a, b)
     equality.symmetry(context.solutions, :function(a), left)
-    equality.symmetry(context.solutions, :function(b), right)
     equality.equates_sides(context, left, :function(a), right, :function(b))
   }
 

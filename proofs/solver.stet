@@ -28,6 +28,8 @@ pub fn unfolded_sides_match(solver: Solver<Text>, number: Size, equation: Equati
   proof {
     context = solver.substitution.context()
     equality.equates_flipped(context, tree(equation.left), tree(left))
+
+    // The same goes for the right side.
     equality.equates_flipped(context, tree(equation.right), tree(right))
     equality.equates_sides(
       context,

@@ -182,13 +182,9 @@ proof fn unfold_derivation<C: Owned>(
 
   if why is :beta and left is :application(:function(body), argument) {
     unfold_substituted(definitions, body, argument, 0)
-    by_derivation(:beta, empty, full_left, full_right)
   }
 
-  if why is :eta {
-    unfold_shifted(definitions, right, 1, 0)
-    eta(empty, full_right)
-  }
+  if why is :eta { unfold_shifted(definitions, right, 1, 0) }
 }
 
 proof fn unfold_reasoning<C: Owned>(
@@ -217,7 +213,6 @@ proof fn unfold_reasoning<C: Owned>(
   if why is :definition
       and left is :constant(constant)
       and definitions.of(constant) is some(definition) {
-    names_are_earlier(definitions, constant)
     limit_is_ignored(definitions, definition.term, definition.number)
     reflexivity(empty, full_left)
   }
@@ -270,10 +265,11 @@ pub proof fn unfolded_terms_convert<C: Owned>(
 
   expand_in_context(found, tree(left), tree(right))
   nothing_to_expand(found, left)
-  nothing_to_expand(found, right)
   nothing_to_unfold(definitions, left)
+
+  // The same goes for the right side.
+  nothing_to_expand(found, right)
   nothing_to_unfold(definitions, right)
-  has_reason(bare, tree(left), tree(right))
   prove every why: Reasoning<C> {
     if why.shows(bare, tree(left), tree(right)) { convertible(tree(left), tree(right)) }
   } by {

@@ -84,6 +84,7 @@ test "a side that unfolds to an unknown is solved by the other side's name" {
   expect outcome("id ?X = {name}") == "?X := {name}"
   expect outcome("{name} = p0 ?X") == "?X := {name}"
   expect outcome("p0 (p0 ?X) = {name}") == "?X := {name}"
+  expect outcome("{name} = p0 (p0 ?X)") == "?X := {name}"
 }
 
 test "only what's needed is unfolded" {
@@ -211,7 +212,14 @@ test "a part only waits for the unknowns that its names use" {
 
 test "a name that unfolds to an unknown doesn't change which of the waiting parts gets solved" {
   (earlier, link) = (each("", "?V = id ?X; ", "?V = id ?Y; "), each("id ?Y = ?X", "?X = id ?Y"))
-  equations = "{earlier}?X a = ?H a; ?Y a = b; {link}; ?X = \\z. ?G"
+  (left, right) = link.cut('=')
+
+  // The parts that wait come either from earlier equations or from the same one.
+  waits = each(
+    "?X a = ?H a; ?Y a = b; {link}",
+    "c (?X a) (?Y a) ({left}) = c (?H a) b ({right else panic("it has two sides")})",
+  )
+  equations = "{earlier}{waits}; ?X = \\z. ?G"
   (named, plain) = (solver_for(equations), solver_for(equations.replace("id ", "")))
   expect named.apply_unfolded(parse("?G")) == plain.apply(parse("?G"))
   expect named.waiting() == plain.waiting()

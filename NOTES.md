@@ -1,9 +1,7 @@
 # Notes
 
 ## Open questions
-- **What should defining do with a term whose shared parts make it huge?** It has to visit every node to find the constants, and `pair t t` nested 100 times would never finish. We take it that it gives up with `OutOfSteps`, as every other walk does, after a number of steps that the caller can set. The set is left as it was.
-- **Should an ignored argument be reduced?** Names are kept along with their arguments, and what's handed back is fully reduced. So `?X = first a ((\x. x x) (\x. x x))` runs out of steps, though it's solved when written out. The alternative is to hand back arguments that aren't reduced. `?X = first a loop` is solved.
-- **Should a name be unfolded at any cost, just to see whether it hides an unknown?** We take it that it shouldn't, so `?X = loop ?Y` is solved. The solver looks for 10,000 steps. If a name takes longer to turn into an unknown, it's kept, and waiting parts may later be retried in another order than if it were written out. That can change which of them are solved or refused, so it counts as a limit in rule 7.
+- **May a solver define a constant that one of its equations already mentions?** The ticket doesn't say. We take it that it may not, and refuse it as `:already_mentioned`. The solver has treated that constant as one that stands for nothing, so accepting could break rules 4, 5 and 7. `c ?X = c a` gives `?X := a`, which is a guess once `c` is `\x. z`, and `?F (c #0) = a` waits, though it's a pattern once `c` is `\x. x`. A harmless mention, as in `?X = c`, is refused too, as a set refuses one. Telling them apart in general would mean solving the equations again, and defining reduces nothing.
 
 ## Rules that must always hold
 1. When I apply the solutions and unfold the definitions, both sides of every solved equation are equal after reduction, apart from bound names.
@@ -11,9 +9,10 @@
 3. No solution contains itself, directly or through other solutions, even in an argument that a definition ignores.
 4. Nothing is guessed. Every way of satisfying my equations is an instance of the solutions that I get, and equations that can be satisfied are never refused.
 5. An equation waits only while it's outside the pattern, and it's never lost: it's either solved or handed back to me.
-6. An equation that's refused leaves my solver as it was, and a definition that's refused leaves my set as it was.
+6. An equation that's refused leaves my solver as it was, and a definition that's refused, or runs out of steps, leaves my set or my solver as it was.
 7. Unless a limit is reached, my equations are solved, left waiting or refused just as if I had written every definition out by hand. Once unfolded, the solutions are the same, apart from the choice and names of the unknowns left open.
 8. No constant ever stands for a term that leads back to it.
+9. A definition that I give to one solver changes no other solver, no earlier copy and no set.
 
 ## Other rules
 - "Equal after reduction" includes eta, so `\x. f x` equals `f`.
@@ -35,7 +34,12 @@
 
 With definitions:
 - A definition is refused for the first of these that applies: its constant is already defined, its constant is mentioned in its term or in an earlier definition, its term has a variable from outside, or its term has an unknown. Defining reduces nothing.
-- A solver keeps the definitions that it began with, however the set grows.
+- Defining may run out of steps, since it visits every node of its term, and shared parts can make that huge.
+- A solver has the definitions that it began with and those that it was given since, however the set grows. A definition isn't an equation, and takes no number.
+- A solver refuses what a set of its definitions would, with the same reason, and an unknown counts even if it's solved. Only after those reasons, and after reading the term within its own `max_steps`, does it refuse a constant that its equations mention.
+- Every equation that was added counts as a mention, whether it's solved or waiting, and even where reduction drops the constant. One that failed doesn't count, and nor does a term that was only applied. Looking through the equations costs no steps.
+- The arguments of a name that's kept are reduced, even if it ignores them. So `?X = first a ((\x. x x) (\x. x x))` runs out of steps, though it's solved when written out. `?X = first a loop` is solved.
+- The solver looks for 10,000 steps to see whether a name hides an unknown, so `?X = loop ?Y` is solved. If a name takes longer to turn into an unknown, it's kept, and waiting parts may later be retried in another order than if it were written out. That can change which of them are solved or refused, so it counts as a limit in rule 7.
 - An argument that a definition ignores causes no refusal, pruning or waiting, and an unknown that's only there isn't a blocker.
 - A solution keeps the names in the term that solved it. One may only be unfolded if its arguments mention the unknown, or a variable that the unknown can't see. `apply` keeps names, and waiting parts and refusals keep those that the solver didn't have to look inside.
 - When both sides start with the same name and their arguments differ, both are unfolded, so `first ?X b = first a c` gives `?X := a`. When only one side unfolds to an unknown, the other keeps its name, so `id ?X = nats` gives `?X := nats`.

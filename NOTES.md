@@ -1,7 +1,7 @@
 # Notes
 
 ## Open questions
-- **May a solver define a constant that one of its equations already mentions?** The ticket doesn't say. We take it that it may not, and refuse it as `:already_mentioned`. The solver has treated that constant as one that stands for nothing, so accepting could break rules 4, 5 and 7. `c ?X = c a` gives `?X := a`, which is a guess once `c` is `\x. z`, and `?F (c #0) = a` waits, though it's a pattern once `c` is `\x. x`. A harmless mention, as in `?X = c`, is refused too, as a set refuses one. Telling them apart in general would mean solving the equations again, and defining reduces nothing.
+- **May a solver define a constant that one of its equations already mentions?** The ticket doesn't say. We take it that it may not, if that equation filled an unknown or left a part waiting, and refuse it as `:already_mentioned`. The solver has acted on the constant standing for nothing, so accepting could break rules 4, 5 and 7. `c ?X = c a` gives `?X := a`, which is a guess once `c` is `\x. z`, and `?F (c #0) = a` waits, though it's a pattern once `c` is `\x. x`. Some harmless definitions are refused too, such as that of `c` after `?X = c`. Telling them all apart would mean solving the equations again, and defining reduces nothing.
 
 ## Rules that must always hold
 1. When I apply the solutions and unfold the definitions, both sides of every solved equation are equal after reduction, apart from bound names.
@@ -37,7 +37,7 @@ With definitions:
 - Defining may run out of steps, since it visits every node of its term, and shared parts can make that huge.
 - A solver has the definitions that it began with and those that it was given since, however the set grows. A definition isn't an equation, and takes no number.
 - A solver refuses what a set of its definitions would, with the same reason, and an unknown counts even if it's solved. Only after those reasons, and after reading the term within its own `max_steps`, does it refuse a constant that its equations mention.
-- Every equation that was added counts as a mention, whether it's solved or waiting, and even where reduction drops the constant. One that failed doesn't count, and nor does a term that was only applied. Looking through the equations costs no steps.
+- An equation that filled an unknown or left a part waiting counts as a mention for good, even where reduction drops the constant. One that already held, such as `c = c`, doesn't count. Nor does one that failed, or a term that was only applied. Looking through the equations costs no steps.
 - The arguments of a name that's kept are reduced, even if it ignores them. So `?X = first a ((\x. x x) (\x. x x))` runs out of steps, though it's solved when written out. `?X = first a loop` is solved.
 - The solver looks for 10,000 steps to see whether a name hides an unknown, so `?X = loop ?Y` is solved. If a name takes longer to turn into an unknown, it's kept, and waiting parts may later be retried in another order than if it were written out. That can change which of them are solved or refused, so it counts as a limit in rule 7.
 - An argument that a definition ignores causes no refusal, pruning or waiting, and an unknown that's only there isn't a blocker.

@@ -56,6 +56,10 @@ pub spec fn Equation.mentions(self, unknown: Unknown) -> Bool {
   @left.mentions(unknown) or @right.mentions(unknown)
 }
 
+pub spec fn Equation.mentions_constant(self, constant: C) -> Bool {
+  @left.mentions_constant(constant) or @right.mentions_constant(constant)
+}
+
 // Says that among the instances of the solutions, each answer to `whole` is an answer to this.
 pub spec fn Equation.follows_from(self, whole: Equation<C>, solutions: Solutions<C>) -> Bool {
   opaque

@@ -10,7 +10,9 @@ import ./terms { Term, Unknown }
 // Why a constant can't be defined. The first of these that applies is the one that's given.
 pub type DefinitionReason =
   | already_defined
-  // The constant is mentioned in its own term, or in an earlier definition.
+  // The constant is mentioned in its own term, or in an earlier definition. If nothing else
+  // applies, a solver also gives this when one of its equations relies on the constant being
+  // undefined.
   | already_mentioned
   | has_outside_variable
   | has_unknown
@@ -159,27 +161,13 @@ pub fn Definitions.define<C: Key + Copy + Owned>(
     other == constant or identical(@of(other), (old self).of(other))
   }
 
-  match @constants.get(constant) {
-    some(:defined(_)) => fail BadDefinition { constant, reason: :already_defined }
-    some(:mentioned) => fail BadDefinition { constant, reason: :already_mentioned }
-    none => {}
-  }
-
-  var budget = Budget.new(max_steps)
-  leaves = Leaves.of(term, edit budget)
-  if leaves.constants.has(constant) { fail BadDefinition { constant, reason: :already_mentioned } }
-  if term.scope > 0 {
-    fail BadDefinition { constant, reason: :has_outside_variable }
-  }
-
-  if leaves.has_unknown { fail BadDefinition { constant, reason: :has_unknown } }
-
-  for mentioned in leaves.constants {
+  in_term = check_definition(constant, term, self, max_steps)
+  for mentioned in in_term {
     invariant every other: C {
       identical(
         @constants.value_of(other),
         if (old @constants).value_of(other) is none
-            and leaves.constants.has(other)
+            and in_term.has(other)
             and not _rest.has(other) {
           some(Role<C>.mentioned)
         } else {
@@ -193,6 +181,30 @@ pub fn Definitions.define<C: Key + Copy + Owned>(
 
   @constants.add(constant, :defined(Definition { number: @count, term }))
   @count += 1
+}
+
+// Fails as `define` would, and otherwise returns the constants in the term.
+pub fn check_definition<C: Key + Copy + Owned>(
+  constant: C,
+  term: Term<C>,
+  definitions: Definitions<C>,
+  max_steps: Size,
+) -> Set<C> {
+  match definitions.constants.get(constant) {
+    some(:defined(_)) => fail BadDefinition { constant, reason: :already_defined }
+    some(:mentioned) => fail BadDefinition { constant, reason: :already_mentioned }
+    none => {}
+  }
+
+  var budget = Budget.new(max_steps)
+  leaves = Leaves.of(term, edit budget)
+  if leaves.constants.has(constant) { fail BadDefinition { constant, reason: :already_mentioned } }
+  if term.scope > 0 {
+    fail BadDefinition { constant, reason: :has_outside_variable }
+  }
+
+  if leaves.has_unknown { fail BadDefinition { constant, reason: :has_unknown } }
+  leaves.constants
 }
 
 data Leaves<C: Key + Owned> { constants: Set<C>, has_unknown: Bool }

@@ -4,8 +4,9 @@ part proofs/solver
 
 import ./agenda { Agenda, Goal, Postponed }
 import ./answers { Assignment }
-import ./definitions { Definitions, has_no_names }
+import ./definitions { BadDefinition, Definitions, check_definition, has_no_names }
 import ./equality { Context, equal, is_normal, tree }
+import ./mentions { Mentions }
 import ./reduce {
   Budget, OutOfSteps, Solutions, are_closed, are_unsolved, is_resolved, keeps, normalize,
   unknowns_in,
@@ -83,6 +84,8 @@ pub spec fn Waiting.allows(self, values: Assignment<C>) -> Bool {
 pub type Solver<C: Owned> {
   substitution: Substitution<C>,
   agenda: Agenda<C>,
+  // The equations that filled an unknown or left a part waiting. Their constants can't be defined.
+  mentions: Mentions<C>,
   pub readonly equation_count: Size,
   // How much work each call may do, counted in visits to the nodes of terms.
   pub max_steps: Size,
@@ -194,6 +197,7 @@ pub fn Solver.new(
   Solver {
     substitution: Substitution.new(definitions),
     agenda: Agenda.new(),
+    mentions: Mentions.new(),
     equation_count: 0,
     max_steps,
   }
@@ -247,6 +251,7 @@ pub fn Solver.unify<C: Equal + Owned>(edit self, left: Term<C>, right: Term<C>) 
   goal = Goal { origin: @equation_count, depth: 0, equation: Equation { left, right } }
   spec given = @given + [goal.equation]
   checkpoint = @substitution.checkpoint()
+  solved_before = @substitution.solved.size
   var budget = Budget.new(@max_steps)
   reserve_unknowns(goal.equation, edit @substitution, edit budget)
 
@@ -271,9 +276,30 @@ pub fn Solver.unify<C: Equal + Owned>(edit self, left: Term<C>, right: Term<C>) 
   proof still_follows(given, reserved.context(), @substitution.context())
   changes.commit(edit @agenda)
   prove @agenda.follows_from(given, @substitution.context())
+
+  // An equation that held already still will, whatever its constants come to stand for.
+  if @substitution.solved.size > solved_before or not changes.postponed.entries.is_empty() {
+    @mentions.add(goal.equation)
+  }
+
   @given = proof_only(given)
   @equation_count += 1
   goal.origin
+}
+
+// Gives this solver one more definition, which isn't reduced. It refuses what a set would, and then
+// a constant from an equation that filled an unknown or left a part waiting. If it fails, the
+// solver is left as it was.
+pub fn Solver.define<C: Key + Copy + Owned>(edit self, constant: C, term: Term<C>)
+    fails BadDefinition<C> | OutOfSteps {
+  // `c ?X = c a` gives `?X := a`, which would turn into a guess if c could then ignore its
+  // argument.
+  if @mentions.search(constant) {
+    _ = check_definition(constant, term, @substitution.definitions, @max_steps)
+    fail BadDefinition { constant, reason: :already_mentioned }
+  }
+
+  @substitution.define(constant, term, @max_steps)
 }
 
 // What a call will do to the agenda. It's kept apart until the call is known to succeed.

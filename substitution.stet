@@ -122,6 +122,16 @@ pub fn Substitution.reserve(edit self, unknown: Unknown) {
   if number_of(unknown) is some(number) { @next_number = max(@next_number, number + 1) }
 }
 
+// Lets a constant stand for a term, unless the set refuses it.
+pub fn Substitution.define<C: Key + Copy + Owned>(
+  edit self,
+  constant: C,
+  term: Term<C>,
+  max_steps: Size,
+) {
+  @definitions.define(constant, term, max_steps)
+}
+
 pub fn Substitution.assign(edit self, unknown: Unknown, take solution: Term<C>) {
   proved require solution.scope == 0
   proved require not @solutions.has(unknown)

@@ -21,7 +21,7 @@ fn examples() -> Definitions<Text> {
 }
 
 // Adds an equation that's written as "left = right".
-fn add(edit solver: Solver<Text>, equation: Str) {
+pub fn add(edit solver: Solver<Text>, equation: Str) {
   (left, right) = equation.cut('=')
   _ = solver.unify(parse(left), parse(right else panic("an equation has two sides")))
 }
@@ -33,7 +33,7 @@ fn solver_for(equations: Str) -> Solver<Text> {
   solver
 }
 
-fn describe(solver: Solver<Text>) -> Text {
+pub fn describe(solver: Solver<Text>) -> Text {
   solutions = solver.solutions().map((unknown, term) => "{unknown} := {term}")
   waiting = solver.waiting().map(part => "{part.left} = {part.right} waits for {part.blockers}")
   (solutions + waiting).join("; ")

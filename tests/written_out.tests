@@ -5,6 +5,8 @@ import unify { Definitions, OutOfSteps, Solver, Term, Unknown, parse }
 import ../model { normal_form, written_out }
 import ./generated { Expression, NoSolution, names, subterms }
 
+type BadDefinition = unify.BadDefinition<Text>
+
 // Each is a name, how many arguments it's usually given, and its term.
 const shapes: List<(Text, Size, Text)> = [
   ("nats", 0, "c nat"),
@@ -191,4 +193,53 @@ test "running out of steps while unfolding changes nothing that follows" (seed: 
     expected = (untouched.solutions(), untouched.waiting()) catch _ { break }
     expect (solver.solutions(), solver.waiting()) == expected
   }
+}
+
+test "equations fare as if each definition had been there from the start, and written out" {
+  set_time_limit(120s)
+  height = each(0, 1, 2)
+  var rng = random.new(12), counts = Map<Text, Int>()
+  for _ in 0..2_000 {
+    var running = Solver<Text>.new(100_000), added = List<(Expression, Expression, Text)>()
+    var terms = Map<Text, Expression>(), definitions = Definitions<Text>.new()
+    for (name, _, text) in shapes {
+      // The equations use names whether or not they're defined yet, and some hold already.
+      if rng.chance(0.5) {
+        left = any_named(edit rng, height, 2)
+        right = if rng.chance(0.3) { left } else { any_named(edit rng, height, 2) }
+        outcome = verdict(edit running, left, right) catch _ { continue }
+        if outcome.starts_with("solved") { added.push((left, right, outcome)) }
+      }
+
+      term = parse(text)
+      running.define(name, term) catch BadDefinition(_) {
+        counts.increment("refused")
+        continue
+      }
+
+      definitions.define(name, term)
+      terms[name] = term
+      sides = added.flat_map(((left, right, _)) => [left, right].map(side => side))
+      if sides.flat_map(subterms).has(parse(name)) { counts.increment("mentioned") }
+    }
+
+    // Terms that reduce forever reach a limit.
+    plain_sides =
+      added.map(((left, right, _)) => [left, right].map(side => written_out(side, terms)))
+    _ = plain_sides.flat_map(sides => sides.map(side => normal_form(side))) catch _ { continue }
+    var early = Solver<Text>.new(100_000, definitions), plain = Solver<Text>.new(100_000)
+    for at, equation in added {
+      (left, right, outcome) = equation
+      expect verdict(edit early, left, right) == outcome
+      expect verdict(edit plain, plain_sides[at][0], plain_sides[at][1]) == outcome
+    }
+
+    plain_state = state(plain) catch _ { continue }
+    expect (running.solutions(), running.waiting()) == (early.solutions(), early.waiting())
+    expect_matches(state(running), plain_state)
+    expect_matches(plain_state, state(running))
+    if not running.waiting().is_empty() { counts.increment("waiting") }
+  }
+
+  expect counts.size == 3 and counts.all((_, count) => count > 50)
 }

@@ -1,40 +1,78 @@
 // The constants in a growing list of equations.
 //
-// A solver's constants only need `==` until one is defined, so an equation can't be indexed as it
-// arrives. It's kept whole, and read once, by the next search.
+// Until a solver is given a definition, its constants can only be compared with `==`, and not
+// hashed or copied. So the terms that hold them are listed as they arrive, and searches index them
+// later.
 
 import ./layered { LayeredMap }
 import ./simplify { Equation }
 import ./terms { Term }
 
+// A batch has no repeats. A larger one would save memory, but take longer to look through.
+const batch_size = 16
+
 // Copying one is cheap, however large it is.
-pub type Mentions<C: Owned> { indexed: LayeredMap<C, Bool>, unread: Unread<C> }
+pub type Mentions<C: Owned> {
+  indexed: LayeredMap<C, Bool>,
+  full: Batches<C>,
+  latest: List<Term<C>>,
+}
 
-type Unread<C: Owned> = nothing | latest(Equation<C>, Frozen<Unread<C>>)
+type Batches<C: Owned> = empty | batch(Frozen<List<Term<C>>>, Frozen<Batches<C>>)
 
-spec fn Unread.has(self, constant: C) -> Bool {
-  self is :latest(equation, rest) and (equation.mentions_constant(constant) or rest.has(constant))
+spec fn Batches.has(self, constant: C) -> Bool {
+  self is :batch(batch, rest) and (is_in_batch(constant, batch) or rest.has(constant))
+}
+
+spec fn is_in_batch<C: Owned>(constant: C, batch: [Term<C>]) -> Bool {
+  any term in batch {
+    term.shape is :constant(other) and identical(other, constant)
+  }
 }
 
 // This is what `search` returns, for claims to use.
 pub spec fn Mentions.has(self, constant: C) -> Bool {
   opaque
-  @indexed.value_of(constant) is not none or @unread.has(constant)
+  @indexed.value_of(constant) is not none or @full.has(constant) or is_in_batch(constant, @latest)
 }
 
 pub fn Mentions.new() -> Mentions<C> {
   claim every constant: C { not result.has(constant) }
 
-  Mentions { indexed: LayeredMap.new(), unread: :nothing }
+  Mentions { indexed: LayeredMap.new(), full: :empty, latest: [] }
 }
 
-// Reading has no limit on steps, so the equation has to be one that has been walked in full.
-pub fn Mentions.add(edit self, equation: Equation<C>) {
+// This has no limit on steps, so the equation has to be one that has been walked within a limit.
+pub fn Mentions.add<C: Equal + Owned>(edit self, equation: Equation<C>) {
   claim every constant: C {
     @has(constant) == ((old self).has(constant) or equation.mentions_constant(constant))
   }
 
-  @unread = :latest(equation, Frozen.of(@unread))
+  var unvisited: List<read Term<C>> = [equation.left, equation.right]
+  while unvisited.pop() is some(term) {
+    match term.shape {
+      :constant(constant) => {
+        if search_batch(@latest, constant) { continue }
+        if @latest.size == batch_size {
+          @full = :batch(Frozen.of(@latest.take()), Frozen.of(@full))
+        }
+
+        @latest.push(term)
+      }
+      :function(body) => unvisited.push(body)
+      :application(function, argument) => {
+        unvisited.push(argument)
+        unvisited.push(function)
+      }
+      :variable(_) | :unknown(_) => {}
+    }
+  }
+}
+
+fn search_batch<C: Equal + Owned>(batch: [Term<C>], constant: C) -> Bool {
+  claim result == is_in_batch(constant, batch)
+
+  batch.any(term => term.shape is :constant(other) and other == constant)
 }
 
 // Says whether any of the equations mentions the constant.
@@ -42,29 +80,16 @@ pub fn Mentions.search<C: Key + Copy + Owned>(edit self, constant: C) -> Bool {
   claim result == @has(constant)
   claim every other: C { @has(other) == (old self).has(other) }
 
-  for mentioned in @unread.constants() { @indexed.add(mentioned, true) }
-  @unread = :nothing
-  @indexed.get(constant) is not none
+  @index()
+  @indexed.get(constant) is not none or search_batch(@latest, constant)
 }
 
-fn Unread.constants<C: Key + Copy + Owned>(self) -> Set<C> {
-  claim every constant: C { result.has(constant) == @has(constant) }
-
-  var unvisited = List<Term<C>>(), unread = self
-  while unread is :latest(equation, rest) {
-    unvisited.extend([equation.left, equation.right])
-    unread = rest.value
-  }
-
-  var constants = Set<C>()
-  while unvisited.pop() is some(term) {
-    match term.shape {
-      :constant(constant) => constants.add(constant)
-      :function(body) => unvisited.push(body)
-      :application(function, argument) => unvisited.extend([argument, function])
-      :variable(_) | :unknown(_) => {}
+fn Mentions.index<C: Key + Copy + Owned>(edit self) {
+  while @full is :batch(batch, rest) {
+    for term in batch {
+      if term.shape is :constant(constant) { @indexed.add(constant, true) }
     }
-  }
 
-  constants
+    @full = rest.value
+  }
 }

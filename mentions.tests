@@ -1,6 +1,6 @@
 import ./syntax { parse }
 
-type Step = add(u8, u8) | search(u8)
+type Step = add(List<u8>, u8) | search(u8)
 
 test "every copy finds just the constants that were added before it" (steps: List<Step>) {
   var mentions = Mentions<Text>.new(), plain = Set<u8>()
@@ -8,8 +8,9 @@ test "every copy finds just the constants that were added before it" (steps: Lis
   for step in steps {
     match step {
       :add(left, right) => {
-        mentions.add(Equation { left: parse("\\x. ?F c{left} x"), right: parse("c{right} #0") })
-        plain.extend([left, right])
+        names = left.map(number => "c{number}").join(" ")
+        mentions.add(Equation { left: parse("\\x. ?F {names} x"), right: parse("c{right} #0") })
+        plain.extend(left + [right])
       }
       :search(number) => expect mentions.search("c{number}") == plain.has(number)
     }
@@ -23,11 +24,22 @@ test "every copy finds just the constants that were added before it" (steps: Lis
   }
 }
 
-test "a million equations can be read, or dropped unread" {
+test "constants that keep coming back are listed once" {
+  var mentions = Mentions<Text>.new()
+  for i in 0..1_000 {
+    mentions.add(Equation { left: parse("list c{i % 10}"), right: parse("?X") })
+  }
+
+  expect mentions.full is :empty and mentions.latest.size == 11
+}
+
+test "a long list can be searched, or dropped unread" {
   var mentions = Mentions<Text>.new()
   mentions.add(Equation { left: parse("oldest"), right: parse("?X") })
-  equation = Equation { left: parse("a"), right: parse("b") }
-  for _ in 0..1_000_000 { mentions.add(equation) }
+  many = parse("?F").applied_to(List.filled_by(100, i => parse("c{i}")))
+  for _ in 0..10_000 { mentions.add(Equation { left: many, right: many }) }
 
-  if each(true, false) { expect mentions.search("oldest") }
+  if each(true, false) {
+    expect mentions.search("oldest") and not mentions.search("other")
+  }
 }

@@ -11,11 +11,18 @@ import ./terms { Term }
 // A batch has no repeats. A larger one would save memory, but take longer to look through.
 const batch_size = 16
 
+// Indexing a batch costs more than this many searches of it. It's put off until then, or a caller
+// who defines on a copy and drops it would pay for the whole index each time.
+const searches_before_index = 32
+
 // Copying one is cheap, however large it is.
 pub type Mentions<C: Owned> {
   indexed: LayeredMap<C, Bool>,
   full: Batches<C>,
   latest: List<Term<C>>,
+  full_count: Int = 0,
+  // How many full batches have been searched, counting each every time.
+  searched_count: Int = 0,
 }
 
 type Batches<C: Owned> = empty | batch(Frozen<List<Term<C>>>, Frozen<Batches<C>>)
@@ -55,6 +62,7 @@ pub fn Mentions.add<C: Equal + Owned>(edit self, equation: Equation<C>) {
         if search_batch(@latest, constant) { continue }
         if @latest.size == batch_size {
           @full = :batch(Frozen.of(@latest.take()), Frozen.of(@full))
+          @full_count += 1
         }
 
         @latest.push(term)
@@ -80,8 +88,21 @@ pub fn Mentions.search<C: Key + Copy + Owned>(edit self, constant: C) -> Bool {
   claim result == @has(constant)
   claim every other: C { @has(other) == (old self).has(other) }
 
-  @index()
-  @indexed.get(constant) is not none or search_batch(@latest, constant)
+  @searched_count += @full_count
+  if @searched_count > searches_before_index * @full_count { @index() }
+  @indexed.get(constant) is not none or search_batch(@latest, constant) or @full.search(constant)
+}
+
+fn Batches.search<C: Equal + Owned>(self, constant: C) -> Bool {
+  claim result == @has(constant)
+
+  var unsearched = self
+  while unsearched is :batch(batch, rest) {
+    if search_batch(batch, constant) { return true }
+    unsearched = rest.value
+  }
+
+  false
 }
 
 fn Mentions.index<C: Key + Copy + Owned>(edit self) {
@@ -92,4 +113,6 @@ fn Mentions.index<C: Key + Copy + Owned>(edit self) {
 
     @full = rest.value
   }
+
+  (@full_count, @searched_count) = (0, 0)
 }

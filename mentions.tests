@@ -43,3 +43,16 @@ test "a long list can be searched, or dropped unread" {
     expect mentions.search("oldest") and not mentions.search("other")
   }
 }
+
+test "only a list that's searched often is indexed" {
+  var mentions = Mentions<Text>.new()
+  for i in 0..1_000 {
+    mentions.add(Equation { left: parse("c{i}"), right: parse("?X") })
+  }
+
+  for i in 0..10 { expect mentions.search("c{i}") }
+  expect mentions.indexed.is_empty()
+
+  for i in 0..2_000 { expect mentions.search("c{i}") == (i < 1_000) }
+  expect mentions.full is :empty
+}

@@ -112,6 +112,18 @@ pub spec fn Definitions.of(self, constant: C) -> Definition<C>? {
   if @constants.value_of(constant) is some(:defined(definition)) { definition } else { none }
 }
 
+// Says that this has every one of the earlier definitions.
+pub spec fn Definitions.extends(self, earlier: Definitions<C>) -> Bool {
+  identical(self, earlier) or (not @is_empty() and @keeps(earlier))
+}
+
+spec fn Definitions.keeps(self, earlier: Definitions<C>) -> Bool {
+  opaque
+  every constant: C {
+    if earlier.of(constant) is not none { identical(@of(constant), earlier.of(constant)) }
+  }
+}
+
 // Returns none if the constant isn't defined.
 pub fn definition_of<C: Owned>(constant: C, definitions: Definitions<C>) -> read Definition<C>? {
   claim identical(result, definitions.of(constant))
@@ -161,6 +173,8 @@ pub fn Definitions.define<C: Key + Copy + Owned>(
     other == constant or identical(@of(other), (old self).of(other))
   }
 
+  claim @extends(old self) and (fails or not @is_empty())
+
   in_term = check_definition(constant, term, self, max_steps)
   for mentioned in in_term {
     invariant every other: C {
@@ -190,6 +204,15 @@ pub fn check_definition<C: Key + Copy + Owned>(
   definitions: Definitions<C>,
   max_steps: Size,
 ) -> Set<C> {
+  claim if fails BadDefinition(bad) {
+    bad.constant == constant and definitions.objection(constant, term) == bad.reason
+  }
+
+  claim if succeeds { definitions.objection(constant, term) is none }
+  claim every other: C {
+    if succeeds { result.has(other) == term.mentions_constant(other) }
+  }
+
   match definitions.constants.get(constant) {
     some(:defined(_)) => fail BadDefinition { constant, reason: :already_defined }
     some(:mentioned) => fail BadDefinition { constant, reason: :already_mentioned }

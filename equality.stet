@@ -159,9 +159,9 @@ pub spec fn filled<C: Owned>(term: Tree<C>, solutions: Solutions<C>) -> Tree<C> 
 // What the unknowns and the defined constants stand for.
 pub spec data Context<C: Owned> { solutions: Solutions<C>, definitions: Definitions<C> }
 
-// Says that this has the same definitions as `earlier`, and all of its solutions.
+// Says that this has all of the solutions and definitions that `earlier` has.
 pub spec fn Context.extends(self, earlier: Context<C>) -> Bool {
-  keeps(@solutions, earlier.solutions) and identical(@definitions, earlier.definitions)
+  keeps(@solutions, earlier.solutions) and @definitions.extends(earlier.definitions)
 }
 
 // A reason for two terms to be equal, which may also exchange a constant with its definition.

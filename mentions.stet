@@ -57,6 +57,11 @@ pub fn Mentions.add<C: Equal + Owned>(edit self, equation: Equation<C>) {
 
   var unvisited: List<read Term<C>> = [equation.left, equation.right]
   while unvisited.pop() is some(term) {
+    invariant every constant: C {
+      ((old self).has(constant) or equation.mentions_constant(constant))
+        == (@has(constant) or any part in unvisited { part.mentions_constant(constant) })
+    }
+
     match term.shape {
       :constant(constant) => {
         if search_batch(@latest, constant) { continue }
@@ -106,8 +111,18 @@ fn Batches.search<C: Equal + Owned>(self, constant: C) -> Bool {
 }
 
 fn Mentions.index<C: Key + Copy + Owned>(edit self) {
+  claim every constant: C { @has(constant) == (old self).has(constant) }
+
   while @full is :batch(batch, rest) {
-    for term in batch {
+    invariant every constant: C { @has(constant) == (old self).has(constant) }
+
+    spec before = @indexed
+    for at, term in batch {
+      invariant every constant: C {
+        (@indexed.value_of(constant) is not none)
+          == (before.value_of(constant) is not none or is_in_batch(constant, batch[..at]))
+      }
+
       if term.shape is :constant(constant) { @indexed.add(constant, true) }
     }
 

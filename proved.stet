@@ -20,3 +20,7 @@ pub fn solve_symbols(equations: [Equation<Symbol>]) -> Answer<Symbol> { unify.so
 pub fn define(edit definitions: Definitions<Text>, constant: Text, term: Term<Text>) {
   definitions.define(constant, term)
 }
+
+pub fn define_in_solver(edit solver: Solver<Text>, constant: Text, term: Term<Text>) {
+  solver.define(constant, term)
+}

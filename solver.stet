@@ -4,7 +4,9 @@ part proofs/solver
 
 import ./agenda { Agenda, Goal, Postponed }
 import ./answers { Assignment }
-import ./definitions { BadDefinition, Definitions, check_definition, has_no_names }
+import ./definitions {
+  BadDefinition, DefinitionReason, Definitions, check_definition, has_no_names,
+}
 import ./equality { Context, equal, is_normal, tree }
 import ./mentions { Mentions }
 import ./reduce {
@@ -122,12 +124,28 @@ pub type Solver<C: Owned> {
   // Filling a blocker always wakes what it blocked.
   claim every _, entry in @agenda.entries { are_unsolved(entry.blockers, @substitution.solutions) }
 
+  // Only a constant from an equation is held to be undefinable.
+  claim every constant: C {
+    if @mentions.has(constant) {
+      any equation in @given { equation.mentions_constant(constant) }
+    }
+  }
+
   // An unknown that's made up is never one from an equation.
   claim every equation in @given { is_reserved(equation, @substitution) }
 
 pub spec fn Solver.definitions(self) -> Definitions<C> { @substitution.definitions }
 
 pub spec fn Solver.has_no_definitions(self) -> Bool { @definitions().is_empty() }
+
+// Says that an equation that filled an unknown or left a part waiting has mentioned the constant.
+pub spec fn Solver.relies_on(self, constant: C) -> Bool { @mentions.has(constant) }
+
+// Returns the first reason, if any, why this solver can't let the constant stand for the term.
+pub spec fn Solver.objection(self, constant: C, term: Term<C>) -> DefinitionReason? {
+  if @definitions().objection(constant, term) is some(reason) { return reason }
+  if @relies_on(constant) { :already_mentioned } else { none }
+}
 
 // Says that the values satisfy every equation so far, and suit the unknowns that pruning made up.
 // An Assignment knows nothing of definitions, so this is only true of a solver that has none.
@@ -231,6 +249,16 @@ pub fn Solver.unify<C: Equal + Owned>(edit self, left: Term<C>, right: Term<C>) 
     if (old self).is_solved(number) { @is_solved(number) }
   }
 
+  // A constant can only be defined afterward if the equation was solved with nothing filled.
+  claim every constant: C {
+    if succeeds and not @relies_on(constant) {
+      not (old self).relies_on(constant)
+        and if left.mentions_constant(constant) or right.mentions_constant(constant) {
+          @is_solved(result) and @substitution.solved == old @substitution.solved
+        }
+    }
+  }
+
   // An answer to all of the equations is never refused. It's still an answer afterward, once the
   // unknowns that this call made up are given values.
   claim every values: Assignment<C> {
@@ -292,6 +320,26 @@ pub fn Solver.unify<C: Equal + Owned>(edit self, left: Term<C>, right: Term<C>) 
 // solver is left as it was.
 pub fn Solver.define<C: Key + Copy + Owned>(edit self, constant: C, term: Term<C>)
     fails BadDefinition<C> | OutOfSteps {
+  claim if fails { identical(@definitions(), (old self).definitions()) }
+  claim if fails BadDefinition(bad) {
+    bad.constant == constant and (old self).objection(constant, term) == bad.reason
+  }
+
+  claim if succeeds {
+    (old self).objection(constant, term) is none
+      and @definitions().of(constant) is some(added)
+      and identical(added.term, term)
+  }
+
+  claim every other: C {
+    other == constant or identical(@definitions().of(other), (old self).definitions().of(other))
+  }
+
+  // Nothing else changes, so no unknown is filled, no part is woken and no number is taken.
+  claim @substitution.is_same_but_for_definitions(old @substitution)
+  claim identical(self, Solver { ..old self, substitution: @substitution, mentions: @mentions })
+  claim every other: C { @relies_on(other) == (old self).relies_on(other) }
+
   // `c ?X = c a` gives `?X := a`, which would turn into a guess if c could then ignore its
   // argument.
   if @mentions.search(constant) {

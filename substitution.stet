@@ -6,7 +6,7 @@ import ./answers { Assignment, Value }
 import ./chains { Chains }
 import ./definitions { Definitions }
 import ./equality { Context, tree }
-import ./reduce { Solutions, are_closed, is_resolved }
+import ./reduce { Solutions, are_closed, is_resolved, keeps }
 import ./terms { Term, Unknown, number_of, numbered_unknown }
 
 pub type Substitution<C: Owned> {
@@ -86,7 +86,8 @@ pub spec fn Substitution.sees_alike(self, values: Assignment<C>, other: Assignme
 // Says that solutions have only been added since `earlier`.
 pub spec fn Substitution.extends(self, earlier: Substitution<C>) -> Bool {
   earlier.solved.is_prefix_of(@solved)
-    and @context().extends(earlier.context())
+    and keeps(@solutions, earlier.solutions)
+    and identical(@definitions, earlier.definitions)
     and earlier.next_number <= @next_number
     and every number: Int {
       if number < earlier.next_number {
@@ -105,6 +106,10 @@ pub spec fn Substitution.spares(self, earlier: Substitution<C>, values: Assignme
 // Says that the two have the same solutions, found in the same order, and the same fresh unknowns.
 pub spec fn Substitution.matches(self, other: Substitution<C>) -> Bool {
   @extends(other) and other.extends(self)
+}
+
+pub spec fn Substitution.is_same_but_for_definitions(self, other: Substitution<C>) -> Bool {
+  identical(self, Substitution { ..other, definitions: @definitions })
 }
 
 // Returns the unknown that's the next to be made up.

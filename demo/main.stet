@@ -45,5 +45,9 @@ fn main() {
   // Neither can ?Bound, then, so its first argument is removed.
   equate(edit solver, `\n k. ?Limit k`, `\n k. succ (?Bound n k)`)
 
+  // A helper can be defined along the way, before any equation uses it.
+  solver.define("two", parse("succ one"))
+  equate(edit solver, "two", "succ ?Half")
+
   Console.print("The step to prove is {solver.apply(parse(`\n. implies (?P n) (?P (succ n))`))}")
 }

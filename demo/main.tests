@@ -8,5 +8,6 @@ test "the demo finds the induction step" {
   expect lines.contains("By reflexivity, ?Answer := zero")
   expect lines.contains("?Low := zero") and lines.contains("?High := one")
   expect lines.contains("waiting: ?P zero") and lines.contains("?Sum := zero")
+  expect lines.contains("?Half := one")
   expect lines.ends_with("implies (equal (plus x zero) x) (equal (plus (succ x) zero) (succ x))\n")
 }

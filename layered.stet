@@ -78,8 +78,14 @@ pub fn LayeredMap.is_empty(self) -> Bool { @layers.is_empty() }
 pub fn LayeredMap.get(self, key: K) -> read V? {
   claim identical(result, @value_of(key))
 
-  for layer in @layers {
-    if layer.position_of(key) is some(at) { return layer.entries[at].1 }
+  // The package proves without these steps, but an importer that defines nothing may not.
+  for done, layer in @layers {
+    invariant every earlier in @layers[..done] { finds(earlier.entries, key, none) }
+
+    if layer.position_of(key) is some(at) {
+      prove @has(key, layer.entries[at].1)
+      return layer.entries[at].1
+    }
   }
 
   none

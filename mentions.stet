@@ -114,8 +114,6 @@ fn Mentions.index<C: Key + Copy + Owned>(edit self) {
   claim every constant: C { @has(constant) == (old self).has(constant) }
 
   while @full is :batch(batch, rest) {
-    invariant every constant: C { @has(constant) == (old self).has(constant) }
-
     spec before = @indexed
     for at, term in batch {
       invariant every constant: C {

@@ -227,6 +227,7 @@ pub fn Solver.fresh(edit self) -> Unknown {
   claim every equation in @given { not equation.mentions(result) }
   claim @substitution.extends(old @substitution) and identical(@given, old @given)
   claim every values: Assignment<C> { @admits(values) == (old self).admits(values) }
+  claim every constant: C { @relies_on(constant) == (old self).relies_on(constant) }
 
   @substitution.fresh()
 }

@@ -86,7 +86,7 @@ pub spec fn Waiting.allows(self, values: Assignment<C>) -> Bool {
 pub type Solver<C: Owned> {
   substitution: Substitution<C>,
   agenda: Agenda<C>,
-  // The equations that filled an unknown or left a part waiting. Their constants can't be defined.
+  // The constants of equations that filled an unknown or left a part waiting. None can be defined.
   mentions: Mentions<C>,
   pub readonly equation_count: Size,
   // How much work each call may do, counted in visits to the nodes of terms.

@@ -1,0 +1,36 @@
+# Reviews
+
+## 2027-01-09, at ddccb72
+I found four bugs, and no wrong solution or wrong refusal of an equation.
+
+**What I tried,** all from programs that import the package:
+- About 239,000 random sessions that define as they go, with names that drop, swap or repeat their arguments. Half were built from a known answer. Each was compared with the same session written out, and checked by a separate reducer. None differed, leaving out the 110 that reached a limit.
+- README.md's four examples, and eight other programs with different types of constant, through `stet run` or `stet prove`.
+- Ten thousand turns of defining and solving, with chains of aliases, waiting parts and copies. One large set serving many solvers. Odd text for `parse`.
+- Time and memory against 31a1994, the commit before the ticket, for programs that define nothing.
+
+### Bugs, worst first
+**1. README.md's own example can no longer be proved or released.**
+- Input: make a project with `stet new DIR tool`, empty src/ and test/, and `stet add` this package as `local/unify`. Make the example under "Adding equations as they come" its src/main.stet, unchanged. Run `stet prove` or `stet release`.
+- Right answer: both pass, as they do with the package at 31a1994. The example defines nothing, and the ticket says that such a program "compiles as it is, with the same answers and guarantees".
+- What happened: ``solver.stet:119: not proved: `Solver.unify` couldn't be proved to preserve it. The search reached its limit where the function fails at line 300``, for `Solver.unify<Symbol>`, and then `The release wasn't built`. It failed in two fresh projects, and with `--thorough`. Ten other importers passed, even this one with its cases renamed to `yes | no`, so a user can't tell which programs will fail.
+
+**2. At some sizes of a set, every solver's first definition is thousands of times slower.**
+- Input: a set of n definitions, `d1` as `list d0` up to `dn`. Then 10,000 times, make a solver from the set, define `h` as `list d1` on it, and solve `h = list ?E`.
+- Right answer: about 0.02 s for the 10,000, which is what n = 11,332 and n = 108,966 take. README.md says that a large set stays cheap, and that `define` stays quick when it takes turns with `unify`.
+- What happened: 5.8 s for n = 11,331, and 79 s for n = 108,965. The more that each solver defines, the more sizes are slow: with 50 definitions each, n = 11,300 takes 6.1 s, against 0.4 s. Backtracking is hit too. On a solver with 108,965 definitions, 1,000 rounds of defining, solving and going back to a copy take 6.5 s, against 0.002 s with one definition more.
+
+**3. `max_steps` doesn't limit the work when an unknown is solved by a name.**
+- Input: define `d0` as `a`, `d1` as `d0`, and so on up to `d10000`. With `max_steps` of 20, solve `?X1 = d10000`, `?X2 = d10000`, and so on for 100,000 unknowns.
+- Right answer: about 0.1 s, as with `d0` on the right. README.md says that work on an equation stops after `max_steps` visits to nodes, that "unfolding counts too", and that a name is only unfolded where it has to be. NOTES.md allows 10,000 steps of looking for a hidden unknown, but doesn't say that they're on top of `max_steps`, or that each unknown that's filled spends them.
+- What happened: all were solved, in 25 s. One call can do it too. Let `k` be `(\x. x x) (\x. x x)`, and equate `p T a` with `p U b`, where T is a balanced tree of `p` over 500,000 unknowns, and U is the same tree over `k`. With the default limit, that takes 58 s to run out of steps, against 1 s if `k` is `a`.
+
+**4. A refused definition's message gives a false reason.**
+- Input: on a new solver, solve `?X = c`, define `c` as `a`, and print the `BadDefinition`.
+- Right answer: a message that's true. There are no definitions and `a` doesn't mention `c`. It was refused because of equation 0.
+- What happened: `c can't be defined, since its own term or an earlier definition mentions it`.
+
+### Gaps for the owner to decide
+README.md or NOTES.md names both of these. I left out the costs and limits that you've already settled.
+- **A program that never defines anything now pays for `Solver.define`,** though the ticket asks for "much the same speed". 100,000 equations that each fill one unknown, with 1,000 constants on each side, went from 13 MB to 4.1 GB. With 32 on each side, drawn from only 17 different ones, they went from 13 MB to 122 MB. Time can be worse than README.md says, too. With qualified names (a `List<Text>`) as constants, 16 different ones add about 50%, not a quarter, and 17 add 80% or more. Is that acceptable?
+- **A constant can't be defined once an equation has used it,** which is the open question in NOTES.md. The ticket lists no such refusal. It happens even if no solution or waiting part has the constant, as after `pair ?X c = pair a c` or `?Z = (\x. a) c`. So a type checker that checks a recursive helper's body before defining it, or that meets any other use first, has to start a new solver. The reason is the same `:already_mentioned` as for a definition that leads back to itself, so the caller can't tell the two apart.

@@ -13,6 +13,7 @@
 7. Unless a limit is reached, my equations are solved, left waiting or refused just as if I had written every definition out by hand. Once unfolded, the solutions are the same, apart from the choice and names of the unknowns left open.
 8. No constant ever stands for a term that leads back to it.
 9. A definition that I give to one solver changes no other solver, no earlier copy and no set.
+10. Importing the package never stops my program from being proved or released, whatever I call my constants.
 
 ## Other rules
 - "Equal after reduction" includes eta, so `\x. f x` equals `f`.

@@ -79,7 +79,7 @@ pub spec fn Agenda.has_goal(self, goal: Goal<C>) -> Bool {
 
 pub fn Agenda.new() -> Agenda<C> { Agenda { entries: Map(), blocked_by: Map(), next_id: 0 } }
 
-pub fn Agenda.add(edit self, take entry: Postponed<C>) {
+internal fn Agenda.add(edit self, take entry: Postponed<C>) {
   proved require entry.goal.equation.is_flexible()
   claim every origin: Size {
     every context: Context<C> {

@@ -40,7 +40,7 @@ pub spec fn is_pattern_of<C: Owned>(term: Term<C>, unknown: Unknown) -> Bool {
 
 // Solves a pattern's unknown with a function that passes some of its arguments on to a fresh
 // unknown. `is_kept` starts with the last argument.
-pub fn prune<C: Owned>(pattern: Pattern, is_kept: [Bool], edit substitution: Substitution<C>) {
+internal fn prune<C: Owned>(pattern: Pattern, is_kept: [Bool], edit substitution: Substitution<C>) {
   proved require not substitution.solutions.has(pattern.unknown)
   claim substitution.extends(old substitution)
   claim substitution.solved == old substitution.solved + [pattern.unknown]
@@ -94,7 +94,7 @@ pub spec fn is_in_reach<C: Owned>(
 // Removes the variables that `pattern` doesn't allow from the patterns in `term`, and returns any
 // obstacle that can't be removed. It never looks in the arguments of an unknown that isn't a
 // pattern, since that unknown's solution may drop them or keep them.
-pub fn prune_rigid_parts<C: Equal + Owned>(
+internal fn prune_rigid_parts<C: Equal + Owned>(
   pattern: Pattern,
   term: Term<C>,
   depth: Index,
@@ -213,7 +213,7 @@ pub fn prune_rigid_parts<C: Equal + Owned>(
 // The other side's head is then one of the pattern's arguments, so the solution puts that argument
 // first. The recurrence `\z1 .. zn. ?F ys` has to equal its own argument y in that position, and
 // `?F ys = y z1 .. zn` has just one solution. This returns it, for the caller to try.
-pub fn only_candidate<C: Owned>(
+internal fn only_candidate<C: Owned>(
   pattern: Pattern,
   other_side: Spine<C>,
   recurrence: Recurrence,

@@ -298,6 +298,9 @@ pub fn Solver.unify<C: Equal + Owned>(edit self, left: Term<C>, right: Term<C>) 
     }
 
     @substitution.roll_back(checkpoint)
+
+    // Without this, the proof only just passes, and fails for some types of constant.
+    proof still_follows(@given, (old @substitution).context(), @substitution.context())
     fail problem
   }
 

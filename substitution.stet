@@ -137,7 +137,7 @@ pub fn Substitution.define<C: Key + Copy + Owned>(
   @definitions.define(constant, term, max_steps)
 }
 
-pub fn Substitution.assign(edit self, unknown: Unknown, take solution: Term<C>) {
+internal fn Substitution.assign(edit self, unknown: Unknown, take solution: Term<C>) {
   proved require solution.scope == 0
   proved require not @solutions.has(unknown)
   proved require is_resolved(solution, @solutions) and not solution.mentions(unknown)
@@ -153,7 +153,7 @@ pub fn Substitution.assign(edit self, unknown: Unknown, take solution: Term<C>) 
 }
 
 // Solves an unknown in terms of the upcoming one, which is then used up.
-pub fn Substitution.assign_pruned(edit self, unknown: Unknown, take solution: Term<C>) {
+internal fn Substitution.assign_pruned(edit self, unknown: Unknown, take solution: Term<C>) {
   proved require solution.scope == 0 and @has_seen(unknown)
   proved require not @solutions.has(unknown) and not @solutions.has(@upcoming())
   proved require every other: Unknown {

@@ -416,7 +416,7 @@ fn fitted_to<C: Owned>(
 
 // Returns the one solution that makes the pattern equal to a term in normal form, with as many of
 // its names as it can have.
-pub fn solution_for<C: Owned>(
+internal fn solution_for<C: Owned>(
   pattern: Pattern,
   term: Term<C>,
   substitution: Substitution<C>,

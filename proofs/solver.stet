@@ -5,7 +5,11 @@ part of solver
 
 // Calling `apply` on the two sides of a solved equation gives terms that are `==`, if there are
 // no definitions.
-pub fn applied_sides_match(solver: Solver<Text>, number: Size, equation: Equation<Text>) -> Bool {
+internal fn applied_sides_match(
+  solver: Solver<Text>,
+  number: Size,
+  equation: Equation<Text>,
+) -> Bool {
   proved require solver.is_solved(number)
   proved require number < solver.given.size and identical(solver.given[number], equation)
   claim if succeeds and solver.has_no_definitions() { result }
@@ -19,7 +23,11 @@ pub fn applied_sides_match(solver: Solver<Text>, number: Size, equation: Equatio
 }
 
 // With `apply_unfolded`, they're `==` whatever the definitions are.
-pub fn unfolded_sides_match(solver: Solver<Text>, number: Size, equation: Equation<Text>) -> Bool {
+internal fn unfolded_sides_match(
+  solver: Solver<Text>,
+  number: Size,
+  equation: Equation<Text>,
+) -> Bool {
   proved require solver.is_solved(number)
   proved require number < solver.given.size and identical(solver.given[number], equation)
   claim if succeeds { result }

@@ -129,6 +129,17 @@ test "a constant can't be defined once an equation that filled or waited has men
   expect refusal(edit solver, "unused", "c") is none
 }
 
+test "a refusal says so when it's an equation that mentions the constant" {
+  var solver = Solver<Text>.new()
+  add(edit solver, each("?X = c", "?F a = c"))
+  solver.define("c", parse("a")) catch problem {
+    expect "{problem}" == "c can't be defined, since an earlier equation mentions it"
+    return
+  }
+
+  panic("it wasn't refused")
+}
+
 test "a set's reason comes before an equation's mention" {
   var solver = new_solver()
   add(edit solver, "?X = pair c nats")

@@ -33,6 +33,18 @@ pub BadDefinition<C: Owned + Shown> is Shown {
   }
 }
 
+// Says that what the message says is so, of this term and of what came before it.
+pub spec fn BadDefinition.is_true_of(self, term: Term<C>, earlier: Definitions<C>) -> Bool {
+  match @reason {
+    :already_defined => earlier.of(@constant) is not none
+    :already_mentioned => term.mentions_constant(@constant) or any name: C {
+      earlier.of(name) is some(definition) and definition.term.mentions_constant(@constant)
+    }
+    :has_outside_variable => term.scope > 0
+    :has_unknown => has_unknown(term)
+  }
+}
+
 pub type Definition<C: Owned> {
   // How many were made before it.
   pub readonly number: Size,
@@ -162,6 +174,8 @@ pub fn Definitions.define<C: Key + Copy + Owned>(
   claim if fails BadDefinition(bad) {
     bad.constant == constant and (old self).objection(constant, term) == bad.reason
   }
+
+  claim if fails BadDefinition(bad) { bad.is_true_of(term, old self) }
 
   claim if succeeds {
     (old self).objection(constant, term) is none

@@ -329,6 +329,8 @@ pub fn Solver.define<C: Key + Copy + Owned>(edit self, constant: C, term: Term<C
     bad.constant == constant and (old self).objection(constant, term) == bad.reason
   }
 
+  claim if fails BadDefinition(bad) { bad.is_true_of(term, @definitions()) }
+
   claim if succeeds {
     (old self).objection(constant, term) is none
       and @definitions().of(constant) is some(added)

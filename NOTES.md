@@ -1,7 +1,7 @@
 # Notes
 
 ## Open questions
-- **May a solver define a constant that one of its equations already mentions?** The ticket doesn't say. We take it that it may not, if that equation filled an unknown or left a part waiting, and refuse it as `:already_mentioned`. The solver has acted on the constant standing for nothing, so accepting could break rules 4, 5 and 7. `c ?X = c a` gives `?X := a`, which is a guess once `c` is `\x. z`, and `?F (c #0) = a` waits, though it's a pattern once `c` is `\x. x`. Some harmless definitions are refused too, such as that of `c` after `?X = c`. Telling them all apart would mean solving the equations again, and defining reduces nothing.
+None.
 
 ## Rules that must always hold
 1. When I apply the solutions and unfold the definitions, both sides of every solved equation are equal after reduction, apart from bound names.
@@ -14,6 +14,7 @@
 8. No constant ever stands for a term that leads back to it.
 9. A definition that I give to one solver changes no other solver, no earlier copy and no set.
 10. Importing the package never stops my program from being proved or released, whatever I call my constants.
+11. The reason that I'm given for a refused definition is true.
 
 ## Other rules
 - "Equal after reduction" includes eta, so `\x. f x` equals `f`.
@@ -22,7 +23,7 @@
 - Only patterns are pruned. So `?F = f (?G x x)` and `?F = f (?G x a)` wait, although ?G can't use x.
 - Each solver numbers the unknowns that it makes up from `?#0`, so terms from two answers can share one by accident.
 - A refused call uses up no numbers. So a `NoSolution` may mention an unknown that `fresh` or pruning later makes again.
-- The costs that README.md lists are acceptable. 4,000 unknowns that equal one solved term of 16,000 nodes take 1.5 GB. Filling, one at a time, 4,000 unknowns in one waiting part takes 5 s. Asking `is_solved` of 80,000 equations that all wait takes 11 s.
+- The costs that README.md lists are acceptable. 4,000 unknowns that equal one solved term of 16,000 nodes take 1.5 GB. Filling, one at a time, 4,000 unknowns in one waiting part takes 5 s. Asking `is_solved` of 80,000 equations that all wait takes 11 s. Remembering the constants of equations may take what it does today, and copying a solver may take time for each unknown that's solved.
 - A pattern is solved even if the other side holds unknowns that aren't patterns, as in `?F x = f (?G a)`, unless it would take a guess about what those do with their arguments.
 - The parts of an equation that are patterns are solved, and pruned, even if other parts have to wait.
 - Parts that wait aren't compared with each other, so `?F a = a` and `?F a = b` both wait.
@@ -37,7 +38,8 @@ With definitions:
 - A definition is refused for the first of these that applies: its constant is already defined, its constant is mentioned in its term or in an earlier definition, its term has a variable from outside, or its term has an unknown. Defining reduces nothing.
 - Defining may run out of steps, since it visits every node of its term, and shared parts can make that huge.
 - A solver has the definitions that it began with and those that it was given since, however the set grows. A definition isn't an equation, and takes no number.
-- A solver refuses what a set of its definitions would, with the same reason, and an unknown counts even if it's solved. Only after those reasons, and after reading the term within its own `max_steps`, does it refuse a constant that its equations mention.
+- A solver refuses what a set of its definitions would, with the same reason, and an unknown counts even if it's solved. Only after those reasons, and after reading the term within its own `max_steps`, does it refuse a constant that its equations mention, as `:used_in_equation`.
+- That refusal is there because the solver has acted on the constant standing for nothing, so accepting could break rules 4, 5 and 7. Some harmless definitions are refused too, such as that of `c` after `?X = c`.
 - An equation that filled an unknown or left a part waiting counts as a mention for good, even where reduction drops the constant. One that already held, such as `c = c`, doesn't count. Nor does one that failed, or a term that was only applied. Looking through the equations costs no steps.
 - The arguments of a name that's kept are reduced, even if it ignores them. So `?X = first a ((\x. x x) (\x. x x))` runs out of steps, though it's solved when written out. `?X = first a loop` is solved.
 - The solver looks for 10,000 steps to see whether a name hides an unknown, so `?X = loop ?Y` is solved. If a name takes longer to turn into an unknown, it's kept, and waiting parts may later be retried in another order than if it were written out. That can change which of them are solved or refused, so it counts as a limit in rule 7.

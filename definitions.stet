@@ -4,18 +4,19 @@ part proofs/definitions
 
 import ./layered { LayeredMap }
 import ./reduce { Budget, OutOfSteps }
+import ./simplify { Equation }
 import ./solver { default_max_steps }
 import ./terms { Term, Unknown }
 
 // Why a constant can't be defined. The first of these that applies is the one that's given.
 pub type DefinitionReason =
   | already_defined
-  // The constant is mentioned in its own term, or in an earlier definition. If nothing else
-  // applies, a solver also gives this when one of its equations relies on the constant being
-  // undefined.
+  // The constant is mentioned in its own term, or in an earlier definition.
   | already_mentioned
   | has_outside_variable
   | has_unknown
+  // One of a solver's equations relies on the constant being undefined. A set never gives this.
+  | used_in_equation
 
 // A pattern can't name a generic type, so catch this by an alias, as you would a NoSolution.
 pub data BadDefinition<C: Owned> { constant: C, reason: DefinitionReason }
@@ -27,6 +28,7 @@ pub BadDefinition<C: Owned + Shown> is Shown {
       :already_mentioned => "its own term or an earlier definition mentions it"
       :has_outside_variable => "its term has a variable from outside it"
       :has_unknown => "its term has an unknown"
+      :used_in_equation => "an earlier equation mentions it"
     }
 
     "{@constant} can't be defined, since {why}"
@@ -34,7 +36,12 @@ pub BadDefinition<C: Owned + Shown> is Shown {
 }
 
 // Says that what the message says is so, of this term and of what came before it.
-pub spec fn BadDefinition.is_true_of(self, term: Term<C>, earlier: Definitions<C>) -> Bool {
+pub spec fn BadDefinition.is_true_of(
+  self,
+  term: Term<C>,
+  earlier: Definitions<C>,
+  equations: [Equation<C>],
+) -> Bool {
   match @reason {
     :already_defined => earlier.of(@constant) is not none
     :already_mentioned => term.mentions_constant(@constant) or any name: C {
@@ -42,6 +49,7 @@ pub spec fn BadDefinition.is_true_of(self, term: Term<C>, earlier: Definitions<C
     }
     :has_outside_variable => term.scope > 0
     :has_unknown => has_unknown(term)
+    :used_in_equation => any equation in equations { equation.mentions_constant(@constant) }
   }
 }
 
@@ -175,7 +183,7 @@ pub fn Definitions.define<C: Key + Copy + Owned>(
     bad.constant == constant and (old self).objection(constant, term) == bad.reason
   }
 
-  claim if fails BadDefinition(bad) { bad.is_true_of(term, old self) }
+  claim if fails BadDefinition(bad) { bad.is_true_of(term, old self, []) }
 
   claim if succeeds {
     (old self).objection(constant, term) is none

@@ -144,7 +144,7 @@ pub spec fn Solver.relies_on(self, constant: C) -> Bool { @mentions.has(constant
 // Returns the first reason, if any, why this solver can't let the constant stand for the term.
 pub spec fn Solver.objection(self, constant: C, term: Term<C>) -> DefinitionReason? {
   if @definitions().objection(constant, term) is some(reason) { return reason }
-  if @relies_on(constant) { :already_mentioned } else { none }
+  if @relies_on(constant) { :used_in_equation } else { none }
 }
 
 // Says that the values satisfy every equation so far, and suit the unknowns that pruning made up.
@@ -329,7 +329,7 @@ pub fn Solver.define<C: Key + Copy + Owned>(edit self, constant: C, term: Term<C
     bad.constant == constant and (old self).objection(constant, term) == bad.reason
   }
 
-  claim if fails BadDefinition(bad) { bad.is_true_of(term, @definitions()) }
+  claim if fails BadDefinition(bad) { bad.is_true_of(term, @definitions(), @given) }
 
   claim if succeeds {
     (old self).objection(constant, term) is none
@@ -350,7 +350,7 @@ pub fn Solver.define<C: Key + Copy + Owned>(edit self, constant: C, term: Term<C
   // argument.
   if @mentions.search(constant) {
     _ = check_definition(constant, term, @substitution.definitions, @max_steps)
-    fail BadDefinition { constant, reason: :already_mentioned }
+    fail BadDefinition { constant, reason: :used_in_equation }
   }
 
   @substitution.define(constant, term, @max_steps)

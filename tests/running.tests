@@ -123,8 +123,8 @@ test "a constant can't be defined once an equation that filled or waited has men
   for equation in equations.split(';') { add(edit solver, equation) }
 
   if each(true, false) { solver.define("other", parse("z")) }
-  expect refusal(edit solver, "c", term) == :already_mentioned
-  expect refusal(edit solver, "c", term) == :already_mentioned
+  expect refusal(edit solver, "c", term) == :used_in_equation
+  expect refusal(edit solver, "c", term) == :used_in_equation
   expect solver.apply_unfolded(parse("c")) == parse("c")
   expect refusal(edit solver, "unused", "c") is none
 }
@@ -140,13 +140,26 @@ test "a refusal says so when it's an equation that mentions the constant" {
   panic("it wasn't refused")
 }
 
+test "with no definitions, a constant is refused for the first reason that's true of it" {
+  var solver = Solver<Text>.new()
+  for equation in ["?X = c", "?F a = g", "e = e"] { add(edit solver, equation) }
+
+  expect refusal(edit solver, "c", "a") == :used_in_equation
+  expect refusal(edit solver, "c", "s c") == :already_mentioned
+  expect refusal(edit solver, "c", "#0") == :has_outside_variable
+  expect refusal(edit solver, "c", "s ?X") == :has_unknown
+  expect refusal(edit solver, "g", "a") == :used_in_equation
+  expect refusal(edit solver, "e", "a") is none
+}
+
 test "a set's reason comes before an equation's mention" {
   var solver = new_solver()
   add(edit solver, "?X = pair c nats")
   expect refusal(edit solver, "nats", "a") == :already_defined
   expect refusal(edit solver, "c", "#0") == :has_outside_variable
   expect refusal(edit solver, "c", "?X") == :has_unknown
-  expect refusal(edit solver, "c", "s b") == :already_mentioned
+  expect refusal(edit solver, "c", "s c") == :already_mentioned
+  expect refusal(edit solver, "c", "s b") == :used_in_equation
   expect refusal(edit solver, "b", "z") is none
 
   solver.max_steps = 2
@@ -175,7 +188,7 @@ test "looking through the equations costs no steps, and isn't repeated for each 
   for i in 0..10_000 { add(edit solver, "?X{i} = list c{i}") }
 
   for i in 0..10_000 {
-    expect solver.define("c{i}", parse("a")) fails BadDefinition { reason: :already_mentioned, .. }
+    expect solver.define("c{i}", parse("a")) fails BadDefinition { reason: :used_in_equation, .. }
   }
 
   solver.define("d", parse("a"))

@@ -1,5 +1,6 @@
 // A name is kept when the other side unfolds to an unknown, whatever the order of the definitions.
 
+import random
 import unify { Definitions, Solver, parse }
 import ./definitions { add, describe }
 
@@ -9,17 +10,23 @@ const unrelated: List<(Text, Text)> = [
   ("first", `\x y. x`),
   ("dup", `\x. pair x x`),
   ("loop", `(\x. x x) (\x. x x)`),
+  ("call", `\f x. f x`),
+  ("late", `(\x y. y) a`),
+  ("nats", "list nat"),
+  ("keep", `\x y z. y`),
 ]
 
 // The equations are separated by semicolons.
-fn outcome(in_order: [(Text, Text)], equations: Str) -> Text {
+fn solver_for(in_order: [(Text, Text)], equations: Str) -> Solver<Text> {
   var definitions = Definitions<Text>.new()
   for (name, term) in in_order { definitions.define(name, parse(term)) }
 
   var solver = Solver<Text>.new(definitions: definitions)
   for equation in equations.split(';') { add(edit solver, equation) }
-  describe(solver)
+  solver
 }
+
+fn outcome(order: [(Text, Text)], equations: Str) -> Text { describe(solver_for(order, equations)) }
 
 test "a name is kept, whether it's defined before or after those that hide the unknown" {
   order = each(copy unrelated, unrelated.reversed())
@@ -29,4 +36,34 @@ test "a name is kept, whether it's defined before or after those that hide the u
   expect outcome(order, "id (id ?X) = loop") == "?X := loop"
   expect outcome(order, "id (id (?F a)) = dup") == "?F a = dup waits for [?F]"
   expect outcome(order, "first ?X b = first a c") == "?X := a"
+}
+
+// Each equals the term that's put in place of the underscore. ?K is solved as `\x. x`.
+const disguises = [
+  "id _", "first _ loop", "call _", "call id _", "late _", "id (?K _)", "id (\\y. _ y)",
+]
+
+// None of these unfolds to an unknown, or starts with a name that a disguise does.
+const kept = ["dup", "loop", "nats", "dup nats", "keep", "keep a dup", "keep loop loop a", "loop a"]
+
+test "an unknown in any disguise gets the other side as it's written" (seed: u32) {
+  var rng = random.new(seed), order = copy unrelated
+  for _ in 0..20 {
+    rng.shuffle(edit order)
+    (unknown, name) = (["?X", "?F #0", "?F a"][rng.below(3)], kept[rng.below(kept.size)])
+    var hidden: Text = unknown
+    for _ in 0..=rng.below(4) {
+      hidden = disguises[rng.below(disguises.size)].replace("_", "({hidden})")
+    }
+
+    equation = if rng.chance(0.5) { "{hidden} = {name}" } else { "{name} = {hidden}" }
+    var solver = solver_for(order, "?K = \\x. x; {equation}")
+    if unknown != "?F a" {
+      expect solver.apply(parse(unknown)) == parse(name)
+      continue
+    }
+
+    [part] = solver.waiting() else panic("{equation} should wait as one part")
+    expect [part.left, part.right].has(parse(name)) and "{part.blockers}" == "[?F]"
+  }
 }

@@ -14,7 +14,8 @@ None.
 8. No constant ever stands for a term that leads back to it.
 9. A definition that I give to one solver changes no other solver, no earlier copy and no set.
 10. Importing the package never stops my program from being proved or released, whatever I call my constants.
-11. The reason that I'm given for a refused definition is true.
+11. When only one side unfolds to an unknown, the other keeps its name, whatever the order of my definitions.
+12. The reason that I'm given for a refused definition is true.
 
 ## Other rules
 - "Equal after reduction" includes eta, so `\x. f x` equals `f`.
@@ -45,7 +46,8 @@ With definitions:
 - The solver looks for 10,000 steps to see whether a name hides an unknown, so `?X = loop ?Y` is solved. If a name takes longer to turn into an unknown, it's kept, and waiting parts may later be retried in another order than if it were written out. That can change which of them are solved or refused, so it counts as a limit in rule 7.
 - An argument that a definition ignores causes no refusal, pruning or waiting, and an unknown that's only there isn't a blocker.
 - A solution keeps the names in the term that solved it. One may only be unfolded if its arguments mention the unknown, or a variable that the unknown can't see. `apply` keeps names, and waiting parts and refusals keep those that the solver didn't have to look inside.
-- When both sides start with the same name and their arguments differ, both are unfolded, so `first ?X b = first a c` gives `?X := a`. When only one side unfolds to an unknown, the other keeps its name, so `id ?X = nats` gives `?X := nats`.
+- When both sides start with the same name and their arguments differ, both are unfolded, so `first ?X b = first a c` gives `?X := a`. That comes before rule 11, so `id ?X = id nats` gives `?X := nats`.
+- Rule 11 holds for a part that waits too, and for an unknown that's inside functions once it's unfolded. If a side takes over 10,000 steps to show its unknown, the other may lose its name.
 - `id ?Y = ?X` gives `?X := id ?Y`. But while any part waits, the unknown that's solved is the one that would be with the name written out, here ?Y, since rule 7 depends on the order of retries.
 - A waiting part may be inside more functions than it would be if written out, or fewer. It has the same answers either way.
 - A name is equal to itself without being unfolded, if its arguments are identical once the solutions are put in. Unfolding counts toward the limits on steps and depth.

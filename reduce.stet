@@ -64,6 +64,13 @@ pub fn Budget.spend(edit self) {
   @steps_left -= 1
 }
 
+pub fn Budget.left(self) -> Size { @steps_left }
+
+// Pays for the work that was done on a smaller budget, which had no more than this one has left.
+pub fn Budget.pay_for(edit self, smaller: Budget) {
+  @steps_left -= smaller.max_steps - smaller.steps_left
+}
+
 // A head and what it's applied to. The last argument comes first, so when the head is a function of
 // that many parameters, `arguments[i]` is the value of variable i.
 pub data Spine<C: Owned> { head: Term<C>, arguments: List<Term<C>> }

@@ -17,7 +17,7 @@ import ./substitution { Substitution }
 import ./terms { Term, Unknown, depth_limit }
 import ./unfolding {
   are_equal, as_pattern, hidden_head, is_named, is_same_call, opened_for, solution_for,
-  unfold_sides, unknowns_used, with_head_unfolded,
+  unfold_keeping_name, unknowns_used, with_head_unfolded,
 }
 
 pub data Equation<C: Owned> { left: Term<C>, right: Term<C> }
@@ -199,7 +199,7 @@ pub fn simplify<C: Equal + Owned>(
       return :parts([])
     }
 
-    sides = unfold_sides(left, right, substitution, edit budget)
+    sides = unfold_keeping_name(left, right, substitution, edit budget)
     proof equality.equates_sides(
       substitution.context(),
       left.tree(),

@@ -13,7 +13,8 @@ import ./simplify { Equation, argument_pairs, bodies_of }
 import ./substitution { Substitution }
 import ./terms { Index, Term, Unknown, depth_limit }
 
-// How far `hidden_head` looks. Nothing needs its answer, so a costly name mustn't hold it up.
+// How far `hidden_head` looks. An equation can do without its answer, so a costly name mustn't hold
+// it up.
 const glance_steps = 10_000
 
 // Returns the definition of the spine's head, if that's a defined name.
@@ -72,10 +73,14 @@ pub fn with_head_unfolded<C: Owned>(
 
 // Returns the unknown that a term has at its head, inside any functions, once it's unfolded.
 // Returns none if there isn't one, or if a glance doesn't show it.
-pub fn hidden_head<C: Owned>(term: Term<C>, definitions: Definitions<C>) -> Unknown? {
+pub fn hidden_head<C: Owned>(
+  term: Term<C>,
+  definitions: Definitions<C>,
+  solutions: Solutions<C> = Map(),
+) -> Unknown? {
   var body = term, budget = Budget.new(glance_steps)
   loop {
-    spine = reduce_head(body, Map(), edit budget, definitions) catch _ { return none }
+    spine = reduce_head(body, solutions, edit budget, definitions) catch _ { return none }
     match spine.head.shape {
       :function(inner) => body = inner
       :unknown(unknown) => return unknown
@@ -150,8 +155,71 @@ fn spine_of<C: Owned>(term: Term<C>, edit budget: Budget) -> Spine<C> {
   spine
 }
 
+// Does what `unfold_sides` does, except that if only one side hides an unknown, the other is left
+// as it is, since it will be that unknown's solution.
+pub fn unfold_keeping_name<C: Equal + Owned>(
+  left: Spine<C>,
+  right: Spine<C>,
+  substitution: Substitution<C>,
+  edit budget: Budget,
+) -> Equation<C> {
+  spec context = substitution.context()
+
+  claim if succeeds {
+    context.equates(left.tree(), tree(result.left))
+      and context.equates(right.tree(), tree(result.right))
+  }
+
+  if have_same_name(left, right, substitution) {
+    return unfold_sides(left, right, substitution, edit budget)
+  }
+
+  // A glance can cost far more than it takes for the sides to meet, so that's tried first. It only
+  // loses a name if it stops at a function, before it has seen the other side's head.
+  var trial = Budget.new(min(glance_steps, budget.left()))
+  met = some(unfold_sides(left, right, substitution, edit trial)) catch _ { none }
+  is_settled =
+    met is some(sides) and [sides.left, sides.right].all(side => side.shape is not :function(_))
+  if not is_settled {
+    proof equality.reflexivity(substitution.solutions, left.tree())
+    proof equality.reflexivity(substitution.solutions, right.tree())
+    match (hides_unknown(left, substitution), hides_unknown(right, substitution)) {
+      (true, false) => return Equation {
+        left: uncovered(left, substitution, edit budget),
+        right: right.term(),
+      }
+      (false, true) => return Equation {
+        left: left.term(),
+        right: uncovered(right, substitution, edit budget),
+      }
+      (true, true) | (false, false) => {}
+    }
+  }
+
+  sides = met else return unfold_sides(left, right, substitution, edit budget)
+  budget.pay_for(trial)
+  sides
+}
+
+fn hides_unknown<C: Owned>(spine: Spine<C>, substitution: Substitution<C>) -> Bool {
+  // No definition has an unknown, so a name can only hide one that it's given.
+  spine.arguments.any(argument => argument.shape is not :constant(_) | :variable(_))
+    and hidden_head(spine.term(), substitution.definitions, substitution.solutions) is not none
+}
+
+// Unfolds the spine until it has no name at its head.
+fn uncovered<C: Owned>(
+  spine: Spine<C>,
+  substitution: Substitution<C>,
+  edit budget: Budget,
+) -> Term<C> {
+  claim if succeeds { substitution.context().equates(spine.tree(), tree(result)) }
+
+  reduce_head(spine.term(), substitution.solutions, edit budget, substitution.definitions).term()
+}
+
 // One side or both has a name at its head. This unfolds them until they can be compared.
-pub fn unfold_sides<C: Equal + Owned>(
+fn unfold_sides<C: Equal + Owned>(
   left: Spine<C>,
   right: Spine<C>,
   substitution: Substitution<C>,

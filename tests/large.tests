@@ -99,6 +99,13 @@ test "a long chain of names costs steps, but not depth" {
   expect solver.apply_unfolded(left) == solver.apply_unfolded(right)
 }
 
+// Looking down the whole chain each time would exceed the limit on a test's steps.
+test "names that meet at once don't look further for a hidden unknown" {
+  var solver = Solver<Text>.new(max_steps: 100, definitions: aliases())
+  (left, right) = (parse("a{count} ?X"), parse("a{count - 1} ?X"))
+  for _ in 0..5 * count { expect solver.is_solved(solver.unify(left, right)) }
+}
+
 test "a long chain of names can't look at a wide argument for free" {
   var solver = Solver<Text>.new(max_steps: 1_000_000, definitions: aliases())
   wide = parse("f").applied_to(List.filled(100_000, parse("a")))

@@ -67,3 +67,13 @@ test "an unknown in any disguise gets the other side as it's written" (seed: u32
     expect [part.left, part.right].has(parse(name)) and "{part.blockers}" == "[?F]"
   }
 }
+
+test "a name is kept if its rival takes under ten thousand steps to show an unknown" {
+  var order: List<(Text, Text)> = [("i0", `\x. x`)]
+  for i in 1..=20_000 { order.push(("i{i}", "i{i - 1}")) }
+
+  order.extend(unrelated)
+  expect outcome(order, "i9000 (id ?X) = loop") == "?X := loop"
+  expect outcome(order, "i9000 (i0 ?X) = dup") == "?X := dup"
+  expect outcome(order, "i20000 (i0 ?X) = dup") == `?X := \x. pair x x`
+}

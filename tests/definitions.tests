@@ -27,7 +27,7 @@ pub fn add(edit solver: Solver<Text>, equation: Str) {
 }
 
 // The equations are separated by semicolons.
-fn solver_for(equations: Str) -> Solver<Text> {
+pub fn solver_for(equations: Str) -> Solver<Text> {
   var solver = Solver<Text>.new(definitions: examples())
   for equation in equations.split(';') { add(edit solver, equation) }
   solver
@@ -39,7 +39,7 @@ pub fn describe(solver: Solver<Text>) -> Text {
   (solutions + waiting).join("; ")
 }
 
-fn outcome(equations: Str) -> Text {
+pub fn outcome(equations: Str) -> Text {
   describe(solver_for(equations)) catch NoSolution(conflict) {
     "{conflict.reason.name} in {conflict.left} = {conflict.right}"
   }

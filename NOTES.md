@@ -50,4 +50,5 @@ With definitions:
 - Rule 11 holds for a part that waits too, and for an unknown that's inside functions once it's unfolded. If a side takes over 10,000 steps to show its unknown, the other may lose its name.
 - `id ?Y = ?X` gives `?X := id ?Y`. But while any part waits, the unknown that's solved is the one that would be with the name written out, here ?Y, since rule 7 depends on the order of retries.
 - A waiting part may be inside more functions than it would be if written out, or fewer. It has the same answers either way.
-- A name is equal to itself without being unfolded, if its arguments are identical once the solutions are put in. Unfolding counts toward the limits on steps and depth.
+- A name is equal to itself without being unfolded, if its arguments are identical once the solutions are put in, however those were reached. Arguments that are written identically always are, even if they'd reduce forever. Comparing through a solution that has no normal form can take most of a call's steps, and the name is then unfolded with the rest.
+- Unfolding counts toward the limits on steps and depth, so `p18 nats = p18 (list nat)` may run out of steps, if each `p` uses the last one twice.

@@ -64,9 +64,12 @@ pub fn Budget.spend(edit self) {
   @steps_left -= 1
 }
 
-pub fn Budget.left(self) -> Size { @steps_left }
+// These return a smaller budget, for work that may be given up on.
+pub fn Budget.at_most(self, steps: Size) -> Budget { Budget.new(min(steps, @steps_left)) }
 
-// Pays for the work that was done on a smaller budget, which had no more than this one has left.
+pub fn Budget.half(self) -> Budget { Budget.new(@steps_left / 2) }
+
+// Pays for the work that was done on one of those.
 pub fn Budget.pay_for(edit self, smaller: Budget) {
   @steps_left -= smaller.max_steps - smaller.steps_left
 }

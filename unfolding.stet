@@ -1,6 +1,6 @@
 // Looks inside defined names, no further than each question needs.
 
-part proofs/unfolding
+part same_call, proofs/unfolding
 
 import ./answers { Assignment }
 import ./definitions { Definition, Definitions, definition_of }
@@ -99,52 +99,6 @@ fn have_same_name<C: Owned>(
     and one.number == other.number
 }
 
-// Says whether both sides are one name with identical arguments, once the solutions are put in.
-// Nothing else is reduced, since the name may ignore an argument that reduces forever.
-pub fn is_same_call<C: Equal + Owned>(
-  left: Spine<C>,
-  right: Spine<C>,
-  substitution: Substitution<C>,
-  edit budget: Budget,
-) -> Bool {
-  spec context = substitution.context()
-
-  claim if succeeds and result { context.equates(left.tree(), right.tree()) }
-
-  if not have_same_name(left, right, substitution) { return false }
-  var unvisited: List<Equation<C>> = [Equation { left: left.term(), right: right.term() }]
-  while unvisited.pop() is some(pair) {
-    invariant if all_hold(unvisited, context) { context.equates(left.tree(), right.tree()) }
-
-    one = with_head_filled(pair.left, substitution, edit budget)
-    other = with_head_filled(pair.right, substitution, edit budget)
-    proof parts_suffice(context, pair, one, other)
-    if one.arguments.size != other.arguments.size { return false }
-    if one.head.shape is :function(body) and other.head.shape is :function(other_body) {
-      unvisited.push(Equation { left: body, right: other_body })
-    } else if one.head != other.head {
-      return false
-    }
-
-    unvisited.append(argument_pairs(one, other))
-  }
-
-  true
-}
-
-fn with_head_filled<C: Owned>(
-  term: Term<C>,
-  substitution: Substitution<C>,
-  edit budget: Budget,
-) -> Spine<C> {
-  claim if succeeds { equal(substitution.solutions, tree(term), result.tree()) } by {
-    equality.reflexivity(substitution.solutions, tree(term))
-  }
-
-  spine = spine_of(term, edit budget)
-  if spine.is_flexible() { reduce_head(term, substitution.solutions, edit budget) } else { spine }
-}
-
 // Each name in a long chain may look at the same arguments again, so looking has to cost steps.
 fn spine_of<C: Owned>(term: Term<C>, edit budget: Budget) -> Spine<C> {
   claim if succeeds { identical(result.tree(), tree(term)) }
@@ -176,7 +130,7 @@ pub fn unfold_keeping_name<C: Equal + Owned>(
 
   // A glance can cost far more than it takes for the sides to meet, so that's tried first. It only
   // loses a name if it stops at a function, before it has seen the other side's head.
-  var trial = Budget.new(min(glance_steps, budget.left()))
+  var trial = budget.at_most(glance_steps)
   met = some(unfold_sides(left, right, substitution, edit trial)) catch _ { none }
   is_settled =
     met is some(sides) and [sides.left, sides.right].all(side => side.shape is not :function(_))

@@ -41,3 +41,38 @@ proof fn parts_suffice<C: Owned>(
     right.tree(),
   )
 }
+
+// The same goes for sides that are equal to these terms, taken one node at a time.
+proof fn nodes_suffice<C: Owned>(
+  context: Context<C>,
+  equation: Equation<C>,
+  left: Term<C>,
+  right: Term<C>,
+) {
+  require context.equates(tree(equation.left), tree(left))
+  require context.equates(tree(equation.right), tree(right))
+
+  claim if context.equates(tree(left), tree(right)) or identical(left, right) {
+    equation.holds_in(context)
+  }
+
+  claim if left.shape is :application(f, a)
+      and right.shape is :application(g, b)
+      and context.equates(tree(f), tree(g))
+      and context.equates(tree(a), tree(b)) {
+    equation.holds_in(context)
+  }
+
+  equality.reflexivity(context.solutions, tree(left))
+  if left.shape is :application(f, a) and right.shape is :application(g, b) {
+    equality.equates_applications(context, tree(f), tree(a), tree(g), tree(b))
+  }
+
+  equality.equates_sides(
+    context,
+    tree(equation.left),
+    tree(left),
+    tree(equation.right),
+    tree(right),
+  )
+}

@@ -96,3 +96,31 @@ test "arguments are identical with any of the solutions put in, however those we
 
   expect checked > 400
 }
+
+// ?Big stands for a term with 2^100 nodes, and the others for terms that reduce forever.
+fn costly_solutions() -> Text {
+  doubling = List.filled_by(100, i => "?B{i} = pair ?B{i + 1} ?B{i + 1}").join("; ")
+  "?Big = ?B0; {doubling}; " + `?I = s ?H; ?J = \x. ?H; ?H = ?G ?G; ?G = \x. x x`
+}
+
+test "a solution is only reduced as far as it takes to find a difference" {
+  var solver = solver_for(costly_solutions())
+  solver.max_steps = 1_000
+  equation = each(
+    "loop ?Big ?H ?I ?J = loop ?B0 (?G ?G) (s ?H) ?J",
+    "first a ?Big = first a b",
+    "first a ?Big = first a (pair ?B1 b)",
+    "first a ?I = first a b",
+    "first a ?J = first a b",
+    "first a ?H = first a b",
+    `first a ?G = first a ((\x. x x) (\x. x x))`,
+  )
+
+  add(edit solver, equation)
+  expect solver.is_solved(solver.equation_count - 1)
+}
+
+test "a solution that's called on an argument doesn't reduce that argument" {
+  forever = `((\x. x x) (\x. x x))`
+  expect_holds(`?F = \x. pair x x`, "loop (?F {forever}) = loop (pair {forever} {forever})")
+}

@@ -5,6 +5,7 @@ part proofs/patterns
 import ./answers { Assignment }
 import ./equality { Tree, applied, equal, has_free, head_of, stray, substituted, tree, trees }
 import ./reduce { Budget, Solutions, Spine }
+import ./rewrite { Rewrite }
 import ./terms { Index, Term, Unknown, depth_limit }
 
 // As in a Spine, the last argument comes first. So `variables[i]` is what the solution's body calls
@@ -84,6 +85,9 @@ pub fn Pattern.allows(self, index: Index, depth: Index) -> Bool {
   index < depth or @positions.has(index - depth)
 }
 
+// Returns what the solution's body calls a variable, if the pattern has it.
+pub fn Pattern.position_of(self, index: Index) -> Index? { @positions.get(index) }
+
 pub fn Pattern.has_variables_of(self, other: Pattern) -> Bool {
   other.variables.all(index => @positions.has(index))
 }
@@ -143,7 +147,6 @@ pub fn Pattern.can_contain<C: Owned>(
 }
 
 fn Pattern.rename<C: Owned>(self, term: Term<C>, depth: Index, edit budget: Budget) -> Term<C>? {
-  max_depth depth_limit
   claim if succeeds and result is some(body) { body.scope <= depth + @variables.size }
   claim if succeeds and result is some(body) {
     every unknown: Unknown {
@@ -157,16 +160,5 @@ fn Pattern.rename<C: Owned>(self, term: Term<C>, depth: Index, edit budget: Budg
 
   claim if succeeds and result is none { @excludes(term, depth) }
 
-  budget.spend()
-  match term.shape {
-    :constant(_) => term
-    :unknown(unknown) => if unknown == @unknown { none } else { term }
-    :variable(index) if index < depth => term
-    :variable(index) => Term.variable(depth + try @positions.get(index - depth))
-    :function(body) => Term.function(try @rename(body, depth + 1, edit budget))
-    :application(function, argument) => Term.application(
-      try @rename(function, depth, edit budget),
-      try @rename(argument, depth, edit budget),
-    )
-  }
+  Rewrite<C>.rename(self).apply(term, depth, edit budget)
 }

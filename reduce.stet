@@ -6,6 +6,7 @@ import ./equality {
   Context, Tree, applied, equal, functions, has_free, head_of, is_normal, shifted, substituted,
   tree, trees,
 }
+import ./rewrite { Rewrite }
 import ./terms { Index, Term, Unknown, depth_limit, max_index }
 
 // Every solution is a closed term, so it can be put under a function without being shifted.
@@ -31,7 +32,7 @@ pub spec fn are_unsolved<C: Owned>(unknowns: Set<Unknown>, solutions: Solutions<
   every unknown in unknowns { not solutions.has(unknown) }
 }
 
-spec fn are_within<C: Owned>(terms: [Term<C>], scope: Int) -> Bool {
+pub spec fn are_within<C: Owned>(terms: [Term<C>], scope: Int) -> Bool {
   every term in terms { term.scope <= scope }
 }
 
@@ -164,23 +165,10 @@ pub fn shift<C: Owned>(
   cutoff: Index,
   edit budget: Budget,
 ) -> Term<C> {
-  max_depth depth_limit
   claim if succeeds { result.scope <= term.scope + amount }
   claim if succeeds { identical(tree(result), shifted(tree(term), amount, cutoff)) }
 
-  proof equality.shift_leaves_alone(term, amount, cutoff)
-  if amount == 0 or term.scope <= cutoff { return term }
-  budget.spend()
-  match term.shape {
-    :constant(_) | :unknown(_) => term
-    :variable(index) if index > max_index - amount => fail TooDeep {}
-    :variable(index) => Term.variable(index + amount)
-    :function(body) => Term.function(shift(body, amount, cutoff + 1, edit budget))
-    :application(function, argument) => Term.application(
-      shift(function, amount, cutoff, edit budget),
-      shift(argument, amount, cutoff, edit budget),
-    )
-  }
+  Rewrite<C>.shift(amount).apply(term, cutoff, edit budget) else panic("a shift refuses nothing")
 }
 
 // Replaces variable `depth + i` by `values[i]`, and lowers those beyond to close the gap.
@@ -190,7 +178,6 @@ fn substitute<C: Owned>(
   depth: Index,
   edit budget: Budget,
 ) -> Term<C> {
-  max_depth depth_limit
   claim every scope: Index {
     if succeeds and are_within(values, scope) and term.scope <= depth + values.size + scope {
       result.scope <= depth + scope
@@ -201,20 +188,8 @@ fn substitute<C: Owned>(
     identical(tree(result), substituted(tree(term), trees(values), depth))
   }
 
-  proof equality.substitution_leaves_alone(term, trees(values), depth)
-  if term.scope <= depth { return term }
-  budget.spend()
-  match term.shape {
-    :constant(_) | :unknown(_) => term
-    :variable(index) if index - depth < values.size =>
-      shift(values[index - depth], depth, 0, edit budget)
-    :variable(index) => Term.variable(index - values.size)
-    :function(body) => Term.function(substitute(body, values, depth + 1, edit budget))
-    :application(function, argument) => Term.application(
-      substitute(function, values, depth, edit budget),
-      substitute(argument, values, depth, edit budget),
-    )
-  }
+  Rewrite<C>.substitute(values).apply(term, depth, edit budget)
+    else panic("a substitution refuses nothing")
 }
 
 // Applies a function to as many of the waiting arguments as it has parameters for, in one walk.
@@ -399,7 +374,6 @@ fn shortest_function<C: Owned>(body: Term<C>, edit budget: Budget) -> Term<C> {
 
 // Takes a variable out of scope, by lowering those above it. Returns none if the term mentions it.
 fn unshift<C: Owned>(term: Term<C>, variable: Index, edit budget: Budget) -> Term<C>? {
-  max_depth depth_limit
   claim if succeeds and result is some(lower) { lower.scope <= max(term.scope - 1, variable) }
   claim if succeeds and result is some(lower) {
     every unknown: Unknown { lower.mentions(unknown) == term.mentions(unknown) }
@@ -417,16 +391,5 @@ fn unshift<C: Owned>(term: Term<C>, variable: Index, edit budget: Budget) -> Ter
 
   claim if succeeds and result is none { has_free(tree(term), variable) }
 
-  proof equality.shift_leaves_alone(term, 1, variable)
-  if term.scope <= variable { return term }
-  budget.spend()
-  match term.shape {
-    :constant(_) | :unknown(_) => term
-    :variable(index) => if index == variable { none } else { Term.variable(index - 1) }
-    :function(body) => Term.function(try unshift(body, variable + 1, edit budget))
-    :application(function, argument) => Term.application(
-      try unshift(function, variable, edit budget),
-      try unshift(argument, variable, edit budget),
-    )
-  }
+  Rewrite<C>.unshift.apply(term, variable, edit budget)
 }

@@ -6,9 +6,13 @@
 import ./equality { tree, trees }
 import ./syntax
 
-// How deep a recursion over a term may go before it fails with TooDeep, so that the stack can't
-// overflow. It's the most that `max_depth` allows.
+// How deep a walk over a term may go before it fails with TooDeep.
 pub const depth_limit = 4_096
+
+// Fails if a part that has this many levels above it is too deep.
+pub fn check_depth(levels: Int) {
+  if levels >= depth_limit { fail TooDeep {} }
+}
 
 // Stands for a term that's yet to be found. Its solution can't mention any variable from around it,
 // so apply it to those that it may depend on.

@@ -1,13 +1,16 @@
 // Beta and eta reduction, which also replaces each solved unknown by its solution. It only
 // unfolds the definitions that it's given.
 
+part proofs/reduce
+
 import ./definitions { Definitions, definition_of, has_no_names }
 import ./equality {
   Context, Tree, applied, equal, functions, has_free, head_of, is_normal, shifted, substituted,
   tree, trees,
 }
+import ./holes { Hole, around, replace_part }
 import ./rewrite { Rewrite }
-import ./terms { Index, Term, Unknown, depth_limit, max_index }
+import ./terms { Index, Term, Unknown, check_depth, max_index }
 
 // Every solution is a closed term, so it can be put under a function without being shifted.
 pub type Solutions<C: Owned> = Map<Unknown, Term<C>>
@@ -112,6 +115,24 @@ pub fn Spine.term(self) -> Term<C> {
   for argument in reverse @arguments { term = Term.application(term, argument) }
 
   term
+}
+
+// Removes the first argument, and returns it.
+pub fn Spine.next_argument(edit self) -> Term<C> {
+  claim identical(@head, old @head) and identical(old @arguments, @arguments + [result])
+  claim identical(
+    (old self).tree(),
+    applied(:application(tree(@head), tree(result)), trees(@arguments)),
+  )
+
+  argument = @arguments.pop() else panic("the spine has an argument")
+  proof equality.one_more_argument(tree(@head), @arguments, argument)
+  argument
+}
+
+// Returns the spine with its head applied to a term, which comes before the other arguments.
+pub fn Spine.given(take self, take argument: Term<C>) -> Spine<C> {
+  Spine { head: Term.application(take @head, argument), arguments: take @arguments }
 }
 
 // Says whether filling an unknown could change the head.
@@ -309,7 +330,6 @@ pub fn normalize<C: Owned>(
   edit budget: Budget,
   definitions: read Definitions<C>? = none,
 ) -> Term<C> {
-  max_depth depth_limit
   spec context = Context { solutions, definitions: definitions else Definitions.new() }
 
   claim if succeeds and are_closed(solutions) { result.scope <= term.scope }
@@ -323,33 +343,54 @@ pub fn normalize<C: Owned>(
     identical(head_of(tree(result)), head_of(tree(term)))
   }
 
-  spine = reduce_head(term, solutions, edit budget, definitions)
-  if spine.head.shape is :function(body) {
-    normal_body = normalize(body, solutions, edit budget, definitions)
-    shortest = shortest_function(normal_body, edit budget)
-    proof {
-      equality.equates_functions(context, tree(body), tree(normal_body))
-      equality.equates_through(context, tree(term), spine.tree(), :function(tree(normal_body)))
-      equality.equates_through(context, tree(term), :function(tree(normal_body)), tree(shortest))
+  var holes = List<Hole<C>>(), part = term
+  spec var scope: Int = term.scope
+  proof equality.reflexivity(solutions, tree(term))
+  loop {
+    invariant context.equates(tree(term), around(holes, tree(part)))
+    invariant are_finished(holes, context)
+    invariant if are_closed(solutions) { part.scope <= scope and fits(holes, scope, term.scope) }
+    invariant if has_fixed_head(tree(term), context) {
+      starts_with(holes, part, head_of(tree(term)))
     }
 
-    return shortest
+    check_depth(holes.size)
+    var spine = reduce_head(part, solutions, edit budget, definitions)
+    proof replace_part(context, tree(term), holes, tree(part), spine.tree())
+    if spine.head.shape is :function(body) {
+      holes.push(:body)
+      spec scope += 1
+      part = body
+      continue
+    }
+
+    // The head is finished. So is each term that it completes, until one has an argument left.
+    while spine.arguments.is_empty() {
+      invariant context.equates(tree(term), around(holes, spine.tree()))
+      invariant are_finished(holes, context) and is_finished(spine.head, context)
+      invariant spine.arguments.is_empty() or spine.head.shape is not :function(_)
+      invariant if are_closed(solutions) {
+        spine.is_within(scope) and fits(holes, scope, term.scope)
+      }
+
+      invariant if has_fixed_head(tree(term), context) {
+        starts_with(holes, spine.head, head_of(tree(term)))
+      }
+
+      match take (holes.pop() else return take spine.head) {
+        :body => {
+          spec longer = Tree.function(tree(spine.head))
+          spine.head = shortest_function(spine.head, edit budget)
+          spec scope -= 1
+          proof replace_part(context, tree(term), holes, longer, tree(spine.head))
+        }
+        :argument(outer) => spine = outer.given(take spine.head)
+      }
+    }
+
+    part = spine.next_argument()
+    holes.push(:argument(spine))
   }
-
-  spec (head, arguments) = (tree(spine.head), trees(spine.arguments))
-  proof equality.reflexivity(solutions, head)
-  var normal = spine.head
-  for at, argument in reverse spine.arguments {
-    invariant context.equates(applied(head, arguments[at..]), tree(normal))
-    invariant is_normal(tree(normal)) and identical(head_of(tree(normal)), head)
-
-    next = normalize(argument, solutions, edit budget, definitions)
-    spec done = applied(head, arguments[at + 1..])
-    proof equality.equates_applications(context, done, arguments[at], tree(normal), tree(next))
-    normal = Term.application(normal, next)
-  }
-
-  normal
 }
 
 // Returns the function that has this body. By eta, `\x. f x` is just `f`, unless `f` mentions x.

@@ -5,13 +5,14 @@ part same_call, proofs/unfolding
 import ./answers { Assignment }
 import ./definitions { Definition, Definitions, definition_of }
 import ./equality { Context, Tree, applied, equal, head_of, is_normal, tree, trees }
+import ./holes { Hole, around, replace_part }
 import ./patterns { Pattern, is_pattern }
 import ./reduce {
   Budget, Solutions, Spine, are_unsolved, is_resolved, normalize, reduce_head, unknowns_in,
 }
 import ./simplify { Equation, argument_pairs, bodies_of }
 import ./substitution { Substitution }
-import ./terms { Index, Term, Unknown, depth_limit }
+import ./terms { Index, Term, Unknown, check_depth }
 
 // How far `hidden_head` looks. An equation can do without its answer, so a costly name mustn't hold
 // it up.
@@ -395,11 +396,9 @@ pub fn opened_for<C: Owned>(
 fn fitted_to<C: Owned>(
   pattern: Pattern,
   term: Term<C>,
-  depth: Index,
   substitution: Substitution<C>,
   edit budget: Budget,
 ) -> Term<C>? {
-  max_depth depth_limit
   spec context = substitution.context()
 
   proved require is_resolved(term, substitution.solutions)
@@ -407,33 +406,43 @@ fn fitted_to<C: Owned>(
     context.equates(tree(term), tree(fitted)) and is_resolved(fitted, substitution.solutions)
   }
 
-  opened = opened_for(pattern, term, depth, substitution, edit budget)
-  if opened.shape is :function(body) {
-    budget.spend()
-    inner = try fitted_to(pattern, body, depth + 1, substitution, edit budget)
-    proof equality.equates_functions(context, tree(body), tree(inner))
-    proof equality.equates_through(context, tree(term), tree(opened), :function(tree(inner)))
-    return Term.function(inner)
+  var holes = List<Hole<C>>(), part = term, depth: Index = 0
+  proof equality.reflexivity(substitution.solutions, tree(term))
+  loop {
+    invariant context.equates(tree(term), around(holes, tree(part)))
+    invariant are_resolved(holes, context.solutions) and is_resolved(part, context.solutions)
+
+    check_depth(holes.size)
+    opened = opened_for(pattern, part, depth, substitution, edit budget)
+    proof replace_part(context, tree(term), holes, tree(part), tree(opened))
+    if opened.shape is :function(body) {
+      budget.spend()
+      holes.push(:body)
+      (part, depth) = (body, depth + 1)
+      continue
+    }
+
+    var spine = Spine.of(opened)
+    proof patterns.excluded_in_spine(pattern, opened, spine.head, spine.arguments, depth)
+    if is_named(spine, substitution) {
+      spine = Spine { head: opened, arguments: [] }
+    } else if not pattern.can_contain(spine.head, depth, edit budget) {
+      return none
+    }
+
+    while spine.arguments.is_empty() {
+      invariant context.equates(tree(term), around(holes, spine.tree()))
+      invariant are_resolved(holes, context.solutions) and is_all_resolved(spine, context.solutions)
+
+      match take (holes.pop() else return take spine.head) {
+        :body => (spine.head, depth) = (Term.function(spine.head), depth - 1)
+        :argument(outer) => spine = outer.given(take spine.head)
+      }
+    }
+
+    part = spine.next_argument()
+    holes.push(:argument(spine))
   }
-
-  spine = Spine.of(opened)
-  if is_named(spine, substitution) { return opened }
-  if not pattern.can_contain(spine.head, depth, edit budget) { return none }
-
-  spec (head, arguments) = (tree(spine.head), trees(spine.arguments))
-  proof patterns.excluded_in_spine(pattern, opened, spine.head, spine.arguments, depth)
-  proof equality.reflexivity(substitution.solutions, head)
-  var fitted = spine.head
-  for at, argument in reverse spine.arguments {
-    invariant context.equates(applied(head, arguments[at..]), tree(fitted))
-
-    next = try fitted_to(pattern, argument, depth, substitution, edit budget)
-    spec done = applied(head, arguments[at + 1..])
-    proof equality.equates_applications(context, done, arguments[at], tree(fitted), tree(next))
-    fitted = Term.application(fitted, next)
-  }
-
-  fitted
 }
 
 // Returns the one solution that makes the pattern equal to a term in normal form, with as many of
@@ -468,7 +477,7 @@ internal fn solution_for<C: Owned>(
   }
 
   if substitution.definitions.is_empty() { return pattern.solution(term, edit budget) }
-  fitted = try fitted_to(pattern, term, 0, substitution, edit budget)
+  fitted = try fitted_to(pattern, term, substitution, edit budget)
   solution = try pattern.solution(fitted, edit budget)
   proof {
     equality.equates_flipped(context, tree(term), tree(fitted))

@@ -1,4 +1,4 @@
-// Lemmas on comparing two terms a part at a time.
+// Lemmas on comparing and rebuilding terms a part at a time.
 
 part of unfolding
 
@@ -75,4 +75,15 @@ proof fn nodes_suffice<C: Owned>(
     tree(equation.right),
     tree(right),
   )
+}
+
+spec fn is_all_resolved<C: Owned>(spine: Spine<C>, solutions: Solutions<C>) -> Bool {
+  is_resolved(spine.head, solutions)
+    and every argument in spine.arguments { is_resolved(argument, solutions) }
+}
+
+spec fn are_resolved<C: Owned>(holes: [Hole<C>], solutions: Solutions<C>) -> Bool {
+  every hole in holes {
+    if hole is :argument(spine) { is_all_resolved(spine, solutions) }
+  }
 }

@@ -9,7 +9,7 @@ import ./equality {
 import ./patterns { Pattern, has_only_patterns, is_pattern }
 import ./reduce { Budget, Spine, is_resolved }
 import ./substitution { Substitution }
-import ./terms { Index, Term, Unknown, depth_limit }
+import ./terms { Index, Term, Unknown, check_depth }
 import ./unfolding { as_pattern, is_named, opened_for }
 
 // What pruning can't remove.
@@ -91,48 +91,109 @@ pub spec fn is_in_reach<C: Owned>(
   stays_among(values.fill(tree(term)), pattern.variables, depth)
 }
 
+// A part of a term. It's under `depth` functions, of which `wrappers` are directly around it, and
+// has `levels` functions and spines above it.
+data Part<C: Owned> { term: Term<C>, depth: Index = 0, wrappers: Index = 0, levels: Int = 0 }
+
 // Removes the variables that `pattern` doesn't allow from the patterns in `term`, and returns any
 // obstacle that can't be removed. It never looks in the arguments of an unknown that isn't a
 // pattern, since that unknown's solution may drop them or keep them.
 internal fn prune_rigid_parts<C: Equal + Owned>(
   pattern: Pattern,
   term: Term<C>,
-  depth: Index,
-  wrappers: Index,
   edit substitution: Substitution<C>,
   edit budget: Budget,
 ) -> Obstacle? {
-  max_depth depth_limit
   spec is_plain = (old substitution).definitions.is_empty()
+  spec is_among_patterns =
+    is_plain and has_only_patterns(tree(term)) and is_resolved(term, old substitution.solutions)
 
   proved require is_normal(tree(term))
   claim substitution.solutions.has(pattern.unknown)
     == (old substitution).solutions.has(pattern.unknown)
   claim substitution.extends(old substitution)
   claim every values: Assignment<C> {
-    if succeeds and is_plain and is_in_reach(values, pattern, term, depth) {
+    if succeeds and is_plain and is_in_reach(values, pattern, term, 0) {
       result is not some(:out_of_scope) and substitution.spares(old substitution, values)
     }
   }
 
   claim if succeeds and result is some(:recurrence(found)) {
     found.pattern.unknown == pattern.unknown
-      and (not is_plain
-        or found.is_inside(tree(term), depth)
-        or found.is_all_of(term, depth, wrappers))
+      and (not is_plain or found.is_inside(tree(term), 0) or found.is_all_of(term, 0, 0))
   }
 
   // Among patterns, whatever the solution can't contain is either pruned or an obstacle.
-  claim if succeeds
-      and is_plain
-      and has_only_patterns(tree(term))
-      and is_resolved(term, old substitution.solutions)
-      and pattern.excludes(term, depth) {
+  claim if succeeds and is_among_patterns and pattern.excludes(term, 0) {
     result is not none or substitution.solved.size > old substitution.solved.size
   }
 
+  spec whole = Part { term }
+  var unvisited: List<Part<C>> = [Part { term }]
+  while unvisited.pop() is some(part) {
+    invariant substitution.extends(old substitution)
+    invariant substitution.solutions.has(pattern.unknown)
+      == (old substitution).solutions.has(pattern.unknown)
+    invariant every other in unvisited { other.is_rigid_part_of(whole, pattern, is_plain) }
+    invariant every values: Assignment<C> {
+      if is_plain and is_in_reach(values, pattern, term, 0) {
+        substitution.spares(old substitution, values)
+      }
+    }
+
+    invariant if is_among_patterns and pattern.excludes(term, 0) {
+      substitution.solved.size > old substitution.solved.size
+        or any other in unvisited { pattern.excludes(other.term, other.depth) }
+    }
+
+    check_depth(part.levels)
+    var inner = List<Part<C>>()
+    obstacle = prune_head(pattern, part, edit inner, edit substitution, edit budget)
+    if obstacle is not none { return obstacle }
+    unvisited.append(inner)
+  }
+
+  none
+}
+
+// Does that for just the head of a part, and lists the parts inside it, starting with the last.
+fn prune_head<C: Equal + Owned>(
+  pattern: Pattern,
+  part: Part<C>,
+  edit inner: List<Part<C>>,
+  edit substitution: Substitution<C>,
+  edit budget: Budget,
+) -> Obstacle? {
+  spec is_plain = (old substitution).definitions.is_empty()
+
+  proved require is_normal(tree(part.term)) and inner.is_empty()
+  claim substitution.solutions.has(pattern.unknown)
+    == (old substitution).solutions.has(pattern.unknown)
+  claim substitution.extends(old substitution)
+  claim every other in inner { other.is_rigid_part_of(part, pattern, is_plain) }
+  claim every values: Assignment<C> {
+    if succeeds and is_plain and is_in_reach(values, pattern, part.term, part.depth) {
+      result is not some(:out_of_scope) and substitution.spares(old substitution, values)
+    }
+  }
+
+  claim if succeeds and result is some(:recurrence(found)) {
+    found.pattern.unknown == pattern.unknown and (not is_plain or part.has(found))
+  }
+
+  claim if succeeds
+      and is_plain
+      and has_only_patterns(tree(part.term))
+      and is_resolved(part.term, old substitution.solutions)
+      and pattern.excludes(part.term, part.depth) {
+    result is not none
+      or substitution.solved.size > old substitution.solved.size
+      or any other in inner { pattern.excludes(other.term, other.depth) }
+  }
+
+  (depth, wrappers, levels) = (part.depth, part.wrappers, part.levels + 1)
   budget.spend()
-  opened = opened_for(pattern, term, depth, substitution, edit budget)
+  opened = opened_for(pattern, part.term, depth, substitution, edit budget)
   spine = Spine.of(opened)
 
   // A name that's left has nothing in its arguments to remove.
@@ -143,64 +204,30 @@ internal fn prune_rigid_parts<C: Equal + Owned>(
   match spine.head.shape {
     :function(body) => {
       proof equality.one_more_function(wrappers, tree(body))
-      return prune_rigid_parts(
-        pattern,
-        body,
-        depth + 1,
-        wrappers + 1,
-        edit substitution,
-        edit budget,
-      )
+      inner.push(Part { term: body, depth: depth + 1, wrappers: wrappers + 1, levels })
     }
     :unknown(_) => {
-      inner = try as_pattern(spine, substitution, edit budget)
-      if inner.unknown == pattern.unknown {
-        return :recurrence(Recurrence { pattern: inner, depth, wrappers })
+      found = try as_pattern(spine, substitution, edit budget)
+      if found.unknown == pattern.unknown {
+        return :recurrence(Recurrence { pattern: found, depth, wrappers })
       }
 
-      is_kept = inner.variables.map(index => pattern.allows(index, depth))
+      is_kept = found.variables.map(index => pattern.allows(index, depth))
       proof if is_plain {
-        patterns.has_only_its_variables(inner, spine)
-        only_allowed_are_used(pattern, term, inner, depth, is_kept)
+        patterns.has_only_its_variables(found, spine)
+        only_allowed_are_used(pattern, part.term, found, depth, is_kept)
       }
 
       // If this walk has pruned the unknown already, it's left for the next attempt.
-      if is_kept.has(false) and not substitution.solutions.has(inner.unknown) {
-        prune(inner, is_kept, edit substitution)
+      if is_kept.has(false) and not substitution.solutions.has(found.unknown) {
+        prune(found, is_kept, edit substitution)
       }
-
-      return none
     }
     :variable(index) if not pattern.allows(index, depth) => return :out_of_scope
-    :constant(_) | :variable(_) | :application(_, _) => {}
-  }
-
-  for at, argument in reverse spine.arguments {
-    invariant if is_plain
-        and has_only_patterns(tree(term))
-        and is_resolved(term, old substitution.solutions) {
-      substitution.solved.size > old substitution.solved.size
-        or every done in spine.arguments[at..] { not pattern.excludes(done, depth) }
+    :constant(_) | :variable(_) | :application(_, _) => {
+      inner = spine.arguments.map(term => Part { term, depth, levels })
+      proof if is_plain { arguments_have(part, spine) }
     }
-
-    invariant substitution.extends(old substitution)
-    invariant every values: Assignment<C> {
-      if is_plain and is_in_reach(values, pattern, term, depth) {
-        substitution.spares(old substitution, values)
-      }
-    }
-
-    obstacle = prune_rigid_parts(pattern, argument, depth, 0, edit substitution, edit budget)
-    proof if is_plain and obstacle is some(:recurrence(found)) {
-      equality.spine_has_argument(
-        tree(spine.head),
-        trees(spine.arguments),
-        found.tree<C>(),
-        found.depth - found.wrappers - depth,
-      )
-    }
-
-    if obstacle is not none { return obstacle }
   }
 
   none

@@ -14,7 +14,7 @@ import ./reduce {
   Budget, Solutions, Spine, are_unsolved, is_resolved, normalize, reduce_head, shift,
 }
 import ./substitution { Substitution }
-import ./terms { Term, Unknown, depth_limit }
+import ./terms { Term, Unknown, check_depth }
 import ./unfolding {
   are_equal, as_pattern, hidden_head, is_named, is_same_call, opened_for, solution_for,
   unfold_keeping_name, unknowns_used, with_head_unfolded,
@@ -463,16 +463,31 @@ fn solve_same_unknown<C: Owned>(
 
 // This is `==`, except that it can't overflow the stack.
 fn is_same<C: Equal + Owned>(left: Term<C>, right: Term<C>) -> Bool {
-  max_depth depth_limit
   claim if succeeds and result { identical(tree(left), tree(right)) }
 
-  match left.shape {
-    :constant(_) | :variable(_) | :unknown(_) => left == right
-    :function(body) => right.shape is :function(other) and is_same(body, other)
-    :application(function, argument) => right.shape is :application(other_function, other_argument)
-      and is_same(function, other_function)
-      and is_same(argument, other_argument)
+  // Each pair has the number of levels above it.
+  var unvisited: List<(read Term<C>, read Term<C>, Int)> = [(left, right, 0)]
+  while unvisited.pop() is some((one, other, levels)) {
+    invariant if every (a, b, _) in unvisited { identical(tree(a), tree(b)) } {
+      identical(tree(left), tree(right))
+    }
+
+    check_depth(levels)
+    match one.shape {
+      :constant(_) | :variable(_) | :unknown(_) => if one != other { return false }
+      :function(body) => {
+        :function(other_body) = other.shape else return false
+        unvisited.push((body, other_body, levels + 1))
+      }
+      :application(function, argument) => {
+        :application(other_function, other_argument) = other.shape else return false
+        unvisited.push((argument, other_argument, levels + 1))
+        unvisited.push((function, other_function, levels + 1))
+      }
+    }
   }
+
+  true
 }
 
 // One side of the equation is `pattern`, and the other is `term`.
@@ -511,7 +526,7 @@ fn solve_pattern<C: Equal + Owned>(
   }
 
   solved_before = substitution.solved.size
-  match prune_rigid_parts(pattern, term, 0, 0, edit substitution, edit budget) {
+  match prune_rigid_parts(pattern, term, edit substitution, edit budget) {
     some(:out_of_scope) => return :impossible(:out_of_scope, equation)
     some(:recurrence(recurrence)) => {
       other_side = Spine.of(opened_for(pattern, term, 0, substitution, edit budget))

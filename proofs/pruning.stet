@@ -190,3 +190,45 @@ proof fn selection_is_allowed<C: Owned>(pattern: Pattern, head: Int, count: Int,
     patterns.fill_pattern(values, pattern, :unknown(pattern.unknown))
   }
 }
+
+spec fn Part.has(self, found: Recurrence) -> Bool {
+  found.is_inside(tree(@term), @depth) or found.is_all_of(@term, @depth, @wrappers)
+}
+
+// Says that what pruning needs to know of the whole holds for this part, and that a recurrence in
+// this part is one in the whole.
+spec fn Part.is_rigid_part_of(self, whole: Part<C>, pattern: Pattern, is_plain: Bool) -> Bool {
+  is_normal(tree(@term))
+    and if is_plain {
+      (if has_only_patterns(tree(whole.term)) { has_only_patterns(tree(@term)) })
+        and (every unknown: Unknown {
+          if @term.mentions(unknown) { whole.term.mentions(unknown) }
+        })
+        and (every found: Recurrence {
+          if @has(found) { whole.has(found) }
+        })
+        and every values: Assignment<C> {
+          if is_in_reach(values, pattern, whole.term, whole.depth) {
+            is_in_reach(values, pattern, @term, @depth)
+          }
+        }
+    }
+}
+
+proof fn arguments_have<C: Owned>(whole: Part<C>, spine: Spine<C>) {
+  require identical(spine.tree(), tree(whole.term)), spine.head.shape is :constant(_) | :variable(_)
+  claim every found: Recurrence {
+    every term in spine.arguments {
+      if found.is_inside(tree(term), whole.depth) or found.is_all_of(term, whole.depth, 0) {
+        whole.has(found)
+      }
+    }
+  } by {
+    equality.spine_has_argument(
+      tree(spine.head),
+      trees(spine.arguments),
+      found.tree<C>(),
+      found.depth - found.wrappers - whole.depth,
+    )
+  }
+}

@@ -16,6 +16,7 @@ None.
 10. Importing the package never stops my program from being proved or released, whatever I call my constants.
 11. When only one side unfolds to an unknown, the other keeps its name, whatever the order of my definitions.
 12. The reason that I'm given for a refused definition is true.
+13. However deep my term is, solving gives me an answer or a failure that I can catch, in a page too.
 
 ## Other rules
 - "Equal after reduction" includes eta, so `\x. f x` equals `f`.

@@ -6,7 +6,7 @@ import ./answers { Assignment }
 import ./equality { Tree, applied, equal, has_free, head_of, stray, substituted, tree, trees }
 import ./reduce { Budget, Solutions, Spine }
 import ./rewrite { Rewrite }
-import ./terms { Index, Term, Unknown, depth_limit }
+import ./terms { Index, Term, Unknown }
 
 // As in a Spine, the last argument comes first. So `variables[i]` is what the solution's body calls
 // variable i, and `positions` is the way back.

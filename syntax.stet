@@ -1,7 +1,7 @@
 // Terms as text, such as `\x y. ?F x (succ y)`.
 
 import scan
-import ./terms { Term, Unknown }
+import ./terms { Term, Unknown, check_depth }
 
 const name_characters = ascii_set_where(c => c is 'a'..='z' | 'A'..='Z' | '0'..='9' | '_' | '\'')
 const digits = ascii_set("0123456789")
@@ -40,29 +40,50 @@ fn Parameters.index_of(self, name: Str) -> Int? {
   @count - 1 - position
 }
 
-fn parse_term(edit input: scan.Scanner, edit parameters: Parameters) -> Term<Text> {
-  max_depth terms.depth_limit
+// What a term that's inside another begins with.
+type Opening = parenthesis | function(List<Text>)
 
-  var term: Term<Text>? = none
-  while input.skip_to_token() is some(next) and next != ')' {
-    var operand: Term<Text> = if input.eat("(") {
-      inner = parse_term(edit input, edit parameters)
-      input.expect_token(")")
-      inner
+fn parse_term(edit input: scan.Scanner, edit parameters: Parameters) -> Term<Text> {
+  // Each term that's around this one, as far as it's been read.
+  var unfinished = List<(Term<Text>?, Opening)>(), term: Term<Text>? = none
+  loop {
+    check_depth(unfinished.size)
+    if input.skip_to_token() is none | some(')') {
+      inner = term.take() else fail input.error("expected a term")
+      (outer, opening) = unfinished.pop() else return inner
+      term = followed_by(outer, close(opening, inner, edit input, edit parameters))
+    } else if input.eat("(") {
+      unfinished.push((term.take(), :parenthesis))
     } else if input.eat("\\") {
       names = parse_parameters(edit input)
       for name in names { parameters.enter(name) }
-      body = parse_term(edit input, edit parameters)
-      for name in names { parameters.leave(name) }
-      Term.functions(names.size, body)
+      unfinished.push((term.take(), :function(names)))
     } else {
-      parse_atom(edit input, parameters)
+      term = followed_by(term, parse_atom(edit input, parameters))
     }
-
-    term = if term is some(function) { Term.application(function, operand) } else { operand }
   }
+}
 
-  term else fail input.error("expected a term")
+fn followed_by(take term: Term<Text>?, take operand: Term<Text>) -> Term<Text> {
+  if take term is some(function) { Term.application(function, operand) } else { operand }
+}
+
+fn close(
+  opening: Opening,
+  take inner: Term<Text>,
+  edit input: scan.Scanner,
+  edit parameters: Parameters,
+) -> Term<Text> {
+  match opening {
+    :parenthesis => {
+      input.expect_token(")")
+      inner
+    }
+    :function(names) => {
+      for name in names { parameters.leave(name) }
+      Term.functions(names.size, inner)
+    }
+  }
 }
 
 fn parse_parameters(edit input: scan.Scanner) -> List<Text> {

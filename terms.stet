@@ -6,8 +6,9 @@
 import ./equality { tree, trees }
 import ./syntax
 
-// How deep a walk over a term may go before it fails with TooDeep.
-pub const depth_limit = 4_096
+// How deep a walk over a term may go before it fails with TooDeep. No walk recurses, since a web
+// page's stack can't hold this many calls.
+const depth_limit = 4_096
 
 // Fails if a part that has this many levels above it is too deep.
 pub fn check_depth(levels: Int) {

@@ -6,8 +6,8 @@ set -eu
 work=$(mktemp -d)
 trap 'rm -rf "$work"' EXIT
 
-stet build test/deep/main.stet -o "$work/native"
-stet build test/deep/main.stet --js "$work"
+stet build tests/deep/main.stet -o "$work/native"
+stet build tests/deep/main.stet --js "$work"
 for depth in 4000 5000; do
   "$work/native" "$depth" > "$work/expected.txt"
   node --stack-size=100 "$work/main.js" "$depth" > "$work/printed.txt"

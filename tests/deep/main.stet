@@ -1,5 +1,5 @@
 // Prints what becomes of equations that have a deep term, for each way of being deep and each place
-// where the term can stand.
+// where the term can stand. test/small_stack.sh runs it.
 
 import unify { Solver, Term, parse }
 

@@ -1,10 +1,12 @@
 // Prints what becomes of equations that have a deep term, for each way of being deep and each place
 // where the term can stand. test/small_stack.sh runs it.
 
-import unify { Solver, Term, parse }
+import unify { Definitions, Equation, Solver, Term, parse }
 
 type Expression = Term<Text>
 type NoSolution = unify.NoSolution<Text>
+
+const max_steps = 100_000
 
 // In all of these, `_` stands for another term.
 const layers = ["s _", `\x. _`, "_ a", "_ #0", "id _", `(\x. x) _`, `s ((\x y. y) #0 _)`]
@@ -33,11 +35,19 @@ fn put_in(template: Expression, inner: Expression) -> Expression {
 }
 
 fn outcome(left: Expression, right: Expression, has_definition: Bool) -> Text {
-  var solver = Solver<Text>.new(max_steps: 100_000)
-  if has_definition { solver.define("id", parse(`\x. x`)) }
-  _ = solver.unify(left, right) catch NoSolution(conflict) { return "{conflict}".first_bytes(60) }
-  sizes = solver.solutions().map((_, solution) => "{solution}".size)
-  "{sizes}, {solver.waiting().size} waiting, {"{solver.apply_unfolded(right)}".size}"
+  var definitions = Definitions<Text>.new(), solver = Solver<Text>.new(max_steps)
+  if has_definition {
+    definitions.define("id", parse(`\x. x`))
+    solver.define("id", parse(`\x. x`))
+  }
+
+  equation = Equation { left, right }
+  answer = unify.solve([equation], max_steps, definitions) catch NoSolution(conflict) {
+    return "{conflict}".first_bytes(60)
+  }
+
+  sizes = answer.solutions.map((_, solution) => "{solution}".size)
+  "{sizes}, {answer.waiting.size} waiting, {"{solver.apply_unfolded(right)}".size}"
 }
 
 fn main() {

@@ -46,10 +46,6 @@ pub proof fn replace_part<C: Owned>(
       (call, other_call) = (Tree.application(head, part), Tree.application(head, other))
       equality.reflexivity(context.solutions, head)
       equality.equates_applications(context, head, part, head, other)
-      prove every argument in later { context.equates(argument, argument) } by {
-        equality.reflexivity(context.solutions, argument)
-      }
-
       equality.equates_spines(context, call, later, other_call, later)
       replace_part(
         context,

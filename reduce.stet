@@ -348,6 +348,8 @@ pub fn normalize<C: Owned>(
   proof equality.reflexivity(solutions, tree(term))
   loop {
     invariant context.equates(tree(term), around(holes, tree(part)))
+
+    // All that comes before the part is in normal form already.
     invariant are_finished(holes, context)
     invariant if are_closed(solutions) { part.scope <= scope and fits(holes, scope, term.scope) }
     invariant if has_fixed_head(tree(term), context) {

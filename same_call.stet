@@ -218,8 +218,6 @@ fn exposed<C: Owned>(
   proof equality.reflexivity(solutions, tree(term))
   while filled.shape is :unknown(unknown)
       and substitution.solutions.get(unknown) is some(solution) {
-    invariant equal(solutions, tree(term), tree(filled))
-
     proof equality.equals_solution(solutions, unknown)
     proof equality.transitivity(solutions, tree(term), tree(filled), tree(solution))
     budget.spend()
@@ -228,6 +226,5 @@ fn exposed<C: Owned>(
 
   if filled_form != :unreduced { return (filled, filled_form) }
   reduced = reduce_head(filled, substitution.solutions, edit budget).term()
-  proof equality.transitivity(solutions, tree(term), tree(filled), tree(reduced))
   (reduced, :head_reduced)
 }

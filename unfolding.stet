@@ -136,8 +136,6 @@ pub fn unfold_keeping_name<C: Equal + Owned>(
   is_settled =
     met is some(sides) and [sides.left, sides.right].all(side => side.shape is not :function(_))
   if not is_settled {
-    proof equality.reflexivity(substitution.solutions, left.tree())
-    proof equality.reflexivity(substitution.solutions, right.tree())
     match (hides_unknown(left, substitution), hides_unknown(right, substitution)) {
       (true, false) => return Equation {
         left: uncovered(left, substitution, edit budget),
@@ -410,6 +408,8 @@ fn fitted_to<C: Owned>(
   proof equality.reflexivity(substitution.solutions, tree(term))
   loop {
     invariant context.equates(tree(term), around(holes, tree(part)))
+
+    // Unfolding brings in no unknown.
     invariant are_resolved(holes, context.solutions) and is_resolved(part, context.solutions)
 
     check_depth(holes.size)
@@ -430,6 +430,7 @@ fn fitted_to<C: Owned>(
       return none
     }
 
+    // The head is finished. So is each term that it completes, until one has an argument left.
     while spine.arguments.is_empty() {
       invariant context.equates(tree(term), around(holes, spine.tree()))
       invariant are_resolved(holes, context.solutions) and is_all_resolved(spine, context.solutions)

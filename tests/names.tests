@@ -46,18 +46,23 @@ const disguises = [
 // None of these unfolds to an unknown, or starts with a name that a disguise does.
 const kept = ["dup", "loop", "nats", "dup nats", "keep", "keep a dup", "keep loop loop a", "loop a"]
 
+// Returns equations that solve ?K, and then equate the name with the unknown in some disguises.
+fn disguised_equation(edit rng: random.Rng, unknown: Str, name: Str) -> Text {
+  var hidden: Text = unknown
+  for _ in 0..=rng.below(4) {
+    hidden = disguises[rng.below(disguises.size)].replace("_", "({hidden})")
+  }
+
+  "?K = \\x. x; {if rng.chance(0.5) { "{hidden} = {name}" } else { "{name} = {hidden}" }}"
+}
+
 test "an unknown in any disguise gets the other side as it's written" (seed: u32) {
   var rng = random.new(seed), order = copy unrelated
   for _ in 0..20 {
     rng.shuffle(edit order)
     (unknown, name) = (["?X", "?F #0", "?F a"][rng.below(3)], kept[rng.below(kept.size)])
-    var hidden: Text = unknown
-    for _ in 0..=rng.below(4) {
-      hidden = disguises[rng.below(disguises.size)].replace("_", "({hidden})")
-    }
-
-    equation = if rng.chance(0.5) { "{hidden} = {name}" } else { "{name} = {hidden}" }
-    var solver = solver_for(order, "?K = \\x. x; {equation}")
+    equation = disguised_equation(edit rng, unknown, name)
+    solver = solver_for(order, equation)
     if unknown != "?F a" {
       expect solver.apply(parse(unknown)) == parse(name)
       continue
@@ -65,6 +70,16 @@ test "an unknown in any disguise gets the other side as it's written" (seed: u32
 
     [part] = solver.waiting() else panic("{equation} should wait as one part")
     expect [part.left, part.right].has(parse(name)) and "{part.blockers}" == "[?F]"
+  }
+}
+
+test "a name that unfolds to a function of another unknown is kept too" (seed: u32) {
+  var rng = random.new(seed), order = copy unrelated
+  for _ in 0..20 {
+    rng.shuffle(edit order)
+    (unknown, name) = (["?X", "?F #0"][rng.below(2)], ["keep a ?Y", "keep a (?Y a)"][rng.below(2)])
+    expect solver_for(order, disguised_equation(edit rng, unknown, name)).apply(parse(unknown))
+      == parse(name)
   }
 }
 

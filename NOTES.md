@@ -48,7 +48,7 @@ With definitions:
 - An argument that a definition ignores causes no refusal, pruning or waiting, and an unknown that's only there isn't a blocker.
 - A solution keeps the names in the term that solved it. One may only be unfolded if its arguments mention the unknown, or a variable that the unknown can't see. `apply` keeps names, and waiting parts and refusals keep those that the solver didn't have to look inside.
 - When both sides start with the same name and their arguments differ, both are unfolded, so `first ?X b = first a c` gives `?X := a`. That comes before rule 11, so `id ?X = id nats` gives `?X := nats`.
-- Rule 11 holds for a part that waits too, and for an unknown that's inside functions once it's unfolded. If a side takes over 10,000 steps to show its unknown, the other may lose its name.
+- Rule 11 holds for a part that waits too, and for an unknown that's inside functions once it's unfolded. That gives way to one that isn't, so `id ?X = first ?Y` gives `?X := first ?Y`. If a side is written as a function, the rule applies to the bodies. If a side takes over 10,000 steps to show its unknown, the other may lose its name.
 - `id ?Y = ?X` gives `?X := id ?Y`. But while any part waits, the unknown that's solved is the one that would be with the name written out, here ?Y, since rule 7 depends on the order of retries.
 - A waiting part may be inside more functions than it would be if written out, or fewer. It has the same answers either way.
 - A name is equal to itself without being unfolded, if its arguments are identical once the solutions are put in, however those were reached. Arguments that are written identically always are, even if they'd reduce forever. Comparing through a solution that has no normal form can take most of a call's steps, and the name is then unfolded with the rest.

@@ -1,4 +1,5 @@
 # Reviews
+Bugs 1 and 4 of the first review and bugs 2, 3 and 4 of the second have since been fixed, and NOTES.md has the owner's answers on the gaps. Bugs 2 and 3 of the first, and 1 and 5 of the second, are still open.
 
 ## 2027-01-09, at ddccb72
 I found four bugs, and no wrong solution or wrong refusal of an equation.

@@ -11,8 +11,8 @@ pub fn use_solver(edit solver: Solver<Text>, term: Term<Text>) -> Term<Text>? {
   if solver.is_solved(number) { solver.solution(unknown) } else { solver.apply(term) }
 }
 
-// A program whose claims rely on the package's proves those again, for its own constants. A
-// proof that only just passes for Text can fail there, so a typical type of theirs is tried too.
+// A program whose claims rely on the package's proves those again, for its own constants. A proof
+// that only just passes for Text can fail there, so a typical type of theirs is tried too.
 pub type Symbol = arrow | number(Int)
 
 pub fn solve_symbols(equations: [Equation<Symbol>]) -> Answer<Symbol> { unify.solve(equations) }

@@ -4,7 +4,7 @@ part same_call, proofs/unfolding
 
 import ./answers { Assignment }
 import ./definitions { Definition, Definitions, definition_of }
-import ./equality { Context, Tree, applied, equal, head_of, is_normal, tree, trees }
+import ./equality { Context, Tree, applied, equal, functions, head_of, is_normal, tree, trees }
 import ./holes { Hole, around, replace_part }
 import ./patterns { Pattern, is_pattern }
 import ./reduce {
@@ -136,7 +136,12 @@ pub fn unfold_keeping_name<C: Equal + Owned>(
   is_settled =
     met is some(sides) and [sides.left, sides.right].all(side => side.shape is not :function(_))
   if not is_settled {
-    match (hides_unknown(left, substitution), hides_unknown(right, substitution)) {
+    var hiding = (hides_unknown(left, substitution), hides_unknown(right, substitution))
+    if hiding == (true, true) {
+      hiding = (is_only_unknown(left, substitution), is_only_unknown(right, substitution))
+    }
+
+    match hiding {
       (true, false) => return Equation {
         left: uncovered(left, substitution, edit budget),
         right: right.term(),
@@ -160,15 +165,47 @@ fn hides_unknown<C: Owned>(spine: Spine<C>, substitution: Substitution<C>) -> Bo
     and hidden_head(spine.term(), substitution.definitions, substitution.solutions) is not none
 }
 
-// Unfolds the spine until it has no name at its head.
+// Says whether a spine that hides an unknown has no function left around it, as `first ?Y` has.
+fn is_only_unknown<C: Owned>(spine: Spine<C>, substitution: Substitution<C>) -> Bool {
+  var budget = Budget.new(glance_steps)
+  opened = uncovered(spine, substitution, edit budget) catch _ { return false }
+  if opened.shape is not :function(_) { return true }
+
+  // Eta may remove the function.
+  normal = normalize(
+    opened,
+    substitution.solutions,
+    edit budget,
+    substitution.definitions,
+  ) catch _ {
+    return false
+  }
+
+  normal.shape is not :function(_)
+}
+
+// Unfolds the spine until it has no name at its head, inside any functions.
 fn uncovered<C: Owned>(
-  spine: Spine<C>,
+  whole: Spine<C>,
   substitution: Substitution<C>,
   edit budget: Budget,
 ) -> Term<C> {
-  claim if succeeds { substitution.context().equates(spine.tree(), tree(result)) }
+  spec context = substitution.context()
 
-  reduce_head(spine.term(), substitution.solutions, edit budget, substitution.definitions).term()
+  claim if succeeds { context.equates(whole.tree(), tree(result)) }
+
+  var body = whole.term(), depth: Size = 0
+  proof equality.reflexivity(context.solutions, whole.tree())
+  loop {
+    // The functions that have been passed go back around the body.
+    invariant context.equates(whole.tree(), functions(depth, tree(body)))
+
+    spine = reduce_head(body, substitution.solutions, edit budget, substitution.definitions)
+    proof replace_body(context, whole.tree(), depth, tree(body), spine.tree())
+    :function(inner) = spine.head.shape else return Term.functions(depth, spine.term())
+    proof equality.one_more_function(depth, tree(inner))
+    (body, depth) = (inner, depth + 1)
+  }
 }
 
 // One side or both has a name at its head. This unfolds them until they can be compared.

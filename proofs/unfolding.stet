@@ -87,3 +87,25 @@ spec fn are_resolved<C: Owned>(holes: [Hole<C>], solutions: Solutions<C>) -> Boo
     if hole is :argument(spine) { is_all_resolved(spine, solutions) }
   }
 }
+
+// A body can be replaced by an equal one.
+proof fn replace_body<C: Owned>(
+  context: Context<C>,
+  whole: Tree<C>,
+  depth: Int,
+  body: Tree<C>,
+  other: Tree<C>,
+) {
+  require depth >= 0, context.equates(whole, functions(depth, body)), context.equates(body, other)
+  decreases depth
+  claim context.equates(whole, functions(depth, other))
+
+  if depth == 0 {
+    equality.equates_through(context, whole, body, other)
+  } else {
+    equality.equates_functions(context, body, other)
+    equality.one_more_function(depth - 1, body)
+    equality.one_more_function(depth - 1, other)
+    replace_body(context, whole, depth - 1, :function(body), :function(other))
+  }
+}

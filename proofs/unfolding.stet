@@ -105,7 +105,6 @@ proof fn replace_body<C: Owned>(
   } else {
     equality.equates_functions(context, body, other)
     equality.one_more_function(depth - 1, body)
-    equality.one_more_function(depth - 1, other)
     replace_body(context, whole, depth - 1, :function(body), :function(other))
   }
 }

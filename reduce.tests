@@ -1,6 +1,7 @@
 import random
 import ./model
 import ./syntax { parse }
+import ./tests/helpers { nested }
 
 fn reduced(text: Str, solutions: Solutions<Text> = Map()) -> Text {
   var budget = Budget.new(10_000)
@@ -55,8 +56,8 @@ type Walk = shift | substitute | unshift | unknowns_in | reduce_head | call | no
 
 // Makes one walk visit at least `count` nodes.
 fn run(walk: Walk, count: Size, max_steps: Size) {
-  var budget = Budget.new(max_steps), deep = parse("#1")
-  for _ in 0..count { deep = Term.application(parse("s"), deep) }
+  var budget = Budget.new(max_steps)
+  deep = nested(count, parse("#1"))
   arguments = List.filled(count, parse("a"))
   var call = Spine { head: Term.functions(count, parse("c")), arguments }
   match walk {

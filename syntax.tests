@@ -1,3 +1,5 @@
+import ./tests/helpers { nested }
+
 fn reprint(text: Str) -> Text { "{parse(text)}" }
 
 expect parse(`\a b. a`) == Term.functions(2, Term<Text>.variable(1))
@@ -18,8 +20,7 @@ test "text that isn't a term is refused" {
 test "nesting that's too deep is refused" { expect parse("(".repeat(1_000_000)) fails TooDeep {} }
 
 test "a very deep term can be printed" {
-  var number = Term<Text>.constant("z")
-  for _ in 0..100_000 { number = Term.application(Term.constant("s"), number) }
+  number = nested(100_000, parse("z"))
   expect "{number}" == "s (".repeat(99_999) + "s z" + ")".repeat(99_999)
 }
 

@@ -1,18 +1,7 @@
 // Which definitions a set accepts.
 
 import unify { DefinitionReason, Definitions, OutOfSteps, Term, parse }
-
-type BadDefinition = unify.BadDefinition<Text>
-
-// The definitions that the examples share.
-pub fn basics() -> Definitions<Text> {
-  var definitions = Definitions<Text>.new()
-  definitions.define("nats", parse("list nat"))
-  definitions.define("id", parse(`\x. x`))
-  definitions.define("first", parse(`\x y. x`))
-  definitions.define("twice", parse(`\f x. f (f x)`))
-  definitions
-}
+import ./helpers { BadDefinition, basics, nested }
 
 fn refusal(edit definitions: Definitions<Text>, name: Text, term: Str) -> DefinitionReason? {
   definitions.define(name, parse(term)) catch BadDefinition(bad) {
@@ -58,9 +47,8 @@ test "defining reduces nothing" {
 }
 
 test "a term can be of any depth, and one whose shared parts make it huge is given up on" {
-  var definitions = basics(), deep = parse("z"), huge = parse("a")
-  for _ in 0..100_000 { deep = Term.application(Term.constant("s"), deep) }
-  definitions.define("deep", deep)
+  var definitions = basics(), huge = parse("a")
+  definitions.define("deep", nested(100_000, parse("z")))
 
   for _ in 0..100 { huge = parse("f").applied_to([huge, huge]) }
   expect definitions.define("huge", huge, max_steps: 1_000) fails OutOfSteps { max_steps: 1_000 }

@@ -1,31 +1,11 @@
 // Examples, written as a user of the package would write them.
 
-import unify { Equation, OutOfSteps, Reason, Solver, Term, Unknown, parse, solve }
-
-type NoSolution = unify.NoSolution<Text>
-
-// Adds an equation that's written as "left = right".
-fn add(edit solver: Solver<Text>, equation: Str) {
-  (left, right) = equation.cut('=')
-  _ = solver.unify(parse(left), parse(right else panic("an equation has two sides")))
-}
-
-fn describe(solver: Solver<Text>) -> Text {
-  solutions = solver.solutions().map((unknown, term) => "{unknown} := {term}")
-  waiting = solver.waiting().map(part => "{part.origin} waits as {part.left} = {part.right}")
-  (solutions + waiting).join("; ")
-}
-
-// The equations are separated by semicolons.
-fn solved(equations: Str) -> Text {
-  var solver = Solver<Text>.new()
-  for equation in equations.split(';') { add(edit solver, equation) }
-  describe(solver)
-}
+import unify { OutOfSteps, Reason, Solver, Term, Unknown, parse, solve }
+import ./helpers { Equation, NoSolution, add, describe, equation, outcome, solver_for }
 
 // Returns the number of the equation that can't hold, and why.
 fn refusal(equations: Str) -> (Int, Reason) {
-  answer = solved(equations) catch NoSolution(conflict) {
+  answer = describe(solver_for(equations)) catch NoSolution(conflict) {
     return (conflict.origin, conflict.reason)
   }
 
@@ -33,17 +13,17 @@ fn refusal(equations: Str) -> (Int, Reason) {
 }
 
 test "patterns get their most general solution" {
-  expect solved(`pair ?A b = pair a ?B`) == "?A := a; ?B := b"
-  expect solved(`\p q. ?F q p = \a b. f a (g b)`) == `?F := \x y. f y (g x)`
-  expect solved(`?A = f ?B; ?B = g ?C`) == "?A := f (g ?C); ?B := g ?C"
-  expect solved(`\x. f x = f`) == ""
+  expect outcome(`pair ?A b = pair a ?B`) == "?A := a; ?B := b"
+  expect outcome(`\p q. ?F q p = \a b. f a (g b)`) == `?F := \x y. f y (g x)`
+  expect outcome(`?A = f ?B; ?B = g ?C`) == "?A := f (g ?C); ?B := g ?C"
+  expect outcome(`\x. f x = f`) == ""
 }
 
 test "arguments that can't be used are removed" {
-  expect solved(`\x y z. ?F x y z = \x y z. ?F y x z`) == `?F := \x y. ?#0`
-  expect solved(`\x y. ?F x = \x y. f (?G y x)`) == `?G := \x. ?#0; ?F := \x. f (?#0 x)`
-  expect solved(`\x y z. ?F x y = \x y z. ?G y z`) == `?F := \x. ?#0; ?G := \x y. ?#0 x`
-  expect solved(`?F = f (?G #0 #1) (?G #1 #2)`) == `?G := \x y. ?#0; ?F := f ?#0 ?#0`
+  expect outcome(`\x y z. ?F x y z = \x y z. ?F y x z`) == `?F := \x y. ?#0`
+  expect outcome(`\x y. ?F x = \x y. f (?G y x)`) == `?G := \x. ?#0; ?F := \x. f (?#0 x)`
+  expect outcome(`\x y z. ?F x y = \x y z. ?G y z`) == `?F := \x. ?#0; ?G := \x y. ?#0 x`
+  expect outcome(`?F = f (?G #0 #1) (?G #1 #2)`) == `?G := \x y. ?#0; ?F := f ?#0 ?#0`
 }
 
 test "an equation with no solution is refused, with the reason" {
@@ -52,47 +32,53 @@ test "an equation with no solution is refused, with the reason" {
   expect refusal(`?A = f ?B; ?B = g ?A`) == (1, :contains_itself)
   expect refusal(`?F = \x. ?F`) == (0, :contains_itself)
 
-  message = solved(`\x. f (?F x) ?G = \y. f y y`) catch e { "{e}" }
+  message = describe(solver_for(`\x. f (?F x) ?G = \y. f y y`)) catch e { "{e}" }
   expect message
     == `equation 0 has no solution, since a variable would leave its scope in \x. ?G = \x. x`
 }
 
 test "an equation outside the pattern waits" {
-  equation = each("?F a = a", "?F #0 #0 = #0", "?F a = ?F b", "?F ?X = ?G ?Y", "?F = f (?G ?F)")
-  expect solved(equation) == "0 waits as {equation}"
+  (text, blockers) = each(
+    ("?F a = a", "?F"),
+    ("?F #0 #0 = #0", "?F"),
+    ("?F a = ?F b", "?F"),
+    ("?F ?X = ?G ?Y", "?F, ?X, ?G, ?Y"),
+    ("?F = f (?G ?F)", "?F, ?G"),
+  )
+  expect outcome(text) == "0: {text} waits for [{blockers}]"
 }
 
 test "an equation with two answers waits, and then accepts either" {
-  (equation, first, second) = each(
+  (text, first, second) = each(
     ("?F a = a", `\x. x`, `\x. a`),
     ("?F #0 #0 = #0", `\x y. x`, `\x y. y`),
     ("?F #0 #1 #2 #0 = f #0 #2", `\w x y z. f w y`, `\w x y z. f z y`),
     ("?F #2 #1 #0 (g #0) = g #0", `\w x y z. z`, `\w x y z. g y`),
   )
-  expect solved(equation) == "0 waits as {equation}"
+  expect outcome(text) == "0: {text} waits for [?F]"
   answer = parse(each(first, second))
-  expect solved("{equation}; ?F = {answer}") == "?F := {answer}"
+  expect outcome("{text}; ?F = {answer}") == "?F := {answer}"
 }
 
 test "only the part that's outside the pattern waits, in the scope of its equation" {
-  expect solved(`\x. f (?F x a) ?G = \x. f (g #0 x x) b`)
-    == `?G := b; 0 waits as \x. ?F x a = \x. g #0 x x`
+  expect outcome(`\x. f (?F x a) ?G = \x. f (g #0 x x) b`)
+    == `?G := b; 0: \x. ?F x a = \x. g #0 x x waits for [?F]`
 }
 
 test "an equation is retried when an unknown is filled" {
-  expect solved(`?F a = f ?X a; ?F = \x. f x x`) == `?F := \x. f x x; ?X := a`
-  expect solved(`?F (?G #0) = f #0 #0; ?G = \x. x`) == `?G := \x. x; ?F := \x. f x x`
-  expect solved(`?F ?X = ?F a; ?X = a`) == "?X := a"
-  expect solved(`?F = f (?G (f #0)); ?G = \x. a`) == `?G := \x. a; ?F := f a`
-  expect solved(`f (?F a) ?F = f (g ?X) g`) == "?F := g; ?X := a"
+  expect outcome(`?F a = f ?X a; ?F = \x. f x x`) == `?F := \x. f x x; ?X := a`
+  expect outcome(`?F (?G #0) = f #0 #0; ?G = \x. x`) == `?G := \x. x; ?F := \x. f x x`
+  expect outcome(`?F ?X = ?F a; ?X = a`) == "?X := a"
+  expect outcome(`?F = f (?G (f #0)); ?G = \x. a`) == `?G := \x. a; ?F := f a`
+  expect outcome(`f (?F a) ?F = f (g ?X) g`) == "?F := g; ?X := a"
 }
 
 test "pruning wakes an equation too" {
-  expect solved(`?F (?G #0) = ?F (?G #1); ?X = f (?G #0)`) == `?G := \x. ?#0; ?X := f ?#0`
+  expect outcome(`?F (?G #0) = ?F (?G #1); ?X = f (?G #0)`) == `?G := \x. ?#0; ?X := f ?#0`
 }
 
 test "a retried equation may wait again, or fail" {
-  expect solved(`?F a = b; ?F = \x. ?G x x`) == `?F := \x. ?G x x; 0 waits as ?G a a = b`
+  expect outcome(`?F a = b; ?F = \x. ?G x x`) == `?F := \x. ?G x x; 0: ?G a a = b waits for [?G]`
   expect refusal(`?F a = b; ?F = \x. x`) == (0, :mismatch)
 }
 
@@ -137,37 +123,33 @@ test "an equation that fails leaves the solver as it was" {
   _ = add(edit solver, "f ?G ?X (?H a) ?Y ?F = f (\\x. x) (?P #0) b ?F ({last})") catch _ {}
   expect describe(solver) == describe(untouched) and solver.equation_count == 2
 
-  for equation in ["?F = g", "?H = ?P #0", "?G = ?Z"] {
-    add(edit solver, equation)
-    add(edit untouched, equation)
+  for text in ["?F = g", "?H = ?P #0", "?G = ?Z"] {
+    add(edit solver, text)
+    add(edit untouched, text)
     expect describe(solver) == describe(untouched)
   }
 }
 
 test "an unknown may be on both sides, if eta flattens the inner one to a variable" {
-  expect solved(`?F #0 = \x. #0 (?F x)`) == `?F := \x. x`
-  expect solved(`\x y. ?F x y = \x y. y (\z. ?F z x)`) == `?F := \x y. y x`
-  expect solved(`\x y z. ?F x y z = \x y z. z (\a b. ?F a b x) y`) == `?F := \x y z. z x y`
+  expect outcome(`?F #0 = \x. #0 (?F x)`) == `?F := \x. x`
+  expect outcome(`\x y. ?F x y = \x y. y (\z. ?F z x)`) == `?F := \x y. y x`
+  expect outcome(`\x y z. ?F x y z = \x y z. z (\a b. ?F a b x) y`) == `?F := \x y z. z x y`
   expect refusal(`\x. ?F x = \x. x (?F x)`) == (0, :contains_itself)
   expect refusal(`\x y. ?F x y = \x y. x (\z. ?F x z)`) == (0, :contains_itself)
 }
 
-fn equation(left: Str, right: Str) -> Equation<Text> {
-  Equation { left: parse(left), right: parse(right) }
-}
-
 test "a list of equations is solved in one call" {
-  answer = solve([equation("?F a", "g ?X"), equation("?G a", "?X"), equation("?F", "g")])
+  answer = solve([equation("?F a = g ?X"), equation("?G a = ?X"), equation("?F = g")])
   expect answer.solutions
     == Map.of_pairs([(Unknown.named("F"), parse("g")), (Unknown.named("X"), parse("?G a"))])
   expect answer.waiting.map(part => "{part.origin}: {part.left} = {part.right}") == ["0: a = ?G a"]
-  expect solve(List<Equation<Text>>()).solutions.is_empty()
+  expect solve(List<Equation>()).solutions.is_empty()
 }
 
 test "an unknown from an earlier answer isn't confused with a new one" {
-  earlier = solve([equation("?F #0", "?F #1")])
+  earlier = solve([equation("?F #0 = ?F #1")])
   (pruned, reused) = (
-    equation("?G #0", "?G #1"),
+    equation("?G #0 = ?G #1"),
     Equation { left: earlier.solutions.values()[0], right: parse(`\x. a`) },
   )
   answer = solve(each([pruned, reused], [reused, pruned]))
@@ -175,6 +157,6 @@ test "an unknown from an earlier answer isn't confused with a new one" {
 }
 
 test "a mismatch is reported without reducing its arguments" {
-  message = solved(`?X = a; f ?X ((\x. x x) (\x. x x)) = g`) catch e { "{e}" }
+  message = describe(solver_for(`?X = a; f ?X ((\x. x x) (\x. x x)) = g`)) catch e { "{e}" }
   expect message.ends_with(`the sides differ in f ?X ((\x. x x) (\x. x x)) = g`)
 }

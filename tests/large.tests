@@ -1,18 +1,11 @@
 // Large inputs. A small `max_steps` shows that a call's work doesn't grow with the solver.
 
 import unify { Definitions, OutOfSteps, Solver, Term, Unknown, parse }
-
-type Expression = Term<Text>
+import ./helpers { Expression, nested }
 
 const count = 10_000
 
 fn unknown(number: Int) -> Expression { Term.unknown(Unknown.named("X{number}")) }
-
-fn nested(depth: Int, inner: Expression) -> Expression {
-  var term = inner
-  for _ in 0..depth { term = Term.application(Term.constant("s"), term) }
-  term
-}
 
 type Order = forward | backward | from_first | to_first
 

@@ -1,8 +1,8 @@
 // A name is kept when the other side unfolds to an unknown, whatever the order of the definitions.
 
 import random
-import unify { Definitions, Solver, parse }
-import ./definitions { add, describe }
+import unify { parse }
+import ./helpers { definitions_of, outcome, solver_for }
 
 // None of these mentions another, so they can be defined in any order.
 const unrelated: List<(Text, Text)> = [
@@ -16,26 +16,14 @@ const unrelated: List<(Text, Text)> = [
   ("keep", `\x y z. y`),
 ]
 
-// The equations are separated by semicolons.
-fn solver_for(in_order: [(Text, Text)], equations: Str) -> Solver<Text> {
-  var definitions = Definitions<Text>.new()
-  for (name, term) in in_order { definitions.define(name, parse(term)) }
-
-  var solver = Solver<Text>.new(definitions: definitions)
-  for equation in equations.split(';') { add(edit solver, equation) }
-  solver
-}
-
-fn outcome(order: [(Text, Text)], equations: Str) -> Text { describe(solver_for(order, equations)) }
-
 test "a name is kept, whether it's defined before or after those that hide the unknown" {
-  order = each(copy unrelated, unrelated.reversed())
-  expect outcome(order, "id (id ?X) = dup") == "?X := dup"
-  expect outcome(order, "dup = id (id ?X)") == "?X := dup"
-  expect outcome(order, "id (first ?X a) = dup") == "?X := dup"
-  expect outcome(order, "id (id ?X) = loop") == "?X := loop"
-  expect outcome(order, "id (id (?F a)) = dup") == "?F a = dup waits for [?F]"
-  expect outcome(order, "first ?X b = first a c") == "?X := a"
+  definitions = definitions_of(each(copy unrelated, unrelated.reversed()))
+  expect outcome("id (id ?X) = dup", definitions) == "?X := dup"
+  expect outcome("dup = id (id ?X)", definitions) == "?X := dup"
+  expect outcome("id (first ?X a) = dup", definitions) == "?X := dup"
+  expect outcome("id (id ?X) = loop", definitions) == "?X := loop"
+  expect outcome("id (id (?F a)) = dup", definitions) == "0: ?F a = dup waits for [?F]"
+  expect outcome("first ?X b = first a c", definitions) == "?X := a"
 }
 
 // Each equals the term that's put in place of the underscore. ?K is solved as `\x. x`.
@@ -62,7 +50,7 @@ test "an unknown in any disguise gets the other side as it's written" (seed: u32
     rng.shuffle(edit order)
     (unknown, name) = (["?X", "?F #0", "?F a"][rng.below(3)], kept[rng.below(kept.size)])
     equation = disguised_equation(edit rng, unknown, name)
-    solver = solver_for(order, equation)
+    solver = solver_for(equation, definitions_of(order))
     if unknown != "?F a" {
       expect solver.apply(parse(unknown)) == parse(name)
       continue
@@ -78,8 +66,8 @@ test "a name that unfolds to a function of another unknown is kept too" (seed: u
   for _ in 0..20 {
     rng.shuffle(edit order)
     (unknown, name) = (["?X", "?F #0"][rng.below(2)], ["keep a ?Y", "keep a (?Y a)"][rng.below(2)])
-    expect solver_for(order, disguised_equation(edit rng, unknown, name)).apply(parse(unknown))
-      == parse(name)
+    solver = solver_for(disguised_equation(edit rng, unknown, name), definitions_of(order))
+    expect solver.apply(parse(unknown)) == parse(name)
   }
 }
 
@@ -88,7 +76,8 @@ test "a name is kept if its rival takes under ten thousand steps to show an unkn
   for i in 1..=20_000 { order.push(("i{i}", "i{i - 1}")) }
 
   order.extend(unrelated)
-  expect outcome(order, "i9000 (id ?X) = loop") == "?X := loop"
-  expect outcome(order, "i9000 (i0 ?X) = dup") == "?X := dup"
-  expect outcome(order, "i20000 (i0 ?X) = dup") == `?X := \x. pair x x`
+  definitions = definitions_of(order)
+  expect outcome("i9000 (id ?X) = loop", definitions) == "?X := loop"
+  expect outcome("i9000 (i0 ?X) = dup", definitions) == "?X := dup"
+  expect outcome("i20000 (i0 ?X) = dup", definitions) == `?X := \x. pair x x`
 }

@@ -1,16 +1,9 @@
 // Examples of giving a definition to a solver that's already running.
 
-import unify { DefinitionReason, Definitions, OutOfSteps, Solver, Term, Unknown, parse }
-import ./definitions { add, describe }
+import unify { DefinitionReason, Definitions, OutOfSteps, Solver, Unknown, parse }
+import ./helpers { BadDefinition, NoSolution, add, definitions_of, describe, nested }
 
-type BadDefinition = unify.BadDefinition<Text>
-type NoSolution = unify.NoSolution<Text>
-
-fn just_nats() -> Definitions<Text> {
-  var definitions = Definitions<Text>.new()
-  definitions.define("nats", parse("list nat"))
-  definitions
-}
+fn just_nats() -> Definitions<Text> { definitions_of([("nats", "list nat")]) }
 
 fn new_solver() -> Solver<Text> { Solver.new(definitions: just_nats()) }
 
@@ -39,7 +32,7 @@ test "a part that waits can be solved by a name that was defined after it" {
   var solver = new_solver()
   add(edit solver, "?F a = pair a a")
   solver.define("dup", parse(`\x. pair x x`))
-  expect describe(solver) == "?F a = pair a a waits for [?F]"
+  expect describe(solver) == "0: ?F a = pair a a waits for [?F]"
   add(edit solver, "?F = dup")
   expect describe(solver) == "?F := dup"
 }
@@ -87,8 +80,7 @@ test "defining reduces nothing, and reads its term within the solver's limit" {
   solver.define("loop", parse(`(\x. x x) (\x. x x)`))
   expect solver.is_solved(solver.unify(parse("loop"), parse("loop")))
 
-  var large = parse("z")
-  for _ in 0..1_000 { large = Term.application(Term.constant("s"), large) }
+  large = nested(1_000, parse("z"))
   expect solver.define("c", large) fails OutOfSteps { max_steps: 100 }
   expect refusal(edit solver, "c", "z") is none
   expect refusal(edit solver, "s", "a") is none
@@ -120,8 +112,7 @@ const relying: List<(Text, Text)> = [
 test "a constant can't be defined once an equation that filled or waited has mentioned it" {
   (equations, term) = relying[each(0..relying.size)]
   var solver = each(new_solver(), Solver<Text>.new())
-  for equation in equations.split(';') { add(edit solver, equation) }
-
+  add(edit solver, equations)
   if each(true, false) { solver.define("other", parse("z")) }
   expect refusal(edit solver, "c", term) == :used_in_equation
   expect refusal(edit solver, "c", term) == :used_in_equation
@@ -142,8 +133,7 @@ test "a refusal says so when it's an equation that mentions the constant" {
 
 test "with no definitions, a constant is refused for the first reason that's true of it" {
   var solver = Solver<Text>.new()
-  for equation in ["?X = c", "?F a = g", "e = e"] { add(edit solver, equation) }
-
+  add(edit solver, "?X = c; ?F a = g; e = e")
   expect refusal(edit solver, "c", "a") == :used_in_equation
   expect refusal(edit solver, "c", "s c") == :already_mentioned
   expect refusal(edit solver, "c", "#0") == :has_outside_variable

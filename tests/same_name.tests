@@ -3,13 +3,13 @@
 import random
 import unify { Definitions, Solver, Term, parse }
 import ../model { normal_form }
-import ./definitions { add, describe, outcome, solver_for }
 import ./generated { Expression, Mix, Values, any_term, names }
+import ./helpers { add, describe, examples, outcome, solver_for }
 
 // Adds the equation after the earlier ones, and checks that it's solved at once with nothing
 // filled.
 fn expect_holds(earlier: Str, equation: Str) {
-  var solver = solver_for(earlier)
+  var solver = solver_for(earlier, examples())
   before = describe(solver)
   solver.max_steps = 10_000
   add(edit solver, equation)
@@ -21,7 +21,7 @@ test "a solution that was found under a function is identical to the one that's 
   expect_holds("?F #0 = ?G #0", "p100 ?F = p100 ?G")
 }
 
-expect outcome(`\x. ?F x = \x. s x; p100 ?F = p100 t`).starts_with("mismatch")
+expect outcome(`\x. ?F x = \x. s x; p100 ?F = p100 t`, examples()).starts_with("mismatch")
 
 test "arguments that are written identically aren't reduced" {
   expect_holds(`?G = \x. x x`, "first a (?G ?G) = first a (?G ?G)")
@@ -104,7 +104,7 @@ fn costly_solutions() -> Text {
 }
 
 test "a solution is only reduced as far as it takes to find a difference" {
-  var solver = solver_for(costly_solutions())
+  var solver = solver_for(costly_solutions(), examples())
   solver.max_steps = 1_000
   equation = each(
     "loop ?Big ?H ?I ?J = loop ?B0 (?G ?G) (s ?H) ?J",

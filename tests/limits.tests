@@ -2,7 +2,8 @@
 
 import random
 import unify { Equation, OutOfSteps, Solver, Term, Unknown, parse, solve }
-import ./generated { Expression, Mix, NoSolution, any_term }
+import ./generators { Mix, any_term }
+import ./helpers { Expression, NoSolution }
 
 const largest_index = Int.max_value() - 1
 
@@ -32,7 +33,7 @@ fn counted_down(term: Expression, top: Int, depth: Int = 0) -> Expression {
   }
 }
 
-fn outcome(left: Expression, right: Expression) -> Text {
+fn summary(left: Expression, right: Expression) -> Text {
   var solver = Solver<Text>.new(max_steps: 10_000)
   _ = solver.unify(left, right) catch NoSolution(conflict) { return conflict.reason.name }
   "{solver.solutions()}, and {solver.waiting().size} wait"
@@ -43,9 +44,9 @@ test "the largest variables are treated as small ones are, unless that's too dee
   var rng = random.new(9), same = 0, too_deep = 0
   for _ in 0..5_000 {
     (left, right) = (any_term(edit rng, 3, 2, mix), any_term(edit rng, 3, 2, mix))
-    expected = outcome(counted_down(left, 100), counted_down(right, 100))
+    expected = summary(counted_down(left, 100), counted_down(right, 100))
     top = largest_index - rng.below(4)
-    actual = outcome(counted_down(left, top), counted_down(right, top)) catch TooDeep(_) {
+    actual = summary(counted_down(left, top), counted_down(right, top)) catch TooDeep(_) {
       too_deep += 1
       continue
     }

@@ -2,9 +2,9 @@
 
 import random
 import unify { Reason, Solver, Term, Unknown, parse }
-import ./generated {
-  Equation, Expression, Mix, NoSolution, any_answer, any_term, holds, spine, subterms, terms_up_to,
-}
+import ./generators { Mix, any_answer, any_term, terms_up_to }
+import ./helpers { Equation, Expression, NoSolution }
+import ./judging { holds, spine, subterms }
 
 // The solver reports each of these whole, with its sides in this order.
 const conflicts: List<(Text, Text, Reason)> = [
@@ -20,7 +20,7 @@ const conflicts: List<(Text, Text, Reason)> = [
 
 // Puts the sides in one context, which has `depth` functions around them.
 fn buried(edit rng: random.Rng, equation: Equation, depth: Size) -> Equation {
-  var left = equation.0, right = equation.1
+  var left = equation.left, right = equation.right
   for _ in 0..depth {
     beside = any_term(edit rng, 2, 3, Mix { oddness: 0.3 })
     (before, after) = (rng.below(2), rng.below(2))
@@ -29,7 +29,7 @@ fn buried(edit rng: random.Rng, equation: Equation, depth: Size) -> Equation {
     right = head.applied_to([Term.function(right)] + rest)
   }
 
-  (left, right)
+  Equation { left, right }
 }
 
 test "a conflict is traced to its equation and its part, even if it's only found on a retry" {
@@ -40,22 +40,22 @@ test "a conflict is traced to its equation and its part, even if it's only found
     var solver = Solver<Text>.new()
     for i in 0..earlier { _ = solver.unify(parse("?Earlier{i} a"), parse("a")) }
 
-    var last = buried(edit rng, (parse(left), parse(right)), depth)
+    var last = buried(edit rng, Equation { left: parse(left), right: parse(right) }, depth)
     if is_delayed {
       // Nothing shows that this can't hold, until ?Delay is the identity.
-      _ = solver.unify(parse("?Delay a").applied_to([last.0]), last.1)
+      _ = solver.unify(parse("?Delay a").applied_to([last.left]), last.right)
       _ = solver.unify(parse("?Later a"), parse("a"))
-      last = (parse("?Delay"), parse(`\x y. y`))
+      last = Equation { left: parse("?Delay"), right: parse(`\x y. y`) }
     }
 
-    _ = solver.unify(last.0, last.1) catch NoSolution(conflict) {
+    _ = solver.unify(last.left, last.right) catch NoSolution(conflict) {
       expect (conflict.origin, conflict.reason) == (earlier, reason)
       expect conflict.left == Term.functions(depth, parse(left))
       expect conflict.right == Term.functions(depth, parse(right))
       continue
     }
 
-    panic("{last.0} = {last.1} wasn't refused")
+    panic("{last.left} = {last.right} wasn't refused")
   }
 }
 
@@ -97,22 +97,26 @@ test "a refusal names an equation that was open, and a part that has no answer f
     var solver = Solver<Text>.new(max_steps: 10_000), equations = List<Equation>()
     for _ in 0..5 {
       mix = Mix { oddness: 0.4 }
-      equation = (any_term(edit rng, 2, 3, mix), any_term(edit rng, 2, 3, mix))
-      _ = solver.unify(equation.0, equation.1) catch problem {
+      equation = Equation {
+        left: any_term(edit rng, 2, 3, mix),
+        right: any_term(edit rng, 2, 3, mix),
+      }
+
+      _ = solver.unify(equation.left, equation.right) catch problem {
         NoSolution(conflict) = problem else continue
         expect conflict.origin <= equations.size and not solver.is_solved(conflict.origin)
         expect describes(conflict.reason, conflict.left, conflict.right)
 
         // The part has no variable that its equation doesn't.
-        (left, right) = equations.get(conflict.origin) else equation
-        variables = free_variables(left) + free_variables(right)
+        whole = equations.get(conflict.origin) else equation
+        variables = free_variables(whole.left) + free_variables(whole.right)
         expect (free_variables(conflict.left) + free_variables(conflict.right)).all(
           index => variables.has(index)
         )
 
         for _ in 0..3 {
           answer = any_answer(edit rng, bodies, 2)
-          expect not (holds((conflict.left, conflict.right), answer) catch _ { false })
+          expect not (holds(conflict.left, conflict.right, answer) catch _ { false })
         }
 
         reasons.increment(conflict.reason)
@@ -153,17 +157,21 @@ test "a refusal's message is never huge, and has the whole part if that's small"
   largest = if other == "b" and not is_delayed { 60 } else { 16 }
   for count in [0, 4, 8, 10, 11, 12, 14, largest] {
     var solver = Solver<Text>.new()
-    var last = (parse(with_doublings(count, "{body} x{count}")), parse(other))
-    if is_flipped { last = (last.1, last.0) }
-    if is_delayed {
-      _ = solver.unify(
-        parse("?Delay a").applied_to([last.0]),
-        parse("?Delay a").applied_to([last.1]),
-      )
-      last = (parse("?Delay"), parse(`\x y. y`))
+    var last = Equation {
+      left: parse(with_doublings(count, "{body} x{count}")),
+      right: parse(other),
     }
 
-    _ = solver.unify(last.0, last.1) catch NoSolution(conflict) {
+    if is_flipped { last = Equation { left: last.right, right: last.left } }
+    if is_delayed {
+      _ = solver.unify(
+        parse("?Delay a").applied_to([last.left]),
+        parse("?Delay a").applied_to([last.right]),
+      )
+      last = Equation { left: parse("?Delay"), right: parse(`\x y. y`) }
+    }
+
+    _ = solver.unify(last.left, last.right) catch NoSolution(conflict) {
       (message, start) =
         ("{conflict}", "equation {conflict.origin} has no solution, since {why} in ")
       expect message.size < 100_000 and message.starts_with(start)

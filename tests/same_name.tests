@@ -3,8 +3,9 @@
 import random
 import unify { Definitions, Solver, Term, parse }
 import ../model { normal_form }
-import ./generated { Expression, Mix, Values, any_term, names }
-import ./helpers { add, describe, examples, outcome, solver_for }
+import ./generators { Mix, any_term, names }
+import ./helpers { Expression, add, describe, examples, outcome, solver_for }
+import ./judging { Values }
 
 // Adds the equation after the earlier ones, and checks that it's solved at once with nothing
 // filled.

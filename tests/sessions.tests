@@ -2,7 +2,8 @@
 
 import random
 import unify { OutOfSteps, Solver, Term, Unknown }
-import ./generated { Equation, Expression, NoSolution, holds, subterms }
+import ./helpers { Equation, Expression, NoSolution }
+import ./judging { holds, subterms }
 
 // Returns a term in which every unknown is a pattern, of any number of arguments.
 fn any_patterns(edit rng: random.Rng, height: Int, scope: Size, unknowns: [Unknown]) -> Expression {
@@ -22,7 +23,10 @@ fn any_patterns(edit rng: random.Rng, height: Int, scope: Size, unknowns: [Unkno
 }
 
 fn any_equation(edit rng: random.Rng, unknowns: [Unknown]) -> Equation {
-  (any_patterns(edit rng, 3, 3, unknowns), any_patterns(edit rng, 3, 3, unknowns))
+  Equation {
+    left: any_patterns(edit rng, 3, 3, unknowns),
+    right: any_patterns(edit rng, 3, 3, unknowns),
+  }
 }
 
 test "patterns are always solved or refused, even with unknowns that pruning made up" (seed: u32) {
@@ -34,7 +38,7 @@ test "patterns are always solved or refused, even with unknowns that pruning mad
     unknowns.push(fresh)
 
     equation = any_equation(edit rng, unknowns.last_items(6))
-    number = solver.unify(equation.0, equation.1) catch NoSolution(_) { continue }
+    number = solver.unify(equation.left, equation.right) catch NoSolution(_) { continue }
     expect solver.is_solved(number)
     equations.push(equation)
 
@@ -44,7 +48,7 @@ test "patterns are always solved or refused, even with unknowns that pruning mad
   }
 
   solutions = solver.solutions()
-  for equation in equations { expect holds(equation, solutions) }
+  for equation in equations { expect holds(equation.left, equation.right, solutions) }
 }
 
 test "running out of steps at any point changes nothing that follows" (seed: u32) {
@@ -53,12 +57,15 @@ test "running out of steps at any point changes nothing that follows" (seed: u32
   for _ in 0..10 {
     // Applying the left side to a constant can take it outside the pattern.
     var equation = any_equation(edit rng, unknowns)
-    if rng.chance(0.3) { equation.0 = equation.0.applied_to([Term.constant("c")]) }
-    _ = untouched.unify(equation.0, equation.1) catch _ { continue }
+    if rng.chance(0.3) {
+      equation.left = equation.left.applied_to([Term.constant("c")])
+    }
+
+    _ = untouched.unify(equation.left, equation.right) catch _ { continue }
 
     solver.max_steps = 0
     loop {
-      _ = solver.unify(equation.0, equation.1) catch OutOfSteps(_) {
+      _ = solver.unify(equation.left, equation.right) catch OutOfSteps(_) {
         solver.max_steps += 1 + solver.max_steps / 10
         continue
       }

@@ -3,10 +3,9 @@
 import random
 import unify { Solver, Term, Unknown, Waiting, parse }
 import ../model { normal_form }
-import ./generated {
-  Equation, Expression, Mix, NoSolution, Values, any_answer, any_term, holds, partly_applied,
-  subterms, terms_up_to,
-}
+import ./generators { Mix, any_answer, any_term, partly_applied, terms_up_to }
+import ./helpers { Equation, Expression, NoSolution }
+import ./judging { Values, holds, subterms }
 
 // Equations that `answer` solves, and a solver that has been given them.
 data Problem { equations: List<Equation>, answer: Values, solver: Solver<Text> }
@@ -25,12 +24,14 @@ fn any_problem(edit rng: random.Rng, bodies: [Expression]) -> Problem {
     (left, right) = (partly_applied(edit rng, term, answer), partly_applied(edit rng, term, answer))
     _ = solver.unify(left, right) catch problem {
       // The answer may drop an argument that reduces forever, which the solver can't know.
-      sides = (equations + [(left, right)]).flat_map(((a, b)) => subterms(a) + subterms(b))
+      sides = (equations + [Equation { left, right }]).flat_map(
+        equation => subterms(equation.left) + subterms(equation.right)
+      )
       expect problem is not NoSolution(_) and sides.any(side => diverges(side, answer))
       continue
     }
 
-    equations.push((left, right))
+    equations.push(Equation { left, right })
   }
 
   Problem { equations, answer, solver }
@@ -56,12 +57,13 @@ test "once the solutions are applied, an equation holds just when its waiting pa
         if rng.chance(0.6) { rest[unknown] = value }
       }
 
-      for number, (left, right) in problem.equations {
+      for number, equation in problem.equations {
         parts = waiting.filter(part => part.origin == number)
-        applied = (normal_form(left, solutions), normal_form(right, solutions))
+        (left, right) =
+          (normal_form(equation.left, solutions), normal_form(equation.right, solutions))
         (whole, each_part) = (
-          holds(applied, rest),
-          parts.all(part => holds((part.left, part.right), rest)),
+          holds(left, right, rest),
+          parts.all(part => holds(part.left, part.right, rest)),
         ) catch _ {
           continue
         }
@@ -81,7 +83,7 @@ test "solve returns what a solver does" {
   var rng = random.new(8)
   for _ in 0..1_000 {
     problem = any_problem(edit rng, bodies)
-    answer = unify.solve(problem.equations.map(((left, right)) => unify.Equation { left, right }))
+    answer = unify.solve(problem.equations)
     expect answer.solutions == problem.solver.solutions()
     expect answer.waiting == problem.solver.waiting()
   }

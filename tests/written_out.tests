@@ -3,9 +3,9 @@
 import random
 import unify { Definitions, OutOfSteps, Solver, Term, Unknown, parse }
 import ../model { normal_form, written_out }
-import ./generated { Expression, NoSolution, names, subterms }
-
-type BadDefinition = unify.BadDefinition<Text>
+import ./generators { names }
+import ./helpers { BadDefinition, Equation, Expression, NoSolution, equation }
+import ./judging { subterms }
 
 // Each is a name, how many arguments it's usually given, and its term.
 const shapes: List<(Text, Size, Text)> = [
@@ -152,8 +152,8 @@ const retried: List<List<Text>> = [
 test "waiting parts are retried in the order that they would be if written out" {
   (terms, definitions) = defined()
   var named = Solver<Text>.new(definitions: definitions), plain = Solver<Text>.new()
-  for equation in retried[each(0..retried.size)] {
-    [left, right] = equation.split('=').map(side => parse(side)) else panic("it has two sides")
+  for text in retried[each(0..retried.size)] {
+    Equation { left, right } = equation(text)
     expect verdict(edit named, left, right)
       == verdict(edit plain, written_out(left, terms), written_out(right, terms))
   }
@@ -228,8 +228,7 @@ test "equations fare as if each definition had been there from the start, and wr
       added.map(((left, right, _)) => [left, right].map(side => written_out(side, terms)))
     _ = plain_sides.flat_map(sides => sides.map(side => normal_form(side))) catch _ { continue }
     var early = Solver<Text>.new(100_000, definitions), plain = Solver<Text>.new(100_000)
-    for at, equation in added {
-      (left, right, outcome) = equation
+    for at, (left, right, outcome) in added {
       expect verdict(edit early, left, right) == outcome
       expect verdict(edit plain, plain_sides[at][0], plain_sides[at][1]) == outcome
     }

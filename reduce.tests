@@ -77,7 +77,7 @@ test "every walk spends a step or a few at each node" {
   expect run(walk, 100, max_steps: 500) succeeds
 }
 
-test "every recursive walk stops at the limit on depth" {
+test "every walk that rebuilds a term stops at the limit on depth" {
   walk = each(Walk.shift, :substitute, :unshift, :normalize)
   expect run(walk, 4_000, max_steps: 100_000) succeeds
   expect run(walk, 5_000, max_steps: 100_000) fails TooDeep {}

@@ -60,7 +60,7 @@ test "a solution can be thousands deep, and a deeper one is refused" {
   expect solver.unify(unknown(1), nested(100_000, parse("z"))) fails TooDeep {}
 }
 
-test "the stack holds a shift inside a substitution inside a reduction, each at its deepest" {
+test "a shift in a substitution in a reduction, each at its deepest, is too deep in all" {
   function = Term.functions(2, nested(4_090, Term.variable(1)))
   term = nested(4_090, Term.application(function, nested(4_090, Term.variable(0))))
   expect Solver<Text>.new().apply(term) fails TooDeep {}
@@ -117,7 +117,7 @@ test "a name is equal to itself with arguments of any depth, and huge ones are g
   expect solver.unify(huge, huge) fails OutOfSteps { .. }
 }
 
-test "unfolding counts toward the limit on depth, and the stack holds it" {
+test "unfolding counts toward the limit on depth" {
   var definitions = Definitions<Text>.new()
   definitions.define("deep", Term.function(nested(4_090, Term.variable(0))))
   function = Term.functions(2, nested(4_090, Term.variable(1)))

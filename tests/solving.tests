@@ -1,4 +1,4 @@
-// Examples, written as a user of the package would write them.
+// Examples of solving without definitions, written as a user of the package would write them.
 
 import unify { OutOfSteps, Reason, Solver, Term, Unknown, parse, solve }
 import ./helpers { Equation, NoSolution, add, describe, equation, outcome, solver_for }

@@ -29,10 +29,15 @@ test "a definition is refused for the first reason that applies, and then change
 }
 
 test "a refusal's message has the constant and the reason" {
+  (name, term, why) = each(
+    ("nats", "a", "it's already defined"),
+    ("nat", "a", "its own term or an earlier definition mentions it"),
+    ("c", "#0", "its term has a variable from outside it"),
+    ("c", "s ?X", "its term has an unknown"),
+  )
   var definitions = basics()
-  definitions.define("nat", parse("a")) catch problem {
-    expect "{problem}"
-      == "nat can't be defined, since its own term or an earlier definition mentions it"
+  definitions.define(name, parse(term)) catch problem {
+    expect "{problem}" == "{name} can't be defined, since {why}"
     return
   }
 

@@ -120,6 +120,14 @@ test "a constant can't be defined once an equation that filled or waited has men
   expect refusal(edit solver, "unused", "c") is none
 }
 
+test "a constant that reduction drops is still ruled out, though not for an earlier copy" {
+  var solver = Solver<Text>.new(), earlier = copy solver
+  add(edit solver, `?Z = (\x. a) c`)
+  expect describe(solver) == "?Z := a"
+  expect refusal(edit solver, "c", "b") == :used_in_equation
+  expect refusal(edit earlier, "c", "b") is none
+}
+
 test "a refusal says so when it's an equation that mentions the constant" {
   var solver = Solver<Text>.new()
   add(edit solver, each("?X = c", "?F a = c"))

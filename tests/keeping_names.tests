@@ -26,6 +26,12 @@ test "a name is kept, whether it's defined before or after those that hide the u
   expect outcome("first ?X b = first a c", definitions) == "?X := a"
 }
 
+test "a name at both heads is unfolded first, and a bare unknown is solved before a wrapped one" {
+  definitions = definitions_of(each(copy unrelated, unrelated.reversed()))
+  expect outcome("id ?X = id nats", definitions) == "?X := nats"
+  expect outcome("id ?X = first ?Y", definitions) == "?X := first ?Y"
+}
+
 // Each equals the term that's put in place of the underscore. ?K is solved as `\x. x`.
 const disguises = [
   "id _", "first _ loop", "call _", "call id _", "late _", "id (?K _)", "id (\\y. _ y)",

@@ -82,6 +82,23 @@ test "a retried equation may wait again, or fail" {
   expect refusal(`?F a = b; ?F = \x. x`) == (0, :mismatch)
 }
 
+test "parts that contradict each other both wait, and a solution is refused by the one it breaks" {
+  var solver = solver_for("?F a = a; ?F a = b")
+  both = "0: ?F a = a waits for [?F]; 1: ?F a = b waits for [?F]"
+  expect describe(solver) == both
+  expect add(edit solver, `?F = \x. x`) fails NoSolution { origin: 1, reason: :mismatch, .. }
+  expect add(edit solver, `?F = \x. b`) fails NoSolution { origin: 0, reason: :mismatch, .. }
+  expect describe(solver) == both
+}
+
+test "an unknown that isn't a pattern isn't pruned, and its solution is judged when it comes" {
+  var solver = solver_for("?F = f (?G #0 #0)")
+  expect describe(solver) == "0: ?F = f (?G #0 #0) waits for [?F, ?G]"
+  expect add(edit solver, `?G = \x y. x`) fails NoSolution { origin: 0, reason: :out_of_scope, .. }
+  add(edit solver, `?G = \x y. a`)
+  expect describe(solver) == `?G := \x y. a; ?F := f a`
+}
+
 test "a solver says which equations are solved, and what the others wait for" {
   var solver = Solver<Text>.new()
   (f, x) = (Unknown.named("F"), Unknown.named("X"))
@@ -100,6 +117,13 @@ test "a term that reduces forever is given up on" {
   var solver = Solver<Text>.new(max_steps: 1_000)
   add(edit solver, "?F ?F = a")
   expect add(edit solver, `?F = \x. x x`) fails OutOfSteps { max_steps: 1_000 }
+}
+
+test "running out of steps has a message that gives the limit" {
+  var solver = Solver<Text>.new(max_steps: 1_000)
+  message = "{solver.unify(parse(`(\x. x x) (\x. x x)`), parse("a"))}" catch e { "{e}" }
+  expect message
+    == "gave up after 1000 steps: a term may reduce forever, or else max_steps is too low"
 }
 
 type Type = number | list | arrow

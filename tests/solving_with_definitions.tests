@@ -64,6 +64,13 @@ test "a name that unfolds forever runs out of steps, and leaves the solver as it
   expect describe(solver) == before and solver.equation_count == 2
 }
 
+test "the arguments of a name that's kept are reduced, but not unfolded" {
+  var solver = Solver<Text>.new(definitions: examples())
+  expect add(edit solver, `?X = first a ((\x. x x) (\x. x x))`) fails OutOfSteps { .. }
+  expect solver.unify(parse("?X"), parse("first a loop")) == 0
+  expect describe(solver) == "?X := first a loop"
+}
+
 test "a solver keeps the definitions that it began with" {
   var definitions = basics()
   var earlier = Solver<Text>.new(definitions: definitions)

@@ -2,10 +2,9 @@
 
 part proofs/definitions
 
+import ./budget { Budget, OutOfSteps, default_max_steps }
 import ./layered { LayeredMap }
-import ./reduce { Budget, OutOfSteps }
 import ./simplify { Equation }
-import ./solver { default_max_steps }
 import ./terms { Term, Unknown }
 
 // Why a constant can't be defined. The first of these that applies is the one that's given.

@@ -3,8 +3,9 @@
 part proofs/patterns
 
 import ./answers { Assignment }
+import ./budget { Budget }
 import ./equality { Tree, applied, equal, has_free, head_of, stray, substituted, tree, trees }
-import ./reduce { Budget, Solutions, Spine }
+import ./reduce { Solutions, Spine }
 import ./rewrite { Rewrite }
 import ./terms { Index, Term, Unknown }
 

@@ -3,11 +3,12 @@
 part proofs/pruning
 
 import ./answers { Assignment, Value }
+import ./budget { Budget }
 import ./equality {
   Tree, called, functions, has_argument, has_free, is_normal, passed, stays_among, tree, trees,
 }
 import ./patterns { Pattern, has_only_patterns, is_pattern }
-import ./reduce { Budget, Spine, is_resolved }
+import ./reduce { Spine, is_resolved }
 import ./substitution { Substitution }
 import ./terms { Index, Term, Unknown, check_depth }
 import ./unfolding { as_pattern, is_named, opened_for }

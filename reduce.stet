@@ -3,6 +3,7 @@
 
 part proofs/reduce
 
+import ./budget { Budget }
 import ./definitions { Definitions, definition_of, has_no_names }
 import ./equality {
   Context, Tree, applied, equal, functions, has_free, head_of, is_normal, shifted, substituted,
@@ -47,35 +48,6 @@ pub spec fn has_fixed_head<C: Owned>(term: Tree<C>, context: Context<C>) -> Bool
     :variable(_) => true
     :function(_) | :application(_, _) => false
   }
-}
-
-// A call used up its steps. That says nothing about whether there's a solution.
-pub data OutOfSteps { max_steps: Size }
-
-OutOfSteps is Shown {
-  fn text(self) -> Text {
-    "gave up after {@max_steps} steps: a term may reduce forever, or else max_steps is too low"
-  }
-}
-
-// Terms have no types, so some reduce forever. Every walk over a term spends a step at each node.
-pub type Budget { max_steps: Size, steps_left: Size }
-
-pub fn Budget.new(max_steps: Size) -> Budget { Budget { max_steps, steps_left: max_steps } }
-
-pub fn Budget.spend(edit self) {
-  if @steps_left == 0 { fail OutOfSteps { max_steps: @max_steps } }
-  @steps_left -= 1
-}
-
-// These return a smaller budget, for work that may be given up on.
-pub fn Budget.at_most(self, steps: Size) -> Budget { Budget.new(min(steps, @steps_left)) }
-
-pub fn Budget.half(self) -> Budget { Budget.new(@steps_left / 2) }
-
-// Pays for the work that was done on one of those.
-pub fn Budget.pay_for(edit self, smaller: Budget) {
-  @steps_left -= smaller.max_steps - smaller.steps_left
 }
 
 // A head and what it's applied to. The last argument comes first, so when the head is a function of

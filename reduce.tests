@@ -1,4 +1,5 @@
 import random
+import ./budget { OutOfSteps }
 import ./model
 import ./syntax { parse }
 import ./tests/helpers { nested }

@@ -3,9 +3,10 @@
 
 part proofs/rewrite
 
+import ./budget { Budget }
 import ./equality { has_free, shifted, substituted, tree, trees }
 import ./patterns { Pattern }
-import ./reduce { Budget, are_within }
+import ./reduce { are_within }
 import ./terms { Index, Term, Unknown, check_depth, max_index }
 
 // What's done to the variables from outside the term. `depth` counts the functions that are around

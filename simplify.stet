@@ -3,6 +3,7 @@
 part proofs/simplify
 
 import ./answers { Assignment }
+import ./budget { Budget }
 import ./chains { Chains }
 import ./definitions { Definitions }
 import ./equality {
@@ -10,9 +11,7 @@ import ./equality {
 }
 import ./patterns { Pattern, has_only_patterns }
 import ./pruning { is_in_reach, is_pattern_of, only_candidate, prune, prune_rigid_parts }
-import ./reduce {
-  Budget, Solutions, Spine, are_unsolved, is_resolved, normalize, reduce_head, shift,
-}
+import ./reduce { Solutions, Spine, are_unsolved, is_resolved, normalize, reduce_head, shift }
 import ./substitution { Substitution }
 import ./terms { Term, Unknown, check_depth }
 import ./unfolding {

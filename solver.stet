@@ -4,22 +4,16 @@ part proofs/solver
 
 import ./agenda { Agenda, Goal, Postponed }
 import ./answers { Assignment }
+import ./budget { Budget, OutOfSteps, default_max_steps }
 import ./definitions {
   BadDefinition, DefinitionReason, Definitions, check_definition, has_no_names,
 }
 import ./equality { Context, equal, is_normal, tree }
 import ./mentions { Mentions }
-import ./reduce {
-  Budget, OutOfSteps, Solutions, are_closed, are_unsolved, is_resolved, keeps, normalize,
-  unknowns_in,
-}
+import ./reduce { Solutions, are_closed, are_unsolved, is_resolved, keeps, normalize, unknowns_in }
 import ./simplify { Equation, Outcome, Reason, simplify }
 import ./substitution { Substitution }
 import ./terms { Index, Term, Unknown, has_more_nodes }
-
-// Enough for terms with millions of nodes, and a term that reduces forever is given up on in under
-// a second.
-pub const default_max_steps = 10_000_000
 
 // Reduction shares an argument among its uses, so a short equation can have a part that would take
 // years to print. Nobody reads a message of more than this.

@@ -3,13 +3,12 @@
 part same_call, proofs/unfolding
 
 import ./answers { Assignment }
+import ./budget { Budget }
 import ./definitions { Definition, Definitions, definition_of }
 import ./equality { Context, Tree, applied, equal, functions, head_of, is_normal, tree, trees }
 import ./holes { Hole, around, replace_part }
 import ./patterns { Pattern, is_pattern }
-import ./reduce {
-  Budget, Solutions, Spine, are_unsolved, is_resolved, normalize, reduce_head, unknowns_in,
-}
+import ./reduce { Solutions, Spine, are_unsolved, is_resolved, normalize, reduce_head, unknowns_in }
 import ./simplify { Equation, argument_pairs, bodies_of }
 import ./substitution { Substitution }
 import ./terms { Index, Term, Unknown, check_depth }

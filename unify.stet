@@ -4,6 +4,7 @@ pub module
 
 import scan
 import ./answers
+import ./budget
 import ./definitions
 import ./equality
 import ./reduce
@@ -31,7 +32,7 @@ pub type Waiting<C: Owned> = solver.Waiting<C>
 
 pub type NoSolution<C: Owned> = solver.NoSolution<C>
 pub type Reason = simplify.Reason
-pub type OutOfSteps = reduce.OutOfSteps
+pub type OutOfSteps = budget.OutOfSteps
 
 // Values for unknowns, which only claims use.
 pub type Assignment<C: Owned> = answers.Assignment<C>
@@ -51,7 +52,7 @@ pub data Answer<C: Owned> {
 // `max_steps` limits the work for each equation with its retries, and for each term of the answer.
 pub fn solve<C: Equal + Owned>(
   equations: [Equation<C>],
-  max_steps: Size = solver.default_max_steps,
+  max_steps: Size = budget.default_max_steps,
   definitions: Definitions<C> = Definitions.new(),
 ) -> Answer<C> fails NoSolution<C> | OutOfSteps | TooDeep {
   claim if succeeds { reduce.are_closed(result.solutions) }

@@ -2,8 +2,8 @@
 // As in union-find, solving the lighter of two unknowns keeps a chain's length logarithmic.
 
 import ./definitions { Definitions, definition_of }
+import ./hidden { hidden_head }
 import ./terms { Term, Unknown }
-import ./unfolding { hidden_head }
 
 // For each unknown, how many others lead to it.
 pub type Chains { followers: Map<Unknown, Int> }

@@ -7,11 +7,12 @@ import ./budget { Budget }
 import ./equality {
   Tree, called, functions, has_argument, has_free, is_normal, passed, stays_among, tree, trees,
 }
+import ./fitting { as_pattern, opened_for }
 import ./patterns { Pattern, has_only_patterns, is_pattern }
 import ./reduce { Spine, is_resolved }
 import ./substitution { Substitution }
 import ./terms { Index, Term, Unknown, check_depth }
-import ./unfolding { as_pattern, is_named, opened_for }
+import ./unfolding { is_named }
 
 // What pruning can't remove.
 pub type Obstacle = out_of_scope | recurrence(Recurrence)

@@ -4,7 +4,7 @@
 // caller is shown. They're only reduced as far as it takes to find a difference. What the caller
 // wrote isn't reduced, since the name may ignore an argument that reduces forever.
 
-part of unfolding
+part of comparing
 
 // Says whether both sides are one name with identical arguments, once the solutions are put in.
 pub fn is_same_call<C: Equal + Owned>(

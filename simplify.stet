@@ -3,21 +3,22 @@
 part proofs/simplify
 
 import ./answers { Assignment }
+import ./blockers { unknowns_used }
 import ./budget { Budget }
 import ./chains { Chains }
+import ./comparing { are_equal, is_same_call }
 import ./definitions { Definitions }
 import ./equality {
   Context, Tree, convertible, convertible_by, equal, filled, head_of, is_normal, tree, trees,
 }
+import ./fitting { as_pattern, opened_for, solution_for }
+import ./hidden { hidden_head, unfold_keeping_name }
 import ./patterns { Pattern, has_only_patterns }
 import ./pruning { is_in_reach, is_pattern_of, only_candidate, prune, prune_rigid_parts }
 import ./reduce { Solutions, Spine, are_unsolved, is_resolved, normalize, reduce_head, shift }
 import ./substitution { Substitution }
 import ./terms { Term, Unknown, check_depth }
-import ./unfolding {
-  are_equal, as_pattern, hidden_head, is_named, is_same_call, opened_for, solution_for,
-  unfold_keeping_name, unknowns_used, with_head_unfolded,
-}
+import ./unfolding { is_named, with_head_unfolded }
 
 pub data Equation<C: Owned> { left: Term<C>, right: Term<C> }
 

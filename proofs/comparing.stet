@@ -1,6 +1,6 @@
-// Lemmas on comparing and rebuilding terms a part at a time.
+// Lemmas on comparing terms a part at a time.
 
-part of unfolding
+part of comparing
 
 spec fn all_hold<C: Owned>(equations: [Equation<C>], context: Context<C>) -> Bool {
   every equation in equations { equation.holds_in(context) }
@@ -75,36 +75,4 @@ proof fn nodes_suffice<C: Owned>(
     tree(equation.right),
     tree(right),
   )
-}
-
-spec fn is_all_resolved<C: Owned>(spine: Spine<C>, solutions: Solutions<C>) -> Bool {
-  is_resolved(spine.head, solutions)
-    and every argument in spine.arguments { is_resolved(argument, solutions) }
-}
-
-spec fn are_resolved<C: Owned>(holes: [Hole<C>], solutions: Solutions<C>) -> Bool {
-  every hole in holes {
-    if hole is :argument(spine) { is_all_resolved(spine, solutions) }
-  }
-}
-
-// A body can be replaced by an equal one.
-proof fn replace_body<C: Owned>(
-  context: Context<C>,
-  whole: Tree<C>,
-  depth: Int,
-  body: Tree<C>,
-  other: Tree<C>,
-) {
-  require depth >= 0, context.equates(whole, functions(depth, body)), context.equates(body, other)
-  decreases depth
-  claim context.equates(whole, functions(depth, other))
-
-  if depth == 0 {
-    equality.equates_through(context, whole, body, other)
-  } else {
-    equality.equates_functions(context, body, other)
-    equality.one_more_function(depth - 1, body)
-    replace_body(context, whole, depth - 1, :function(body), :function(other))
-  }
 }

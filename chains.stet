@@ -2,7 +2,7 @@
 // As in union-find, solving the lighter of two unknowns keeps a chain's length logarithmic.
 
 import ./definitions { Definitions, definition_of }
-import ./hidden { hidden_head }
+import ./hidden { glance }
 import ./terms { Term, Unknown }
 
 // For each unknown, how many others lead to it.
@@ -44,7 +44,7 @@ fn head_unknown<C: Owned>(solution: Term<C>, definitions: Definitions<C>) -> Unk
       :function(inner) | :application(inner, _) => term = inner
       :unknown(unknown) => return unknown
       :constant(constant) if definition_of(constant, definitions) is not none =>
-        return hidden_head(solution, definitions)
+        return glance(solution, definitions)?.unknown
       :constant(_) | :variable(_) => return none
     }
   }

@@ -9,26 +9,103 @@ import ./substitution { Substitution }
 import ./terms { Term, Unknown }
 import ./unfolding { have_same_name, unfold_sides }
 
-// How far `hidden_head` looks. An equation can do without its answer, so a costly name mustn't hold
-// it up.
+// How far a glance looks. An equation can do without its answer, so a costly name mustn't hold it
+// up. These steps are on top of a call's `max_steps`.
 const glance_steps = 10_000
 
-// Returns the unknown that a term has at its head, inside any functions, once it's unfolded.
-// Returns none if there isn't one, or if a glance doesn't show it.
-pub fn hidden_head<C: Owned>(
+// A term whose head is neither a name nor a function: `spine`, inside `depth` functions.
+data Uncovered<C: Owned> { depth: Size, spine: Spine<C> }
+
+fn Uncovered.term(self) -> Term<C> { Term.functions(@depth, @spine.term()) }
+
+// Unfolds a term until it has no name at its head, inside any functions.
+fn uncover<C: Owned>(
+  term: Term<C>,
+  definitions: Definitions<C>,
+  solutions: Solutions<C>,
+  edit budget: Budget,
+) -> Uncovered<C> {
+  spec context = Context { solutions, definitions }
+
+  claim if succeeds {
+    context.equates(tree(term), functions(result.depth, result.spine.tree()))
+  }
+
+  var body = term, depth: Size = 0
+  proof equality.reflexivity(solutions, tree(term))
+  loop {
+    // The functions that have been passed go back around the body.
+    invariant context.equates(tree(term), functions(depth, tree(body)))
+
+    spine = reduce_head(body, solutions, edit budget, definitions)
+    proof replace_body(context, tree(term), depth, tree(body), spine.tree())
+    :function(inner) = spine.head.shape else return Uncovered { depth, spine }
+    proof equality.one_more_function(depth, tree(inner))
+    (body, depth) = (inner, depth + 1)
+  }
+}
+
+// An unknown that a glance found at the head of a term.
+pub type Sighting<C: Owned> {
+  pub readonly unknown: Unknown,
+  uncovered: Uncovered<C>,
+  // What's left of the glance's steps.
+  budget: Budget,
+}
+
+// Finds the unknown that a term has at its head, inside any functions, once it's unfolded. Returns
+// none if there isn't one, or if it takes too long to show.
+pub fn glance<C: Owned>(
   term: Term<C>,
   definitions: Definitions<C>,
   solutions: Solutions<C> = Map(),
-) -> Unknown? {
-  var body = term, budget = Budget.new(glance_steps)
-  loop {
-    spine = reduce_head(body, solutions, edit budget, definitions) catch _ { return none }
-    match spine.head.shape {
-      :function(inner) => body = inner
-      :unknown(unknown) => return unknown
-      else => return none
+) -> Sighting<C>? {
+  var budget = Budget.new(glance_steps)
+  uncovered = uncover(term, definitions, solutions, edit budget) catch _ { return none }
+  :unknown(unknown) = uncovered.spine.head.shape else return none
+  Sighting { unknown, uncovered, budget }
+}
+
+// Says whether the unknown has no function around it. It has none in `id ?X`, but one in
+// `first ?Y`.
+fn Sighting.is_bare(self, substitution: Substitution<C>) -> Bool {
+  if @uncovered.depth == 0 { return true }
+
+  // Eta may remove the functions.
+  var budget = @budget
+  (solutions, definitions) = (substitution.solutions, substitution.definitions)
+  normal = normalize(@uncovered.term(), solutions, edit budget, definitions) catch _ {
+    return false
+  }
+
+  normal.shape is not :function(_)
+}
+
+type Side = left | right
+
+// Returns the side whose hidden unknown is to be solved by the other side as it stands, if any. If
+// both hide one, a bare unknown wins.
+fn side_to_solve<C: Owned>(
+  left: Spine<C>,
+  right: Spine<C>,
+  substitution: Substitution<C>,
+) -> Side? {
+  match (glance_at_side(left, substitution), glance_at_side(right, substitution)) {
+    (none, none) => none
+    (some(_), none) => :left
+    (none, some(_)) => :right
+    (some(one), some(other)) => {
+      is_left_bare = one.is_bare(substitution)
+      if is_left_bare == other.is_bare(substitution) { return none }
+      if is_left_bare { :left } else { :right }
     }
   }
+}
+
+fn glance_at_side<C: Owned>(side: Spine<C>, substitution: Substitution<C>) -> Sighting<C>? {
+  // No definition has an unknown, so a name can only hide one that it's given.
+  if side.arguments.all(argument => argument.shape is :constant(_) | :variable(_)) { return none }
+  glance(side.term(), substitution.definitions, substitution.solutions)
 }
 
 // Does what `unfold_sides` does, except that if only one side hides an unknown, the other is left
@@ -56,77 +133,20 @@ pub fn unfold_keeping_name<C: Equal + Owned>(
   met = some(unfold_sides(left, right, substitution, edit trial)) catch _ { none }
   is_settled =
     met is some(sides) and [sides.left, sides.right].all(side => side.shape is not :function(_))
-  if not is_settled {
-    var hiding = (hides_unknown(left, substitution), hides_unknown(right, substitution))
-    if hiding == (true, true) {
-      hiding = (is_only_unknown(left, substitution), is_only_unknown(right, substitution))
-    }
-
-    match hiding {
-      (true, false) => return Equation {
-        left: uncovered(left, substitution, edit budget),
-        right: right.term(),
-      }
-      (false, true) => return Equation {
-        left: left.term(),
-        right: uncovered(right, substitution, edit budget),
-      }
-      (true, true) | (false, false) => {}
+  if not is_settled and side_to_solve(left, right, substitution) is some(side) {
+    hiding = if side == :left { left.term() } else { right.term() }
+    shown = uncover(hiding, substitution.definitions, substitution.solutions, edit budget).term()
+    proof equality.reflexivity(context.solutions, left.tree())
+    proof equality.reflexivity(context.solutions, right.tree())
+    return match side {
+      :left => Equation { left: shown, right: right.term() }
+      :right => Equation { left: left.term(), right: shown }
     }
   }
 
   sides = met else return unfold_sides(left, right, substitution, edit budget)
   budget.pay_for(trial)
   sides
-}
-
-fn hides_unknown<C: Owned>(spine: Spine<C>, substitution: Substitution<C>) -> Bool {
-  // No definition has an unknown, so a name can only hide one that it's given.
-  spine.arguments.any(argument => argument.shape is not :constant(_) | :variable(_))
-    and hidden_head(spine.term(), substitution.definitions, substitution.solutions) is not none
-}
-
-// Says whether a spine that hides an unknown has no function left around it, as `first ?Y` has.
-fn is_only_unknown<C: Owned>(spine: Spine<C>, substitution: Substitution<C>) -> Bool {
-  var budget = Budget.new(glance_steps)
-  opened = uncovered(spine, substitution, edit budget) catch _ { return false }
-  if opened.shape is not :function(_) { return true }
-
-  // Eta may remove the function.
-  normal = normalize(
-    opened,
-    substitution.solutions,
-    edit budget,
-    substitution.definitions,
-  ) catch _ {
-    return false
-  }
-
-  normal.shape is not :function(_)
-}
-
-// Unfolds the spine until it has no name at its head, inside any functions.
-fn uncovered<C: Owned>(
-  whole: Spine<C>,
-  substitution: Substitution<C>,
-  edit budget: Budget,
-) -> Term<C> {
-  spec context = substitution.context()
-
-  claim if succeeds { context.equates(whole.tree(), tree(result)) }
-
-  var body = whole.term(), depth: Size = 0
-  proof equality.reflexivity(context.solutions, whole.tree())
-  loop {
-    // The functions that have been passed go back around the body.
-    invariant context.equates(whole.tree(), functions(depth, tree(body)))
-
-    spine = reduce_head(body, substitution.solutions, edit budget, substitution.definitions)
-    proof replace_body(context, whole.tree(), depth, tree(body), spine.tree())
-    :function(inner) = spine.head.shape else return Term.functions(depth, spine.term())
-    proof equality.one_more_function(depth, tree(inner))
-    (body, depth) = (inner, depth + 1)
-  }
 }
 
 // A body can be replaced by an equal one.

@@ -12,7 +12,7 @@ import ./equality {
   Context, Tree, convertible, convertible_by, equal, filled, head_of, is_normal, tree, trees,
 }
 import ./fitting { as_pattern, opened_for, solution_for }
-import ./hidden { hidden_head, unfold_keeping_name }
+import ./hidden { glance, unfold_keeping_name }
 import ./patterns { Pattern, has_only_patterns }
 import ./pruning { is_in_reach, is_pattern_of, only_candidate, prune, prune_rigid_parts }
 import ./reduce { Solutions, Spine, are_unsolved, is_resolved, normalize, reduce_head, shift }
@@ -267,9 +267,7 @@ fn needs_head<C: Equal + Owned>(
   // In `id ?Y = ?X`, either unknown can be solved, and solving ?X keeps the name. But the choice
   // sets the order in which waiting parts are retried, and that can change which of them get
   // solved. So while any wait, it's made just as it would be with the name written out.
-  if is_anything_waiting and hidden_head(named, substitution.definitions) is not none {
-    return true
-  }
+  if is_anything_waiting and glance(named, substitution.definitions) is not none { return true }
 
   solution_for(pattern, named, substitution, edit budget) is none
 }

@@ -136,7 +136,11 @@ pub fn unfold_sides<C: Equal + Owned>(
 
 // Of two sides, the one to unfold first is the one that may turn into the other, or into an
 // unknown, since the other then needn't be unfolded at all. A name can lead to an earlier name, or
-// to one of its arguments. This only affects the cost.
+// to one of its arguments.
+//
+// This can change the answer, as well as the cost. In `id ?X = second a ?Y`, where `second` is
+// `\x y. y`, both sides turn into unknowns. The name that was defined later is unfolded first, and
+// so it's that side's unknown that gets solved.
 fn urgency<C: Owned>(
   spine: Spine<C>,
   substitution: Substitution<C>,

@@ -32,6 +32,13 @@ test "a name at both heads is unfolded first, and a bare unknown is solved befor
   expect outcome("id ?X = first ?Y", definitions) == "?X := first ?Y"
 }
 
+// Callers aren't promised this, but `urgency` describes it.
+test "if both sides hide a bare unknown, that of the later name is solved" {
+  order: List<(Text, Text)> = [("id", `\x. x`), ("second", `\x y. y`)]
+  expect outcome("id ?X = second a ?Y", definitions_of(order)) == "?Y := id ?X"
+  expect outcome("id ?X = second a ?Y", definitions_of(order.reversed())) == "?X := second a ?Y"
+}
+
 // Each equals the term that's put in place of the underscore. ?K is solved as `\x. x`.
 const disguises = [
   "id _", "first _ loop", "call _", "call id _", "late _", "id (?K _)", "id (\\y. _ y)",

@@ -26,9 +26,8 @@ pub fn is_same_call<C: Equal + Owned>(
     proof equality.reflexivity(context.solutions, one.tree())
     proof equality.reflexivity(context.solutions, other.tree())
     proof parts_suffice(context, pair, one, other)
-    calls = (has_solved_head(one, substitution), has_solved_head(other, substitution))
-    is_same = if calls.0 or calls.1 {
-      is_same_once_filled(pair, calls, substitution, edit budget)
+    is_same = if has_solved_head(one, substitution) or has_solved_head(other, substitution) {
+      is_same_once_filled(pair, substitution, edit budget)
     } else {
       compare_heads(one, other, edit unvisited)
     }
@@ -60,35 +59,67 @@ inline fn compare_heads<C: Equal + Owned>(
   true
 }
 
-// `calls` says which of the sides have a solved unknown at their heads. The cheapest way of
-// comparing them comes first. Any of them may never end, and then unfolding the name still might,
-// so none gets all of the steps.
+// The ways of comparing two terms when one has a solved unknown at its head, in the order that
+// they're tried. Each has an input that no other pass finds the same. In those, Ω reduces forever,
+// and since ?F was solved, ?K has been solved as `\x. x`, and ?G as `\x. x x`.
+type Pass =
+  // Puts the solutions in, and reduces nothing. If ?F is `?G ?G`, which now reduces forever, that
+  // matches `?F` with `?G ?G`.
+  | nothing_reduced
+  // Calls each solution on its unknown's arguments, and reduces no other part. If ?F is
+  // `\x. pair x x`, that matches `?F Ω` with `pair Ω Ω`.
+  | solutions_called
+  // Reduces each solution by itself, and doesn't call it. If ?F is `\x. f (?K x) x`, that matches
+  // `?F Ω` with `(\x. f x x) Ω`.
+  | solutions_reduced
+  // Reduces all of a side that has a solved unknown at its head. If ?F is `\x. f (x a)`, that
+  // matches `?F (\y. y)` with `f a`.
+  | calls_reduced
+
+// What a pass found. It's unclear if the sides differ, but might not for a later pass.
+type Likeness = same | different | unclear
+
+// Tries each pass in turn. Any of them may never end, and then a later one or unfolding the name
+// still might, so each gets half of the steps that are left.
 fn is_same_once_filled<C: Equal + Owned>(
   pair: Equation<C>,
-  calls: (Bool, Bool),
   substitution: Substitution<C>,
   edit budget: Budget,
 ) -> Bool {
   claim if result { pair.holds_in(substitution.context()) }
 
-  written = Comparison { pair, forms: (:written, :written) }
-  if written.is_identical(:written, substitution, edit budget) { return true }
+  for pass in Pass.all {
+    var half = budget.half()
+    likeness = pass.compare(pair, substitution, edit half) catch _ { Likeness.unclear }
+    budget.pay_for(half)
+    if likeness != :unclear { return likeness == :same }
+  }
 
-  var half = budget.half()
-  likeness = compare_calls(pair, substitution, edit half) catch _ { Likeness.unclear }
-  budget.pay_for(half)
-  if likeness != :unclear { return likeness == :same }
-
-  called = Comparison { pair, forms: (Form.of(calls.0), Form.of(calls.1)) }
-  written.is_identical(:unreduced, substitution, edit budget)
-    or called.is_identical(:unreduced, substitution, edit budget)
+  false
 }
 
-// It's unclear if the sides differ, but might not once their functions were reduced.
-type Likeness = same | different | unclear
+fn Pass.compare<C: Equal + Owned>(
+  self,
+  pair: Equation<C>,
+  substitution: Substitution<C>,
+  edit budget: Budget,
+) -> Likeness {
+  claim if succeeds and result == :same { pair.holds_in(substitution.context()) }
 
-// Compares the sides, with each solution called on the arguments that its unknown has.
-fn compare_calls<C: Equal + Owned>(
+  if self == :solutions_called { return compare_by_spines(pair, substitution, edit budget) }
+  (left, right) = (@side(pair.left, substitution), @side(pair.right, substitution))
+  solution_form: Form = if self == :nothing_reduced { :written } else { :unreduced }
+  compare_by_nodes(left, right, solution_form, substitution, edit budget)
+}
+
+fn Pass.side<C: Owned>(self, term: Term<C>, substitution: Substitution<C>) -> Side<C> {
+  is_reduced = self == :calls_reduced and has_solved_head(Spine.of(term), substitution)
+  Side { term, form: if is_reduced { :unreduced } else { :written } }
+}
+
+// Compares the sides, with each solution called on the arguments that its unknown has. A difference
+// is final unless it comes after a function, which eta or reducing its body might change.
+fn compare_by_spines<C: Equal + Owned>(
   equation: Equation<C>,
   substitution: Substitution<C>,
   edit budget: Budget,
@@ -137,94 +168,79 @@ type Form =
   // All but its head, which has been.
   | head_reduced
 
-fn Form.of(is_to_be_reduced: Bool) -> Form {
-  if is_to_be_reduced { :unreduced } else { :written }
+// A term, or a part of one, that's being compared.
+data Side<C: Owned> { term: Term<C>, form: Form }
+
+// Returns an argument or a body of this side, which is to be reduced if this side was.
+fn Side.inner(self, term: Term<C>) -> Side<C> {
+  Side { term, form: if @form == :written { :written } else { :unreduced } }
 }
 
-// Returns the form of an argument or a body.
-fn Form.inner(self) -> Form { Form.of(self != :written) }
-
-data Comparison<C: Owned> { pair: Equation<C>, forms: (Form, Form) }
-
-// Says whether the sides are identical apart from eta, once each solution is put in as a term of
-// the given form. It gives up and says no after half of the steps.
-fn Comparison.is_identical<C: Equal + Owned>(
-  self,
+// Compares the sides apart from eta, with each solution put in as a term of the given form. No
+// difference is final.
+fn compare_by_nodes<C: Equal + Owned>(
+  left: Side<C>,
+  right: Side<C>,
   solution_form: Form,
   substitution: Substitution<C>,
   edit budget: Budget,
-) -> Bool {
-  claim if result { @pair.holds_in(substitution.context()) }
-
-  var half = budget.half()
-  is_identical = @walk(solution_form, substitution, edit half) catch _ { false }
-  budget.pay_for(half)
-  is_identical
-}
-
-fn Comparison.walk<C: Equal + Owned>(
-  self,
-  solution_form: Form,
-  substitution: Substitution<C>,
-  edit budget: Budget,
-) -> Bool {
+) -> Likeness {
   spec context = substitution.context()
 
-  claim if succeeds and result { @pair.holds_in(context) }
+  claim if succeeds and result == :same { context.equates(tree(left.term), tree(right.term)) }
 
-  var unvisited: List<Comparison<C>> = [self]
-  while unvisited.pop() is some(next) {
-    invariant if every other in unvisited { other.pair.holds_in(context) } {
-      @pair.holds_in(context)
+  var unvisited: List<(Side<C>, Side<C>)> = [(left, right)]
+  while unvisited.pop() is some((next, other_next)) {
+    invariant if every (a, b) in unvisited { context.equates(tree(a.term), tree(b.term)) } {
+      context.equates(tree(left.term), tree(right.term))
     }
 
     budget.spend()
-    pair = next.pair
-    proof equality.reflexivity(context.solutions, tree(pair.left))
-    if pair.left.shape is :unknown(_) and pair.left == pair.right { continue }
+    proof equality.reflexivity(context.solutions, tree(next.term))
+    if next.term.shape is :unknown(_) and next.term == other_next.term { continue }
 
-    (one, form) = exposed(pair.left, next.forms.0, solution_form, substitution, edit budget)
-    (other, other_form) =
-      exposed(pair.right, next.forms.1, solution_form, substitution, edit budget)
-    proof nodes_suffice(context, pair, one, other)
-    inner = (form.inner(), other_form.inner())
-    if one.shape is :application(f, a) and other.shape is :application(g, b) {
-      unvisited.push(Comparison { pair: Equation { left: a, right: b }, forms: inner })
-      unvisited.push(Comparison { pair: Equation { left: f, right: g }, forms: (form, other_form) })
-    } else if one.shape is :function(_) or other.shape is :function(_) {
-      bodies = bodies_of(Spine.of(one), Spine.of(other), edit budget)
-      unvisited.push(Comparison { pair: bodies, forms: inner })
-    } else if one != other {
-      return false
+    one = next.exposed(solution_form, substitution, edit budget)
+    other = other_next.exposed(solution_form, substitution, edit budget)
+    proof nodes_suffice(
+      context,
+      Equation { left: next.term, right: other_next.term },
+      one.term,
+      other.term,
+    )
+    if one.term.shape is :application(f, a) and other.term.shape is :application(g, b) {
+      unvisited.push((one.inner(a), other.inner(b)))
+      unvisited.push((Side { term: f, form: one.form }, Side { term: g, form: other.form }))
+    } else if one.term.shape is :function(_) or other.term.shape is :function(_) {
+      bodies = bodies_of(Spine.of(one.term), Spine.of(other.term), edit budget)
+      unvisited.push((one.inner(bodies.left), other.inner(bodies.right)))
+    } else if one.term != other.term {
+      return :unclear
     }
   }
 
-  true
+  :same
 }
 
-// Returns an equal term whose top node is ready to be compared, and its form.
-fn exposed<C: Owned>(
-  term: Term<C>,
-  form: Form,
+// Returns an equal side whose top node is ready to be compared.
+fn Side.exposed(
+  self,
   solution_form: Form,
   substitution: Substitution<C>,
   edit budget: Budget,
-) -> (Term<C>, Form) {
+) -> Side<C> {
   spec solutions = substitution.solutions
 
-  claim if succeeds { equal(solutions, tree(term), tree(result.0)) }
+  claim if succeeds { equal(solutions, tree(@term), tree(result.term)) }
 
-  var filled = term, filled_form = form
-  proof equality.reflexivity(solutions, tree(term))
-  while filled.shape is :unknown(unknown)
-      and substitution.solutions.get(unknown) is some(solution) {
+  var term = @term, form = @form
+  proof equality.reflexivity(solutions, tree(@term))
+  while term.shape is :unknown(unknown) and substitution.solutions.get(unknown) is some(solution) {
     proof equality.equals_solution(solutions, unknown)
-    proof equality.transitivity(solutions, tree(term), tree(filled), tree(solution))
+    proof equality.transitivity(solutions, tree(@term), tree(term), tree(solution))
     budget.spend()
-    (filled, filled_form) = (solution, solution_form)
+    (term, form) = (solution, solution_form)
   }
 
-  if filled_form != :unreduced { return (filled, filled_form) }
-  reduced = reduce_head(filled, substitution.solutions, edit budget).term()
-  (reduced, :head_reduced)
+  if form != :unreduced { return Side { term, form } }
+  Side { term: reduce_head(term, substitution.solutions, edit budget).term(), form: :head_reduced }
 }

@@ -2,7 +2,7 @@
 
 import ./answers { Assignment }
 import ./budget { Budget }
-import ./comparing { are_equal }
+import ./comparing { are_equal_once_unfolded }
 import ./equality { applied, head_of, is_normal, tree, trees }
 import ./holes { Hole, around, replace_part }
 import ./patterns { Pattern, is_pattern }
@@ -71,7 +71,11 @@ fn as_variable<C: Equal + Owned>(
       :function(inner) => (body, depth) = (inner, depth + 1)
       :variable(index) if index >= depth => {
         variable = Term<C>.variable(index - depth)
-        is_equal = are_equal(Equation { left: term, right: variable }, substitution, edit budget)
+        is_equal = are_equal_once_unfolded(
+          Equation { left: term, right: variable },
+          substitution,
+          edit budget,
+        )
         return if is_equal { variable } else { none }
       }
       else => break

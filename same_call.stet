@@ -7,7 +7,7 @@
 part of comparing
 
 // Says whether both sides are one name with identical arguments, once the solutions are put in.
-pub fn is_same_call<C: Equal + Owned>(
+pub fn are_identical_calls<C: Equal + Owned>(
   left: Spine<C>,
   right: Spine<C>,
   substitution: Substitution<C>,
@@ -26,13 +26,13 @@ pub fn is_same_call<C: Equal + Owned>(
     proof equality.reflexivity(context.solutions, one.tree())
     proof equality.reflexivity(context.solutions, other.tree())
     proof parts_suffice(context, pair, one, other)
-    is_same = if has_solved_head(one, substitution) or has_solved_head(other, substitution) {
-      is_same_once_filled(pair, substitution, edit budget)
+    is_match = if has_solved_head(one, substitution) or has_solved_head(other, substitution) {
+      are_identical_once_filled(pair, substitution, edit budget)
     } else {
-      compare_heads(one, other, edit unvisited)
+      match_heads(one, other, edit unvisited)
     }
 
-    if not is_same { return false }
+    if not is_match { return false }
   }
 
   true
@@ -43,7 +43,7 @@ fn has_solved_head<C: Owned>(spine: Spine<C>, substitution: Substitution<C>) -> 
 }
 
 // Says whether the spines match as far as their heads, and if so, lists what's left to compare.
-inline fn compare_heads<C: Equal + Owned>(
+inline fn match_heads<C: Equal + Owned>(
   one: Spine<C>,
   other: Spine<C>,
   edit unvisited: List<Equation<C>>,
@@ -81,7 +81,7 @@ type Likeness = same | different | unclear
 
 // Tries each pass in turn. Any of them may never end, and then a later one or unfolding the name
 // still might, so each gets half of the steps that are left.
-fn is_same_once_filled<C: Equal + Owned>(
+fn are_identical_once_filled<C: Equal + Owned>(
   pair: Equation<C>,
   substitution: Substitution<C>,
   edit budget: Budget,
@@ -139,7 +139,7 @@ fn compare_by_spines<C: Equal + Owned>(
       has_met_function = true
     }
 
-    if not compare_heads(one, other, edit unvisited) {
+    if not match_heads(one, other, edit unvisited) {
       return if has_met_function { :unclear } else { :different }
     }
   }

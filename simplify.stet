@@ -6,7 +6,7 @@ import ./answers { Assignment }
 import ./blockers { unknowns_used }
 import ./budget { Budget }
 import ./chains { Chains }
-import ./comparing { are_equal, is_same_call }
+import ./comparing { are_equal_once_unfolded, are_identical_as_written, are_identical_calls }
 import ./definitions { Definitions }
 import ./equality {
   Context, Tree, convertible, convertible_by, equal, filled, head_of, is_normal, tree, trees,
@@ -17,7 +17,7 @@ import ./patterns { Pattern, has_only_patterns }
 import ./pruning { is_in_reach, is_pattern_of, only_candidate, prune, prune_rigid_parts }
 import ./reduce { Solutions, Spine, are_unsolved, is_resolved, normalize, reduce_head, shift }
 import ./substitution { Substitution }
-import ./terms { Term, Unknown, check_depth }
+import ./terms { Term, Unknown }
 import ./unfolding { is_named, with_head_unfolded }
 
 pub data Equation<C: Owned> { left: Term<C>, right: Term<C> }
@@ -194,7 +194,7 @@ pub fn simplify<C: Equal + Owned>(
       return match_arguments(left, right)
     }
 
-    if is_same_call(left, right, substitution, edit budget) {
+    if are_identical_calls(left, right, substitution, edit budget) {
       proof equality.still_equates(substitution.context(), left.tree(), right.tree())
       return :parts([])
     }
@@ -373,7 +373,7 @@ fn simplify_flexible<C: Equal + Owned>(
 
   claim if succeeds { result.waits_rightly(substitution) }
 
-  if is_same(equation.left, equation.right) {
+  if are_identical_as_written(equation.left, equation.right) {
     prove every later: Context<C> { equation.holds_in(later) } by {
       equality.reflexivity(later.solutions, tree(equation.left))
     }
@@ -384,7 +384,7 @@ fn simplify_flexible<C: Equal + Owned>(
   (left_side, right_side) = (Spine.of(heads.left), Spine.of(heads.right))
   if not substitution.definitions.is_empty()
       and left_side.head == right_side.head
-      and are_equal(equation, substitution, edit budget) {
+      and are_equal_once_unfolded(equation, substitution, edit budget) {
     proof equality.still_equates(substitution.context(), tree(equation.left), tree(equation.right))
     return :parts([])
   }
@@ -457,35 +457,6 @@ fn solve_same_unknown<C: Owned>(
   is_kept = List.filled_by(left.variables.size, i => left.variables[i] == right.variables[i])
   prune(left, is_kept, edit substitution)
   :parts([equation])
-}
-
-// This is `==`, except that it can't overflow the stack.
-fn is_same<C: Equal + Owned>(left: Term<C>, right: Term<C>) -> Bool {
-  claim if succeeds and result { identical(tree(left), tree(right)) }
-
-  // Each pair has the number of levels above it.
-  var unvisited: List<(read Term<C>, read Term<C>, Int)> = [(left, right, 0)]
-  while unvisited.pop() is some((one, other, levels)) {
-    invariant if every (a, b, _) in unvisited { identical(tree(a), tree(b)) } {
-      identical(tree(left), tree(right))
-    }
-
-    check_depth(levels)
-    match one.shape {
-      :constant(_) | :variable(_) | :unknown(_) => if one != other { return false }
-      :function(body) => {
-        :function(other_body) = other.shape else return false
-        unvisited.push((body, other_body, levels + 1))
-      }
-      :application(function, argument) => {
-        :application(other_function, other_argument) = other.shape else return false
-        unvisited.push((argument, other_argument, levels + 1))
-        unvisited.push((function, other_function, levels + 1))
-      }
-    }
-  }
-
-  true
 }
 
 // One side of the equation is `pattern`, and the other is `term`.

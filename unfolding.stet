@@ -1,7 +1,7 @@
 // Looks inside defined names, no further than each question needs.
 
 import ./budget { Budget }
-import ./comparing { is_same_call }
+import ./comparing { are_identical_calls }
 import ./definitions { Definition, definition_of }
 import ./equality { applied, tree, trees }
 import ./reduce { Spine, is_resolved, normalize, reduce_head }
@@ -128,7 +128,7 @@ pub fn unfold_sides<C: Equal + Owned>(
     }
 
     if not (is_named(one, substitution) or is_named(other, substitution))
-        or is_same_call(one, other, substitution, edit budget) {
+        or are_identical_calls(one, other, substitution, edit budget) {
       return Equation { left: one.term(), right: other.term() }
     }
   }

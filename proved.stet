@@ -1,7 +1,7 @@
 // A generic function is only proved for the types that something gives it, so this file uses every
 // public call with constants of type Text. The package's users can't import it.
 
-import ./unify { Answer, Definitions, Equation, Solver, Term, Unknown }
+import ./unify { Answer, Definitions, Equation, Solver, Term }
 
 pub fn solve(equations: [Equation<Text>]) -> Answer<Text> { unify.solve(equations) }
 

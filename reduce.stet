@@ -11,7 +11,7 @@ import ./equality {
 }
 import ./holes { Hole, around, replace_part }
 import ./rewrite { Rewrite }
-import ./terms { Index, Term, Unknown, check_depth, max_index }
+import ./terms { Index, Term, Unknown, check_depth }
 
 // Every solution is a closed term, so it can be put under a function without being shifted.
 pub type Solutions<C: Owned> = Map<Unknown, Term<C>>

@@ -115,78 +115,11 @@ proof fn answers_extend<C: Owned>(
   }
 }
 
-// Says that the solutions that were added between the two have kept every answer.
-spec fn spares_answers<C: Owned>(
-  given: [Equation<C>],
-  earlier: Substitution<C>,
-  later: Substitution<C>,
-) -> Bool {
-  opaque
-  every values: Assignment<C> {
-    if all_allow(given, values) { later.spares(earlier, values) }
-  }
-}
-
-// Says that no answer is an instance of the earlier solutions and suits the later prunings.
-spec fn refutes<C: Owned>(
-  given: [Equation<C>],
-  earlier: Substitution<C>,
-  later: Substitution<C>,
-) -> Bool {
-  opaque
-  every values: Assignment<C> {
-    not (all_allow(given, values)
-      and values.is_instance_of(earlier.solutions)
-      and later.is_followed(values))
-  }
-}
-
 proof fn goal_follows<C: Owned>(goal: Goal<C>, given: [Equation<C>], context: Context<C>) {
   require goal.origin < given.size, identical(given[goal.origin], goal.equation)
   claim goal.follows_from(given, context)
   claim every other: Goal<C> {
     if other.follows_from(given[..given.size - 1], context) { other.follows_from(given, context) }
-  }
-}
-
-proof fn after_simplifying<C: Owned>(
-  given: [Equation<C>],
-  goal: Goal<C>,
-  outcome: Outcome<C>,
-  start: Substitution<C>,
-  before: Substitution<C>,
-  after: Substitution<C>,
-) {
-  spec is_plain = before.definitions.is_empty()
-
-  require goal.follows_from(given, before.context()), after.extends(before)
-  require if is_plain {
-    spares_answers(given, start, before) and outcome.keeps_answers(goal.equation, before, after)
-  }
-
-  claim if is_plain { spares_answers(given, start, after) }
-  claim match outcome {
-    :parts(parts) => every equation in parts {
-      Goal { ..goal, equation }.follows_from(given, after.context())
-    }
-    :bodies(equation) | :stuck(equation, _) => every depth: Index {
-      Goal { ..goal, depth, equation }.follows_from(given, after.context())
-    }
-    :impossible(_, part) => not is_plain or (part.has_no_answer() and refutes(given, start, after))
-  }
-
-  prove every values: Assignment<C> {
-    if values.is_instance_of(after.solutions) { values.is_instance_of(before.solutions) }
-  }
-
-  prove every values: Assignment<C> {
-    if after.is_followed(values) { before.is_followed(values) }
-  }
-
-  prove every values: Assignment<C> {
-    if is_plain and values.is_instance_of(before.solutions) and given[goal.origin].allows(values) {
-      outcome.allows(values) and after.spares(before, values)
-    }
   }
 }
 
@@ -196,7 +129,7 @@ proof fn is_refuted<C: Owned>(
   later: Substitution<C>,
 ) {
   require later.extends(earlier), every equation in given { is_reserved(equation, earlier) }
-  require refutes(given, earlier, later)
+  require retries.refutes(given, earlier, later)
   require every values: Assignment<C> {
     if all_allow(given, values) and earlier.is_followed(values) {
       values.is_instance_of(earlier.solutions)
@@ -208,13 +141,6 @@ proof fn is_refuted<C: Owned>(
   }
 
   answers_extend(given, earlier, later)
-}
-
-proof fn still_follows<C: Owned>(given: [Equation<C>], earlier: Context<C>, later: Context<C>) {
-  require later.extends(earlier)
-  claim every goal: Goal<C> {
-    if goal.follows_from(given, earlier) { goal.follows_from(given, later) }
-  }
 }
 
 proof fn part_follows<C: Owned>(solver: Solver<C>, goal: Goal<C>, part: Waiting<C>) {

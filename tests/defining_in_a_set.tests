@@ -1,6 +1,6 @@
 // Which definitions a set accepts.
 
-import unify { DefinitionReason, Definitions, OutOfSteps, Term, parse }
+import unify { DefinitionReason, Definitions, OutOfSteps, parse }
 import ./helpers { BadDefinition, basics, nested }
 
 fn refusal(edit definitions: Definitions<Text>, name: Text, term: Str) -> DefinitionReason? {

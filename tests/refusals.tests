@@ -1,7 +1,7 @@
 // Checks what a NoSolution says: which equation can't hold, which part of it, and why.
 
 import random
-import unify { Reason, Solver, Term, Unknown, parse }
+import unify { Reason, Solver, Term, parse }
 import ./generators { Mix, any_answer, any_term, terms_up_to }
 import ./helpers { Equation, Expression, NoSolution }
 import ./judging { holds, spine, subterms }

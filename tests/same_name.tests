@@ -1,7 +1,7 @@
 // A name is equal to itself, without being unfolded, if its arguments are identical.
 
 import random
-import unify { Definitions, Solver, Term, parse }
+import unify { Solver, Term, parse }
 import ../model { normal_form }
 import ./generators { Mix, any_term, names }
 import ./helpers { Expression, add, describe, examples, outcome, solver_for }

@@ -7,8 +7,9 @@ import ./answers { Assignment }
 import ./budget { Budget, OutOfSteps }
 import ./equality { Context, tree }
 import ./reduce { are_unsolved }
+import ./reports { NoSolution }
 import ./simplify { Equation, Outcome, Reason, simplify }
-import ./solver { NoSolution, all_allow }
+import ./solver { all_allow }
 import ./substitution { Substitution }
 import ./terms { Index, Unknown }
 

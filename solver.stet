@@ -1,6 +1,7 @@
-// Takes equations one at a time, and retries those that wait as their unknowns get filled.
+// A Solver, which takes equations one at a time, and its calls. The words that their claims use are
+// defined in solver_claims.stet.
 
-part proofs/solver
+part solver_claims, proofs/solver
 
 import ./agenda { Agenda, Goal, Postponed }
 import ./answers { Assignment }
@@ -11,72 +12,11 @@ import ./definitions {
 import ./equality { Context, equal, is_normal, tree }
 import ./mentions { Mentions }
 import ./reduce { Solutions, are_closed, are_unsolved, is_resolved, keeps, normalize, unknowns_in }
+import ./reports { NoSolution, Waiting }
 import ./retries { settle }
-import ./simplify { Equation, Reason }
+import ./simplify { Equation }
 import ./substitution { Substitution }
-import ./terms { Term, Unknown, has_more_nodes }
-
-// Reduction shares an argument among its uses, so a short equation can have a part that would take
-// years to print. Nobody reads a message of more than this.
-const max_nodes_shown = 10_000
-
-// The equations can't all hold. A pattern can't name a generic type, so catch it by an alias, such
-// as `type NoSolution = unify.NoSolution<Text>`.
-pub data NoSolution<C: Owned> {
-  // The number of the equation that can't hold. It's an earlier one if that was woken and then
-  // failed.
-  origin: Size,
-  reason: Reason,
-  // The part of that equation that can't hold, inside any functions that were around it.
-  left: Term<C>,
-  right: Term<C>,
-}
-
-pub spec fn NoSolution.has_no_answer(self) -> Bool {
-  every values: Assignment<C> { not values.equates(tree(@left), tree(@right)) }
-}
-
-pub NoSolution<C: Owned + Shown> is Shown {
-  fn text(self) -> Text {
-    why = match @reason {
-      :mismatch => "the sides differ"
-      :out_of_scope => "a variable would leave its scope"
-      :contains_itself => "an unknown would contain itself"
-    }
-
-    part = if has_more_nodes([@left, @right], max_nodes_shown) {
-      "a part that's too large to show"
-    } else {
-      "{@left} = {@right}"
-    }
-
-    "equation {@origin} has no solution, since {why} in {part}"
-  }
-}
-
-// A part of an equation that's outside the pattern, in normal form.
-pub data Waiting<C: Owned> {
-  // The number of the equation that it's a part of.
-  origin: Size,
-  left: Term<C>,
-  right: Term<C>,
-  // It's tried again when any of these is filled.
-  blockers: List<Unknown>,
-}
-
-// Says that the part holds if it's from the equation with this number. Without definitions, this
-// and `holds_in` agree.
-pub spec fn Waiting.holds_for(self, origin: Int, solutions: Solutions<C>) -> Bool {
-  @origin != origin or equal(solutions, tree(@left), tree(@right))
-}
-
-pub spec fn Waiting.holds_in(self, origin: Int, context: Context<C>) -> Bool {
-  @origin != origin or context.equates(tree(@left), tree(@right))
-}
-
-pub spec fn Waiting.allows(self, values: Assignment<C>) -> Bool {
-  values.equates(tree(@left), tree(@right))
-}
+import ./terms { Term, Unknown }
 
 pub type Solver<C: Owned> {
   substitution: Substitution<C>,
@@ -128,74 +68,6 @@ pub type Solver<C: Owned> {
 
   // An unknown that's made up is never one from an equation.
   claim every equation in @given { is_reserved(equation, @substitution) }
-
-pub spec fn Solver.definitions(self) -> Definitions<C> { @substitution.definitions }
-
-pub spec fn Solver.has_no_definitions(self) -> Bool { @definitions().is_empty() }
-
-// Says that an equation that filled an unknown or left a part waiting has mentioned the constant.
-pub spec fn Solver.relies_on(self, constant: C) -> Bool { @mentions.has(constant) }
-
-// Returns the first reason, if any, why this solver can't let the constant stand for the term.
-pub spec fn Solver.objection(self, constant: C, term: Term<C>) -> DefinitionReason? {
-  if @definitions().objection(constant, term) is some(reason) { return reason }
-  if @relies_on(constant) { :used_in_equation } else { none }
-}
-
-// Says that the values satisfy every equation so far, and suit the unknowns that pruning made up.
-// An Assignment knows nothing of definitions, so this is only true of a solver that has none.
-pub spec fn Solver.admits(self, values: Assignment<C>) -> Bool {
-  @has_no_definitions() and all_allow(@given, values) and @substitution.is_followed(values)
-}
-
-// Says that the solver admits these values, once they're extended to the unknowns that it made up
-// when it went from `earlier` to having this equation too.
-pub spec fn Solver.carries_over(
-  self,
-  earlier: Solver<C>,
-  equation: Equation<C>,
-  values: Assignment<C>,
-) -> Bool {
-  any extended: Assignment<C> {
-    @admits(extended) and every unknown: Unknown {
-      if earlier.substitution.has_seen(unknown) or equation.mentions(unknown) {
-        identical(extended.value(unknown), values.value(unknown))
-      }
-    }
-  }
-}
-
-pub spec fn all_allow<C: Owned>(equations: [Equation<C>], values: Assignment<C>) -> Bool {
-  every equation in equations { equation.allows(values) }
-}
-
-// Says that the two give the same values to all of the unknowns in the equations.
-pub spec fn agree_on<C: Owned>(
-  equations: [Equation<C>],
-  values: Assignment<C>,
-  other: Assignment<C>,
-) -> Bool {
-  every unknown: Unknown {
-    if any equation in equations { equation.mentions(unknown) } {
-      identical(values.value(unknown), other.value(unknown))
-    }
-  }
-}
-
-spec fn is_reserved<C: Owned>(equation: Equation<C>, substitution: Substitution<C>) -> Bool {
-  every unknown: Unknown {
-    if equation.mentions(unknown) { substitution.has_seen(unknown) }
-  }
-}
-
-// Says that `later` has this solver's solutions, and perhaps others.
-pub spec fn Solver.may_become(self, later: Solutions<C>) -> Bool {
-  keeps(later, @substitution.solutions) and are_closed(later)
-}
-
-pub spec fn Solver.may_grow_to(self, later: Context<C>) -> Bool {
-  @may_become(later.solutions) and identical(later.definitions, @substitution.definitions)
-}
 
 // The solver keeps these definitions, and doesn't see any that are added to the set later.
 pub fn Solver.new(
@@ -351,36 +223,11 @@ pub fn Solver.define<C: Key + Copy + Owned>(edit self, constant: C, term: Term<C
   @substitution.define(constant, term, @max_steps)
 }
 
-fn reserve_unknowns<C: Owned>(
-  equation: Equation<C>,
-  edit substitution: Substitution<C>,
-  edit budget: Budget,
-) {
-  claim if fails { identical(substitution, old substitution) }
-  claim if succeeds { is_reserved(equation, substitution) }
-  claim substitution.extends(old substitution)
-  claim identical(substitution.solutions, old substitution.solutions)
-  claim every values: Assignment<C> {
-    substitution.is_followed(values) == (old substitution).is_followed(values)
-  }
-
-  for unknown in unknowns_in([equation.left, equation.right], edit budget) {
-    substitution.reserve(unknown)
-  }
-}
-
 // Says whether the equation with this number has been added, and no part of it waits.
 pub fn Solver.is_solved(self, number: Size) -> Bool {
   claim if result { @given[number].holds_in(@substitution.context()) }
 
   number < @equation_count and @agenda.entries.all((_, entry) => entry.goal.origin != number)
-}
-
-// Says that `reduced` is equal to the term, and has nothing left to replace or to reduce.
-pub spec fn Solver.reduces(self, term: Term<C>, reduced: Term<C>) -> Bool {
-  equal(@substitution.solutions, tree(term), tree(reduced))
-    and is_resolved(reduced, @substitution.solutions)
-    and is_normal(tree(reduced))
 }
 
 // Replaces the solved unknowns in a term, and reduces it as far as it goes. Defined names are kept.
@@ -390,14 +237,6 @@ pub fn Solver.apply(self, term: Term<C>) -> Term<C> fails OutOfSteps | TooDeep {
 
   var budget = Budget.new(@max_steps)
   normalize(term, @substitution.solutions, edit budget)
-}
-
-// Says that `unfolded` is equal to the term, and has nothing left to replace, unfold or reduce.
-pub spec fn Solver.unfolds(self, term: Term<C>, unfolded: Term<C>) -> Bool {
-  @substitution.context().equates(tree(term), tree(unfolded))
-    and is_resolved(unfolded, @substitution.solutions)
-    and has_no_names(unfolded, @substitution.definitions)
-    and is_normal(tree(unfolded))
 }
 
 // Does what `apply` does, and also unfolds every definition. This makes the sides of a solved
@@ -419,13 +258,6 @@ pub fn Solver.solution(self, unknown: Unknown) -> Term<C>? fails OutOfSteps | To
 
   if not @substitution.solutions.has(unknown) { return none }
   @apply(Term.unknown(unknown))
-}
-
-// Says that these are all of the solver's solutions and no others, fully reduced.
-pub spec fn Solver.has_solutions(self, solutions: Solutions<C>) -> Bool {
-  (every unknown: Unknown {
-    solutions.has(unknown) == @substitution.solutions.has(unknown)
-  }) and every unknown, solution in solutions { @reduces(Term.unknown(unknown), solution) }
 }
 
 // Returns every solution, in the order that they were found. None mentions a solved unknown.
@@ -467,24 +299,6 @@ pub fn Solver.solutions(self) -> Map<Unknown, Term<C>> fails OutOfSteps | TooDee
   solutions
 }
 
-// Says that an equation has a part among these just when it isn't solved.
-pub spec fn Solver.is_open_in(self, parts: [Waiting<C>]) -> Bool {
-  every number in 0..@equation_count {
-    @is_solved(number) == not parts.any(part => part.origin == number)
-  }
-}
-
-// Says that an equation holds once its parts among these do, whatever is solved later.
-pub spec fn Solver.needs_only(self, parts: [Waiting<C>]) -> Bool {
-  every number in 0..@equation_count {
-    every later: Context<C> {
-      if @may_grow_to(later) and every part in parts { part.holds_in(number, later) } {
-        @given[number].holds_in(later)
-      }
-    }
-  }
-}
-
 // Returns what still waits, with the solutions applied, in the order of the equations.
 pub fn Solver.waiting(self) -> List<Waiting<C>> fails OutOfSteps | TooDeep {
   claim if succeeds { @is_open_in(result) }
@@ -514,28 +328,6 @@ pub fn Solver.waiting(self) -> List<Waiting<C>> fails OutOfSteps | TooDeep {
 
   waiting.sort_by_int(part => part.origin)
   waiting
-}
-
-// Says that among the instances of the solutions, each answer to the part's equation is one to it.
-// With definitions, it only says that there is such an equation.
-pub spec fn Solver.accounts_for(self, part: Waiting<C>) -> Bool {
-  part.origin < @given.size and every values: Assignment<C> {
-    if @has_no_definitions()
-        and values.is_instance_of(@substitution.solutions)
-        and @given[part.origin].allows(values) {
-      part.allows(values)
-    }
-  }
-}
-
-// Says that the part is fully reduced, and neither mentions nor waits for a solved unknown.
-pub spec fn Solver.is_up_to_date(self, part: Waiting<C>) -> Bool {
-  solutions = @substitution.solutions
-  is_normal(tree(part.left))
-    and is_normal(tree(part.right))
-    and is_resolved(part.left, solutions)
-    and is_resolved(part.right, solutions)
-    and every unknown in part.blockers { not solutions.has(unknown) }
 }
 
 fn Solver.waiting_part(self, entry: Postponed<C>) -> Waiting<C> {
@@ -569,11 +361,6 @@ fn Solver.waiting_part(self, entry: Postponed<C>) -> Waiting<C> {
     right: @apply(equation.right),
     blockers: entry.blockers.keys(),
   }
-}
-
-// Says that the solver admits values that agree with these on the unknowns in the equations.
-pub spec fn Solver.keeps_answer(self, equations: [Equation<C>], values: Assignment<C>) -> Bool {
-  any extended: Assignment<C> { agree_on(equations, values, extended) and @admits(extended) }
 }
 
 // Returns a solver that has been given all of the equations, in order.
@@ -620,4 +407,22 @@ pub fn solver_for<C: Equal + Owned>(
   }
 
   solver
+}
+
+fn reserve_unknowns<C: Owned>(
+  equation: Equation<C>,
+  edit substitution: Substitution<C>,
+  edit budget: Budget,
+) {
+  claim if fails { identical(substitution, old substitution) }
+  claim if succeeds { is_reserved(equation, substitution) }
+  claim substitution.extends(old substitution)
+  claim identical(substitution.solutions, old substitution.solutions)
+  claim every values: Assignment<C> {
+    substitution.is_followed(values) == (old substitution).is_followed(values)
+  }
+
+  for unknown in unknowns_in([equation.left, equation.right], edit budget) {
+    substitution.reserve(unknown)
+  }
 }

@@ -8,6 +8,7 @@ import ./budget
 import ./definitions
 import ./equality
 import ./reduce
+import ./reports
 import ./simplify
 import ./solver
 import ./syntax
@@ -28,9 +29,9 @@ pub type DefinitionReason = definitions.DefinitionReason
 
 pub type Equation<C: Owned> = simplify.Equation<C>
 pub type Solver<C: Owned> = solver.Solver<C>
-pub type Waiting<C: Owned> = solver.Waiting<C>
+pub type Waiting<C: Owned> = reports.Waiting<C>
 
-pub type NoSolution<C: Owned> = solver.NoSolution<C>
+pub type NoSolution<C: Owned> = reports.NoSolution<C>
 pub type Reason = simplify.Reason
 pub type OutOfSteps = budget.OutOfSteps
 
@@ -81,7 +82,7 @@ pub fn solve<C: Equal + Owned>(
     }
   }
 
-  claim if fails solver.NoSolution(conflict) {
+  claim if fails reports.NoSolution(conflict) {
     conflict.origin < equations.size and (not definitions.is_empty() or conflict.has_no_answer())
   }
 

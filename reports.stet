@@ -1,8 +1,7 @@
 // What a solver says of an equation that it hasn't solved.
 
 import ./answers { Assignment }
-import ./equality { Context, equal, tree }
-import ./reduce { Solutions }
+import ./equality { Context, tree }
 import ./simplify { Reason }
 import ./terms { Term, Unknown, has_more_nodes }
 
@@ -54,13 +53,8 @@ pub data Waiting<C: Owned> {
   blockers: List<Unknown>,
 }
 
-// Says that the part holds if it's from the equation with this number. Without definitions, this
-// and `holds_in` agree.
-pub spec fn Waiting.holds_for(self, origin: Int, solutions: Solutions<C>) -> Bool {
-  @origin != origin or equal(solutions, tree(@left), tree(@right))
-}
-
-pub spec fn Waiting.holds_in(self, origin: Int, context: Context<C>) -> Bool {
+// Says that the part holds if it's from the equation with this number.
+pub spec fn Waiting.holds_for(self, origin: Int, context: Context<C>) -> Bool {
   @origin != origin or context.equates(tree(@left), tree(@right))
 }
 

@@ -8,9 +8,7 @@ import ./budget { Budget }
 import ./chains { Chains }
 import ./comparing { are_equal_once_unfolded, are_identical_as_written, are_identical_calls }
 import ./definitions { Definitions }
-import ./equality {
-  Context, Tree, convertible, convertible_by, equal, filled, head_of, is_normal, tree, trees,
-}
+import ./equality { Context, Tree, convertible_by, equal, filled, head_of, is_normal, tree, trees }
 import ./fitting { as_pattern, opened_for, solution_for }
 import ./hidden { glance, unfold_keeping_name }
 import ./patterns { Pattern, has_only_patterns }
@@ -22,20 +20,11 @@ import ./unfolding { is_named, with_head_unfolded }
 
 pub data Equation<C: Owned> { left: Term<C>, right: Term<C> }
 
-pub spec fn Equation.holds(self, solutions: Solutions<C>) -> Bool {
-  equal(solutions, tree(@left), tree(@right))
-}
-
 pub spec fn Equation.holds_in(self, context: Context<C>) -> Bool {
   context.equates(tree(@left), tree(@right))
 }
 
-// Says that applying the solutions once makes the sides equal by beta and eta.
-pub spec fn Equation.is_solved_by(self, solutions: Solutions<C>) -> Bool {
-  convertible(filled(tree(@left), solutions), filled(tree(@right), solutions))
-}
-
-// Says the same of beta, eta and the definitions.
+// Says that applying the solutions once makes the sides equal by beta, eta and the definitions.
 pub spec fn Equation.is_solved_using(
   self,
   definitions: Definitions<C>,

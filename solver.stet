@@ -317,7 +317,7 @@ pub fn Solver.waiting(self) -> List<Waiting<C>> fails OutOfSteps | TooDeep {
     invariant every part in waiting { not @is_solved(part.origin) }
     invariant every number: Size {
       every later: Context<C> {
-        if @may_grow_to(later) and every part in waiting { part.holds_in(number, later) } {
+        if @may_grow_to(later) and every part in waiting { part.holds_for(number, later) } {
           every id, done in @agenda.entries { _rest.has(id) or done.goal.holds_for(number, later) }
         }
       }
@@ -339,7 +339,7 @@ fn Solver.waiting_part(self, entry: Postponed<C>) -> Waiting<C> {
   }
 
   claim every later: Context<C> {
-    if succeeds and @may_grow_to(later) and result.holds_in(result.origin, later) {
+    if succeeds and @may_grow_to(later) and result.holds_for(result.origin, later) {
       entry.goal.equation.holds_in(later)
     }
   } by {

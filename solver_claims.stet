@@ -108,7 +108,7 @@ pub spec fn Solver.is_open_in(self, parts: [Waiting<C>]) -> Bool {
 pub spec fn Solver.needs_only(self, parts: [Waiting<C>]) -> Bool {
   every number in 0..@equation_count {
     every later: Context<C> {
-      if @may_grow_to(later) and every part in parts { part.holds_in(number, later) } {
+      if @may_grow_to(later) and every part in parts { part.holds_for(number, later) } {
         @given[number].holds_in(later)
       }
     }

@@ -14,10 +14,6 @@ import ./solver
 import ./syntax
 import ./terms
 
-pub type Tree<C> = equality.Tree<C>
-
-pub type Value<C> = answers.Value<C>
-
 pub type Term<C: Owned> = terms.Term<C>
 pub type Shape<C: Owned> = terms.Shape<C>
 pub type Index = terms.Index
@@ -35,12 +31,19 @@ pub type NoSolution<C: Owned> = reports.NoSolution<C>
 pub type Reason = simplify.Reason
 pub type OutOfSteps = budget.OutOfSteps
 
-// Values for unknowns, which only claims use.
-pub type Assignment<C: Owned> = answers.Assignment<C>
+// The rest are for an importer's own claims, and no call takes or returns one. A package has to
+// export each type that its public claims and spec functions use.
 
-// What unknowns and defined constants stand for, which only claims use.
+// Values for unknowns, and one such value.
+pub type Assignment<C: Owned> = answers.Assignment<C>
+pub type Value<C> = answers.Value<C>
+
+// What unknowns and defined constants stand for.
 pub type Context<C: Owned> = equality.Context<C>
 pub type Definition<C: Owned> = definitions.Definition<C>
+
+// A term as those claims see it.
+pub type Tree<C> = equality.Tree<C>
 
 pub data Answer<C: Owned> {
   // Each is closed and in normal form, and mentions no unknown that's solved.

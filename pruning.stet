@@ -4,6 +4,7 @@ part proofs/pruning
 
 import ./answers { Assignment, Value }
 import ./budget { Budget }
+import ./definitions { Definitions }
 import ./equality {
   Tree, called, functions, has_argument, has_free, is_normal, passed, stays_among, tree, trees,
 }
@@ -106,23 +107,25 @@ internal fn prune_rigid_parts<C: Equal + Owned>(
   edit substitution: Substitution<C>,
   edit budget: Budget,
 ) -> Obstacle? {
-  spec is_plain = (old substitution).definitions.is_empty()
-  spec is_among_patterns =
-    is_plain and has_only_patterns(tree(term)) and is_resolved(term, old substitution.solutions)
+  spec is_among_patterns = (old substitution).definitions.is_empty()
+    and has_only_patterns(tree(term))
+    and is_resolved(term, old substitution.solutions)
 
   proved require is_normal(tree(term))
   claim substitution.solutions.has(pattern.unknown)
     == (old substitution).solutions.has(pattern.unknown)
   claim substitution.extends(old substitution)
   claim every values: Assignment<C> {
-    if succeeds and is_plain and is_in_reach(values, pattern, term, 0) {
+    if succeeds and substitution.definitions.is_empty() and is_in_reach(values, pattern, term, 0) {
       result is not some(:out_of_scope) and substitution.spares(old substitution, values)
     }
   }
 
   claim if succeeds and result is some(:recurrence(found)) {
     found.pattern.unknown == pattern.unknown
-      and (not is_plain or found.is_inside(tree(term), 0) or found.is_all_of(term, 0, 0))
+      and (not substitution.definitions.is_empty()
+        or found.is_inside(tree(term), 0)
+        or found.is_all_of(term, 0, 0))
   }
 
   // Among patterns, whatever the solution can't contain is either pruned or an obstacle.
@@ -136,9 +139,12 @@ internal fn prune_rigid_parts<C: Equal + Owned>(
     invariant substitution.extends(old substitution)
     invariant substitution.solutions.has(pattern.unknown)
       == (old substitution).solutions.has(pattern.unknown)
-    invariant every other in unvisited { other.is_rigid_part_of(whole, pattern, is_plain) }
+    invariant every other in unvisited {
+      other.is_rigid_part_of(whole, pattern, substitution.definitions)
+    }
+
     invariant every values: Assignment<C> {
-      if is_plain and is_in_reach(values, pattern, term, 0) {
+      if substitution.definitions.is_empty() and is_in_reach(values, pattern, term, 0) {
         substitution.spares(old substitution, values)
       }
     }
@@ -166,25 +172,29 @@ fn prune_head<C: Equal + Owned>(
   edit substitution: Substitution<C>,
   edit budget: Budget,
 ) -> Obstacle? {
-  spec is_plain = (old substitution).definitions.is_empty()
-
   proved require is_normal(tree(part.term)) and inner.is_empty()
   claim substitution.solutions.has(pattern.unknown)
     == (old substitution).solutions.has(pattern.unknown)
   claim substitution.extends(old substitution)
-  claim every other in inner { other.is_rigid_part_of(part, pattern, is_plain) }
+  claim every other in inner {
+    other.is_rigid_part_of(part, pattern, substitution.definitions)
+  }
+
   claim every values: Assignment<C> {
-    if succeeds and is_plain and is_in_reach(values, pattern, part.term, part.depth) {
+    if succeeds
+        and substitution.definitions.is_empty()
+        and is_in_reach(values, pattern, part.term, part.depth) {
       result is not some(:out_of_scope) and substitution.spares(old substitution, values)
     }
   }
 
   claim if succeeds and result is some(:recurrence(found)) {
-    found.pattern.unknown == pattern.unknown and (not is_plain or part.has(found))
+    found.pattern.unknown == pattern.unknown
+      and (not substitution.definitions.is_empty() or part.has(found))
   }
 
   claim if succeeds
-      and is_plain
+      and substitution.definitions.is_empty()
       and has_only_patterns(tree(part.term))
       and is_resolved(part.term, old substitution.solutions)
       and pattern.excludes(part.term, part.depth) {
@@ -215,7 +225,7 @@ fn prune_head<C: Equal + Owned>(
       }
 
       is_kept = found.variables.map(index => pattern.allows(index, depth))
-      proof if is_plain {
+      proof if substitution.definitions.is_empty() {
         patterns.has_only_its_variables(found, spine)
         only_allowed_are_used(pattern, part.term, found, depth, is_kept)
       }
@@ -228,7 +238,7 @@ fn prune_head<C: Equal + Owned>(
     :variable(index) if not pattern.allows(index, depth) => return :out_of_scope
     :constant(_) | :variable(_) | :application(_, _) => {
       inner = spine.arguments.map(term => Part { term, depth, levels })
-      proof if is_plain { arguments_have(part, spine) }
+      proof if substitution.definitions.is_empty() { arguments_have(part, spine) }
     }
   }
 

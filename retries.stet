@@ -83,8 +83,6 @@ internal fn settle<C: Equal + Owned>(
   edit budget: Budget,
   _given: ProofOnly<List<Equation<C>>>,
 ) -> Changes<C> {
-  spec is_plain = (old substitution).definitions.is_empty()
-
   proved require first.follows_from(_given, substitution.context())
   proved require agenda.follows_from(_given, substitution.context())
   proved require every _, entry in agenda.entries {
@@ -101,16 +99,23 @@ internal fn settle<C: Equal + Owned>(
     every _, entry in result.postponed.entries { is_open(entry.goal.origin, first, agenda) }
   }
 
-  claim if succeeds and is_plain { result.postponed.is_outside_pattern() }
-  claim if succeeds and is_plain { spares_answers(_given, old substitution, substitution) }
+  claim if succeeds and substitution.definitions.is_empty() {
+    result.postponed.is_outside_pattern()
+  }
+
+  claim if succeeds and substitution.definitions.is_empty() {
+    spares_answers(_given, old substitution, substitution)
+  }
+
   claim if fails NoSolution(conflict) {
-    (not is_plain or conflict.has_no_answer()) and is_open(conflict.origin, first, agenda)
+    (not substitution.definitions.is_empty() or conflict.has_no_answer())
+      and is_open(conflict.origin, first, agenda)
   }
 
   claim succeeds
     or fails OutOfSteps
     or fails TooDeep
-    or not is_plain
+    or not substitution.definitions.is_empty()
     or refutes(_given, old substitution, substitution)
   claim every origin: Size {
     every later: Context<C> {
@@ -139,8 +144,10 @@ internal fn settle<C: Equal + Owned>(
 
     invariant announced <= substitution.solved.size
       and changes.has_woken(agenda, substitution.solved[..announced])
-    invariant if is_plain { changes.postponed.is_outside_pattern() }
-    invariant if is_plain { spares_answers(_given, old substitution, substitution) }
+    invariant if substitution.definitions.is_empty() { changes.postponed.is_outside_pattern() }
+    invariant if substitution.definitions.is_empty() {
+      spares_answers(_given, old substitution, substitution)
+    }
 
     invariant every origin: Size {
       every later: Context<C> {

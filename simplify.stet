@@ -456,13 +456,11 @@ fn solve_pattern<C: Equal + Owned>(
   edit substitution: Substitution<C>,
   edit budget: Budget,
 ) -> Outcome<C> {
-  spec is_plain = (old substitution).definitions.is_empty()
-
   proved require not substitution.solutions.has(pattern.unknown)
   proved require is_resolved(term, substitution.solutions) and is_normal(tree(term))
   proved require term.shape is not :function(_) and equation.is_flexible()
   proved require equation.has_sides(pattern.tree<C>(), tree(term), substitution.context())
-  proved require if is_plain {
+  proved require if substitution.definitions.is_empty() {
     equation.is_between(pattern.tree<C>(), tree(term)) and not is_pattern_of(term, pattern.unknown)
   }
 
@@ -476,7 +474,7 @@ fn solve_pattern<C: Equal + Owned>(
 
   claim if succeeds { result.waits_rightly(substitution) }
 
-  proof if is_plain { answers_stay_in_reach(pattern, term, equation) }
+  proof if substitution.definitions.is_empty() { answers_stay_in_reach(pattern, term, equation) }
   if solution_for(pattern, term, substitution, edit budget) is some(solution) {
     proof solution_suffices(substitution.context(), pattern, term, equation, solution)
     substitution.assign(pattern.unknown, solution)

@@ -139,7 +139,7 @@ pub fn Solver.unify<C: Equal + Owned>(edit self, left: Term<C>, right: Term<C>) 
 
   // A refusal names this equation or one that was waiting, and a part that nothing can satisfy.
   claim if fails NoSolution(conflict) {
-    (not @has_no_definitions() or conflict.has_no_answer())
+    (not @definitions().is_empty() or conflict.has_no_answer())
       and conflict.origin <= old @equation_count
       and not (old self).is_solved(conflict.origin)
   }

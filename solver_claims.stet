@@ -4,8 +4,6 @@ part of solver
 
 pub spec fn Solver.definitions(self) -> Definitions<C> { @substitution.definitions }
 
-pub spec fn Solver.has_no_definitions(self) -> Bool { @definitions().is_empty() }
-
 // Says that an equation that filled an unknown or left a part waiting has mentioned the constant.
 pub spec fn Solver.relies_on(self, constant: C) -> Bool { @mentions.has(constant) }
 
@@ -41,7 +39,7 @@ spec fn is_reserved<C: Owned>(equation: Equation<C>, substitution: Substitution<
 // Says that the values satisfy every equation so far, and suit the unknowns that pruning made up.
 // An Assignment knows nothing of definitions, so this is only true of a solver that has none.
 pub spec fn Solver.admits(self, values: Assignment<C>) -> Bool {
-  @has_no_definitions() and all_allow(@given, values) and @substitution.is_followed(values)
+  @definitions().is_empty() and all_allow(@given, values) and @substitution.is_followed(values)
 }
 
 // Says that the solver admits values that agree with these on the unknowns in the equations.
@@ -119,7 +117,7 @@ pub spec fn Solver.needs_only(self, parts: [Waiting<C>]) -> Bool {
 // With definitions, it only says that there is such an equation.
 pub spec fn Solver.accounts_for(self, part: Waiting<C>) -> Bool {
   part.origin < @given.size and every values: Assignment<C> {
-    if @has_no_definitions()
+    if @definitions().is_empty()
         and values.is_instance_of(@substitution.solutions)
         and @given[part.origin].allows(values) {
       part.allows(values)

@@ -197,9 +197,14 @@ spec fn Part.has(self, found: Recurrence) -> Bool {
 
 // Says that what pruning needs to know of the whole holds for this part, and that a recurrence in
 // this part is one in the whole.
-spec fn Part.is_rigid_part_of(self, whole: Part<C>, pattern: Pattern, is_plain: Bool) -> Bool {
+spec fn Part.is_rigid_part_of(
+  self,
+  whole: Part<C>,
+  pattern: Pattern,
+  definitions: Definitions<C>,
+) -> Bool {
   is_normal(tree(@term))
-    and if is_plain {
+    and if definitions.is_empty() {
       (if has_only_patterns(tree(whole.term)) { has_only_patterns(tree(@term)) })
         and (every unknown: Unknown {
           if @term.mentions(unknown) { whole.term.mentions(unknown) }

@@ -36,14 +36,12 @@ proof fn after_simplifying<C: Owned>(
   before: Substitution<C>,
   after: Substitution<C>,
 ) {
-  spec is_plain = before.definitions.is_empty()
-
   require goal.follows_from(given, before.context()), after.extends(before)
-  require if is_plain {
+  require if before.definitions.is_empty() {
     spares_answers(given, start, before) and outcome.keeps_answers(goal.equation, before, after)
   }
 
-  claim if is_plain { spares_answers(given, start, after) }
+  claim if before.definitions.is_empty() { spares_answers(given, start, after) }
   claim match outcome {
     :parts(parts) => every equation in parts {
       Goal { ..goal, equation }.follows_from(given, after.context())
@@ -51,7 +49,8 @@ proof fn after_simplifying<C: Owned>(
     :bodies(equation) | :stuck(equation, _) => every depth: Index {
       Goal { ..goal, depth, equation }.follows_from(given, after.context())
     }
-    :impossible(_, part) => not is_plain or (part.has_no_answer() and refutes(given, start, after))
+    :impossible(_, part) =>
+      not before.definitions.is_empty() or (part.has_no_answer() and refutes(given, start, after))
   }
 
   prove every values: Assignment<C> {
@@ -63,7 +62,9 @@ proof fn after_simplifying<C: Owned>(
   }
 
   prove every values: Assignment<C> {
-    if is_plain and values.is_instance_of(before.solutions) and given[goal.origin].allows(values) {
+    if before.definitions.is_empty()
+        and values.is_instance_of(before.solutions)
+        and given[goal.origin].allows(values) {
       outcome.allows(values) and after.spares(before, values)
     }
   }

@@ -12,10 +12,10 @@ internal fn applied_sides_match(
 ) -> Bool {
   proved require solver.is_solved(number)
   proved require number < solver.given.size and identical(solver.given[number], equation)
-  claim if succeeds and solver.has_no_definitions() { result }
+  claim if succeeds and solver.definitions().is_empty() { result }
 
   (left, right) = (solver.apply(equation.left), solver.apply(equation.right))
-  proof if solver.has_no_definitions() {
+  proof if solver.definitions().is_empty() {
     reduces_alike(solver, equation.left, left, equation.right, right)
   }
 

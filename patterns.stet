@@ -4,7 +4,7 @@ part proofs/patterns
 
 import ./answers { Assignment }
 import ./budget { Budget }
-import ./equality { Tree, applied, equal, has_free, head_of, stray, substituted, tree, trees }
+import ./equality { Tree, applied, equal, has_free, head_of, stray, tree, trees }
 import ./reduce { Solutions, Spine }
 import ./rewrite { Rewrite }
 import ./terms { Index, Term, Unknown }
@@ -123,7 +123,7 @@ pub fn Pattern.solution<C: Owned>(self, term: Term<C>, edit budget: Budget) -> T
     if result is some(solution) { solution_is_forced(values, self, term, solution) }
   }
 
-  body = try @rename(term, 0, edit budget)
+  body = try Rewrite<C>.rename(self).apply(term, 0, edit budget)
   prove every solutions: Solutions<C> {
     equal(
       solutions,
@@ -144,22 +144,5 @@ pub fn Pattern.can_contain<C: Owned>(
   depth: Index,
   edit budget: Budget,
 ) -> Bool {
-  @rename(term, depth, edit budget) is not none
-}
-
-fn Pattern.rename<C: Owned>(self, term: Term<C>, depth: Index, edit budget: Budget) -> Term<C>? {
-  claim if succeeds and result is some(body) { body.scope <= depth + @variables.size }
-  claim if succeeds and result is some(body) {
-    every unknown: Unknown {
-      if body.mentions(unknown) { term.mentions(unknown) and unknown != @unknown }
-    }
-  }
-
-  claim if succeeds and result is some(body) {
-    identical(substituted(tree(body), @arguments<C>(), depth), tree(term))
-  }
-
-  claim if succeeds and result is none { @excludes(term, depth) }
-
-  Rewrite<C>.rename(self).apply(term, depth, edit budget)
+  Rewrite<C>.rename(self).apply(term, depth, edit budget) is not none
 }

@@ -6,11 +6,10 @@ part proofs/reduce
 import ./budget { Budget }
 import ./definitions { Definitions, definition_of, has_no_names }
 import ./equality {
-  Context, Tree, applied, equal, functions, has_free, head_of, is_normal, shifted, substituted,
-  tree, trees,
+  Context, Tree, applied, equal, functions, head_of, is_normal, substituted, tree, trees,
 }
 import ./holes { Hole, around, replace_part }
-import ./rewrite { Rewrite }
+import ./rewrite { substitute, unshift }
 import ./terms { Index, Term, Unknown, check_depth }
 
 // Every solution is a closed term, so it can be put under a function without being shifted.
@@ -151,40 +150,6 @@ pub fn unknowns_in<C: Owned>(terms: [Term<C>], edit budget: Budget) -> Set<Unkno
   unknowns
 }
 
-// Adds `amount` to each variable from `cutoff` up, so that the term can go under more functions.
-pub fn shift<C: Owned>(
-  term: Term<C>,
-  amount: Index,
-  cutoff: Index,
-  edit budget: Budget,
-) -> Term<C> {
-  claim if succeeds { result.scope <= term.scope + amount }
-  claim if succeeds { identical(tree(result), shifted(tree(term), amount, cutoff)) }
-
-  Rewrite<C>.shift(amount).apply(term, cutoff, edit budget) else panic("a shift refuses nothing")
-}
-
-// Replaces variable `depth + i` by `values[i]`, and lowers those beyond to close the gap.
-fn substitute<C: Owned>(
-  term: Term<C>,
-  values: [Term<C>],
-  depth: Index,
-  edit budget: Budget,
-) -> Term<C> {
-  claim every scope: Index {
-    if succeeds and are_within(values, scope) and term.scope <= depth + values.size + scope {
-      result.scope <= depth + scope
-    }
-  }
-
-  claim if succeeds {
-    identical(tree(result), substituted(tree(term), trees(values), depth))
-  }
-
-  Rewrite<C>.substitute(values).apply(term, depth, edit budget)
-    else panic("a substitution refuses nothing")
-}
-
 // Applies a function to as many of the waiting arguments as it has parameters for, in one walk.
 fn Spine.call(edit self, edit budget: Budget) {
   claim every scope: Index {
@@ -222,7 +187,7 @@ fn Spine.call(edit self, edit budget: Budget) {
     )
   }
 
-  @head = substitute(body, @arguments[unused..], 0, edit budget)
+  @head = substitute(body, @arguments[unused..], edit budget)
   @arguments.truncate(unused)
 }
 
@@ -381,30 +346,8 @@ fn shortest_function<C: Owned>(body: Term<C>, edit budget: Budget) -> Term<C> {
   }
 
   if body.shape is :application(function, argument) and argument.shape is :variable(0) {
-    if unshift(function, 0, edit budget) is some(shorter) { return shorter }
+    if unshift(function, edit budget) is some(shorter) { return shorter }
   }
 
   Term.function(body)
-}
-
-// Takes a variable out of scope, by lowering those above it. Returns none if the term mentions it.
-fn unshift<C: Owned>(term: Term<C>, variable: Index, edit budget: Budget) -> Term<C>? {
-  claim if succeeds and result is some(lower) { lower.scope <= max(term.scope - 1, variable) }
-  claim if succeeds and result is some(lower) {
-    every unknown: Unknown { lower.mentions(unknown) == term.mentions(unknown) }
-  }
-
-  claim if succeeds and result is some(lower) {
-    every constant: C {
-      lower.mentions_constant(constant) == term.mentions_constant(constant)
-    }
-  }
-
-  claim if succeeds and result is some(lower) {
-    identical(shifted(tree(lower), 1, variable), tree(term))
-  }
-
-  claim if succeeds and result is none { has_free(tree(term), variable) }
-
-  Rewrite<C>.unshift.apply(term, variable, edit budget)
 }

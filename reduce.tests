@@ -1,6 +1,7 @@
 import random
 import ./budget { OutOfSteps }
 import ./model
+import ./rewrite { shift }
 import ./syntax { parse }
 import ./tests/helpers { nested }
 
@@ -62,9 +63,9 @@ fn run(walk: Walk, count: Size, max_steps: Size) {
   arguments = List.filled(count, parse("a"))
   var call = Spine { head: Term.functions(count, parse("c")), arguments }
   match walk {
-    :shift => _ = shift(deep, 1, 0, edit budget)
-    :substitute => _ = substitute(deep, [parse("a")], 0, edit budget)
-    :unshift => _ = unshift(deep, 0, edit budget)
+    :shift => _ = shift(deep, 1, edit budget)
+    :substitute => _ = substitute(deep, [parse("a")], edit budget)
+    :unshift => _ = unshift(deep, edit budget)
     :unknowns_in => _ = unknowns_in([deep], edit budget)
     :reduce_head => _ = reduce_head(parse("c").applied_to(arguments), Map(), edit budget)
     :call => call.call(edit budget)

@@ -58,6 +58,20 @@ pub spec fn Rewrite.refuses(self, term: Term<C>, depth: Int) -> Bool {
   }
 }
 
+// These three rewrite a whole term, as the cases of the same names say.
+pub fn shift<C: Owned>(term: Term<C>, amount: Index, edit budget: Budget) -> Term<C> {
+  Rewrite<C>.shift(amount).apply(term, 0, edit budget) else panic("a shift refuses nothing")
+}
+
+pub fn substitute<C: Owned>(term: Term<C>, values: [Term<C>], edit budget: Budget) -> Term<C> {
+  Rewrite<C>.substitute(values).apply(term, 0, edit budget)
+    else panic("a substitution refuses nothing")
+}
+
+pub fn unshift<C: Owned>(term: Term<C>, edit budget: Budget) -> Term<C>? {
+  Rewrite<C>.unshift.apply(term, 0, edit budget)
+}
+
 // A function or an application that's waiting for the image of one of its parts.
 type Frame<C: Owned> {
   term: read Term<C>,
@@ -139,10 +153,10 @@ inline fn Rewrite.leaf_image(self, leaf: Term<C>, depth: Index, edit budget: Bud
     :shift(amount) if index > max_index - amount => fail TooDeep {}
     :shift(amount) => Term.variable(index + amount)
     :substitute(values) if index - depth < values.size => {
-      (value, shift) = (values[index - depth], Rewrite<C>.shift(depth))
+      (value, lift) = (values[index - depth], Rewrite<C>.shift(depth))
 
       // allow(may-not-terminate): a shift never comes back here, so this is one level deep.
-      if shift.keeps(value, 0) { value } else { shift.apply(value, 0, edit budget) }
+      if lift.keeps(value, 0) { value } else { lift.apply(value, 0, edit budget) }
     }
     :substitute(values) => Term.variable(index - values.size)
     :unshift => if index == depth { none } else { Term.variable(index - 1) }

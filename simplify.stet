@@ -13,7 +13,8 @@ import ./fitting { as_pattern, opened_for, solution_for }
 import ./hidden { glance, unfold_keeping_name }
 import ./patterns { Pattern, has_only_patterns }
 import ./pruning { is_in_reach, is_pattern_of, only_candidate, prune, prune_rigid_parts }
-import ./reduce { Solutions, Spine, are_unsolved, is_resolved, normalize, reduce_head, shift }
+import ./reduce { Solutions, Spine, are_unsolved, is_resolved, normalize, reduce_head }
+import ./rewrite { shift }
 import ./substitution { Substitution }
 import ./terms { Term, Unknown }
 import ./unfolding { is_named, with_head_unfolded }
@@ -289,7 +290,7 @@ fn body_of<C: Owned>(term: Term<C>, edit budget: Budget) -> Term<C> {
   }
 
   if term.shape is :function(body) { return body }
-  Term.application(shift(term, 1, 0, edit budget), Term.variable(0))
+  Term.application(shift(term, 1, edit budget), Term.variable(0))
 }
 
 // Both heads are rigid, which means that no solution can change them.

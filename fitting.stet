@@ -4,9 +4,9 @@ import ./answers { Assignment }
 import ./budget { Budget }
 import ./comparing { are_equal_once_unfolded }
 import ./equality { applied, head_of, is_normal, tree, trees }
-import ./holes { Hole, around, replace_part }
+import ./holes { Hole, are_resolved, around, close_holes, replace_part }
 import ./patterns { Pattern, is_pattern }
-import ./reduce { Solutions, Spine, is_resolved, normalize, reduce_head }
+import ./reduce { Spine, is_resolved, normalize, reduce_head }
 import ./simplify { Equation }
 import ./substitution { Substitution }
 import ./terms { Index, Term, check_depth }
@@ -163,19 +163,10 @@ fn fitted_to<C: Owned>(
       return none
     }
 
-    // The head is finished. So is each term that it completes, until one has an argument left.
-    while spine.arguments.is_empty() {
-      invariant context.equates(tree(term), around(holes, spine.tree()))
-      invariant are_resolved(holes, context.solutions) and is_all_resolved(spine, context.solutions)
-
-      match take (holes.pop() else return take spine.head) {
-        :body => (spine.head, depth) = (Term.function(spine.head), depth - 1)
-        :argument(outer) => spine = outer.given(take spine.head)
-      }
-    }
-
-    part = spine.next_argument()
-    holes.push(:argument(spine))
+    var (next, closed) = close_holes(edit holes, spine, :kept, edit budget)
+    if next.arguments.is_empty() { return take next.head }
+    (part, depth) = (next.next_argument(), depth - closed)
+    holes.push(:argument(next))
   }
 }
 
@@ -224,15 +215,4 @@ internal fn solution_for<C: Owned>(
   }
 
   solution
-}
-
-spec fn is_all_resolved<C: Owned>(spine: Spine<C>, solutions: Solutions<C>) -> Bool {
-  is_resolved(spine.head, solutions)
-    and every argument in spine.arguments { is_resolved(argument, solutions) }
-}
-
-spec fn are_resolved<C: Owned>(holes: [Hole<C>], solutions: Solutions<C>) -> Bool {
-  every hole in holes {
-    if hole is :argument(spine) { is_all_resolved(spine, solutions) }
-  }
 }

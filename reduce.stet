@@ -1,15 +1,15 @@
 // Beta and eta reduction, which also replaces each solved unknown by its solution. It only
 // unfolds the definitions that it's given.
 
-part proofs/reduce
-
 import ./budget { Budget }
 import ./definitions { Definitions, definition_of, has_no_names }
 import ./equality {
   Context, Tree, applied, equal, functions, head_of, is_normal, substituted, tree, trees,
 }
-import ./holes { Hole, around, replace_part }
-import ./rewrite { substitute, unshift }
+import ./holes {
+  Hole, are_finished, around, close_holes, fits, functions_in, replace_part, starts_with,
+}
+import ./rewrite { substitute }
 import ./terms { Index, Term, Unknown, check_depth }
 
 // Every solution is a closed term, so it can be put under a function without being shifted.
@@ -53,7 +53,7 @@ pub spec fn has_fixed_head<C: Owned>(term: Tree<C>, context: Context<C>) -> Bool
 // that many parameters, `arguments[i]` is the value of variable i.
 pub data Spine<C: Owned> { head: Term<C>, arguments: List<Term<C>> }
 
-spec fn Spine.is_within(self, scope: Int) -> Bool {
+pub spec fn Spine.is_within(self, scope: Int) -> Bool {
   @head.scope <= scope and are_within(@arguments, scope)
 }
 
@@ -281,73 +281,32 @@ pub fn normalize<C: Owned>(
   }
 
   var holes = List<Hole<C>>(), part = term
-  spec var scope: Int = term.scope
   proof equality.reflexivity(solutions, tree(term))
   loop {
     invariant context.equates(tree(term), around(holes, tree(part)))
 
     // All that comes before the part is in normal form already.
     invariant are_finished(holes, context)
-    invariant if are_closed(solutions) { part.scope <= scope and fits(holes, scope, term.scope) }
+    invariant if are_closed(solutions) {
+      part.scope <= term.scope + functions_in(holes) and fits(holes, term.scope)
+    }
+
     invariant if has_fixed_head(tree(term), context) {
       starts_with(holes, part, head_of(tree(term)))
     }
 
     check_depth(holes.size)
-    var spine = reduce_head(part, solutions, edit budget, definitions)
+    spine = reduce_head(part, solutions, edit budget, definitions)
     proof replace_part(context, tree(term), holes, tree(part), spine.tree())
     if spine.head.shape is :function(body) {
       holes.push(:body)
-      spec scope += 1
       part = body
       continue
     }
 
-    // The head is finished. So is each term that it completes, until one has an argument left.
-    while spine.arguments.is_empty() {
-      invariant context.equates(tree(term), around(holes, spine.tree()))
-      invariant are_finished(holes, context) and is_finished(spine.head, context)
-      invariant spine.arguments.is_empty() or spine.head.shape is not :function(_)
-      invariant if are_closed(solutions) {
-        spine.is_within(scope) and fits(holes, scope, term.scope)
-      }
-
-      invariant if has_fixed_head(tree(term), context) {
-        starts_with(holes, spine.head, head_of(tree(term)))
-      }
-
-      match take (holes.pop() else return take spine.head) {
-        :body => {
-          spec longer = Tree.function(tree(spine.head))
-          spine.head = shortest_function(spine.head, edit budget)
-          spec scope -= 1
-          proof replace_part(context, tree(term), holes, longer, tree(spine.head))
-        }
-        :argument(outer) => spine = outer.given(take spine.head)
-      }
-    }
-
-    part = spine.next_argument()
-    holes.push(:argument(spine))
+    var (next, _) = close_holes(edit holes, spine, :shortened, edit budget)
+    if next.arguments.is_empty() { return take next.head }
+    part = next.next_argument()
+    holes.push(:argument(next))
   }
-}
-
-// Returns the function that has this body. By eta, `\x. f x` is just `f`, unless `f` mentions x.
-fn shortest_function<C: Owned>(body: Term<C>, edit budget: Budget) -> Term<C> {
-  claim if succeeds {
-    every solutions: Solutions<C> { equal(solutions, :function(tree(body)), tree(result)) }
-  } by {
-    equality.reflexivity(solutions, tree(result))
-    equality.eta(solutions, tree(result))
-  }
-
-  claim if succeeds and is_normal(tree(body)) { is_normal(tree(result)) } by {
-    equality.normal_when_shifted(tree(result), 1, 0)
-  }
-
-  if body.shape is :application(function, argument) and argument.shape is :variable(0) {
-    if unshift(function, edit budget) is some(shorter) { return shorter }
-  }
-
-  Term.function(body)
 }

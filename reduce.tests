@@ -1,7 +1,7 @@
 import random
 import ./budget { OutOfSteps }
 import ./model
-import ./rewrite { shift }
+import ./rewrite { shift, unshift }
 import ./syntax { parse }
 import ./tests/helpers { nested }
 

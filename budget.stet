@@ -28,7 +28,9 @@ pub fn Budget.at_most(self, steps: Size) -> Budget { Budget.new(min(steps, @step
 
 pub fn Budget.half(self) -> Budget { Budget.new(@steps_left / 2) }
 
-// Pays for the work that was done on one of those.
-pub fn Budget.pay_for(edit self, smaller: Budget) {
-  @steps_left -= smaller.max_steps - smaller.steps_left
+// Pays for the work that was done on another budget.
+pub fn Budget.pay_for(edit self, other: Budget) {
+  spent = other.max_steps - other.steps_left
+  if spent > @steps_left { fail OutOfSteps { max_steps: @max_steps } }
+  @steps_left -= spent
 }

@@ -10,7 +10,7 @@ import ./terms { Term, Unknown }
 import ./unfolding { have_same_name, unfold_sides }
 
 // How far a glance looks. An equation can do without its answer, so a costly name mustn't hold it
-// up. These steps are on top of a call's `max_steps`.
+// up. A call's `max_steps` only pays for a glance whose unfolded term is then used.
 const glance_steps = 10_000
 
 // A term whose head is neither a name nor a function: `spine`, inside `depth` functions.
@@ -66,6 +66,12 @@ pub fn glance<C: Owned>(
   Sighting { unknown, uncovered, budget }
 }
 
+// Returns the term as the glance left it, and pays for the glance.
+fn Sighting.unfolded(self, edit budget: Budget) -> Term<C> {
+  budget.pay_for(@budget)
+  @uncovered.term()
+}
+
 // Says whether the unknown has no function around it. It has none in `id ?X`, but one in
 // `first ?Y`.
 fn Sighting.is_bare(self, substitution: Substitution<C>) -> Bool {
@@ -81,23 +87,23 @@ fn Sighting.is_bare(self, substitution: Substitution<C>) -> Bool {
   normal.shape is not :function(_)
 }
 
-type Side = left | right
+type Hiding<C: Owned> = left(Sighting<C>) | right(Sighting<C>) | neither
 
-// Returns the side whose hidden unknown is to be solved by the other side as it stands, if any. If
-// both hide one, a bare unknown wins.
+// Finds the side whose hidden unknown is to be solved by the other side as it stands. If both hide
+// one, a bare unknown wins, and in a tie neither does.
 fn side_to_solve<C: Owned>(
   left: Spine<C>,
   right: Spine<C>,
   substitution: Substitution<C>,
-) -> Side? {
-  match (glance_at_side(left, substitution), glance_at_side(right, substitution)) {
-    (none, none) => none
-    (some(_), none) => :left
-    (none, some(_)) => :right
+) -> Hiding<C> {
+  match take (glance_at_side(left, substitution), glance_at_side(right, substitution)) {
+    (none, none) => :neither
+    (some(one), none) => :left(one)
+    (none, some(other)) => :right(other)
     (some(one), some(other)) => {
       is_left_bare = one.is_bare(substitution)
-      if is_left_bare == other.is_bare(substitution) { return none }
-      if is_left_bare { :left } else { :right }
+      if is_left_bare == other.is_bare(substitution) { return :neither }
+      if is_left_bare { :left(one) } else { :right(other) }
     }
   }
 }
@@ -133,14 +139,19 @@ pub fn unfold_keeping_name<C: Equal + Owned>(
   met = some(unfold_sides(left, right, substitution, edit trial)) catch _ { none }
   is_settled =
     met is some(sides) and [sides.left, sides.right].all(side => side.shape is not :function(_))
-  if not is_settled and side_to_solve(left, right, substitution) is some(side) {
-    hiding = if side == :left { left.term() } else { right.term() }
-    shown = uncover(hiding, substitution.definitions, substitution.solutions, edit budget).term()
+  if not is_settled {
     proof equality.reflexivity(context.solutions, left.tree())
     proof equality.reflexivity(context.solutions, right.tree())
-    return match side {
-      :left => Equation { left: shown, right: right.term() }
-      :right => Equation { left: left.term(), right: shown }
+    match side_to_solve(left, right, substitution) {
+      :left(sighting) => return Equation {
+        left: sighting.unfolded(edit budget),
+        right: right.term(),
+      }
+      :right(sighting) => return Equation {
+        left: left.term(),
+        right: sighting.unfolded(edit budget),
+      }
+      :neither => {}
     }
   }
 

@@ -86,7 +86,7 @@ fn are_identical_once_filled<C: Equal + Owned>(
   substitution: Substitution<C>,
   edit budget: Budget,
 ) -> Bool {
-  claim if result { pair.holds_in(substitution.context()) }
+  claim if succeeds and result { pair.holds_in(substitution.context()) }
 
   for pass in Pass.all {
     var half = budget.half()
@@ -179,20 +179,22 @@ fn Side.inner(self, term: Term<C>) -> Side<C> {
 // Compares the sides apart from eta, with each solution put in as a term of the given form. No
 // difference is final.
 fn compare_by_nodes<C: Equal + Owned>(
-  left: Side<C>,
-  right: Side<C>,
+  take left: Side<C>,
+  take right: Side<C>,
   solution_form: Form,
   substitution: Substitution<C>,
   edit budget: Budget,
 ) -> Likeness {
   spec context = substitution.context()
 
-  claim if succeeds and result == :same { context.equates(tree(left.term), tree(right.term)) }
+  claim if succeeds and result == :same {
+    context.equates(tree(old left.term), tree(old right.term))
+  }
 
   var unvisited: List<(Side<C>, Side<C>)> = [(left, right)]
   while unvisited.pop() is some((next, other_next)) {
     invariant if every (a, b) in unvisited { context.equates(tree(a.term), tree(b.term)) } {
-      context.equates(tree(left.term), tree(right.term))
+      context.equates(tree(old left.term), tree(old right.term))
     }
 
     budget.spend()

@@ -214,6 +214,12 @@ pub fn simplify<C: Equal + Owned>(
     right.tree(),
     tree(normal.right),
   )
+
+  // Without this, the proof only just passes.
+  prove every later: Context<C> {
+    if later.extends(substitution.context()) and normal.holds_in(later) { equation.holds_in(later) }
+  }
+
   proof equality.reflexivity(substitution.solutions, tree(normal.left))
   proof equality.reflexivity(substitution.solutions, tree(normal.right))
   if not is_named(left, substitution) and not is_named(right, substitution) {

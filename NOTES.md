@@ -28,7 +28,7 @@ None.
 - An unknown that recurs as a pattern is refused, unless eta flattens the recurrence to a variable, as `\x. x` does in `?F x y = x (?F y)`. That can't happen with simple types. When the one possible solution of that kind fails, the reason given is how it failed.
 - The terms of a `NoSolution` for a mismatch are only reduced as far as their heads, so their arguments may still mention solved unknowns.
 - Which of two equal unknowns is solved in terms of the other isn't promised, and may depend on the order of the definitions.
-- The costs that README.md lists are acceptable. 4,000 unknowns that equal one solved term of 16,000 nodes take 1.5 GB. Filling, one at a time, 4,000 unknowns in one waiting part takes 5 s. Asking `is_solved` of 80,000 equations that all wait takes 11 s.
+- The known limits and the other costs that README.md lists are accepted.
 
 ### Unknowns that a solver makes up
 - `solutions()` includes those that were made up and then solved.
@@ -37,7 +37,7 @@ None.
 
 ### Defining
 - A solver reads a definition's term, within its own `max_steps`, before it refuses the constant as `:used_in_equation`. Looking through the equations costs no steps.
-- An equation that filled an unknown or left a part waiting rules out its constants for good, even one that reduction drops. The solver has acted on them standing for nothing, so a definition could break rules 4, 5 and 7. Some harmless ones are refused too, such as that of `c` after `?X = c`. An equation that held already, such as `c = c`, rules out nothing. Nor does one that failed, or a term that was only applied.
+- When an equation rules its constants out as `:used_in_equation`, it does so for good, even for one that reduction drops. The solver has acted on them standing for nothing, so a definition could break rules 4, 5 and 7. Some harmless ones are refused too, such as that of `c` after `?X = c`. An equation that held already, such as `c = c`, rules out nothing. Nor does one that failed, or a term that was only applied.
 
 ### Unfolding
 - An argument that a definition ignores causes no refusal, pruning or waiting, and an unknown that's only there isn't a blocker.

@@ -1,5 +1,6 @@
 // When one unknown's solution has another at its head, reading the first means following a chain.
-// As in union-find, solving the lighter of two unknowns keeps a chain's length logarithmic.
+// As in union-find, solving the lighter of two unknowns keeps a chain's length logarithmic. It
+// misses a link that only appears later, as in `?X = ?K ?Y` once ?K is filled.
 
 import ./definitions { Definitions, definition_of }
 import ./hidden { glance }

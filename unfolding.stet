@@ -1,4 +1,4 @@
-// Looks inside defined names, no further than each question needs.
+// Unfolds defined names, one head at a time.
 
 import ./budget { Budget }
 import ./comparing { are_identical_calls }

@@ -30,7 +30,7 @@ fn main() {
   definitions.define("one", parse("succ zero"))
   var solver = Solver<Text>.new(definitions: definitions)
 
-  // A name is unfolded where it has to be, and kept elsewhere.
+  // The name is unfolded to match `succ ?Low`, and kept in the solution of ?High.
   equate(edit solver, "less one one", "less (succ ?Low) ?High")
 
   // The base case alone doesn't say which zeros ?P abstracts, so it waits.

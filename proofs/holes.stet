@@ -147,7 +147,6 @@ proof fn replace_function<C: Owned>(holes: [Hole<C>], function: Tree<C>, other: 
       }
     }
   } by {
-    equality.reflexivity(context.solutions, function)
     replace_part(context, whole, holes, function, other)
   }
 }
